@@ -1,0 +1,78 @@
+// The monitor's instruction set, and what each operation computes.
+//
+// There are no computed jumps, so every path through a program can be seen in its code.
+
+pub const register_count = 16
+pub const memory_words = 1 << 16
+
+// r0 always reads as zero, so it can't be a destination.
+pub type Register = u8 where it < register_count
+pub type Destination = u8 where 1 <= it < register_count
+
+// Bit n stands for register n.
+pub type RegisterSet = u16
+
+// The position of an instruction in its program.
+pub type Target = u32
+
+// A register plus a constant. With r0 it's a plain constant, and with 0 a plain register.
+pub data Operand { register: Register = 0, constant: i32 = 0 }
+
+pub type Operation = add | sub | mul | div | rem | bit_and | bit_or | bit_xor | shl | shr | sar
+
+// `ltu` and `geu` compare words as unsigned numbers.
+pub type Condition = eq | ne | lt | ge | ltu | geu
+
+pub type Instruction =
+  | halt
+  | compute(Operation, Destination, Register, Operand)
+  | load(Destination, Operand)
+  | store(Register, Operand)
+  | sense(Destination, Operand)  // Fetches the strain reading that has the operand's number.
+  | jump(Target)
+  | branch(Condition, Register, Operand, Target)
+  | checkpoint(RegisterSet)
+  | poll(RegisterSet, i32)  // A checkpoint that's skipped until the region's timer passes a limit.
+
+// Arithmetic wraps, and a shift uses the low five bits of its count. Nothing traps: a division by
+// zero gives -1, and leaves the whole dividend as its remainder.
+pub inline fn Operation.apply(self, x: i32, y: i32) -> i32 {
+  match self {
+    :add => x +% y
+    :sub => x -% y
+    :mul => x *% y
+    :div => if y == 0 { -1 } else { i32.wrap(Int(x) / Int(y)) }
+    :rem => if y == 0 { x } else { i32(Int(x) % Int(y)) }
+    :bit_and => x & y
+    :bit_or => x | y
+    :bit_xor => x ^ y
+    :shl => x <<% (y & 31)
+    :shr => i32.wrap(u32.wrap(x) >> (y & 31))
+    :sar => x >> (y & 31)
+  }
+}
+
+pub inline fn Condition.holds(self, x: i32, y: i32) -> Bool {
+  match self {
+    :eq => x == y
+    :ne => x != y
+    :lt => x < y
+    :ge => x >= y
+    :ltu => u32.wrap(x) < u32.wrap(y)
+    :geu => u32.wrap(x) >= u32.wrap(y)
+  }
+}
+
+// The address bus has 16 lines, so addresses wrap around memory.
+pub fn address_of(word: i32) -> u16 { u16.wrap(word) }
+
+pub fn has_register(set: RegisterSet, register: Register) -> Bool { (set >> register) & 1 == 1 }
+
+pub fn only_register(register: Register) -> RegisterSet { u16(1) << register }
+
+pub fn Instruction.target(self) -> Target? {
+  if self is :jump(target) | :branch(_, _, _, target) { target } else { none }
+}
+
+// Whether the instruction that follows this one can run next.
+pub fn Instruction.falls_through(self) -> Bool { self is not :halt | :jump(_) }
