@@ -34,6 +34,10 @@ pub type Instruction =
   | checkpoint(RegisterSet)
   | poll(RegisterSet, i32)  // A checkpoint that's skipped until the region's timer passes a limit.
 
+pub fn Operation.mnemonic(self) -> Text { @name.trim_prefix("bit_") }
+
+pub fn Condition.mnemonic(self) -> Text { "b{@name}" }
+
 // Arithmetic wraps, and a shift uses the low five bits of its count. Nothing traps: a division by
 // zero gives -1, and leaves the whole dividend as its remainder.
 pub inline fn Operation.apply(self, x: i32, y: i32) -> i32 {

@@ -1,0 +1,72 @@
+import ./listing
+import ./program { Invalid }
+
+test "labels, constants, comments and each kind of operand" {
+  source = """
+    base = 0x100  ; a comment: with = in it
+    last = base + 8 - 1
+    top:
+      mov r1, -5
+      and r2, r1, 0xffffffff
+      load r3, [r2 + base]
+      store r3, [ last ]
+      sense r4, r1 - 1
+      bltu r1, r2, end
+      checkpoint r1, r15
+      poll 90, r2
+      jmp top
+    end: halt
+    """
+  expect assemble(source).code == [
+    :compute(:add, 1, 0, Operand { constant: -5 }),
+    :compute(:bit_and, 2, 1, Operand { constant: -1 }),
+    :load(3, Operand { register: 2, constant: 256 }),
+    :store(3, Operand { constant: 263 }),
+    :sense(4, Operand { register: 1, constant: -1 }),
+    :branch(:ltu, 1, Operand { register: 2 }, 9),
+    :checkpoint(0x8002),
+    :poll(0b100, 90),
+    :jump(0),
+    :halt,
+  ]
+}
+
+// The problem with a line that comes second in its program.
+fn problem_in(line: Str) -> Problem? {
+  _ = assemble("top:\n{line}\nhalt") catch SyntaxError { line_number: 2, problem } {
+    return problem
+  }
+
+  none
+}
+
+test problem_in {
+  "mov r1, -2147483648" => none
+  "mov r1, -2147483649" => :out_of_range
+  "mov r1, 0x100000000" => :out_of_range
+  "nop"                 => :unknown_form
+  "add r1, r2"          => :unknown_form
+  "halt r1"             => :unknown_form
+  "r1 = 4"              => :bad_name
+  "9lives:"             => :bad_name
+  "top = 1"             => :duplicate_name
+  "mov r1, missing"     => :bad_value
+  "mov r1, top"         => :bad_value  // Rewriting moves labels, so they can't be data.
+  "mov r1, 1 +"         => :bad_value
+  "mov r1,"             => :bad_value
+  "mov r16, 1"          => :bad_register
+  "mov r0, 1"           => :write_to_zero
+  "mov r1, r2 + r3"     => :misplaced_register
+  "load r1, r2"         => :missing_brackets
+  "jmp r1"              => :bad_target
+}
+
+test "a program has to end, and its labels have to be inside it" {
+  expect assemble("mov r1, 1") fails Invalid.open_end
+  expect assemble("jmp end\nend:") fails Invalid.stray_target(0)
+}
+
+test "a listing assembles back to its program" (instructions: List<Instruction>) {
+  code = instructions.filter(each => (each.target() else 0) < 2) + [:halt, :halt]
+  expect assemble(listing.list(Program(code))).code == code
+}
