@@ -127,10 +127,14 @@ fn Symbols.constant(self, text: Str) -> i32 {
   var total = i128(0), sign = 1, end = 0
   terms = text.split_in(signs)
   for index, term in terms {
-    is_before_leading_sign = index == 0 and terms.size > 1 and term.is_blank()
-    if not is_before_leading_sign { total += sign * @term(term.trim()) }
+    // Nothing has to come before a sign, as in "-1" or "size + -1".
+    if not term.is_blank() or index == terms.size - 1 {
+      total += sign * @term(term.trim())
+      sign = 1
+    }
+
     end += term.size
-    sign = if text.get(end) == '-' { -1 } else { 1 }
+    if text.get(end) == '-' { sign = -sign }
     end += 1
   }
 

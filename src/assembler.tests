@@ -31,6 +31,11 @@ test "labels, constants, comments and each kind of operand" {
   ]
 }
 
+test "any term may be negative" {
+  expect assemble("sense r1, r2 + -1 - -10 + 100\nhalt").code[0]
+    == :sense(1, Operand { register: 2, constant: 109 })
+}
+
 // The problem with a line that comes second in its program.
 fn problem_in(line: Str) -> Problem? {
   _ = assemble("top:\n{line}\nhalt") catch SyntaxError { line_number: 2, problem } {
