@@ -1,0 +1,94 @@
+// Random programs for tests. They all halt, and use few addresses, so that accesses often collide.
+import random { Rng }
+import ./assembler { assemble }
+import ./isa { Condition, Operation }
+import ./program { Program }
+
+// r1 to r6 hold data, r7 to r9 count loops, and r10 counts the backward jumps that go just
+// anywhere.
+const data_registers = 6
+const max_depth_of_loops = 3
+const max_wild_jumps = 5
+
+// These include the edges of memory and of a word.
+const constants = [0, 0, 1, 1, 2, 3, 4, 5, 7, 8, -1, -2, 31, 65_535, 65_537, 0x7fffffff, 0x80000000]
+
+type Writer { rng: Rng, text: Text = "", label_count: Int = 0 }
+
+pub fn random_program(seed: u64) -> Program {
+  var writer = Writer { rng: random.new(seed) }
+  for _ in 0..3 { writer.block(0) }
+
+  // Storing the registers makes a mistake in one show up in memory.
+  for r in 1..=data_registers {
+    if writer.rng.chance(0.7) { writer.line("store r{r}, [{100 + r}]") }
+  }
+
+  assemble("{writer.text}halt")
+}
+
+fn Writer.line(edit self, line: Str) { @text.add("{line}\n") }
+
+fn Writer.label(edit self) -> Text {
+  @label_count += 1
+  "L{@label_count}"
+}
+
+fn Writer.pick<T: Copy>(edit self, choices: [T]) -> T { choices[@rng.below(choices.size)] }
+
+fn Writer.register(edit self) -> Text { "r{@rng.below(data_registers + max_depth_of_loops + 1)}" }
+
+fn Writer.destination(edit self) -> Text { "r{1 + @rng.below(data_registers)}" }
+
+fn Writer.operand(edit self) -> Text {
+  match @rng.below(3) {
+    0 => "{@pick(constants)}"
+    1 => @register()
+    else => "{@register()} + {@pick(constants)}"
+  }
+}
+
+fn Writer.block(edit self, depth: Int) {
+  for _ in 0..1 + @rng.below(5) {
+    match @rng.below(16) {
+      0..=2 => @line("load {@destination()}, [{@operand()}]")
+      3..=5 => @line("store {@register()}, [{@operand()}]")
+      6 => @line("sense {@destination()}, {@operand()}")
+      7 => {
+        (register, address) = (@destination(), @operand())
+        @line(
+          "load {register}, [{address}]\nadd {register}, {register}, 1\nstore {register}, [{address}]"
+        )
+      }
+      8 | 9 if depth < max_depth_of_loops => @counted_loop(depth)
+      10 if depth < max_depth_of_loops => {
+        end = @label()
+        @line("{@pick(Condition.all).mnemonic()} {@register()}, {@operand()}, {end}")
+        @block(depth + 1)
+        @line("{end}:")
+      }
+      11 => {
+        end = @label()
+        @line("add r10, r10, 1\nblt r10, {max_wild_jumps}, L{1 + @rng.below(@label_count)}\n{end}:")
+      }
+      else =>
+        @line("{@pick(Operation.all).mnemonic()} {@destination()}, {@register()}, {@operand()}")
+    }
+  }
+}
+
+// Each kind ends soon, even if a wild jump enters it with a count that another loop left.
+fn Writer.counted_loop(edit self, depth: Int) {
+  (top, end, passes) = (@label(), @label(), 1 + @rng.below(7))
+  count = "r{data_registers + 1 + depth}"
+  (opening, closing) = match @rng.below(3) {
+    0 => ("mov {count}, 0\n{top}:", "add {count}, {count}, 1\nbltu {count}, {passes}, {top}")
+    1 => ("mov {count}, {passes}\n{top}:", "sub {count}, {count}, 1\nbge {count}, 0, {top}")
+    else =>
+      ("mov {count}, 0\n{top}: bge {count}, {passes}, {end}", "add {count}, {count}, 2\njmp {top}")
+  }
+
+  @line(opening)
+  @block(depth + 1)
+  @line("{closing}\n{end}:")
+}
