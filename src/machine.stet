@@ -37,6 +37,9 @@ pub fn Machine.new(gauge_seed: u64) -> Machine {
   }
 }
 
+// The instruction that the next charge will start from.
+pub fn Machine.resume_position(self) -> u16 { @storage.restore().position }
+
 pub type Ending = halted | outage
 
 // Resumes from the last checkpoint, and runs until the program halts or the charge is spent.
