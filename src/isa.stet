@@ -80,3 +80,6 @@ pub fn Instruction.target(self) -> Target? {
 
 // Whether the instruction that follows this one can run next.
 pub fn Instruction.falls_through(self) -> Bool { self is not :halt | :jump(_) }
+
+// Whether the instruction may take a checkpoint.
+pub fn Instruction.can_save(self) -> Bool { self is :checkpoint(_) | :poll(_, _) }
