@@ -59,6 +59,8 @@ pub fn loop_depths(code: [Instruction]) -> List<Int> {
 pub fn live_registers(code: [Instruction]) -> List<RegisterSet> {
   edges = graph_of(code)
   var live = List.filled(code.size, RegisterSet(0))
+
+  // allow(slow-guard): the order is checked once, which costs less than one pass over it.
   edges.reversed().iterate_to_fixed_point(postorder(edges), List.filled(code.size, true), at => {
     var after = RegisterSet(0)
     for next in edges.successors(at) { after |= live[next] }
