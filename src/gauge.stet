@@ -1,13 +1,15 @@
 // Made-up readings from a 12-bit strain gauge: the deck's sway, passing vehicles, and noise.
 import splitmix
 
+pub const max_reading = 4095
+
 const at_rest = 2048
 const sway_period = 128
 const crossing_period = 1024
 
 // A reading depends only on the seed and its number, so taking it again gives the same value.
 pub fn reading(seed: u64, number: u32) -> i32 {
-  claim 0 <= result < 4096
+  claim 0 <= result <= max_reading
 
   sway = 6 * triangle(number, sway_period) - 192
 

@@ -67,6 +67,19 @@ pub inline fn Condition.holds(self, x: i32, y: i32) -> Bool {
   }
 }
 
+pub table opposite(condition: Condition) -> Condition {
+  :eq  => :ne
+  :ne  => :eq
+  :lt  => :ge
+  :ge  => :lt
+  :ltu => :geu
+  :geu => :ltu
+}
+
+pub proof fn opposite_holds_otherwise(condition: Condition, x: i32, y: i32) {
+  claim opposite(condition).holds(x, y) != condition.holds(x, y)
+}
+
 // The address bus has 16 lines, so addresses wrap around memory.
 pub fn address_of(word: i32) -> u16 { u16.wrap(word) }
 
