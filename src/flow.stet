@@ -36,16 +36,21 @@ pub fn without_checkpoints(code: [Instruction]) -> List<Instruction> {
   splice(code, at => if code[at].can_save() { [] } else { [code[at]] })
 }
 
-// How many loops each instruction is in. A loop runs from a label to the last branch back to it.
-// That misjudges tangled code, so it's only used for choices that can't make a result wrong.
-pub fn loop_depths(code: [Instruction]) -> List<Int> {
-  var loop_ends = Map<Int, Int>()
+// The last position of each loop, by its first. A loop runs from a label to the last branch back to
+// it. That misjudges tangled code, so it's only used for choices that can't make a result wrong.
+pub fn loops(code: [Instruction]) -> Map<Int, Int> {
+  var ends = Map<Int, Int>()
   for at, instruction in code {
-    if instruction.target() is some(target) and target <= at { loop_ends[target] = at }
+    if instruction.target() is some(target) and target <= at { ends[target] = at }
   }
 
+  ends
+}
+
+// How many loops each instruction is in.
+pub fn loop_depths(code: [Instruction]) -> List<Int> {
   var depths = List.filled(code.size + 1, 0)
-  for first, last in loop_ends {
+  for first, last in loops(code) {
     depths[first] += 1
     depths[last + 1] -= 1
   }

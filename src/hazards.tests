@@ -1,0 +1,64 @@
+import ./assembler { assemble }
+import ./samples { random_program }
+import ./tracer
+
+// Takes the checkpoints out of a program, and expects to get them back. A slash separates its
+// lines.
+fn expect_placed(source: Str) {
+  expected = assemble("{source.replace("/", "\n")}\nend: halt").code
+  expect separate(flow.without_checkpoints(expected)) == expected
+}
+
+test "a write needs a checkpoint only if it follows a read of its word" {
+  expect_placed("load r1, [0] / checkpoint / store r1, [0]")
+  expect_placed("load r1, [0] / checkpoint / store r1, [65536]")
+  expect_placed("load r1, [0] / store r1, [1]")
+  expect_placed("store r1, [0] / load r1, [0]")
+}
+
+test "an uncertain address is a hazard, whether it's read or written" {
+  expect_placed("load r1, [0] / checkpoint / store r1, [r1]")
+  expect_placed("load r1, [0] / load r2, [r1] / checkpoint / store r2, [9]")
+}
+
+test "one checkpoint serves several writes" {
+  expect_placed("load r1, [0] / load r2, [1] / checkpoint / store r1, [1] / store r2, [0]")
+}
+
+test "a branch to a write lands on its checkpoint" {
+  expect_placed("load r1, [0] / beq r1, 0, put / mov r1, 1 / put: checkpoint / store r1, [0]")
+}
+
+test "a read at the end of a loop is a hazard for the next pass" {
+  expect_placed("top: checkpoint / store r1, [0] / load r1, [0] / bne r1, 0, top")
+}
+
+test "a later checkpoint in a loop serves the start of the next pass" {
+  expect_placed(
+    "top: store r1, [0] / load r1, [0] / load r2, [1] / checkpoint / store r2, [1] / jmp top"
+  )
+}
+
+test "a loop that overwrites what an earlier one read needs one checkpoint, between them" {
+  scan = "scan: load r3, [r1] / add r1, r1, 1 / blt r1, 8, scan"
+  clear = "clear: store r0, [r2] / add r2, r2, 1 / test: blt r2, 8, clear"
+  expect_placed("{scan} / checkpoint / {clear}")
+  expect_placed("{scan} / checkpoint / jmp test / {clear}")
+}
+
+test "copying needs checkpoints only if the arrays overlap" {
+  expect_placed("top: load r2, [r1] / store r2, [r1 + 8] / add r1, r1, 1 / blt r1, 8, top")
+  expect_placed(
+    "top: load r2, [r1] / checkpoint / store r2, [r1 + 7] / add r1, r1, 1 / blt r1, 8, top"
+  )
+}
+
+test "no run overwrites a word that it has read since its last checkpoint" (seed: u64) {
+  code = separate(random_program(seed).code)
+  var loaded = Set<Int>()
+  for step in tracer.steps(code) {
+    if step.saved is not none { loaded = Set() }
+    address = step.address else continue
+    if code[step.at] is :load(_, _) { loaded.add(address) } else { expect not loaded.has(address) }
+  }
+}
