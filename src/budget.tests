@@ -1,0 +1,58 @@
+import ./assembler { assemble }
+import ./hazards
+import ./samples { random_program }
+import ./tracer
+
+// The cycles that each region of a run takes, with a restore before it and its checkpoint after.
+fn region_cycles(code: [Instruction]) -> List<Int> {
+  var regions = List<Int>(), cycles = 2
+  for step in tracer.steps(code) {
+    if step.saved is some(saved) {
+      regions.push(cycles + saved.count_ones() + 2)
+      cycles = saved.count_ones() + 2
+    } else {
+      cycles += 1
+    }
+  }
+
+  regions + [cycles]
+}
+
+fn additions(count: Size) -> Text { "add r1, r1, 1\n".repeat(count) }
+
+test "a stretch is cut only if it doesn't fit" {
+  code = assemble("{additions(96)}halt").code
+  expect fit(code, 100) == code
+  expect region_cycles(fit(code, 60)) == [45, 60]
+}
+
+test "a short loop gets one poll, which saves only the live registers" {
+  code = assemble("mov r2, 1\ntop: add r1, r1, 1\nblt r1, 99, top\nhalt").code
+  expect fit(code, 100)
+    == assemble("mov r2, 1\ntop: poll 94, r1\nadd r1, r1, 1\nblt r1, 99, top\nhalt").code
+}
+
+test "a loop that always passes a checkpoint gets no poll" {
+  code = assemble("top: add r1, r1, 1\ncheckpoint r1\nblt r1, 99, top\nhalt").code
+  expect fit(code, 100) == code
+}
+
+test "a long stretch after a loop doesn't make the loop save more often" {
+  code = assemble("top: add r1, r1, 1\nblt r1, 300, top\n{additions(90)}halt").code
+  expect region_cycles(fit(code, 100)).size == 11
+}
+
+test "a budget that's too small is refused, with one that would do" {
+  code = assemble("{additions(9)}halt").code
+  expect fit(code, 6) fails TooSmall { budget: 6, needed: 7 }
+  expect region_cycles(fit(code, 7)).max() == 7
+}
+
+test "every region fits, down to the smallest budget" (seed: u64, slack: u8) {
+  code = hazards.separate(random_program(seed).code)
+  var smallest = 0
+  _ = fit(code, 1) catch e { smallest = e.needed }
+  for budget in [smallest, smallest + slack / 4] {
+    expect region_cycles(fit(code, Charge(budget))).all(cycles => cycles <= budget)
+  }
+}
