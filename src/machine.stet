@@ -40,6 +40,18 @@ pub fn Machine.new(gauge_seed: u64) -> Machine {
 // The instruction that the next charge will start from.
 pub fn Machine.resume_position(self) -> u16 { @storage.restore().position }
 
+// The lowest address at which two machines' memories differ.
+pub fn Machine.first_difference(self, other: Machine) -> Int? {
+  claim (result is none)
+    == every address in 0..memory_words { @memory[address] == other.memory[address] }
+
+  for address in 0..memory_words {
+    if @memory[address] != other.memory[address] { return address }
+  }
+
+  none
+}
+
 pub type Ending = halted | outage
 
 // Resumes from the last checkpoint, and runs until the program halts or the charge is spent.

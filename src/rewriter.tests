@@ -1,0 +1,78 @@
+import ./assembler { assemble }
+import ./machine { Machine }
+import ./power { Supply, run_steadily, run_with_outages }
+import ./program { Invalid }
+import ./samples { random_program }
+
+const plenty = 10_000_000
+
+// Enough for any program: 17 cycles to restore every register, one to run, and 17 to save.
+const least_budget = 35
+
+fn expect_same_results(original: Program, supply: Supply, seed: u64) {
+  steady = run_steadily(original, seed, plenty)
+  run = run_with_outages(rewrite(original, supply.min_charge), supply, seed, plenty)
+  expect steady.outcome == :finished and run.outcome == :finished
+  expect run.machine.first_difference(steady.machine) is none
+  expect run.machine.tally.useful == steady.machine.tally.useful
+}
+
+test "outages change neither final memory nor useful work" (seed: u64, slack: u8, spread: u8) {
+  min_charge = Charge(least_budget + slack / 4)
+  supply = Supply { min_charge, max_charge: min_charge + spread / 4 }
+  expect_same_results(random_program(seed), supply, seed)
+}
+
+test "rewriting adds nothing but checkpoints, and can be done again" (seed: u64) {
+  original = random_program(seed)
+  rewritten = rewrite(original, least_budget)
+  expect flow.without_checkpoints(rewritten.code) == original.code
+  expect rewrite(rewritten, 200).code == rewrite(original, 200).code
+}
+
+// Adds 1, 2 and 3 to a word, and keeps its last value in another.
+const sums = """
+  top:
+    add r1, r1, 1
+    load r2, [0]
+    store r2, [1]
+    add r2, r2, r1
+    store r2, [0]
+    blt r1, 3, top
+    halt
+  """
+
+fn memory_after(program: Program, charges: [Size]) -> List<i32> {
+  var machine = Machine(0)
+  for charge in charges {
+    if machine.run_charge(program, charge) is :halted { return machine.memory[..2] }
+  }
+
+  panic("the program didn't finish")
+}
+
+test "the power may fail at any cycle, and again at any cycle after that" {
+  rewritten = rewrite(assemble(sums), least_budget)
+  for first in 0..36 {
+    for second in 0..36 {
+      expect memory_after(rewritten, [first, second, plenty]) == [6, 3]
+    }
+  }
+}
+
+test "without the rewrite, an outage spoils the same sums" {
+  expect memory_after(assemble(sums), [10, plenty]) == [7, 4]
+}
+
+test "a program that leaves no room for its checkpoints is refused" {
+  full = Program(List.filled(65_535, assemble(sums).code[0]) + [:halt])
+  expect rewrite(full, 60_000) fails Invalid.too_long(65_537)
+}
+
+const monitor: [u8] = embed "../examples/monitor.s"
+
+test "the monitor needs one checkpoint for its eight stores, and survives short charges" {
+  original = assemble(monitor.utf8_lossy().replace("windows = 58000", "windows = 40"))
+  expect rewrite(original, 200).code.count(instruction => instruction is :checkpoint(_)) == 1
+  expect_same_results(original, Supply { min_charge: each(35, 200), max_charge: 200 }, 1)
+}
