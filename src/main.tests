@@ -51,3 +51,26 @@ test "bad input is named, and nothing is written" with scenarios {
     expect read_file("count.s") == counter
   })
 }
+
+test "a rewritten image has its checkpoint" with scenarios {
+  with_tool(() => {
+    stdout = """
+      original instructions              6
+      checkpoints added                  1
+      polls added                        0
+      budget in cycles                 200
+
+      """
+    expect run_command("rewrite count.bin -o safe.bin") == CommandResult { stdout }
+    expect run_command("list safe.bin").stdout
+      .contains("checkpoint r1, r2\n        store r1, [0]\n")
+  })
+}
+
+test "a budget that's too short is refused, and nothing is written" with scenarios {
+  with_tool(() => {
+    expect run_command("rewrite count.bin -o safe.bin --budget 8")
+      == refusal(3, "a budget of 8 cycles is too short for progress: this program needs 9")
+    expect read_file("safe.bin") is none
+  })
+}
