@@ -70,6 +70,7 @@ fn Regions.is_needed(edit self, boundary: Int) -> Bool {
 
 // The instructions that the edges lead to from `start`, short of any other boundary.
 fn reach(edges: Graph, start: Int, is_boundary: [Bool], edit is_marked: [Bool]) -> List<u32> {
+  // allow(slow-guard): the list that's checked has one item.
   reached = edges.mark_reached(edit is_marked, [start], (_, next) => not is_boundary[next])
   for at in reached { is_marked[at] = false }
   reached

@@ -5,8 +5,9 @@ import system
 import ./assembler
 import ./budget { TooSmall }
 import ./image
+import ./isa { memory_words }
 import ./listing
-import ./power { Charge }
+import ./power { Charge, Supply }
 import ./program { Invalid, Program }
 import ./report
 import ./rewriter
@@ -16,6 +17,7 @@ type Command =
   | asm(source: cli.File, AsmOptions)         // assemble text into a program image
   | list(image: cli.File)                     // print an image as assembly text
   | rewrite(image: cli.File, RewriteOptions)  // add checkpoints to an image
+  | run(image: cli.File, RunOptions)          // rewrite, run through outages and check the result
 
 data AsmOptions {
   out: cli.File,  // where to write the image
@@ -26,12 +28,28 @@ data RewriteOptions {
   budget: Charge = 200,  // the cycles that each region has to fit in
 }
 
+data RunOptions {
+  charge: Supply = Supply { min_charge: 200, max_charge: 400 },  // the cycles that a charge lasts
+  budget: Charge?,  // the cycles that a region has to fit in, if not the shortest charge
+  seed: u64 = 1,  // chooses the readings and the outages
+  as_is: Bool,  // run the image without rewriting it
+  show: WordCount = 0,  // print this many words of final memory
+  max_cycles: Size?,  // give up on a run that takes longer
+} where not (as_is and budget is not none), "--budget has no effect with --as-is"
+
+type WordCount = Int where 0 <= it <= memory_words
+
 Command is cli.Cli
 AsmOptions is cli.Cli { out as "-o --out FILE" }
 RewriteOptions is cli.Cli { out as "-o --out FILE" }
+RunOptions is cli.Cli { charge as "--charge MIN..MAX" }
 
+const wrong_memory_code: u8 = 1
 const bad_input_code: u8 = 2
 const no_progress_code: u8 = 3
+const over_limit_code: u8 = 4
+
+const no_cycle_limit: Size = 1 << 56  // This would take years.
 
 data Failure { exit_code: u8, message: Text }
 
@@ -61,11 +79,62 @@ fn rewrite_file(file: cli.File, options: RewriteOptions) {
   print(report.of_rewrite(rewritten, options.budget))
 }
 
+// Returns the program that's to face the outages, and reports any rewriting.
+fn prepare(original: Program, options: RunOptions) -> Program {
+  if options.as_is { return original }
+  (rewritten, budget) = if options.budget is some(chosen) {
+    (rewriter.rewrite(original, chosen), chosen)
+  } else {
+    rewriter.rewrite_for(original, options.charge)
+  }
+
+  print(report.of_rewrite(rewritten, budget))
+  rewritten
+}
+
+fn run_file(file: cli.File, options: RunOptions) {
+  original = read_image(file)
+  prepared = prepare(original, options)
+  max_cycles = options.max_cycles else no_cycle_limit
+  run = power.run_with_outages(prepared, options.charge, options.seed, max_cycles)
+  print(report.of_run(run.machine.tally))
+  check_finished(run)
+  print(report.of_memory(run.machine.memory[..options.show]))
+
+  steady = power.run_steadily(original, options.seed, max_cycles)
+  check_finished(steady)
+  if run.machine.first_difference(steady.machine) is some(address) {
+    fail Failure {
+      exit_code: wrong_memory_code,
+      message: "final memory is wrong: [{address}] is {run.machine.memory[address]}, "
+        + "but an uninterrupted run leaves {steady.machine.memory[address]}",
+    }
+  }
+
+  print("final memory matches an uninterrupted run\n")
+}
+
+fn check_finished(run: power.Run) {
+  match run.outcome {
+    :finished => {}
+    :stuck => fail Failure {
+      exit_code: no_progress_code,
+      message: "charges are too short for progress: the longest can't get from instruction "
+        + "{run.machine.resume_position()} to the end of a checkpoint",
+    }
+    :over_limit => fail Failure {
+      exit_code: over_limit_code,
+      message: "the program hadn't halted after {run.machine.tally.cycles()} cycles",
+    }
+  }
+}
+
 fn carry_out(command: Command) {
   match command {
     :asm(file, options) => assemble_file(file, options)
     :list(file) => print(listing.list(read_image(file)))
     :rewrite(file, options) => rewrite_file(file, options)
+    :run(file, options) => run_file(file, options)
   }
 }
 

@@ -74,3 +74,65 @@ test "a budget that's too short is refused, and nothing is written" with scenari
     expect read_file("safe.bin") is none
   })
 }
+
+// A restore takes 4 cycles and a pass 9, so a charge of 14 completes one pass and loses one cycle.
+// The first charge has less to do, so it loses 6, and ends inside its second checkpoint.
+test "a run's report, worked by hand" with scenarios {
+  with_tool(() => {
+    stdout = """
+      original instructions              6
+      checkpoints added                  1
+      polls added                        0
+      budget in cycles                  14
+      outages                        1,000
+      checkpoints taken              1,000
+      checkpoints torn                   1
+      cycles                        14,008
+        useful work                  5,001
+        checkpoint overhead          4,000  +80.0%
+        restores                     4,002  +80.0%
+        repeated work                1,005  +20.1%
+      [0]                            1,000
+      final memory matches an uninterrupted run
+
+      """
+    expect run_command("run count.bin --charge 14 --show 1") == CommandResult { stdout }
+  })
+}
+
+fn verdict_of(arguments: Str) -> CommandResult {
+  CommandResult { ..run_command("run {arguments}"), stdout: "" }
+}
+
+test "charges that are too short are reported, unless some are long enough" with scenarios {
+  with_tool(() => {
+    expect verdict_of("count.bin --charge 1..9") == CommandResult {}
+    expect verdict_of("count.bin --charge 1..8")
+      == refusal(3, "a budget of 8 cycles is too short for progress: this program needs 9")
+
+    stuck = "charges are too short for progress: "
+      + "the longest can't get from instruction 0 to the end of a checkpoint"
+    expect verdict_of("count.bin --as-is") == refusal(3, stuck)
+    expect verdict_of("count.bin --charge 7 --budget 200") == refusal(3, stuck)
+  })
+}
+
+test "a checkpoint that was put in the wrong place by hand is found out" with scenarios {
+  with_tool(() => {
+    write_file("wrong.s", counter.replace("top:", "top: checkpoint r2"))
+    expect run_command("asm wrong.s -o wrong.bin") == CommandResult {}
+    expect verdict_of("wrong.bin --as-is --charge 14")
+      == refusal(1, "final memory is wrong: [0] is 1998, but an uninterrupted run leaves 1000")
+    expect verdict_of("wrong.bin --charge 14") == CommandResult {}
+  })
+}
+
+test "a run can be limited, and its options are checked" with scenarios {
+  with_tool(() => {
+    expect verdict_of("count.bin --max-cycles 500")
+      == refusal(4, "the program hadn't halted after 500 cycles")
+    for options in ["--charge 0", "--charge 9..8", "--show 65537", "--as-is --budget 50"] {
+      expect verdict_of("count.bin {options}").exit_code == 2
+    }
+  })
+}

@@ -8,6 +8,21 @@ pub type Charge = i32 where it >= 1
 // Each charge lasts a number of cycles that's drawn evenly from this range.
 pub data Supply { min_charge: Charge, max_charge: Charge } where min_charge <= max_charge
 
+pub Supply is Shown {
+  fn text(self) -> Text { "{@min_charge}..{@max_charge}" }
+}
+
+pub Supply is FromText {
+  misfit = "must be a number of cycles from 1 to 2147483647, or a range such as 200..400"
+
+  fn read(text: Str) -> Supply? {
+    (first, last) = text.cut_text("..")
+    min_charge = try Charge.of(try first.parse_digits(10))
+    max_charge = try Charge.of(try (last else first).parse_digits(10))
+    if min_charge <= max_charge { Supply { min_charge, max_charge } } else { none }
+  }
+}
+
 // After this many charges in a row without a checkpoint, the monitor waits for a full one. If that
 // fails too, no charge can succeed, so a run is never given up for mere bad luck.
 const patience = 16

@@ -1,4 +1,5 @@
 // What the commands print about their work.
+import ./machine { Tally }
 import ./program { Program }
 
 pub fn of_rewrite(rewritten: Program, budget: Int) -> Text {
@@ -11,6 +12,32 @@ pub fn of_rewrite(rewritten: Program, budget: Int) -> Text {
     + row("budget in cycles", budget)
 }
 
-fn row(title: Str, count: Int) -> Text {
-  "{title.pad_end(22)}{count.with_commas().pad_start(14)}\n"
+pub fn of_run(tally: Tally) -> Text {
+  row("outages", tally.outages)
+    + row("checkpoints taken", tally.checkpoints)
+    + row("checkpoints torn", tally.torn_checkpoints)
+    + row("cycles", tally.cycles())
+    + row("  useful work", tally.useful)
+    + row(
+      "  checkpoint overhead",
+      tally.checkpointing,
+      extra_over(tally.useful, tally.checkpointing),
+    )
+    + row("  restores", tally.restoring, extra_over(tally.useful, tally.restoring))
+    + row("  repeated work", tally.repeated, extra_over(tally.useful, tally.repeated))
+}
+
+pub fn of_memory(words: [i32]) -> Text {
+  var text = ""
+  for address, word in words { text.add(row("[{address}]", word)) }
+  text
+}
+
+fn row(title: Str, count: Int, note: Str = "") -> Text {
+  "{title.pad_end(22)}{count.with_commas().pad_start(14)}{note}\n"
+}
+
+// The cycles as a percentage of the useful work, if there was any.
+fn extra_over(useful: Int, cycles: Int) -> Text {
+  if useful == 0 { "" } else { "  +{(100.0 * F64(cycles) / F64(useful)).to_fixed(1)}%" }
 }

@@ -1,8 +1,8 @@
 // Rewrites a program into regions that are safe to repeat, and that each fit one charge.
-import ./budget
+import ./budget { TooSmall }
 import ./flow
 import ./hazards
-import ./power { Charge }
+import ./power { Charge, Supply }
 import ./program { Program }
 
 // Checkpoints that the program already has are dropped, so it can be fitted to a new budget.
@@ -10,4 +10,13 @@ import ./program { Program }
 pub fn rewrite(original: Program, budget_cycles: Charge) -> Program {
   plain = flow.without_checkpoints(original.code)
   Program(budget.fit(hazards.separate(plain), budget_cycles))
+}
+
+// Fits the program to the supply's shortest charge, and returns the budget too. If that charge is
+// no use but a longer one would be, it takes the smallest budget that works.
+pub fn rewrite_for(original: Program, supply: Supply) -> (Program, Charge) {
+  (rewrite(original, supply.min_charge), supply.min_charge) catch TooSmall { needed, .. } {
+    longer = Charge(min(needed, Int(supply.max_charge)))
+    (rewrite(original, longer), longer)
+  }
 }
