@@ -63,8 +63,13 @@ fn Regions.is_needed(edit self, boundary: Int) -> Bool {
     .filter_map(at => if @accesses[at] is :writes(addresses) { addresses } else { none })
   if writes.is_empty() { return false }
 
-  reads = reach(@backward, boundary, @is_boundary, edit @is_marked)
-    .filter_map(at => if @accesses[at] is :reads(addresses) { addresses } else { none })
+  // Sorting all of a long region's reads is slow, and few are anywhere near these writes.
+  var extent = writes[0]
+  for addresses in writes { extent = extent.union(addresses) }
+  reads = reach(@backward, boundary, @is_boundary, edit @is_marked).filter_map(at => {
+    if @accesses[at] is :reads(addresses) and addresses.overlaps(extent) { addresses } else { none }
+  })
+
   any_overlap(reads, writes)
 }
 
