@@ -12,14 +12,11 @@ import ./isa { Instruction }
 // The new checkpoints don't name any registers yet.
 pub fn separate(code: [Instruction]) -> List<Instruction> {
   padded = with_candidates(code)
-  depths = flow.loop_depths(padded)
-  var regions = Regions(padded)
-  for at in List.filled_by(padded.size, at => at).sorted_by(at => -depths[at]) {
-    if regions.is_boundary[at] { regions.is_boundary[at] = regions.is_needed(at) }
-  }
-
-  flow.splice(padded, at => {
-    if padded[at] is :checkpoint(_) and not regions.is_boundary[at] { [] } else { [padded[at]] }
+  is_kept = needed_checkpoints(padded)
+  flow.splice(padded, at => if padded[at].can_save() and not is_kept[at] {
+    []
+  } else {
+    [padded[at]]
   })
 }
 
@@ -38,47 +35,68 @@ fn with_candidates(code: [Instruction]) -> List<Instruction> {
   })
 }
 
-type Regions {
-  forward: Graph,
-  backward: Graph,
-  accesses: List<Access>,
-  is_boundary: List<Bool>,
-  is_marked: List<Bool>,  // Scratch space, which is all false between searches.
-}
+// Keeps each checkpoint that's all that stands between a read and a write that may overwrite it.
+fn needed_checkpoints(code: [Instruction]) -> List<Bool> {
+  (edges, depths, access) = (flow.graph_of(code), flow.loop_depths(code), accesses.find(code))
+  var is_boundary = code.map(instruction => instruction is :checkpoint(_))
+  var behind = Search(edges.reversed()), ahead = Search(edges), reads = List<Interval>()
+  for candidate in List.filled_by(code.size, at => at).sorted_by(at => -depths[at]) {
+    if not is_boundary[candidate] { continue }
 
-fn Regions.new(code: [Instruction]) -> Regions {
-  forward = flow.graph_of(code)
-  Regions {
-    backward: forward.reversed(),
-    forward,
-    accesses: accesses.find(code),
-    is_boundary: code.map(instruction => instruction is :checkpoint(_)),
-    is_marked: List.filled(code.size, false),
+    // If the last candidate was taken away and leads to this one, all that was behind it is behind
+    // this one too. Carrying on from there saves searching a long region again for every store.
+    if not behind.edges.successors(candidate).any(previous => ahead.is_reached[previous]) {
+      behind.clear()
+      reads.clear()
+    }
+
+    for at in behind.extend(candidate, is_boundary) {
+      if access[at] is :reads(addresses) { reads.push(addresses) }
+    }
+
+    ahead.clear()
+    writes = ahead.extend(candidate, is_boundary)
+      .filter_map(at => if access[at] is :writes(addresses) { addresses } else { none })
+    if may_overwrite(reads, writes) { ahead.clear() } else { is_boundary[candidate] = false }
   }
+
+  is_boundary
 }
 
-// Whether this boundary is all that stands between some read and a write that may overwrite it.
-fn Regions.is_needed(edit self, boundary: Int) -> Bool {
-  writes = reach(@forward, boundary, @is_boundary, edit @is_marked)
-    .filter_map(at => if @accesses[at] is :writes(addresses) { addresses } else { none })
-  if writes.is_empty() { return false }
+// The instructions that some edges have led to.
+type Search { edges: Graph, is_reached: List<Bool>, reached: List<u32> = [] }
+
+fn Search.new(take edges: Graph) -> Search {
+  Search { is_reached: List.filled(edges.node_count, false), edges }
+}
+
+// Follows the edges from `start`, short of any other boundary, and returns what's newly reached.
+fn Search.extend(edit self, start: Int, is_boundary: [Bool]) -> List<u32> {
+  // allow(slow-guard): the list that's checked has one item.
+  found = @edges.mark_reached(edit @is_reached, [start], (_, next) => not is_boundary[next])
+  @reached.extend(found)
+  found
+}
+
+fn Search.clear(edit self) {
+  for at in @reached { @is_reached[at] = false }
+  @reached.clear()
+}
+
+fn may_overwrite(reads: [Interval], writes: [Interval]) -> Bool {
+  claim result == any x in reads {
+    any y in writes { x.overlaps(y) }
+  }
 
   // Sorting all of a long region's reads is slow, and few are anywhere near these writes.
-  var extent = writes[0]
-  for addresses in writes { extent = extent.union(addresses) }
-  reads = reach(@backward, boundary, @is_boundary, edit @is_marked).filter_map(at => {
-    if @accesses[at] is :reads(addresses) and addresses.overlaps(extent) { addresses } else { none }
-  })
+  var extent = writes.first() else return false
+  for at, addresses in writes {
+    invariant every y in writes[..at] { extent.low <= y.low and y.high <= extent.high }
 
-  any_overlap(reads, writes)
-}
+    extent = extent.union(addresses)
+  }
 
-// The instructions that the edges lead to from `start`, short of any other boundary.
-fn reach(edges: Graph, start: Int, is_boundary: [Bool], edit is_marked: [Bool]) -> List<u32> {
-  // allow(slow-guard): the list that's checked has one item.
-  reached = edges.mark_reached(edit is_marked, [start], (_, next) => not is_boundary[next])
-  for at in reached { is_marked[at] = false }
-  reached
+  any_overlap(reads.filter(addresses => addresses.overlaps(extent)), writes)
 }
 
 fn any_overlap(reads: [Interval], writes: [Interval]) -> Bool {
