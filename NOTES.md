@@ -19,3 +19,19 @@
 6. Rewriting changes nothing but checkpoints: my instructions run in the same order, and each branch
    goes where it went before.
 7. The report counts each cycle once, and its useful work is exactly the original's.
+
+## Other rules
+- A charge's length is drawn evenly from `--charge`. After 16 in a row that complete no checkpoint,
+  the next is the longest. Only if that fails too is the run stuck.
+- A budget has to cover a restore, one instruction and a save at every point in the program, even one
+  where no checkpoint would go. A smaller one is refused, with the size that would do. 35 always does.
+- `run` takes the shortest charge as its budget. If that's too small, it takes the smallest budget
+  that works, provided that the longest charge covers it.
+- Rewriting drops the checkpoints and polls that a program already has. It's refused if the result
+  wouldn't fit the machine.
+- A write after a read is a hazard even if the region had already written that word.
+- Nothing is assumed about a word that's loaded from memory. An index that's kept there has to be
+  masked or tested, or its address is uncertain.
+- The cycles of a torn checkpoint count as repeated work. The first boot counts as a restore.
+- Division by zero gives -1, and its remainder is the dividend. A shift uses its count's low five bits.
+- A program that never halts runs until it's interrupted, unless `--max-cycles` is given.
