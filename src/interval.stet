@@ -104,7 +104,7 @@ pub fn Interval.overlaps(self, other: Interval) -> Bool {
 pub proof fn results_are_covered(operation: Operation, xs: Interval, ys: Interval, x: i32, y: i32) {
   require xs.has(x), ys.has(y)
 
-  claim apply(operation, xs, ys).has(operation.apply(x, y)) by { cases operation }
+  claim apply(operation, xs, ys).has(operation.apply(x, y))
 }
 
 pub proof fn no_way_through_a_branch_is_lost(
