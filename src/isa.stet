@@ -5,6 +5,8 @@
 pub const register_count = 16
 pub const memory_words = 1 << 16
 
+pub type Memory = [i32; memory_words]
+
 // r0 always reads as zero, so it can't be a destination.
 pub type Register = u8 where it < register_count
 pub type Destination = u8 where 1 <= it < register_count

@@ -1,11 +1,9 @@
 // The emulator, which runs a program for one charge at a time. Each instruction takes one cycle,
 // apart from a checkpoint. Nothing but memory and checkpoint storage lasts from charge to charge.
-import ./gauge
-import ./isa { Operand, address_of, memory_words }
-import ./program { Program }
-import ./storage { Processor, Registers, Storage, transfer_cycles }
-
-pub type Memory = [i32; memory_words]
+import ./engine { Cursor }
+import ./isa { Memory, memory_words }
+import ./ops { Code }
+import ./storage { Processor, Storage }
 
 pub data Tally {
   // Each cycle goes into one of these four.
@@ -55,69 +53,45 @@ pub fn Machine.first_difference(self, other: Machine) -> Int? {
 pub type Ending = halted | outage
 
 // Resumes from the last checkpoint, and runs until the program halts or the charge is spent.
-pub fn Machine.run_charge(edit self, program: Program, charge: Size) -> Ending {
-  var restore_cycles = @storage.restore_cycles()
+pub fn Machine.run_charge(edit self, code: Code, charge: Size) -> Ending {
+  restore_cycles = @storage.restore_cycles()
   @tally.restoring += min(restore_cycles, charge)
   if charge < restore_cycles { return @lose_power(0) }
 
   resumed = @storage.restore()
-  var registers = resumed.registers, position = Int(resumed.position)
-  var left = charge - restore_cycles, left_at_boundary = left, skipped_polls = 0
-  code = program.code[..]
-  while left > 0 {
-    instruction = code[position]
-    position += 1
-    match instruction {
-      :compute(operation, to, source, operand) =>
-        registers[to] = operation.apply(registers[source], value_of(operand, registers))
-      :load(to, operand) => registers[to] = @memory[address_of(value_of(operand, registers))]
-      :store(source, operand) =>
-        @memory[address_of(value_of(operand, registers))] = registers[source]
-      :sense(to, operand) =>
-        registers[to] = gauge.reading(@gauge_seed, u32.wrap(value_of(operand, registers)))
-      :jump(target) => position = target
-      :branch(condition, source, operand, target) => if condition.holds(
-        registers[source],
-        value_of(operand, registers),
-      ) {
-        position = target
-      }
+  var registers = resumed.registers, at = cursor_after(resumed.position, restore_cycles, charge)
+  loop {
+    at = engine.run(code.ops, at, edit registers, edit @memory, @gauge_seed)
+    left_at_boundary = at.timer_start - @storage.restore_cycles()
+    if at.left() <= 0 { return @lose_power(left_at_boundary) }
 
-      // The timer counts a restore whether or not there was one, so a region that's run again
-      // ends at the same poll.
-      :poll(_, limit) if restore_cycles + left_at_boundary - left <= limit => skipped_polls += 1
-      :poll(saved, _) | :checkpoint(saved) => {
-        if not @storage.save(Processor { position: u16(position), registers }, saved, left) {
-          @tally.torn_checkpoints += 1
-          break
-        }
-
-        @count_region(left_at_boundary - left, skipped_polls)
-        @tally.checkpoints += 1
-        @tally.checkpointing += transfer_cycles(saved)
-        left -= transfer_cycles(saved)
-        (restore_cycles, left_at_boundary, skipped_polls) = (transfer_cycles(saved), left, 0)
-        continue
-      }
-      :halt => {
-        @count_region(left_at_boundary - left + 1, skipped_polls)
-        return :halted
-      }
+    op = code.ops[at.position]
+    if op.kind is :halt {
+      @count_region(left_at_boundary - at.left() + 1, at.overhead)
+      return :halted
     }
 
-    left -= 1
+    next = u16(at.position + 1)
+    if not @storage.save(Processor { position: next, registers }, op.extra, at.left()) {
+      @tally.torn_checkpoints += 1
+      return @lose_power(left_at_boundary)
+    }
+
+    @count_region(left_at_boundary - at.left() + op.cycles, at.overhead + op.cycles)
+    @tally.checkpoints += 1
+    at = cursor_after(next, op.cycles, at.left())
   }
-
-  @lose_power(left_at_boundary)
 }
 
-inline fn value_of(operand: Operand, registers: Registers) -> i32 {
-  registers[operand.register] +% operand.constant
+// Where a save or a restore leaves the processor, if it began with `left` cycles. The timer counts
+// either one, so a region that's run again ends at the same poll.
+fn cursor_after(position: u16, transfer_cycles: Int, left: Int) -> Cursor {
+  Cursor { position, deadline: position + left - transfer_cycles, timer_start: left }
 }
 
-fn Machine.count_region(edit self, cycles: Int, skipped_polls: Int) {
-  @tally.useful += cycles - skipped_polls
-  @tally.checkpointing += skipped_polls
+fn Machine.count_region(edit self, cycles: Int, overhead: Int) {
+  @tally.useful += cycles - overhead
+  @tally.checkpointing += overhead
 }
 
 fn Machine.lose_power(edit self, lost_cycles: Int) -> Ending {

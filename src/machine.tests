@@ -1,6 +1,8 @@
 import random
 import ./assembler { assemble }
-import ./isa { Instruction }
+import ./gauge
+import ./isa { Instruction, Operand }
+import ./program { Program }
 import ./samples { random_program }
 
 test "a sum of squares, on steady power" {
@@ -14,7 +16,7 @@ test "a sum of squares, on steady power" {
       halt
     """)
   var machine = Machine(0)
-  expect machine.run_charge(program, 44) == :halted
+  expect machine.run_charge(Code(program), 44) == :halted
   expect machine.memory[65_535] == 385
   expect machine.tally == Tally { useful: 42, restoring: 2 }
 }
@@ -29,11 +31,11 @@ test "an outage keeps memory, and forgets the registers that weren't saved" {
     halt
     """)
   var machine = Machine(0)
-  expect machine.run_charge(program, 6) == :outage  // This tears the checkpoint.
-  expect machine.run_charge(program, 9) == :outage
+  expect machine.run_charge(Code(program), 6) == :outage  // This tears the checkpoint.
+  expect machine.run_charge(Code(program), 9) == :outage
   expect machine.memory[1..3] == [5, 6]
-  expect machine.run_charge(program, 2) == :outage  // This is too short for the restore.
-  expect machine.run_charge(program, 6) == :halted
+  expect machine.run_charge(Code(program), 2) == :outage  // This is too short for the restore.
+  expect machine.run_charge(Code(program), 6) == :halted
   expect machine.memory[1..3] == [5, 0]
   expect machine.tally == Tally {
     useful: 5,
@@ -129,7 +131,7 @@ test "the machine agrees with the plain version, charge by charge" (seed: u64) {
   for _ in 0..30 {
     charge = rng.below(60)
     supplied += charge
-    ending = machine.run_charge(program, charge)
+    ending = machine.run_charge(Code(program), charge)
     expect ending == model.run_charge(code, charge) and machine.tally == model.tally
     for address, word in model.memory { expect machine.memory[address] == word }
     if ending is :halted { break }

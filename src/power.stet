@@ -1,6 +1,7 @@
 // The outage model, and whole runs of a program on it or on steady power.
 import random
 import ./machine { Machine }
+import ./ops { Code }
 import ./program { Program }
 
 pub type Charge = i32 where it >= 1
@@ -37,12 +38,13 @@ pub data Run { machine: Machine, outcome: Outcome }
 // Runs the program until it halts, or has used `max_cycles`.
 pub fn run_steadily(program: Program, seed: u64, max_cycles: Size) -> Run {
   var machine = Machine(seed)
-  ending = machine.run_charge(program, max_cycles)
+  ending = machine.run_charge(Code(program), max_cycles)
   Run { machine, outcome: if ending is :halted { :finished } else { :over_limit } }
 }
 
 // The seed chooses both the readings and the charges.
 pub fn run_with_outages(program: Program, supply: Supply, seed: u64, max_cycles: Size) -> Run {
+  code = Code(program)
   var machine = Machine(seed), rng = random.new(seed), fruitless_charges = 0
   while fruitless_charges <= patience {
     charge = if fruitless_charges == patience {
@@ -53,7 +55,7 @@ pub fn run_with_outages(program: Program, supply: Supply, seed: u64, max_cycles:
 
     before = machine.tally
     allowed = max_cycles - before.cycles()
-    if machine.run_charge(program, min(charge, allowed)) is :halted {
+    if machine.run_charge(code, min(charge, allowed)) is :halted {
       return Run { machine, outcome: :finished }
     }
 

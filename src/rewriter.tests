@@ -1,5 +1,6 @@
 import ./assembler { assemble }
 import ./machine { Machine }
+import ./ops { Code }
 import ./power { Supply, run_steadily, run_with_outages }
 import ./program { Invalid }
 import ./samples { random_program }
@@ -45,7 +46,7 @@ const sums = """
 fn memory_after(program: Program, charges: [Size]) -> List<i32> {
   var machine = Machine(0)
   for charge in charges {
-    if machine.run_charge(program, charge) is :halted { return machine.memory[..2] }
+    if machine.run_charge(Code(program), charge) is :halted { return machine.memory[..2] }
   }
 
   panic("the program didn't finish")
