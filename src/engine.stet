@@ -19,7 +19,10 @@ pub data Cursor {
   // What was left of the charge when the last save or restore began. A poll's timer runs from then.
   timer_start: Int,
 
-  overhead: Int = 0,  // The cycles of the polls that were skipped since the last save.
+  // Since then, the checkpoints that were passed without a copy, and the cycles that went on those
+  // and on skipped polls.
+  checkpoints: Int = 0,
+  overhead: Int = 0,
 }
 
 // This is negative if the processor has run past the end of its charge.
@@ -59,6 +62,7 @@ pub fn run(ops: [Op], start: Cursor, edit r: Registers, edit memory: Memory, see
         :bltu => at.branch(:ltu, op, r)
         :bgeu => at.branch(:geu, op, r)
         :poll => at.poll(op)
+        :early_checkpoint => at.early_checkpoint(op)
         :checkpoint | :halt => fail Stop {}
       }
     }
@@ -109,5 +113,14 @@ inline fn Cursor.branch(edit self, condition: Condition, op: Op, r: Registers) {
 inline fn Cursor.poll(edit self, op: Op) {
   if @timer_start - @left() > op.constant { fail Stop {} }
   @overhead += 1
+  @position += 1
+}
+
+// This leaves the timer alone, since no poll can come before the next checkpoint.
+inline fn Cursor.early_checkpoint(edit self, op: Op) {
+  if @deadline < op.constant { fail Stop {} }
+  @deadline -= op.cycles - 1
+  @overhead += op.cycles
+  @checkpoints += 1
   @position += 1
 }

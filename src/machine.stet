@@ -78,7 +78,7 @@ pub fn Machine.run_charge(edit self, code: Code, charge: Size) -> Ending {
     }
 
     @count_region(left_at_boundary - at.left() + op.cycles, at.overhead + op.cycles)
-    @tally.checkpoints += 1
+    @tally.checkpoints += at.checkpoints + 1
     at = cursor_after(next, op.cycles, at.left())
   }
 }

@@ -32,6 +32,7 @@ pub type Kind =
   | bgeu
   | poll
   | checkpoint
+  | early_checkpoint  // One that's sure to be followed by another within a known time.
   | halt
 
 // The fields that a kind doesn't use are zero.
@@ -47,7 +48,44 @@ pub data Op {
 
 pub type Code { pub readonly ops: List<Op> }
 
-pub fn Code.new(program: Program) -> Code { Code { ops: program.code.map(op_for) } }
+pub fn Code.new(program: Program) -> Code {
+  var ops = program.code.map(op_for)
+  mark_early_checkpoints(program.code, edit ops)
+  Code { ops }
+}
+
+// If a charge is sure to last until the next checkpoint is complete, this one can never be
+// restored, so there's no need to copy its registers. Its constant is the least such deadline.
+fn mark_early_checkpoints(code: [Instruction], edit ops: [Op]) {
+  waits = cycles_until_saved(code)
+  for at, instruction in code {
+    if instruction is :checkpoint(saved) and waits[at + 1] is some(wait) {
+      ops[at].kind = :early_checkpoint
+      ops[at].constant = i32(at + transfer_cycles(saved) + wait)
+    }
+  }
+}
+
+// The most that it can take to run from each instruction to the end of a checkpoint. It's none if a
+// poll or a halt may come first, or if the way there may go back more than once.
+fn cycles_until_saved(code: [Instruction]) -> List<i32?> {
+  var waits = List<i32?>.filled(code.size, none)
+  for _ in 0..2 {
+    for at in reverse 0..code.size { waits[at] = wait_at(code[at], at, waits) }
+  }
+
+  waits
+}
+
+fn wait_at(instruction: Instruction, at: Int, waits: [i32?]) -> i32? {
+  match instruction {
+    :checkpoint(saved) => i32(transfer_cycles(saved))
+    :poll(_, _) | :halt => none
+    :jump(target) => 1 + try waits[target]
+    :branch(_, _, _, target) => 1 + max(try waits[target], try waits[at + 1])
+    :compute(_, _, _, _) | :load(_, _) | :store(_, _) | :sense(_, _) => 1 + try waits[at + 1]
+  }
+}
 
 fn op_for(instruction: Instruction) -> Op {
   match instruction {

@@ -1,0 +1,16 @@
+import ./assembler { assemble }
+
+expect cycles_until_saved(
+  assemble("""
+    top:  add r1, r1, 1
+          beq r1, 5, save
+          add r2, r2, 1
+    save: checkpoint r1
+          jmp top
+    """).code
+) == [6, 5, 4, 3, 7]
+
+test "there's no telling when a checkpoint will come after a loop, a poll or a halt" {
+  way = each("top: bne r1, 0, top", "poll 9", "beq r1, 0, end")
+  expect cycles_until_saved(assemble("{way}\ncheckpoint\nend: halt").code)[0] is none
+}
