@@ -1,9 +1,9 @@
 // The emulator, which runs a program for one charge at a time. Each instruction takes one cycle,
 // apart from a checkpoint. Nothing but memory and checkpoint storage lasts from charge to charge.
 import ./engine { Cursor }
-import ./isa { Memory, memory_words }
+import ./isa { Memory, memory_words, register_count }
 import ./ops { Code }
-import ./storage { Processor, Storage }
+import ./storage { Processor, Registers, Storage }
 
 pub data Tally {
   // Each cycle goes into one of these four.
@@ -24,6 +24,10 @@ pub type Machine {
   pub readonly tally: Tally,
   storage: Storage,
   gauge_seed: u64,
+
+  // Each charge sets these afresh.
+  registers: Registers = [0; register_count],
+  cursor: Cursor = Cursor { position: 0, deadline: 0, timer_start: 0 },
 }
 
 pub fn Machine.new(gauge_seed: u64) -> Machine {
@@ -54,34 +58,60 @@ pub type Ending = halted | outage
 
 // Resumes from the last checkpoint, and runs until the program halts or the charge is spent.
 pub fn Machine.run_charge(edit self, code: Code, charge: Size) -> Ending {
-  restore_cycles = @storage.restore_cycles()
-  @tally.restoring += min(restore_cycles, charge)
-  if charge < restore_cycles { return @lose_power(0) }
+  @power_up(charge)
+  if @run(code) { return :halted }
+  @lose_power()
+  :outage
+}
 
+// Starts a charge, by restoring the last checkpoint.
+pub fn Machine.power_up(edit self, charge: Size) {
   resumed = @storage.restore()
-  var registers = resumed.registers, at = cursor_after(resumed.position, restore_cycles, charge)
+  @registers = resumed.registers
+  @cursor = cursor_after(resumed.position, @storage.restore_cycles(), charge)
+  @tally.restoring += min(@storage.restore_cycles(), charge)
+}
+
+// Makes the present charge longer, so that a run on steady power can be done in parts.
+pub fn Machine.top_up(edit self, cycles: Size) {
+  @cursor.deadline += cycles
+  @cursor.timer_start += cycles
+}
+
+// Goes as far as the charge allows, and returns whether the program halted.
+pub fn Machine.run(edit self, code: Code) -> Bool {
   loop {
-    at = engine.run(code.ops, at, edit registers, edit @memory, @gauge_seed)
-    left_at_boundary = at.timer_start - @storage.restore_cycles()
-    if at.left() <= 0 { return @lose_power(left_at_boundary) }
+    at = engine.run(code.ops, @cursor, edit @registers, edit @memory, @gauge_seed)
+    @cursor = at
+    if at.left() <= 0 { return false }
 
     op = code.ops[at.position]
+    region_cycles = @left_at_boundary() - at.left()
     if op.kind is :halt {
-      @count_region(left_at_boundary - at.left() + 1, at.overhead)
-      return :halted
+      @count_region(region_cycles + 1, at.overhead)
+      return true
     }
 
-    next = u16(at.position + 1)
-    if not @storage.save(Processor { position: next, registers }, op.extra, at.left()) {
-      @tally.torn_checkpoints += 1
-      return @lose_power(left_at_boundary)
+    position = u16(at.position + 1)
+    if not @storage.save(Processor { position, registers: @registers }, op.extra, at.left()) {
+      return false
     }
 
-    @count_region(left_at_boundary - at.left() + op.cycles, at.overhead + op.cycles)
+    @count_region(region_cycles + op.cycles, at.overhead + op.cycles)
     @tally.checkpoints += at.checkpoints + 1
-    at = cursor_after(next, op.cycles, at.left())
+    @cursor = cursor_after(position, op.cycles, at.left())
   }
 }
+
+// Ends a charge that `run` has spent. Only a save can have stopped that with cycles left.
+pub fn Machine.lose_power(edit self) {
+  @tally.repeated += max(@left_at_boundary(), 0)
+  @tally.torn_checkpoints += Int(@cursor.left() > 0)
+  @tally.outages += 1
+}
+
+// What was left of the charge after the last save or restore. It's negative if that was cut short.
+fn Machine.left_at_boundary(self) -> Int { @cursor.timer_start - @storage.restore_cycles() }
 
 // Where a save or a restore leaves the processor, if it began with `left` cycles. The timer counts
 // either one, so a region that's run again ends at the same poll.
@@ -92,10 +122,4 @@ fn cursor_after(position: u16, transfer_cycles: Int, left: Int) -> Cursor {
 fn Machine.count_region(edit self, cycles: Int, overhead: Int) {
   @tally.useful += cycles - overhead
   @tally.checkpointing += overhead
-}
-
-fn Machine.lose_power(edit self, lost_cycles: Int) -> Ending {
-  @tally.repeated += lost_cycles
-  @tally.outages += 1
-  :outage
 }

@@ -7,10 +7,13 @@ import ./budget { TooSmall }
 import ./image
 import ./isa { memory_words }
 import ./listing
-import ./power { Charge, Supply }
+import ./machine { Machine }
+import ./ops { Code }
+import ./power { Charge, OutageRun, Outcome, SteadyRun, Supply }
 import ./program { Invalid, Program }
 import ./report
 import ./rewriter
+import ./trial
 
 // Runs ordinary machine code through constant power failures.
 type Command =
@@ -93,16 +96,18 @@ fn prepare(original: Program, options: RunOptions) -> Program {
 }
 
 fn run_file(file: cli.File, options: RunOptions) {
-  original = read_image(file)
-  prepared = prepare(original, options)
+  program = read_image(file)
+  (prepared, original) = (Code(prepare(program, options)), Code(program))
   max_cycles = options.max_cycles else no_cycle_limit
-  run = power.run_with_outages(prepared, options.charge, options.seed, max_cycles)
+  var run = OutageRun(options.charge, options.seed, max_cycles)
+  var steady = SteadyRun(options.seed, max_cycles)
+  trial.run_together(edit run, prepared, edit steady, original, trial.cycles_per_round)
   print(report.of_run(run.machine.tally))
-  check_finished(run)
+  check_finished(run.outcome, run.machine)
   print(report.of_memory(run.machine.memory[..options.show]))
 
-  steady = power.run_steadily(original, options.seed, max_cycles)
-  check_finished(steady)
+  steady.run_until(original, max_cycles)
+  check_finished(steady.outcome, steady.machine)
   if run.machine.first_difference(steady.machine) is some(address) {
     fail Failure {
       exit_code: wrong_memory_code,
@@ -114,17 +119,17 @@ fn run_file(file: cli.File, options: RunOptions) {
   print("final memory matches an uninterrupted run\n")
 }
 
-fn check_finished(run: power.Run) {
-  match run.outcome {
+fn check_finished(outcome: Outcome?, machine: Machine) {
+  match outcome else panic("the run isn't over") {
     :finished => {}
     :stuck => fail Failure {
       exit_code: no_progress_code,
       message: "charges are too short for progress: the longest can't get from instruction "
-        + "{run.machine.resume_position()} to the end of a checkpoint",
+        + "{machine.resume_position()} to the end of a checkpoint",
     }
     :over_limit => fail Failure {
       exit_code: over_limit_code,
-      message: "the program hadn't halted after {run.machine.tally.cycles()} cycles",
+      message: "the program hadn't halted after {machine.tally.cycles()} cycles",
     }
   }
 }

@@ -1,8 +1,7 @@
 // The outage model, and whole runs of a program on it or on steady power.
-import random
+import random { Rng }
 import ./machine { Machine }
 import ./ops { Code }
-import ./program { Program }
 
 pub type Charge = i32 where it >= 1
 
@@ -33,36 +32,76 @@ pub type Outcome =
   | stuck  // A full charge can't get from the last checkpoint to the next.
   | over_limit
 
-pub data Run { machine: Machine, outcome: Outcome }
+// A run can be done a part at a time. It has no outcome until it's over.
+pub type SteadyRun {
+  pub readonly machine: Machine,
+  pub readonly outcome: Outcome? = none,
+  supplied: Size,
+  max_cycles: Size,
+}
 
-// Runs the program until it halts, or has used `max_cycles`.
-pub fn run_steadily(program: Program, seed: u64, max_cycles: Size) -> Run {
-  var machine = Machine(seed)
-  ending = machine.run_charge(Code(program), max_cycles)
-  Run { machine, outcome: if ending is :halted { :finished } else { :over_limit } }
+// So that the first part has time for the first boot.
+const first_supply = 2
+
+pub fn SteadyRun.new(seed: u64, max_cycles: Size) -> SteadyRun {
+  var run = SteadyRun {
+    machine: Machine(seed),
+    supplied: min(first_supply, max_cycles),
+    max_cycles,
+  }
+
+  run.machine.power_up(run.supplied)
+  run
+}
+
+// Goes on until the run is over, or has had this many cycles in all.
+pub fn SteadyRun.run_until(edit self, code: Code, cycles: Int) {
+  if @outcome is not none { return }
+  total = cycles.clamp(@supplied, @max_cycles)
+  @machine.top_up(total - @supplied)
+  @supplied = total
+  if @machine.run(code) {
+    @outcome = :finished
+  } else if total == @max_cycles {
+    @machine.lose_power()
+    @outcome = :over_limit
+  }
+}
+
+pub type OutageRun {
+  pub readonly machine: Machine,
+  pub readonly outcome: Outcome? = none,
+  supply: Supply,
+  rng: Rng,
+  fruitless_charges: Int = 0,
+  supplied: Size = 0,
+  max_cycles: Size,
 }
 
 // The seed chooses both the readings and the charges.
-pub fn run_with_outages(program: Program, supply: Supply, seed: u64, max_cycles: Size) -> Run {
-  code = Code(program)
-  var machine = Machine(seed), rng = random.new(seed), fruitless_charges = 0
-  while fruitless_charges <= patience {
-    charge = if fruitless_charges == patience {
-      Int(supply.max_charge)
-    } else {
-      rng.between(supply.min_charge, supply.max_charge)
-    }
+pub fn OutageRun.new(supply: Supply, seed: u64, max_cycles: Size) -> OutageRun {
+  OutageRun { machine: Machine(seed), supply, rng: random.new(seed), max_cycles }
+}
 
-    before = machine.tally
-    allowed = max_cycles - before.cycles()
-    if machine.run_charge(code, min(charge, allowed)) is :halted {
-      return Run { machine, outcome: :finished }
-    }
+// Runs whole charges until the run is over, or has had at least this many cycles in all.
+pub fn OutageRun.run_until(edit self, code: Code, cycles: Int) {
+  while @outcome is none and @supplied < cycles { @outcome = @run_charge(code) }
+}
 
-    if allowed <= charge { return Run { machine, outcome: :over_limit } }
-    made_progress = machine.tally.checkpoints > before.checkpoints
-    fruitless_charges = if made_progress { 0 } else { fruitless_charges + 1 }
+fn OutageRun.run_charge(edit self, code: Code) -> Outcome? {
+  drawn = if @fruitless_charges == patience {
+    Int(@supply.max_charge)
+  } else {
+    @rng.between(@supply.min_charge, @supply.max_charge)
   }
 
-  Run { machine, outcome: :stuck }
+  charge = min(drawn, @max_cycles - @supplied)
+  @supplied += charge
+  checkpoints_before = @machine.tally.checkpoints
+  if @machine.run_charge(code, charge) is :halted { return :finished }
+  if @supplied == @max_cycles { return :over_limit }
+
+  made_progress = @machine.tally.checkpoints > checkpoints_before
+  @fruitless_charges = if made_progress { 0 } else { @fruitless_charges + 1 }
+  if @fruitless_charges > patience { :stuck } else { none }
 }

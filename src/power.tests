@@ -1,4 +1,8 @@
 import ./assembler { assemble }
+import ./program { Program }
+import ./rewriter
+import ./runs { run_steadily, run_with_outages }
+import ./samples { random_program }
 
 const plenty = 1_000_000
 
@@ -30,4 +34,19 @@ test "an endless program is stopped at the limit" {
 test "a program may use all of the limit" {
   expect run_steadily(long_region(), 0, 102).outcome == :finished
   expect run_steadily(long_region(), 0, 101).outcome == :over_limit
+}
+
+test "a steady run comes out the same in parts" (seed: u64, part: u8, limit: u16) {
+  program = rewriter.rewrite(random_program(seed), 35)
+  max_cycles = each(Int(limit) % 300, plenty)
+  whole = run_steadily(program, seed, max_cycles)
+  code = Code(program)
+  var run = SteadyRun(seed, max_cycles), cycles = 0
+  while run.outcome is none {
+    run.run_until(code, cycles)
+    cycles += 1 + part % 20
+  }
+
+  expect run.outcome == whole.outcome and run.machine.tally == whole.machine.tally
+  expect run.machine.first_difference(whole.machine) is none
 }

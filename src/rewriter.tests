@@ -1,8 +1,9 @@
 import ./assembler { assemble }
 import ./machine { Machine }
 import ./ops { Code }
-import ./power { Supply, run_steadily, run_with_outages }
+import ./power { Supply }
 import ./program { Invalid }
+import ./runs { run_steadily, run_with_outages }
 import ./samples { random_program }
 
 const plenty = 10_000_000

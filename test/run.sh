@@ -24,6 +24,12 @@ expect_exit 0 "$PROGRAM" asm loop.s -o loop.bin
 expect_exit 0 "$PROGRAM" asm listed.s -o listed.bin
 cmp loop.bin listed.bin
 
+# This gets stuck after many rounds, and its steady run would never end.
+printf 'top: checkpoint r1\nadd r1, r1, 1\nblt r1, 9000000, top\nspin: jmp spin\n' > spin.s
+expect_exit 0 "$PROGRAM" asm spin.s -o spin.bin
+expect_exit 3 timeout 20 "$PROGRAM" run spin.bin --as-is
+expect_text err 'from instruction 1 '
+
 expect_exit 2 "$PROGRAM" list missing
 expect_text err 'no such file or folder'
 
