@@ -3,7 +3,8 @@
 //
 // It doesn't count each cycle, or test the power at each one. Registers are lost in an outage, so
 // it does no harm to compute a little past the end of a charge, as long as nothing is stored.
-import ./gauge
+import hint
+import ./gauge { Gauge }
 import ./isa { Condition, Memory, Operation, address_of }
 import ./ops { Op }
 import ./storage { Registers }
@@ -31,7 +32,14 @@ pub inline fn Cursor.left(self) -> Int { @deadline - @position }
 // The op at the cursor can't be run here, or the charge is spent.
 type Stop {}
 
-pub fn run(ops: [Op], start: Cursor, edit r: Registers, edit memory: Memory, seed: u64) -> Cursor {
+pub fn run(
+  ops: [Op],
+  start: Cursor,
+  edit r: Registers,
+  edit memory: Memory,
+  edit gauge: Gauge,
+) -> Cursor {
+  hint.no_inline()
   var at = start
   {
     loop {
@@ -53,7 +61,7 @@ pub fn run(ops: [Op], start: Cursor, edit r: Registers, edit memory: Memory, see
         :shr_constant => at.compute_constant(:shr, op, edit r)
         :load => at.load(op, edit r, memory)
         :store => at.store(op, r, edit memory)
-        :sense => at.sense(op, edit r, seed)
+        :sense => at.sense(op, edit r, edit gauge)
         :jump => at.jump(op)
         :beq => at.branch(:eq, op, r)
         :bne => at.branch(:ne, op, r)
@@ -94,8 +102,8 @@ inline fn Cursor.store(edit self, op: Op, r: Registers, edit memory: Memory) {
   @position += 1
 }
 
-inline fn Cursor.sense(edit self, op: Op, edit r: Registers, seed: u64) {
-  r[op.to] = gauge.reading(seed, u32.wrap(operand_of(op, r)))
+inline fn Cursor.sense(edit self, op: Op, edit r: Registers, edit gauge: Gauge) {
+  r[op.to] = gauge.read(u32.wrap(operand_of(op, r)))
   @position += 1
 }
 

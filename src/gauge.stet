@@ -1,5 +1,7 @@
 // Made-up readings from a 12-bit strain gauge: the deck's sway, passing vehicles, and noise.
+import hint
 import splitmix
+import ./isa { Row, lane_count }
 
 pub const max_reading = 4095
 
@@ -29,4 +31,79 @@ inline fn triangle(number: u32, period: Int) -> Int {
 
 fn random_byte(seed: u64, number: u32) -> Int {
   Int(splitmix.mix(seed +% u64(number) *% splitmix.increment) >> 56)
+}
+
+// The readings from number `first` on. Those in one crossing share a vehicle, which saves a hash.
+pub inline fn row_from(seed: u64, first: u32) -> Row {
+  var row: Row = [0; lane_count]
+  phase = i32(first % crossing_period)
+  if phase > crossing_period - lane_count {
+    hint.cold_path()
+    return row_across_crossings(seed, first)
+  }
+
+  weight = i32(max(random_byte(~seed, first / crossing_period) - 128, 0))
+  start = seed +% u64(first) *% splitmix.increment
+  for k in 0..lane_count {
+    row[k] = i32(splitmix.mix(start +% lane_increments[k]) >> 59)
+  }
+
+  for k in 0..lane_count {
+    (in_crossing, in_sway) = (phase + i32(k), (phase + i32(k)) & (sway_period - 1))
+    sway = 6 * min(in_sway, sway_period - in_sway) - 192
+    vehicle = (weight * min(in_crossing, crossing_period - in_crossing)) >> 6
+    row[k] += at_rest + sway + vehicle - 16
+  }
+
+  row
+}
+
+const lane_increments = increments_by_lane()
+
+fn increments_by_lane() -> [u64; lane_count] {
+  var increments = [u64(0); lane_count]
+  for k in 0..lane_count { increments[k] = u64(k) *% splitmix.increment }
+  increments
+}
+
+fn row_across_crossings(seed: u64, first: u32) -> Row {
+  hint.no_inline()
+  var row: Row = [0; lane_count]
+  for k in 0..lane_count { row[k] = reading(seed, first +% u32(k)) }
+  row
+}
+
+const log_size = 1024
+
+// The log is moved only after this many readings that weren't in it, so a program that jumps about
+// doesn't pay for a whole log each time.
+const misses_per_move = 32
+
+// Most programs take their readings in order, so a stretch of them is worked out at once.
+pub type Gauge { pub readonly seed: u64, first: u32, log: [i32; log_size], misses: Int }
+
+pub fn Gauge.new(seed: u64) -> Gauge {
+  var gauge = Gauge { seed, first: 0, log: [0; log_size], misses: 0 }
+  gauge.move_log(0)
+  gauge
+}
+
+pub inline fn Gauge.read(edit self, number: u32) -> i32 {
+  offset = number -% @first
+  if offset < log_size { @log[offset] } else { @read_outside_log(number) }
+}
+
+fn Gauge.read_outside_log(edit self, number: u32) -> i32 {
+  hint.no_inline()
+  @misses += 1
+  if @misses == misses_per_move { @move_log(number) }
+  reading(@seed, number)
+}
+
+simd fn Gauge.move_log(edit self, number: u32) {
+  (@first, @misses) = (number - number % lane_count, 0)
+  for at in 0..log_size by lane_count {
+    row = row_from(@seed, @first +% u32(at))
+    for k in 0..lane_count { @log[at + k] = row[k] }
+  }
 }

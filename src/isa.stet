@@ -7,6 +7,10 @@ pub const memory_words = 1 << 16
 
 pub type Memory = [i32; memory_words]
 
+// As many words as the emulator can work on at once.
+pub const lane_count = 16
+pub type Row = [i32; lane_count]
+
 // r0 always reads as zero, so it can't be a destination.
 pub type Register = u8 where it < register_count
 pub type Destination = u8 where 1 <= it < register_count

@@ -1,6 +1,7 @@
 // The emulator, which runs a program for one charge at a time. Each instruction takes one cycle,
 // apart from a checkpoint. Nothing but memory and checkpoint storage lasts from charge to charge.
 import ./engine { Cursor }
+import ./gauge { Gauge }
 import ./isa { Memory, memory_words, register_count }
 import ./ops { Code }
 import ./storage { Processor, Registers, Storage }
@@ -23,7 +24,7 @@ pub type Machine {
   pub readonly memory: Box<Memory>,
   pub readonly tally: Tally,
   storage: Storage,
-  gauge_seed: u64,
+  gauge: Gauge,
 
   // Each charge sets these afresh.
   registers: Registers = [0; register_count],
@@ -35,7 +36,7 @@ pub fn Machine.new(gauge_seed: u64) -> Machine {
     memory: Box.of([i32(0); memory_words]),
     tally: Tally {},
     storage: Storage(),
-    gauge_seed,
+    gauge: Gauge(gauge_seed),
   }
 }
 
@@ -81,7 +82,7 @@ pub fn Machine.top_up(edit self, cycles: Size) {
 // Goes as far as the charge allows, and returns whether the program halted.
 pub fn Machine.run(edit self, code: Code) -> Bool {
   loop {
-    at = engine.run(code.ops, @cursor, edit @registers, edit @memory, @gauge_seed)
+    at = engine.run(code.ops, @cursor, edit @registers, edit @memory, edit @gauge)
     @cursor = at
     if at.left() <= 0 { return false }
 

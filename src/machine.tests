@@ -1,6 +1,5 @@
 import random
 import ./assembler { assemble }
-import ./gauge
 import ./isa { Instruction, Operand }
 import ./program { Program }
 import ./samples { random_program }
