@@ -6,8 +6,9 @@
 import hint
 import ./gauge { Gauge }
 import ./isa { Condition, Memory, Operation, address_of }
-import ./ops { Op }
+import ./ops { Code, Op }
 import ./storage { Registers }
+import ./sweep { Rows }
 
 // Where the processor is in its program, and in its charge.
 pub data Cursor {
@@ -29,17 +30,21 @@ pub data Cursor {
 // This is negative if the processor has run past the end of its charge.
 pub inline fn Cursor.left(self) -> Int { @deadline - @position }
 
+pub inline fn Cursor.timer(self) -> Int { @timer_start - @left() }
+
 // The op at the cursor can't be run here, or the charge is spent.
 type Stop {}
 
-pub fn run(
-  ops: [Op],
+pub simd fn run(
+  code: Code,
   start: Cursor,
   edit r: Registers,
   edit memory: Memory,
   edit gauge: Gauge,
+  edit rows: Rows,
 ) -> Cursor {
   hint.no_inline()
+  ops = code.ops[..]
   var at = start
   {
     loop {
@@ -71,6 +76,11 @@ pub fn run(
         :bgeu => at.branch(:geu, op, r)
         :poll => at.poll(op)
         :early_checkpoint => at.early_checkpoint(op)
+        :sweep => {
+          plan = code.plans[op.constant]
+          if at.left() <= plan.store_offset { fail Stop {} }
+          sweep.run(plan, edit at, edit r, edit memory, edit rows, gauge.seed)
+        }
         :checkpoint | :halt => fail Stop {}
       }
     }
@@ -119,7 +129,7 @@ inline fn Cursor.branch(edit self, condition: Condition, op: Op, r: Registers) {
 }
 
 inline fn Cursor.poll(edit self, op: Op) {
-  if @timer_start - @left() > op.constant { fail Stop {} }
+  if @timer() > op.constant { fail Stop {} }
   @overhead += 1
   @position += 1
 }

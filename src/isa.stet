@@ -102,3 +102,14 @@ pub fn Instruction.falls_through(self) -> Bool { self is not :halt | :jump(_) }
 
 // Whether the instruction may take a checkpoint.
 pub fn Instruction.can_save(self) -> Bool { self is :checkpoint(_) | :poll(_, _) }
+
+// If all that the instruction does is set a register to an operand, returns that operand.
+pub fn Instruction.as_move(self) -> Operand? {
+  :compute(operation, _, source, operand) = self else return none
+  match (operation, source, operand.register) {
+    (:add, 0, _) => operand
+    (:add, _, 0) => Operand { register: source, constant: operand.constant }
+    (:sub, _, 0) => Operand { register: source, constant: 0 -% operand.constant }
+    else => none
+  }
+}

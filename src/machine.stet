@@ -2,9 +2,10 @@
 // apart from a checkpoint. Nothing but memory and checkpoint storage lasts from charge to charge.
 import ./engine { Cursor }
 import ./gauge { Gauge }
-import ./isa { Memory, memory_words, register_count }
+import ./isa { Memory, lane_count, memory_words, register_count }
 import ./ops { Code }
 import ./storage { Processor, Registers, Storage }
+import ./sweep { Rows }
 
 pub data Tally {
   // Each cycle goes into one of these four.
@@ -25,6 +26,7 @@ pub type Machine {
   pub readonly tally: Tally,
   storage: Storage,
   gauge: Gauge,
+  rows: Box<Rows>,
 
   // Each charge sets these afresh.
   registers: Registers = [0; register_count],
@@ -37,6 +39,7 @@ pub fn Machine.new(gauge_seed: u64) -> Machine {
     tally: Tally {},
     storage: Storage(),
     gauge: Gauge(gauge_seed),
+    rows: Box.of([[i32(0); lane_count]; register_count]),
   }
 }
 
@@ -61,7 +64,7 @@ pub type Ending = halted | outage
 pub fn Machine.run_charge(edit self, code: Code, charge: Size) -> Ending {
   @power_up(charge)
   if @run(code) { return :halted }
-  @lose_power()
+  @lose_power(code)
   :outage
 }
 
@@ -82,11 +85,11 @@ pub fn Machine.top_up(edit self, cycles: Size) {
 // Goes as far as the charge allows, and returns whether the program halted.
 pub fn Machine.run(edit self, code: Code) -> Bool {
   loop {
-    at = engine.run(code.ops, @cursor, edit @registers, edit @memory, edit @gauge)
+    at = engine.run(code, @cursor, edit @registers, edit @memory, edit @gauge, edit @rows)
     @cursor = at
-    if at.left() <= 0 { return false }
-
     op = code.ops[at.position]
+    if at.left() <= 0 or op.kind is :sweep { return false }
+
     region_cycles = @left_at_boundary() - at.left()
     if op.kind is :halt {
       @count_region(region_cycles + 1, at.overhead)
@@ -104,10 +107,11 @@ pub fn Machine.run(edit self, code: Code) -> Bool {
   }
 }
 
-// Ends a charge that `run` has spent. Only a save can have stopped that with cycles left.
-pub fn Machine.lose_power(edit self) {
+// Ends a charge that `run` has spent.
+pub fn Machine.lose_power(edit self, code: Code) {
+  was_saving = @cursor.left() > 0 and code.ops[@cursor.position].kind is not :sweep
   @tally.repeated += max(@left_at_boundary(), 0)
-  @tally.torn_checkpoints += Int(@cursor.left() > 0)
+  @tally.torn_checkpoints += Int(was_saving)
   @tally.outages += 1
 }
 

@@ -2,7 +2,7 @@ import random
 import ./assembler { assemble }
 import ./isa { Instruction, Operand }
 import ./program { Program }
-import ./samples { random_program }
+import ./samples { random_loops, random_program }
 
 test "a sum of squares, on steady power" {
   program = assemble("""
@@ -125,13 +125,25 @@ test "the machine agrees with the plain version, charge by charge" (seed: u64) {
     if rng.chance(0.1) { code[at] = :poll(saved, i32(rng.below(30))) }
   }
 
-  program = Program(code)
+  expect_agreement(Program(code), List.filled_by(30, _ => rng.below(60)))
+}
+
+test "so it does on loops whose passes are run side by side" (seed: u64) {
+  var rng = random.new(seed)
+  longest = each(120, 1200)
+  expect_agreement(
+    random_loops(seed),
+    [500] + List.filled_by(6000 / longest, _ => rng.below(longest)),
+  )
+}
+
+fn expect_agreement(program: Program, charges: [Int]) {
+  code = Code(program)
   var machine = Machine(1), model = Model {}, supplied = 0
-  for _ in 0..30 {
-    charge = rng.below(60)
+  for charge in charges {
     supplied += charge
-    ending = machine.run_charge(Code(program), charge)
-    expect ending == model.run_charge(code, charge) and machine.tally == model.tally
+    ending = machine.run_charge(code, charge)
+    expect ending == model.run_charge(program.code, charge) and machine.tally == model.tally
     for address, word in model.memory { expect machine.memory[address] == word }
     if ending is :halted { break }
     expect machine.tally.cycles() == supplied

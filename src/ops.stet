@@ -1,6 +1,7 @@
 // A program in the form that the emulator runs fastest. There's an op for each instruction, at the
 // same position, and its kind alone says what to do.
 import ./isa { Condition, Instruction, Operand, Operation, Register }
+import ./plan { Plan }
 import ./program { Program }
 import ./storage { transfer_cycles }
 
@@ -34,6 +35,8 @@ pub type Kind =
   | checkpoint
   | early_checkpoint  // One that's sure to be followed by another within a known time.
   | halt
+  // Stands for the first instruction of a loop that has a plan, whose number is its constant.
+  | sweep
 
 // The fields that a kind doesn't use are zero.
 pub data Op {
@@ -46,12 +49,24 @@ pub data Op {
   cycles: u8 = 0,      // What that save takes.
 }
 
-pub type Code { pub readonly ops: List<Op> }
+pub type Code { pub readonly ops: List<Op>, pub readonly plans: List<Plan> }
 
 pub fn Code.new(program: Program) -> Code {
   var ops = program.code.map(op_for)
   mark_early_checkpoints(program.code, edit ops)
-  Code { ops }
+  plans = plan_loops(program.code, edit ops)
+  Code { ops, plans }
+}
+
+fn plan_loops(code: [Instruction], edit ops: [Op]) -> List<Plan> {
+  var plans = List<Plan>()
+  for last in 0..code.size {
+    (first, found) = plan.for_loop(code, last) else continue
+    ops[first] = Op { kind: :sweep, constant: i32(plans.size) }
+    plans.push(found)
+  }
+
+  plans
 }
 
 // If a charge is sure to last until the next checkpoint is complete, this one can never be
@@ -89,6 +104,12 @@ fn wait_at(instruction: Instruction, at: Int, waits: [i32?]) -> i32? {
 
 fn op_for(instruction: Instruction) -> Op {
   match instruction {
+    :compute(_, to, _, _) if instruction.as_move() is some(from) => Op {
+      kind: :add_constant,
+      to,
+      source: from.register,
+      constant: from.constant,
+    }
     :compute(operation, to, source, operand) => Op { ..computation(operation, source, operand), to }
     :load(to, operand) => Op { ..with_operand(:load, operand), to }
     :store(source, operand) => Op { ..with_operand(:store, operand), source }
@@ -116,12 +137,9 @@ fn with_operand(kind: Kind, operand: Operand) -> Op {
 
 fn computation(operation: Operation, source: Register, operand: Operand) -> Op {
   Operand { register, constant } = operand
-  match (operation, source, register) {
-    (:add, _, 0) => Op { kind: :add_constant, source, constant }
-    (:add, 0, _) => Op { kind: :add_constant, source: register, constant }
-    (:sub, _, 0) => Op { kind: :add_constant, source, constant: 0 -% constant }
-    (:bit_and, _, 0) => Op { kind: :and_constant, source, constant }
-    (:shr, _, 0) => Op { kind: :shr_constant, source, constant }
+  match (operation, register) {
+    (:bit_and, 0) => Op { kind: :and_constant, source, constant }
+    (:shr, 0) => Op { kind: :shr_constant, source, constant }
     else => Op { ..with_operand(computation_kind(operation), operand), source }
   }
 }

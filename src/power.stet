@@ -63,7 +63,7 @@ pub fn SteadyRun.run_until(edit self, code: Code, cycles: Int) {
   if @machine.run(code) {
     @outcome = :finished
   } else if total == @max_cycles {
-    @machine.lose_power()
+    @machine.lose_power(code)
     @outcome = :over_limit
   }
 }

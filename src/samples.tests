@@ -1,4 +1,4 @@
-// Random programs for tests. They all halt, and use few addresses, so that accesses often collide.
+// Random programs for tests. They use few addresses, so that accesses often collide.
 import random { Rng }
 import ./assembler { assemble }
 import ./isa { Condition, Operation }
@@ -15,6 +15,7 @@ const constants = [0, 0, 1, 1, 2, 3, 4, 5, 7, 8, -1, -2, 31, 65_535, 65_537, 0x7
 
 type Writer { rng: Rng, text: Text = "", label_count: Int = 0 }
 
+// It always halts.
 pub fn random_program(seed: u64) -> Program {
   var writer = Writer { rng: random.new(seed) }
   for _ in 0..3 { writer.block(0) }
@@ -91,4 +92,53 @@ fn Writer.counted_loop(edit self, depth: Int) {
   @line(opening)
   @block(depth + 1)
   @line("{closing}\n{end}:")
+}
+
+// Straight loops on a counter, in the shapes that can be swept and those that just can't. They
+// may not halt. r1 and r2 count, r3 and r4 are scratch, r5 and r6 gather results, and r7 is fixed.
+pub fn random_loops(seed: u64) -> Program {
+  var writer = Writer { rng: random.new(seed) }
+  writer.line("fill: sense r3, r1\nstore r3, [r1 - 40]\nadd r1, r1, 1\nblt r1, 80, fill")
+  for number in 0..4 {
+    writer.line("checkpoint r1, r2, r3, r4, r5, r6")
+    writer.straight_loop()
+    for r in 1..=7 { writer.line("store r{r}, [{200 + 8 * number + r}]") }
+  }
+
+  assemble("{writer.text}halt")
+}
+
+fn Writer.straight_loop(edit self) {
+  (top, stride) = (@label(), @pick([1, 1, 1, 1, -1, 2, -3]))
+  start = @pick([0, 0, 50, -9, 1010, 0x7fff_ffe0])
+  limit = i32.wrap(start + stride * @rng.below(40) + @rng.below(2))
+  @line("mov r1, {start}\nmov r7, {limit}\n{top}:")
+  if @rng.chance(0.7) { @line("poll {@rng.below(200)}, r1, r2, r4, r5, r6, r7") }
+
+  var lines: List<Text> = ["add r1, r1, {stride}"]
+  if @rng.chance(0.5) { lines.push("sub r2, r2, {@pick([-1, 5])}") }
+  for _ in 0..@rng.below(4) { lines.push(@loop_line()) }
+  @rng.shuffle(edit lines)
+  @line("{@pick(["load r3, [{@index()}]", "sense r3, {@index()}"])}\n{lines.join("\n")}")
+
+  // Most of these let the loop go on until its counter gets to the limit.
+  (forward, backward) = (@pick(["blt", "bltu", "bne"]), @pick(["bge", "bgeu", "bne"]))
+  (left, right) = @pick([("r1", "r7"), ("r1", "{limit}"), ("r7", "r1"), ("r7", "r1 + 2")])
+  is_forward = ((stride > 0) == (left == "r1")) != @rng.chance(0.1)
+  @line("{if is_forward { forward } else { backward }} {left}, {right}, {top}")
+}
+
+fn Writer.index(edit self) -> Text {
+  "r{@pick([1, 1, 1, 1, 1, 2, 7, 0, 4])} + {@pick([0, 0, 1, -1, 15, -15, 16, -16, 65_536])}"
+}
+
+fn Writer.loop_line(edit self) -> Text {
+  (value, result) = ("r{@pick([3, 3, 3, 1, 2, 7, 4, 5])}", "r{@pick([5, 6])}")
+  match @rng.below(10) {
+    0 => "load r4, [{@index()}]"
+    1 | 2 | 3 => "store {value}, [{@index()}]"
+    4 => "{@pick(["add", "sub"])} {result}, {result}, {value} + {@pick(constants)}"
+    5 => "{@pick(["add", "sub"])} {result}, {value}, {result} + {@pick(constants)}"
+    else => "{@pick(Operation.all).mnemonic()} r{@pick([3, 4])}, {value}, {@index()}"
+  }
 }

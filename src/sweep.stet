@@ -1,0 +1,188 @@
+// Runs a planned loop's passes side by side, a batch of up to sixteen at a time.
+import hint
+import ./engine { Cursor }
+import ./gauge
+import ./isa { Memory, Operand, Operation, Register, Row }
+import ./isa { address_of, lane_count, memory_words, register_count }
+import ./plan { Plan, Step, Test }
+import ./storage { Registers }
+
+// Scratch space. r0's row stays zero.
+pub type Rows = [Row; register_count]
+
+// How many lanes of a batch are in use. The others are computed too, but never stored.
+type Lanes = Int where 1 <= it <= lane_count
+
+// Runs passes from the loop's first instruction, for as long as it's sure that the loop goes on,
+// its poll is skipped and there's power for its store. It stops just before the last pass's branch.
+pub simd fn run(
+  plan: Plan,
+  edit at: Cursor,
+  edit r: Registers,
+  edit memory: Memory,
+  edit rows: Rows,
+  seed: u64,
+) {
+  require at.left() > plan.store_offset
+
+  // Another pass may start if those before it have taken no more than this.
+  var room = at.left() - plan.store_offset - 1, poll_cycles = 0
+  if plan.poll_limit is some(limit) {
+    room = min(room, max(limit + 1 - at.timer(), 0))
+    poll_cycles = 1
+  }
+
+  pass_cycles = plan.size + poll_cycles
+  sure_passes = fewest_passes(plan.test, r)
+  var passes = 0, cycles = 0
+  while passes < sure_passes and cycles <= room {
+    var lanes = Lanes(min(sure_passes - passes, lane_count))
+    if (lanes - 1) * pass_cycles > room - cycles { lanes = (room - cycles) / pass_cycles + 1 }
+    for step in plan.steps { run_step(step, lanes, edit r, edit memory, edit rows, seed) }
+    count(plan.test.counter.register, plan.test.stride, lanes, edit r)
+    passes += lanes
+    cycles += lanes * pass_cycles
+  }
+
+  left = at.left() - (cycles - poll_cycles - 1)
+  at.position += plan.size - 1
+  at.deadline = at.position + left
+  at.overhead += (passes - 1) * poll_cycles
+}
+
+// How many passes there will be at least, including this one.
+inline fn fewest_passes(test: Test, r: Registers) -> Int {
+  Test { stride, order, .. } = test
+  (counter, limit) = (value_of(test.counter, r) ^ order.flip, value_of(test.limit, r) ^ order.flip)
+  gap = max(Int(limit) - counter + Int(order.or_equal), 0)
+  1 + if stride is 1 | -1 { gap } else { gap.ceil_div(Int(stride).abs()) }
+}
+
+inline fn value_of(operand: Operand, r: Registers) -> i32 {
+  r[operand.register] +% operand.constant
+}
+
+inline fn count(counter: Register, stride: i32, lanes: Lanes, edit r: Registers) {
+  r[counter] = r[counter] +% stride *% i32(lanes)
+}
+
+inline fn run_step(
+  step: Step,
+  lanes: Lanes,
+  edit r: Registers,
+  edit memory: Memory,
+  edit rows: Rows,
+  seed: u64,
+) {
+  match step {
+    :spread(start, stride) => rows[start.register] = counting(value_of(start, r), stride)
+    :compute(operation, to, source, operand) =>
+      set(to, apply(operation, rows[source], row_of(operand, rows)), lanes, edit r, edit rows)
+    :load_run(to, start) => set(to, load_run(memory, value_of(start, r)), lanes, edit r, edit rows)
+    :store_run(source, start) => store_run(edit memory, value_of(start, r), rows[source], lanes)
+    :sense_run(to, start) =>
+      set(to, gauge.row_from(seed, u32.wrap(value_of(start, r))), lanes, edit r, edit rows)
+    :load_each(to, address) =>
+      set(to, load_each(memory, row_of(address, rows)), lanes, edit r, edit rows)
+    :store_each(source, address) =>
+      store_each(edit memory, row_of(address, rows), rows[source], lanes)
+    :sense_each(to, number) =>
+      set(to, sense_each(seed, row_of(number, rows)), lanes, edit r, edit rows)
+    :sum(to, term, sign) => r[to] = r[to] +% sign *% sum(row_of(term, rows), lanes)
+    :count(counter, stride) => count(counter, stride, lanes, edit r)
+  }
+}
+
+// The register itself gets the last pass's value.
+inline fn set(to: Register, row: Row, lanes: Lanes, edit r: Registers, edit rows: Rows) {
+  rows[to] = row
+  r[to] = rows[to][lanes - 1]
+}
+
+inline fn row_of(operand: Operand, rows: Rows) -> Row {
+  var row = rows[operand.register]
+  for k in 0..lane_count { row[k] = row[k] +% operand.constant }
+  row
+}
+
+inline fn counting(start: i32, stride: i32) -> Row {
+  var row: Row = [0; lane_count]
+  for k in 0..lane_count { row[k] = start +% i32(k) *% stride }
+  row
+}
+
+// Naming the operation in each arm gives each a vector loop of its own.
+inline fn apply(operation: Operation, x: Row, y: Row) -> Row {
+  match operation {
+    :add => apply_to_each(:add, x, y)
+    :sub => apply_to_each(:sub, x, y)
+    :mul => apply_to_each(:mul, x, y)
+    :div | :rem => divide_each(operation, x, y)
+    :bit_and => apply_to_each(:bit_and, x, y)
+    :bit_or => apply_to_each(:bit_or, x, y)
+    :bit_xor => apply_to_each(:bit_xor, x, y)
+    :shl => apply_to_each(:shl, x, y)
+    :shr => apply_to_each(:shr, x, y)
+    :sar => apply_to_each(:sar, x, y)
+  }
+}
+
+inline fn apply_to_each(operation: Operation, x: Row, y: Row) -> Row {
+  var row: Row = [0; lane_count]
+  for k in 0..lane_count { row[k] = operation.apply(x[k], y[k]) }
+  row
+}
+
+// No processor has vectors for this, and inline it would crowd out the rest.
+fn divide_each(operation: Operation, x: Row, y: Row) -> Row {
+  hint.no_inline()
+  apply_to_each(operation, x, y)
+}
+
+inline fn sum(terms: Row, lanes: Lanes) -> i32 {
+  var total: i32 = 0
+  for k in 0..lane_count {
+    total = total +% if i32(k) < i32(lanes) { terms[k] } else { 0 }
+  }
+
+  total
+}
+
+inline fn load_run(memory: Memory, start: i32) -> Row {
+  first = Int(address_of(start))
+  if first > memory_words - lane_count { return load_each(memory, counting(start, 1)) }
+  var row: Row = [0; lane_count]
+  for k in 0..lane_count { row[k] = memory[first + k] }
+  row
+}
+
+inline fn store_run(edit memory: Memory, start: i32, words: Row, lanes: Lanes) {
+  first = Int(address_of(start))
+  if first > memory_words - lane_count {
+    return store_each(edit memory, counting(start, 1), words, lanes)
+  }
+
+  var row: Row = [0; lane_count]
+  for k in 0..lane_count { row[k] = memory[first + k] }
+  for k in 0..lane_count {
+    row[k] = if i32(k) < i32(lanes) { words[k] } else { row[k] }
+  }
+
+  for k in 0..lane_count { memory[first + k] = row[k] }
+}
+
+inline fn load_each(memory: Memory, addresses: Row) -> Row {
+  var row: Row = [0; lane_count]
+  for k in 0..lane_count { row[k] = memory[address_of(addresses[k])] }
+  row
+}
+
+inline fn store_each(edit memory: Memory, addresses: Row, words: Row, lanes: Lanes) {
+  for k in 0..lanes { memory[address_of(addresses[k])] = words[k] }
+}
+
+inline fn sense_each(seed: u64, numbers: Row) -> Row {
+  var row: Row = [0; lane_count]
+  for k in 0..lane_count { row[k] = gauge.reading(seed, u32.wrap(numbers[k])) }
+  row
+}
