@@ -1,8 +1,8 @@
 // Finds the loops whose passes can be run side by side, one in each lane of a row, and plans how.
 //
 // Such a loop is a straight run of instructions, perhaps after a poll, that ends with a branch on a
-// counter. It has at most one store. No pass depends on an earlier one, except through counters
-// and sums.
+// counter. It has at most one store. No pass depends on an earlier one, except through counters,
+// sums and peaks. A peak is kept by a branch over a `mov`, which is the only other branch allowed.
 import ./isa { Condition, Instruction, Operand, Operation, Register, lane_count, register_count }
 
 // What to do for all the lanes of a batch. Each register has a row, with its value in each lane.
@@ -20,6 +20,7 @@ pub type Step =
   | store_each(source: Register, Operand)
   | sense_each(to: Register, Operand)
   | sum(to: Register, Operand, sign: i32)
+  | peak(to: Register, source: Register, Order)  // Takes each value that `to` comes before.
 
   | count(Register, stride: i32)  // Moves a counter on, past the whole batch.
 
@@ -43,7 +44,7 @@ pub data Test { counter: Operand, stride: i32, order: Order, limit: Operand }
 pub data Plan {
   steps: List<Step>,
   test: Test,
-  size: Size,  // The instructions of a pass, not counting the poll.
+  size: Size,  // The most instructions in a pass, not counting the poll.
   poll_limit: i32?,
   store_offset: Size,  // The instructions before the store. It's 0 if there's no store.
 }
@@ -57,8 +58,18 @@ pub fn for_loop(code: [Instruction], last: Int) -> (Int, Plan)? {
   first = Int(head) + Int(poll_limit is not none)
   body = code[first..last]
 
-  var planner = try Planner.of(body)
-  for instruction in body { try planner.add(instruction) }
+  var planner = try Planner.of(body, first)
+  var at = 0
+  while at < body.size {
+    if body[at] is :branch(skips, x, y, _) {
+      try planner.add_peak(isa.opposite(skips), x, y, body[at + 1])
+      at += 2
+    } else {
+      try planner.add(body[at])
+      at += 1
+    }
+  }
+
   test = try planner.test_of(condition, source, operand)
   if not planner.accesses_are_independent() { return none }
 
@@ -70,6 +81,9 @@ pub fn for_loop(code: [Instruction], last: Int) -> (Int, Plan)? {
   }
 
   store_offset = body.find_where(instruction => instruction is :store(_, _)) else 0
+
+  // A `mov` that may be skipped would make the time of the store uncertain.
+  if body[..store_offset].any(instruction => instruction.target() is not none) { return none }
   (first, Plan { steps, test, size: body.size + 1, poll_limit, store_offset })
 }
 
@@ -91,11 +105,13 @@ type Planner {
   has_row: [Bool; register_count] = [false; register_count],
 }
 
-// Returns none unless the body is a straight run. Going backward finds an inner loop at once.
-fn Planner.of(body: [Instruction]) -> Planner? {
+// Returns none unless the body is a straight run, apart from branches over one instruction. Going
+// backward finds an inner loop at once.
+fn Planner.of(body: [Instruction], first: Int) -> Planner? {
   var roles = [Role.fixed; register_count], writes = [0; register_count]
-  for instruction in reverse body {
-    if instruction is :store(_, _) { continue }
+  for at, instruction in reverse body {
+    skips_one = instruction is :branch(_, _, _, target) and target == first + at + 2
+    if (skips_one and at + 1 < body.size) or instruction is :store(_, _) { continue }
     :compute(_, to, _, _) | :load(to, _) | :sense(to, _) = instruction else return none
     writes[to] += 1
     roles[to] = match instruction.as_move() {
@@ -151,12 +167,36 @@ fn Planner.add(edit self, instruction: Instruction) -> ()? {
   ()
 }
 
+// Adds an instruction that runs only if the condition holds. Returns none unless it keeps a peak.
+fn Planner.add_peak(
+  edit self,
+  condition: Condition,
+  x: Register,
+  y: Operand,
+  move: Instruction,
+) -> ()? {
+  :compute(_, to, _, _) = move else return none
+  value = try move.as_move()
+  if @writes[to] > 1 or value.register == to or value.constant != 0 { return none }
+  order = if x == to and y == value {
+    try order_of(condition)
+  } else if x == value.register and y == Operand { register: to } {
+    (try order_of(condition)).with_sides_swapped()
+  } else {
+    return none
+  }
+
+  try @need_row(value.register)
+  @steps.push(:peak(to, value.register, order))
+  ()
+}
+
 fn Planner.set_row(edit self, to: Register, step: Step) {
   @steps.push(step)
   @has_row[to] = true
 }
 
-// A sum never has a row, so a loop that reads one for anything else is turned down here.
+// A sum or a peak never has a row, so a loop that reads one for anything else is turned down here.
 fn Planner.need_row(edit self, register: Register) -> ()? {
   if @has_row[register] { return () }
   stride = match @roles[register] {

@@ -23,6 +23,7 @@ test "passes that are independent get a plan" {
       "load r2, [r1]\nstore r2, [r1 + 16]",
       "load r2, [r1]\nadd r2, r2, r5\nstore r2, [r1]",
       "load r2, [r1]\nload r2, [r2]",
+      "load r2, [r1]\nbge r3, r2, next\nmov r3, r2\nnext:",
     )
   ) is not none
 }
@@ -38,6 +39,8 @@ test "a pass that needs an earlier one's work gets none" {
       "add r2, r2, r2",
       "store r2, [r1]\nsense r2, r1",
       "store r1, [r1]\nstore r2, [r1 + 1]",
+      "load r2, [r1]\nbge r3, r2, next\nmov r3, r2\nnext: add r4, r4, r3",
+      "sense r2, r1\nbge r3, r2, next\nmov r3, r2\nnext: store r2, [r1]",
       "checkpoint r1",
     )
   ) is none

@@ -98,7 +98,9 @@ fn Writer.counted_loop(edit self, depth: Int) {
 // may not halt. r1 and r2 count, r3 and r4 are scratch, r5 and r6 gather results, and r7 is fixed.
 pub fn random_loops(seed: u64) -> Program {
   var writer = Writer { rng: random.new(seed) }
-  writer.line("fill: sense r3, r1\nstore r3, [r1 - 40]\nadd r1, r1, 1\nblt r1, 80, fill")
+  writer.line(
+    "fill: sense r3, r1\nsub r3, r3, 2048\nsar r3, r3, 4\nstore r3, [r1 - 40]\nadd r1, r1, 1\nblt r1, 80, fill"
+  )
   for number in 0..4 {
     writer.line("checkpoint r1, r2, r3, r4, r5, r6")
     writer.straight_loop()
@@ -134,11 +136,16 @@ fn Writer.index(edit self) -> Text {
 
 fn Writer.loop_line(edit self) -> Text {
   (value, result) = ("r{@pick([3, 3, 3, 1, 2, 7, 4, 5])}", "r{@pick([5, 6])}")
-  match @rng.below(10) {
+  match @rng.below(12) {
     0 => "load r4, [{@index()}]"
     1 | 2 | 3 => "store {value}, [{@index()}]"
     4 => "{@pick(["add", "sub"])} {result}, {result}, {value} + {@pick(constants)}"
     5 => "{@pick(["add", "sub"])} {result}, {value}, {result} + {@pick(constants)}"
+    6 | 7 | 8 => {
+      (end, other) = (@label(), if @rng.chance(0.1) { "{value} + 1" } else { value })
+      compared = @pick(["{result}, {other}", "{value}, {result}"])
+      "{@pick(Condition.all).mnemonic()} {compared}, {end}\nmov {result}, {value}\n{end}:"
+    }
     else => "{@pick(Operation.all).mnemonic()} r{@pick([3, 4])}, {value}, {@index()}"
   }
 }

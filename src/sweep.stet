@@ -4,7 +4,7 @@ import ./engine { Cursor }
 import ./gauge
 import ./isa { Memory, Operand, Operation, Register, Row }
 import ./isa { address_of, lane_count, memory_words, register_count }
-import ./plan { Plan, Step, Test }
+import ./plan { Order, Plan, Step, Test }
 import ./storage { Registers }
 
 // Scratch space. r0's row stays zero.
@@ -38,7 +38,10 @@ pub simd fn run(
   while passes < sure_passes and cycles <= room {
     var lanes = Lanes(min(sure_passes - passes, lane_count))
     if (lanes - 1) * pass_cycles > room - cycles { lanes = (room - cycles) / pass_cycles + 1 }
-    for step in plan.steps { run_step(step, lanes, edit r, edit memory, edit rows, seed) }
+    for step in plan.steps {
+      cycles -= run_step(step, lanes, edit r, edit memory, edit rows, seed)
+    }
+
     count(plan.test.counter.register, plan.test.stride, lanes, edit r)
     passes += lanes
     cycles += lanes * pass_cycles
@@ -66,6 +69,7 @@ inline fn count(counter: Register, stride: i32, lanes: Lanes, edit r: Registers)
   r[counter] = r[counter] +% stride *% i32(lanes)
 }
 
+// Returns how many instructions were skipped.
 inline fn run_step(
   step: Step,
   lanes: Lanes,
@@ -73,7 +77,7 @@ inline fn run_step(
   edit memory: Memory,
   edit rows: Rows,
   seed: u64,
-) {
+) -> Int {
   match step {
     :spread(start, stride) => rows[start.register] = counting(value_of(start, r), stride)
     :compute(operation, to, source, operand) =>
@@ -89,8 +93,11 @@ inline fn run_step(
     :sense_each(to, number) =>
       set(to, sense_each(seed, row_of(number, rows)), lanes, edit r, edit rows)
     :sum(to, term, sign) => r[to] = r[to] +% sign *% sum(row_of(term, rows), lanes)
+    :peak(to, source, order) => return lanes - raise_peak(edit r[to], rows[source], order, lanes)
     :count(counter, stride) => count(counter, stride, lanes, edit r)
   }
+
+  0
 }
 
 // The register itself gets the last pass's value.
@@ -146,6 +153,44 @@ inline fn sum(terms: Row, lanes: Lanes) -> i32 {
   }
 
   total
+}
+
+// Returns how many of the values became the peak in their turn.
+inline fn raise_peak(edit peak: i32, values: Row, order: Order, lanes: Lanes) -> Int {
+  start = peak ^ order.flip
+  var keys: Row = [0; lane_count]
+  for k in 0..lane_count { keys[k] = values[k] ^ order.flip }
+
+  // Each line doubles the number of earlier lanes that a lane has seen.
+  var highest = max_with_earlier(keys, 1)
+  highest = max_with_earlier(highest, 2)
+  highest = max_with_earlier(highest, 4)
+  highest = max_with_earlier(highest, 8)
+  for k in 0..lane_count { highest[k] = max(highest[k], start) }
+
+  var before: Row = [0; lane_count], above: u32 = 0, level: u32 = 0
+  for k in 0..lane_count {
+    before[k] = if k >= 1 { highest[k - 1] } else { start }
+  }
+
+  for k in 0..lane_count {
+    above |= if keys[k] > before[k] { u32(1) << k } else { 0 }
+  }
+
+  for k in 0..lane_count {
+    level |= if keys[k] >= before[k] { u32(1) << k } else { 0 }
+  }
+
+  peak = highest[lanes - 1] ^ order.flip
+  taken = if order.or_equal { level } else { above }
+  (taken & ((u32(1) << lanes) - 1)).count_ones()
+}
+
+inline fn max_with_earlier(row: Row, distance: Size) -> Row {
+  var earlier: Row = [0; lane_count]
+  for k in 0..lane_count { earlier[k] = row[max(k - distance, 0)] }
+  for k in 0..lane_count { earlier[k] = max(earlier[k], row[k]) }
+  earlier
 }
 
 inline fn load_run(memory: Memory, start: i32) -> Row {
