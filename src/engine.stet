@@ -4,11 +4,11 @@
 // It doesn't count each cycle, or test the power at each one. Registers are lost in an outage, so
 // it does no harm to compute a little past the end of a charge, as long as nothing is stored.
 import hint
-import ./gauge { Gauge }
-import ./isa { Condition, Memory, Operation, address_of }
+import ./isa { Condition, Operation, address_of }
 import ./ops { Code, Op }
-import ./storage { Registers }
-import ./sweep { Rows }
+import ./plan { Plan }
+import ./state { State }
+import ./sweep
 
 // Where the processor is in its program, and in its charge.
 pub data Cursor {
@@ -35,14 +35,7 @@ pub inline fn Cursor.timer(self) -> Int { @timer_start - @left() }
 // The op at the cursor can't be run here, or the charge is spent.
 type Stop {}
 
-pub simd fn run(
-  code: Code,
-  start: Cursor,
-  edit r: Registers,
-  edit memory: Memory,
-  edit gauge: Gauge,
-  edit rows: Rows,
-) -> Cursor {
+pub simd fn run(code: Code, start: Cursor, edit state: State) -> Cursor {
   hint.no_inline()
   ops = code.ops[..]
   var at = start
@@ -50,37 +43,33 @@ pub simd fn run(
     loop {
       op = ops[at.position]
       match op.kind {
-        :add => at.compute(:add, op, edit r)
-        :sub => at.compute(:sub, op, edit r)
-        :mul => at.compute(:mul, op, edit r)
-        :div => at.compute(:div, op, edit r)
-        :rem => at.compute(:rem, op, edit r)
-        :bit_and => at.compute(:bit_and, op, edit r)
-        :bit_or => at.compute(:bit_or, op, edit r)
-        :bit_xor => at.compute(:bit_xor, op, edit r)
-        :shl => at.compute(:shl, op, edit r)
-        :shr => at.compute(:shr, op, edit r)
-        :sar => at.compute(:sar, op, edit r)
-        :add_constant => at.compute_constant(:add, op, edit r)
-        :and_constant => at.compute_constant(:bit_and, op, edit r)
-        :shr_constant => at.compute_constant(:shr, op, edit r)
-        :load => at.load(op, edit r, memory)
-        :store => at.store(op, r, edit memory)
-        :sense => at.sense(op, edit r, edit gauge)
+        :add => at.compute(:add, op, edit state)
+        :sub => at.compute(:sub, op, edit state)
+        :mul => at.compute(:mul, op, edit state)
+        :div => at.compute(:div, op, edit state)
+        :rem => at.compute(:rem, op, edit state)
+        :bit_and => at.compute(:bit_and, op, edit state)
+        :bit_or => at.compute(:bit_or, op, edit state)
+        :bit_xor => at.compute(:bit_xor, op, edit state)
+        :shl => at.compute(:shl, op, edit state)
+        :shr => at.compute(:shr, op, edit state)
+        :sar => at.compute(:sar, op, edit state)
+        :add_constant => at.compute_constant(:add, op, edit state)
+        :and_constant => at.compute_constant(:bit_and, op, edit state)
+        :shr_constant => at.compute_constant(:shr, op, edit state)
+        :load => at.load(op, edit state)
+        :store => at.store(op, edit state)
+        :sense => at.sense(op, edit state)
         :jump => at.jump(op)
-        :beq => at.branch(:eq, op, r)
-        :bne => at.branch(:ne, op, r)
-        :blt => at.branch(:lt, op, r)
-        :bge => at.branch(:ge, op, r)
-        :bltu => at.branch(:ltu, op, r)
-        :bgeu => at.branch(:geu, op, r)
+        :beq => at.branch(:eq, op, state)
+        :bne => at.branch(:ne, op, state)
+        :blt => at.branch(:lt, op, state)
+        :bge => at.branch(:ge, op, state)
+        :bltu => at.branch(:ltu, op, state)
+        :bgeu => at.branch(:geu, op, state)
         :poll => at.poll(op)
         :early_checkpoint => at.early_checkpoint(op)
-        :sweep => {
-          plan = code.plans[op.constant]
-          if at.left() <= plan.store_offset { fail Stop {} }
-          sweep.run(plan, edit at, edit r, edit memory, edit rows, gauge.seed)
-        }
+        :sweep => at.sweep(code.plans[op.constant], edit state)
         :checkpoint | :halt => fail Stop {}
       }
     }
@@ -89,31 +78,31 @@ pub simd fn run(
   at
 }
 
-inline fn operand_of(op: Op, r: Registers) -> i32 { r[op.base] +% op.constant }
+inline fn operand_of(op: Op, state: State) -> i32 { state.registers[op.base] +% op.constant }
 
-inline fn Cursor.compute(edit self, operation: Operation, op: Op, edit r: Registers) {
-  r[op.to] = operation.apply(r[op.source], operand_of(op, r))
+inline fn Cursor.compute(edit self, operation: Operation, op: Op, edit state: State) {
+  state.registers[op.to] = operation.apply(state.registers[op.source], operand_of(op, state))
   @position += 1
 }
 
-inline fn Cursor.compute_constant(edit self, operation: Operation, op: Op, edit r: Registers) {
-  r[op.to] = operation.apply(r[op.source], op.constant)
+inline fn Cursor.compute_constant(edit self, operation: Operation, op: Op, edit state: State) {
+  state.registers[op.to] = operation.apply(state.registers[op.source], op.constant)
   @position += 1
 }
 
-inline fn Cursor.load(edit self, op: Op, edit r: Registers, memory: Memory) {
-  r[op.to] = memory[address_of(operand_of(op, r))]
+inline fn Cursor.load(edit self, op: Op, edit state: State) {
+  state.registers[op.to] = state.memory[address_of(operand_of(op, state))]
   @position += 1
 }
 
-inline fn Cursor.store(edit self, op: Op, r: Registers, edit memory: Memory) {
+inline fn Cursor.store(edit self, op: Op, edit state: State) {
   if @position >= @deadline { fail Stop {} }
-  memory[address_of(operand_of(op, r))] = r[op.source]
+  state.memory[address_of(operand_of(op, state))] = state.registers[op.source]
   @position += 1
 }
 
-inline fn Cursor.sense(edit self, op: Op, edit r: Registers, edit gauge: Gauge) {
-  r[op.to] = gauge.read(u32.wrap(operand_of(op, r)))
+inline fn Cursor.sense(edit self, op: Op, edit state: State) {
+  state.registers[op.to] = state.gauge.read(u32.wrap(operand_of(op, state)))
   @position += 1
 }
 
@@ -124,8 +113,12 @@ inline fn Cursor.jump(edit self, op: Op) {
   if @position >= @deadline { fail Stop {} }
 }
 
-inline fn Cursor.branch(edit self, condition: Condition, op: Op, r: Registers) {
-  if condition.holds(r[op.source], operand_of(op, r)) { @jump(op) } else { @position += 1 }
+inline fn Cursor.branch(edit self, condition: Condition, op: Op, state: State) {
+  if condition.holds(state.registers[op.source], operand_of(op, state)) {
+    @jump(op)
+  } else {
+    @position += 1
+  }
 }
 
 inline fn Cursor.poll(edit self, op: Op) {
@@ -141,4 +134,14 @@ inline fn Cursor.early_checkpoint(edit self, op: Op) {
   @overhead += op.cycles
   @checkpoints += 1
   @position += 1
+}
+
+// This leaves the cursor at the branch that ends the last pass.
+inline fn Cursor.sweep(edit self, plan: Plan, edit state: State) {
+  left = @left()
+  if left <= plan.store_offset { fail Stop {} }
+  done = sweep.run(plan, left, @timer(), edit state)
+  @position += plan.size - 1
+  @deadline = @position + left - done.cycles
+  @overhead += done.polls
 }

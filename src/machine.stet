@@ -1,11 +1,10 @@
 // The emulator, which runs a program for one charge at a time. Each instruction takes one cycle,
 // apart from a checkpoint. Nothing but memory and checkpoint storage lasts from charge to charge.
 import ./engine { Cursor }
-import ./gauge { Gauge }
-import ./isa { Memory, lane_count, memory_words, register_count }
+import ./isa { memory_words }
 import ./ops { Code }
-import ./storage { Processor, Registers, Storage }
-import ./sweep { Rows }
+import ./state { State }
+import ./storage { Processor, Storage }
 
 pub data Tally {
   // Each cycle goes into one of these four.
@@ -22,26 +21,17 @@ pub data Tally {
 pub fn Tally.cycles(self) -> Int { @useful + @checkpointing + @restoring + @repeated }
 
 pub type Machine {
-  pub readonly memory: Box<Memory>,
-  pub readonly tally: Tally,
+  pub readonly tally: Tally = Tally {},
+  state: Box<State>,
   storage: Storage,
-  gauge: Gauge,
-  rows: Box<Rows>,
-
-  // Each charge sets these afresh.
-  registers: Registers = [0; register_count],
   cursor: Cursor = Cursor { position: 0, deadline: 0, timer_start: 0 },
 }
 
 pub fn Machine.new(gauge_seed: u64) -> Machine {
-  Machine {
-    memory: Box.of([i32(0); memory_words]),
-    tally: Tally {},
-    storage: Storage(),
-    gauge: Gauge(gauge_seed),
-    rows: Box.of([[i32(0); lane_count]; register_count]),
-  }
+  Machine { state: state.blank(gauge_seed), storage: Storage() }
 }
+
+pub fn Machine.memory(self) -> [i32] { @state.memory[..] }
 
 // The instruction that the next charge will start from.
 pub fn Machine.resume_position(self) -> u16 { @storage.restore().position }
@@ -49,10 +39,10 @@ pub fn Machine.resume_position(self) -> u16 { @storage.restore().position }
 // The lowest address at which two machines' memories differ.
 pub fn Machine.first_difference(self, other: Machine) -> Int? {
   claim (result is none)
-    == every address in 0..memory_words { @memory[address] == other.memory[address] }
+    == every address in 0..memory_words { @state.memory[address] == other.state.memory[address] }
 
   for address in 0..memory_words {
-    if @memory[address] != other.memory[address] { return address }
+    if @state.memory[address] != other.state.memory[address] { return address }
   }
 
   none
@@ -71,7 +61,7 @@ pub fn Machine.run_charge(edit self, code: Code, charge: Size) -> Ending {
 // Starts a charge, by restoring the last checkpoint.
 pub fn Machine.power_up(edit self, charge: Size) {
   resumed = @storage.restore()
-  @registers = resumed.registers
+  @state.registers = resumed.registers
   @cursor = cursor_after(resumed.position, @storage.restore_cycles(), charge)
   @tally.restoring += min(@storage.restore_cycles(), charge)
 }
@@ -85,7 +75,7 @@ pub fn Machine.top_up(edit self, cycles: Size) {
 // Goes as far as the charge allows, and returns whether the program halted.
 pub fn Machine.run(edit self, code: Code) -> Bool {
   loop {
-    at = engine.run(code, @cursor, edit @registers, edit @memory, edit @gauge, edit @rows)
+    at = engine.run(code, @cursor, edit @state)
     @cursor = at
     op = code.ops[at.position]
     if at.left() <= 0 or op.kind is :sweep { return false }
@@ -97,7 +87,7 @@ pub fn Machine.run(edit self, code: Code) -> Bool {
     }
 
     position = u16(at.position + 1)
-    if not @storage.save(Processor { position, registers: @registers }, op.extra, at.left()) {
+    if not @storage.save(Processor { position, registers: @state.registers }, op.extra, at.left()) {
       return false
     }
 

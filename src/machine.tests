@@ -3,6 +3,7 @@ import ./assembler { assemble }
 import ./isa { Instruction, Operand }
 import ./program { Program }
 import ./samples { random_loops, random_program }
+import ./gauge
 
 test "a sum of squares, on steady power" {
   program = assemble("""
@@ -16,7 +17,7 @@ test "a sum of squares, on steady power" {
     """)
   var machine = Machine(0)
   expect machine.run_charge(Code(program), 44) == :halted
-  expect machine.memory[65_535] == 385
+  expect machine.memory()[65_535] == 385
   expect machine.tally == Tally { useful: 42, restoring: 2 }
 }
 
@@ -32,10 +33,10 @@ test "an outage keeps memory, and forgets the registers that weren't saved" {
   var machine = Machine(0)
   expect machine.run_charge(Code(program), 6) == :outage  // This tears the checkpoint.
   expect machine.run_charge(Code(program), 9) == :outage
-  expect machine.memory[1..3] == [5, 6]
+  expect machine.memory()[1..3] == [5, 6]
   expect machine.run_charge(Code(program), 2) == :outage  // This is too short for the restore.
   expect machine.run_charge(Code(program), 6) == :halted
-  expect machine.memory[1..3] == [5, 0]
+  expect machine.memory()[1..3] == [5, 0]
   expect machine.tally == Tally {
     useful: 5,
     checkpointing: 3,
@@ -144,10 +145,10 @@ fn expect_agreement(program: Program, charges: [Int]) {
     supplied += charge
     ending = machine.run_charge(code, charge)
     expect ending == model.run_charge(program.code, charge) and machine.tally == model.tally
-    for address, word in model.memory { expect machine.memory[address] == word }
+    for address, word in model.memory { expect machine.memory()[address] == word }
     if ending is :halted { break }
     expect machine.tally.cycles() == supplied
   }
 
-  expect machine.memory.count(word => word != 0) == model.memory.count((_, word) => word != 0)
+  expect machine.memory().count(word => word != 0) == model.memory.count((_, word) => word != 0)
 }

@@ -104,15 +104,15 @@ fn run_file(file: cli.File, options: RunOptions) {
   trial.run_together(edit run, prepared, edit steady, original, trial.cycles_per_round)
   print(report.of_run(run.machine.tally))
   check_finished(run.outcome, run.machine)
-  print(report.of_memory(run.machine.memory[..options.show]))
+  print(report.of_memory(run.machine.memory()[..options.show]))
 
   steady.run_until(original, max_cycles)
   check_finished(steady.outcome, steady.machine)
   if run.machine.first_difference(steady.machine) is some(address) {
     fail Failure {
       exit_code: wrong_memory_code,
-      message: "final memory is wrong: [{address}] is {run.machine.memory[address]}, "
-        + "but an uninterrupted run leaves {steady.machine.memory[address]}",
+      message: "final memory is wrong: [{address}] is {run.machine.memory()[address]}, "
+        + "but an uninterrupted run leaves {steady.machine.memory()[address]}",
     }
   }
 

@@ -47,7 +47,7 @@ const sums = """
 fn memory_after(program: Program, charges: [Size]) -> List<i32> {
   var machine = Machine(0)
   for charge in charges {
-    if machine.run_charge(Code(program), charge) is :halted { return machine.memory[..2] }
+    if machine.run_charge(Code(program), charge) is :halted { return machine.memory()[..2] }
   }
 
   panic("the program didn't finish")

@@ -1,56 +1,44 @@
 // Runs a planned loop's passes side by side, a batch of up to sixteen at a time.
 import hint
-import ./engine { Cursor }
 import ./gauge
 import ./isa { Memory, Operand, Operation, Register, Row }
 import ./isa { address_of, lane_count, memory_words, register_count }
 import ./plan { Order, Plan, Step, Test }
+import ./state { Rows, State }
 import ./storage { Registers }
 
-// Scratch space. r0's row stays zero.
-pub type Rows = [Row; register_count]
+// The cycles that a sweep took, and the polls among them.
+pub data Swept { cycles: Int, polls: Int }
 
 // How many lanes of a batch are in use. The others are computed too, but never stored.
 type Lanes = Int where 1 <= it <= lane_count
 
 // Runs passes from the loop's first instruction, for as long as it's sure that the loop goes on,
 // its poll is skipped and there's power for its store. It stops just before the last pass's branch.
-pub simd fn run(
-  plan: Plan,
-  edit at: Cursor,
-  edit r: Registers,
-  edit memory: Memory,
-  edit rows: Rows,
-  seed: u64,
-) {
-  require at.left() > plan.store_offset
+pub simd fn run(plan: Plan, left: Int, timer: Int, edit state: State) -> Swept {
+  require left > plan.store_offset
 
   // Another pass may start if those before it have taken no more than this.
-  var room = at.left() - plan.store_offset - 1, poll_cycles = 0
+  var room = left - plan.store_offset - 1, poll_cycles = 0
   if plan.poll_limit is some(limit) {
-    room = min(room, max(limit + 1 - at.timer(), 0))
+    room = min(room, max(limit + 1 - timer, 0))
     poll_cycles = 1
   }
 
   pass_cycles = plan.size + poll_cycles
-  sure_passes = fewest_passes(plan.test, r)
+  sure_passes = fewest_passes(plan.test, state.registers)
   var passes = 0, cycles = 0
   while passes < sure_passes and cycles <= room {
     var lanes = Lanes(min(sure_passes - passes, lane_count))
     if (lanes - 1) * pass_cycles > room - cycles { lanes = (room - cycles) / pass_cycles + 1 }
-    for step in plan.steps {
-      cycles -= run_step(step, lanes, edit r, edit memory, edit rows, seed)
-    }
+    for step in plan.steps { cycles -= run_step(step, lanes, edit state) }
 
-    count(plan.test.counter.register, plan.test.stride, lanes, edit r)
+    count(plan.test.counter.register, plan.test.stride, lanes, edit state.registers)
     passes += lanes
     cycles += lanes * pass_cycles
   }
 
-  left = at.left() - (cycles - poll_cycles - 1)
-  at.position += plan.size - 1
-  at.deadline = at.position + left
-  at.overhead += (passes - 1) * poll_cycles
+  Swept { cycles: cycles - poll_cycles - 1, polls: (passes - 1) * poll_cycles }
 }
 
 // How many passes there will be at least, including this one.
@@ -70,14 +58,11 @@ inline fn count(counter: Register, stride: i32, lanes: Lanes, edit r: Registers)
 }
 
 // Returns how many instructions were skipped.
-inline fn run_step(
-  step: Step,
-  lanes: Lanes,
-  edit r: Registers,
-  edit memory: Memory,
-  edit rows: Rows,
-  seed: u64,
-) -> Int {
+inline fn run_step(step: Step, lanes: Lanes, edit state: State) -> Int {
+  seed = state.gauge.seed
+  edit r = state.registers
+  edit rows = state.rows
+  edit memory = state.memory
   match step {
     :spread(start, stride) => rows[start.register] = counting(value_of(start, r), stride)
     :compute(operation, to, source, operand) =>
