@@ -5,7 +5,7 @@
 // it does no harm to compute a little past the end of a charge, as long as nothing is stored.
 import hint
 import ./isa { Condition, Operation, address_of }
-import ./ops { Code, Op }
+import ./ops { Code, Kind, Op, max_fused }
 import ./plan { Plan }
 import ./state { State }
 import ./sweep
@@ -41,7 +41,8 @@ pub simd fn run(code: Code, start: Cursor, edit state: State) -> Cursor {
   var at = start
   {
     loop {
-      op = ops[at.position]
+      next = ops[at.position..at.position + max_fused]
+      op = next[0]
       match op.kind {
         :add => at.compute(:add, op, edit state)
         :sub => at.compute(:sub, op, edit state)
@@ -71,6 +72,33 @@ pub simd fn run(code: Code, start: Cursor, edit state: State) -> Cursor {
         :early_checkpoint => at.early_checkpoint(op)
         :sweep => at.sweep(code.plans[op.constant], edit state)
         :checkpoint | :halt => fail Stop {}
+        :load_save_store => at.then_save(:load, next, edit state)
+        :add_save_store => at.then_save(:add, next, edit state)
+        :sub_save_store => at.then_save(:sub, next, edit state)
+        :offset_save_store => at.then_save(:add_constant, next, edit state)
+        :save_store => at.pair(:early_checkpoint, :store, next, edit state)
+        :load_store => at.pair(:load, :store, next, edit state)
+        :add_store => at.pair(:add, :store, next, edit state)
+        :sub_store => at.pair(:sub, :store, next, edit state)
+        :offset_store => at.pair(:add_constant, :store, next, edit state)
+        :mask_store => at.pair(:and_constant, :store, next, edit state)
+        :store_store => at.pair(:store, :store, next, edit state)
+        :store_offset => at.pair(:store, :add_constant, next, edit state)
+        :load_load => at.pair(:load, :load, next, edit state)
+        :load_add => at.pair(:load, :add, next, edit state)
+        :load_sub => at.pair(:load, :sub, next, edit state)
+        :load_offset => at.pair(:load, :add_constant, next, edit state)
+        :load_mask => at.pair(:load, :and_constant, next, edit state)
+        :mask_load => at.pair(:and_constant, :load, next, edit state)
+        :shift_load => at.pair(:shr_constant, :load, next, edit state)
+        :shift_mask => at.pair(:shr_constant, :and_constant, next, edit state)
+        :offset_mask => at.pair(:add_constant, :and_constant, next, edit state)
+        :offset_offset => at.pair(:add_constant, :add_constant, next, edit state)
+        :sense_offset => at.pair(:sense, :add_constant, next, edit state)
+        :offset_blt => at.pair(:add_constant, :blt, next, edit state)
+        :offset_bne => at.pair(:add_constant, :bne, next, edit state)
+        :update => at.update(next, edit state, is_saving: false)
+        :update_saving => at.update(next, edit state, is_saving: true)
       }
     }
   } catch Stop {} {}
@@ -144,4 +172,43 @@ inline fn Cursor.sweep(edit self, plan: Plan, edit state: State) {
   @position += plan.size - 1
   @deadline = @position + left - done.cycles
   @overhead += done.polls
+}
+
+inline fn Cursor.pair(edit self, first: Kind, second: Kind, next: [Op], edit state: State) {
+  @part(first, next[0], edit state)
+  @part(second, next[1], edit state)
+}
+
+// Runs an op, a checkpoint and a store.
+inline fn Cursor.then_save(edit self, first: Kind, next: [Op], edit state: State) {
+  @pair(first, :early_checkpoint, next, edit state)
+  @store(next[2], edit state)
+}
+
+// The kind is always a literal, so only its own arm is compiled.
+inline fn Cursor.part(edit self, kind: Kind, op: Op, edit state: State) {
+  match kind {
+    :add => @compute(:add, op, edit state)
+    :sub => @compute(:sub, op, edit state)
+    :add_constant => @compute_constant(:add, op, edit state)
+    :and_constant => @compute_constant(:bit_and, op, edit state)
+    :shr_constant => @compute_constant(:shr, op, edit state)
+    :load => @load(op, edit state)
+    :store => @store(op, edit state)
+    :sense => @sense(op, edit state)
+    :blt => @branch(:lt, op, state)
+    :bne => @branch(:ne, op, state)
+    :early_checkpoint => @early_checkpoint(op)
+    else => panic("this kind is never fused")
+  }
+}
+
+inline fn Cursor.update(edit self, next: [Op], edit state: State, is_saving: Bool) {
+  address = address_of(operand_of(next[0], state))
+  word = state.memory[address] +% operand_of(next[1], state)
+  state.registers[next[0].to] = word
+  @position += 2
+  if is_saving { @early_checkpoint(next[2]) } else if @position >= @deadline { fail Stop {} }
+  state.memory[address] = word
+  @position += 1
 }

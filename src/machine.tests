@@ -2,7 +2,7 @@ import random
 import ./assembler { assemble }
 import ./isa { Instruction, Operand }
 import ./program { Program }
-import ./samples { random_loops, random_program }
+import ./samples { random_chains, random_loops, random_program }
 import ./gauge
 
 test "a sum of squares, on steady power" {
@@ -136,6 +136,11 @@ test "so it does on loops whose passes are run side by side" (seed: u64) {
     random_loops(seed),
     [500] + List.filled_by(6000 / longest, _ => rng.below(longest)),
   )
+}
+
+test "so it does on ops that are fused" (seed: u64) {
+  var rng = random.new(seed)
+  expect_agreement(random_chains(seed), List.filled_by(40, _ => rng.below(70)))
 }
 
 fn expect_agreement(program: Program, charges: [Int]) {

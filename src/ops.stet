@@ -1,5 +1,7 @@
 // A program in the form that the emulator runs fastest. There's an op for each instruction, at the
-// same position, and its kind alone says what to do.
+// same position, and its kind alone says what to do. Choosing what to do takes as long as doing it,
+// so a kind may take in the next few ops too. Those keep kinds of their own, for a branch or a
+// restore that lands on them.
 import ./isa { Condition, Instruction, Operand, Operation, Register }
 import ./plan { Plan }
 import ./program { Program }
@@ -38,6 +40,40 @@ pub type Kind =
   // Stands for the first instruction of a loop that has a plan, whose number is its constant.
   | sweep
 
+  // These run two or three ops. `fused` says which.
+  | load_save_store
+  | add_save_store
+  | sub_save_store
+  | offset_save_store
+  | save_store
+  | load_store
+  | add_store
+  | sub_store
+  | offset_store
+  | mask_store
+  | store_store
+  | store_offset
+  | load_load
+  | load_add
+  | load_sub
+  | load_offset
+  | load_mask
+  | mask_load
+  | shift_load
+  | shift_mask
+  | offset_mask
+  | offset_offset
+  | sense_offset
+  | offset_blt
+  | offset_bne
+
+  // These load a word, add to it and store it back, without or with a checkpoint before the store.
+  | update
+  | update_saving
+
+// The most ops that one kind runs.
+pub const max_fused = 4
+
 // The fields that a kind doesn't use are zero.
 pub data Op {
   kind: Kind,
@@ -52,10 +88,66 @@ pub data Op {
 pub type Code { pub readonly ops: List<Op>, pub readonly plans: List<Plan> }
 
 pub fn Code.new(program: Program) -> Code {
-  var ops = program.code.map(op_for)
+  var ops = List<Op>()
+  ops.reserve(program.code.size + max_fused - 1)
+  for instruction in program.code { ops.push(op_for(instruction)) }
   mark_early_checkpoints(program.code, edit ops)
   plans = plan_loops(program.code, edit ops)
+
+  // The padding lets any op look at those that follow it.
+  ops.grow_by(max_fused - 1, Op { kind: :halt })
+  for at in 0..program.code.size { ops[at].kind = kind_for(ops[at..at + max_fused]) }
   Code { ops, plans }
+}
+
+// The kind that runs as many of these ops as it can, starting with the first.
+fn kind_for(next: [Op]) -> Kind {
+  if is_update(next[0], next[1], next[2]) { return :update }
+  if next[2].kind is :early_checkpoint and is_update(next[0], next[1], next[3]) {
+    return :update_saving
+  }
+
+  fused(next[0].kind, next[1].kind, next[2].kind) else next[0].kind
+}
+
+fn is_update(load: Op, add: Op, store: Op) -> Bool {
+  word = load.to
+  load.kind is :load
+    and add.kind is :add | :add_constant
+    and store.kind is :store
+    and (add.to, add.source, store.source) == (word, word, word)
+    and (store.base, store.constant) == (load.base, load.constant)
+    and load.base != word
+    and add.base != word
+}
+
+table fused(first: Kind, second: Kind, third: Kind) -> Kind? {
+  :load             | :early_checkpoint | :store => :load_save_store
+  :add              | :early_checkpoint | :store => :add_save_store
+  :sub              | :early_checkpoint | :store => :sub_save_store
+  :add_constant     | :early_checkpoint | :store => :offset_save_store
+  :early_checkpoint | :store            | _      => :save_store
+  :load             | :store            | _      => :load_store
+  :add              | :store            | _      => :add_store
+  :sub              | :store            | _      => :sub_store
+  :add_constant     | :store            | _      => :offset_store
+  :and_constant     | :store            | _      => :mask_store
+  :store            | :store            | _      => :store_store
+  :store            | :add_constant     | _      => :store_offset
+  :load             | :load             | _      => :load_load
+  :load             | :add              | _      => :load_add
+  :load             | :sub              | _      => :load_sub
+  :load             | :add_constant     | _      => :load_offset
+  :load             | :and_constant     | _      => :load_mask
+  :and_constant     | :load             | _      => :mask_load
+  :shr_constant     | :load             | _      => :shift_load
+  :shr_constant     | :and_constant     | _      => :shift_mask
+  :add_constant     | :and_constant     | _      => :offset_mask
+  :add_constant     | :add_constant     | _      => :offset_offset
+  :sense            | :add_constant     | _      => :sense_offset
+  :add_constant     | :blt              | _      => :offset_blt
+  :add_constant     | :bne              | _      => :offset_bne
+  _                 | _                 | _      => none
 }
 
 fn plan_loops(code: [Instruction], edit ops: [Op]) -> List<Plan> {

@@ -14,3 +14,9 @@ test "there's no telling when a checkpoint will come after a loop, a poll or a h
   way = each("top: bne r1, 0, top", "poll 9", "beq r1, 0, end")
   expect cycles_until_saved(assemble("{way}\ncheckpoint\nend: halt").code)[0] is none
 }
+
+test "an op that's taken into an earlier one keeps a kind of its own" {
+  code = Code(assemble("top: load r1, [5]\nadd r1, r1, r2\ncheckpoint r1\nstore r1, [5]\njmp top"))
+  expect code.ops[..5].map(op => op.kind)
+    == [:update_saving, :add_save_store, :save_store, :store, :jump]
+}

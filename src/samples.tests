@@ -149,3 +149,34 @@ fn Writer.loop_line(edit self) -> Text {
     else => "{@pick(Operation.all).mnemonic()} r{@pick([3, 4])}, {value}, {@index()}"
   }
 }
+
+// A loop of short runs of the commonest instructions, on few registers and addresses.
+pub fn random_chains(seed: u64) -> Program {
+  var writer = Writer { rng: random.new(seed) }
+  writer.line("top:")
+  for _ in 0..8 { writer.chain() }
+  writer.line("add r7, r7, 1\n{writer.pick(["blt", "bne"])} r7, 9, top")
+  for r in 1..=3 { writer.line("store r{r}, [{100 + r}]") }
+  assemble("{writer.text}halt")
+}
+
+// It mostly keeps to one register and one address, so it's often an update or very nearly one.
+fn Writer.chain(edit self) {
+  (word, base) = (1 + @rng.below(3), @pick([0, 0, 1, 7]))
+  anything = ["load", "store", "sense", "add", "sub", "and", "shr", "checkpoint"]
+  for usual in ["load", "add", "checkpoint", "store"] {
+    name = if @rng.chance(0.7) { usual } else { @pick(anything) }
+    (to, source) = (@usually(word), @usually(word))
+    operand = "r{@pick([0, 0, 2, 7])} + {1 + @rng.below(7)}"
+    match name {
+      "load" | "store" => @line("{name} r{to}, [r{@usually(base)} + {@usually(1)}]")
+      "sense" => @line("sense r{to}, {operand}")
+      "checkpoint" => if @rng.chance(0.6) { @line("checkpoint r{to}, r7") }
+      else => @line("{name} r{to}, r{source}, {operand}")
+    }
+  }
+}
+
+fn Writer.usually(edit self, number: Int) -> Int {
+  if @rng.chance(0.85) { number } else { 1 + @rng.below(3) }
+}
