@@ -74,39 +74,38 @@ pub fn Machine.top_up(edit self, cycles: Size) {
 
 // Goes as far as the charge allows, and returns whether the program halted.
 pub fn Machine.run(edit self, code: Code) -> Bool {
+  var at = @cursor
   loop {
-    at = engine.run(code, @cursor, edit @state)
-    @cursor = at
+    at = engine.run(code, at, edit @state)
     op = code.ops[at.position]
-    if at.left() <= 0 or op.kind is :sweep { return false }
+    if at.left() <= 0 or op.kind is :sweep { break }
 
-    region_cycles = @left_at_boundary() - at.left()
+    region_cycles = @left_at_boundary(at) - at.left()
     if op.kind is :halt {
-      @count_region(region_cycles + 1, at.overhead)
+      @count_region(region_cycles + 1, at.overhead, at.checkpoints)
       return true
     }
 
     position = u16(at.position + 1)
-    if not @storage.save(Processor { position, registers: @state.registers }, op.extra, at.left()) {
-      return false
-    }
-
-    @count_region(region_cycles + op.cycles, at.overhead + op.cycles)
-    @tally.checkpoints += at.checkpoints + 1
-    @cursor = cursor_after(position, op.cycles, at.left())
+    if not @storage.save(position, @state.registers, op.extra, at.left()) { break }
+    @count_region(region_cycles + op.cycles, at.overhead + op.cycles, at.checkpoints + 1)
+    at = cursor_after(position, op.cycles, at.left())
   }
+
+  @cursor = at
+  false
 }
 
 // Ends a charge that `run` has spent.
 pub fn Machine.lose_power(edit self, code: Code) {
   was_saving = @cursor.left() > 0 and code.ops[@cursor.position].kind is not :sweep
-  @tally.repeated += max(@left_at_boundary(), 0)
+  @tally.repeated += max(@left_at_boundary(@cursor), 0)
   @tally.torn_checkpoints += Int(was_saving)
   @tally.outages += 1
 }
 
 // What was left of the charge after the last save or restore. It's negative if that was cut short.
-fn Machine.left_at_boundary(self) -> Int { @cursor.timer_start - @storage.restore_cycles() }
+fn Machine.left_at_boundary(self, at: Cursor) -> Int { at.timer_start - @storage.restore_cycles() }
 
 // Where a save or a restore leaves the processor, if it began with `left` cycles. The timer counts
 // either one, so a region that's run again ends at the same poll.
@@ -114,7 +113,8 @@ fn cursor_after(position: u16, transfer_cycles: Int, left: Int) -> Cursor {
   Cursor { position, deadline: position + left - transfer_cycles, timer_start: left }
 }
 
-fn Machine.count_region(edit self, cycles: Int, overhead: Int) {
+fn Machine.count_region(edit self, cycles: Int, overhead: Int, checkpoints: Int) {
   @tally.useful += cycles - overhead
   @tally.checkpointing += overhead
+  @tally.checkpoints += checkpoints
 }

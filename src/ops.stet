@@ -35,7 +35,7 @@ pub type Kind =
   | bgeu
   | poll
   | checkpoint
-  | early_checkpoint  // One that's sure to be followed by another within a known time.
+  | early_checkpoint  // One that's sure to be followed by another, or a halt, in a known time.
   | halt
   // Stands for the first instruction of a loop that has a plan, whose number is its constant.
   | sweep
@@ -173,8 +173,8 @@ fn mark_early_checkpoints(code: [Instruction], edit ops: [Op]) {
   }
 }
 
-// The most that it can take to run from each instruction to the end of a checkpoint. It's none if a
-// poll or a halt may come first, or if the way there may go back more than once.
+// The most that it can take to run from each instruction to the end of a checkpoint or a halt. It's
+// none if a poll may come first, or if the way there may go back more than once.
 fn cycles_until_saved(code: [Instruction]) -> List<i32?> {
   var waits = List<i32?>.filled(code.size, none)
   for _ in 0..2 {
@@ -187,7 +187,8 @@ fn cycles_until_saved(code: [Instruction]) -> List<i32?> {
 fn wait_at(instruction: Instruction, at: Int, waits: [i32?]) -> i32? {
   match instruction {
     :checkpoint(saved) => i32(transfer_cycles(saved))
-    :poll(_, _) | :halt => none
+    :halt => 1
+    :poll(_, _) => none
     :jump(target) => 1 + try waits[target]
     :branch(_, _, _, target) => 1 + max(try waits[target], try waits[at + 1])
     :compute(_, _, _, _) | :load(_, _) | :store(_, _) | :sense(_, _) => 1 + try waits[at + 1]

@@ -10,9 +10,11 @@ expect cycles_until_saved(
     """).code
 ) == [6, 5, 4, 3, 7]
 
-test "there's no telling when a checkpoint will come after a loop, a poll or a halt" {
-  way = each("top: bne r1, 0, top", "poll 9", "beq r1, 0, end")
-  expect cycles_until_saved(assemble("{way}\ncheckpoint\nend: halt").code)[0] is none
+expect cycles_until_saved(assemble("add r1, r1, 1\nhalt").code) == [2, 1]
+
+test "there's no telling when a checkpoint will come after a loop or a poll" {
+  way = each("top: bne r1, 0, top", "poll 9")
+  expect cycles_until_saved(assemble("{way}\ncheckpoint\nhalt").code)[0] is none
 }
 
 test "an op that's taken into an earlier one keeps a kind of its own" {

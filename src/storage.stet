@@ -24,17 +24,23 @@ pub fn Storage.new() -> Storage { Storage { slots: [Slot {}; 2], current: 0 } }
 pub fn transfer_cycles(saved: RegisterSet) -> Int { saved.count_ones() + 2 }
 
 // Writes as much of a checkpoint as there's power for, and returns whether that was all of it.
-pub fn Storage.save(edit self, processor: Processor, saved: RegisterSet, cycles: Size) -> Bool {
+pub fn Storage.save(
+  edit self,
+  position: u16,
+  registers: Registers,
+  saved: RegisterSet,
+  cycles: Size,
+) -> Bool {
   claim result == (cycles >= transfer_cycles(saved))
 
   // Power lost midway leaves the previous checkpoint exactly as it was.
   claim if not result { @restore() == (old self).restore() }
 
   // A whole checkpoint brings back the position and each register that it names.
-  claim if result { @restore().position == processor.position }
+  claim if result { @restore().position == position }
   claim if result {
     every r: Register {
-      if has_register(saved, r) { @restore().registers[r] == processor.registers[r] }
+      if has_register(saved, r) { @restore().registers[r] == registers[r] }
     }
   }
 
@@ -45,18 +51,18 @@ pub fn Storage.save(edit self, processor: Processor, saved: RegisterSet, cycles:
     invariant left >= 0 and left - unsaved.count_ones() == cycles - saved.count_ones()
     invariant every r: Register {
       if has_register(saved, r) and not has_register(unsaved, r) {
-        @slots[spare].values[r] == processor.registers[r]
+        @slots[spare].values[r] == registers[r]
       }
     }
 
     if left == 0 { return false }
     register = take_lowest(edit unsaved)
-    @slots[spare].values[register] = processor.registers[register]
+    @slots[spare].values[register] = registers[register]
     left -= 1
   }
 
   if left == 0 { return false }
-  @slots[spare].header = Header { position: processor.position, saved }
+  @slots[spare].header = Header { position, saved }
 
   // This one write commits the checkpoint, so it has to come last.
   if left == 1 { return false }
