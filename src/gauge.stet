@@ -34,7 +34,7 @@ fn random_byte(seed: u64, number: u32) -> Int {
 }
 
 // The readings from number `first` on. Those in one crossing share a vehicle, which saves a hash.
-pub inline fn row_from(seed: u64, first: u32) -> Row {
+inline fn row_from(seed: u64, first: u32) -> Row {
   var row: Row = [0; lane_count]
   phase = i32(first % crossing_period)
   if phase > crossing_period - lane_count {
@@ -78,6 +78,7 @@ const log_size = 1024
 // The log is moved only after this many readings that weren't in it, so a program that jumps about
 // doesn't pay for a whole log each time.
 const misses_per_move = 32
+const misses_per_row = 4  // A whole row takes about as long as this many single readings.
 
 // Most programs take their readings in order, so a stretch of them is worked out at once.
 pub type Gauge { pub readonly seed: u64, first: u32, log: [i32; log_size], misses: Int }
@@ -93,11 +94,30 @@ pub inline fn Gauge.read(edit self, number: u32) -> i32 {
   if offset < log_size { @log[offset] } else { @read_outside_log(number) }
 }
 
+// The readings from number `first` on.
+pub inline fn Gauge.read_row(edit self, first: u32) -> Row {
+  offset = Int(first -% @first)
+  if offset > log_size - lane_count { return @read_row_outside_log(first) }
+  var row: Row = [0; lane_count]
+  for k in 0..lane_count { row[k] = @log[offset + k] }
+  row
+}
+
 fn Gauge.read_outside_log(edit self, number: u32) -> i32 {
   hint.no_inline()
-  @misses += 1
-  if @misses == misses_per_move { @move_log(number) }
+  @count_miss(number, 1)
   reading(@seed, number)
+}
+
+simd fn Gauge.read_row_outside_log(edit self, first: u32) -> Row {
+  hint.no_inline()
+  @count_miss(first, misses_per_row)
+  row_from(@seed, first)
+}
+
+fn Gauge.count_miss(edit self, number: u32, misses: Int) {
+  @misses += misses
+  if @misses >= misses_per_move { @move_log(number) }
 }
 
 simd fn Gauge.move_log(edit self, number: u32) {

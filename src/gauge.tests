@@ -7,6 +7,7 @@ test "the log has the same readings, in any order" (seed: u64, start: u32, strid
   var gauge = Gauge(seed), number = each(start, 0, 0xffff_ff00)
   for _ in 0..150 {
     expect gauge.read(number) == reading(seed, number)
+    expect gauge.read_row(number) == row_from(seed, number)
     number = number +% u32.wrap(stride)
   }
 }

@@ -3,7 +3,8 @@
 // Such a loop is a straight run of instructions, perhaps after a poll, that ends with a branch on a
 // counter. It has at most one store. No pass depends on an earlier one, except through counters,
 // sums and peaks. A peak is kept by a branch over a `mov`, which is the only other branch allowed.
-import ./isa { Condition, Instruction, Operand, Operation, Register, lane_count, register_count }
+import ./isa { Condition, Instruction, Operand, Operation, Register, RegisterSet }
+import ./isa { has_register, lane_count, register_count }
 
 // What to do for all the lanes of a batch. Each register has a row, with its value in each lane.
 pub type Step =
@@ -22,6 +23,7 @@ pub type Step =
   | sum(to: Register, Operand, sign: i32)
   | peak(to: Register, source: Register, Order)  // Takes each value that `to` comes before.
 
+  | keep(Register)                // Sets the register to its row's value in the last pass.
   | count(Register, stride: i32)  // Moves a counter on, past the whole batch.
 
 // Any comparison but `eq` and `ne`, as a signed one of words that have some bits flipped.
@@ -51,7 +53,7 @@ pub data Plan {
 
 // Returns a plan for the loop that ends at `last`, and where its first instruction is after any
 // poll.
-pub fn for_loop(code: [Instruction], last: Int) -> (Int, Plan)? {
+pub fn for_loop(code: [Instruction], live: [RegisterSet], last: Int) -> (Int, Plan)? {
   :branch(condition, source, operand, head) = code[last] else return none
   if head > last { return none }
   poll_limit = if code[head] is :poll(_, limit) { limit } else { none }
@@ -77,6 +79,8 @@ pub fn for_loop(code: [Instruction], last: Int) -> (Int, Plan)? {
   for register, role in planner.roles {
     if role is :counter(stride) and register != test.counter.register {
       steps.push(:count(Register(register), stride))
+    } else if role is :other and planner.has_row[register] {
+      if has_register(live[last], Register(register)) { steps.push(:keep(Register(register))) }
     }
   }
 

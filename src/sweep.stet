@@ -66,29 +66,21 @@ inline fn run_step(step: Step, lanes: Lanes, edit state: State) -> Int {
   match step {
     :spread(start, stride) => rows[start.register] = counting(value_of(start, r), stride)
     :compute(operation, to, source, operand) =>
-      set(to, apply(operation, rows[source], row_of(operand, rows)), lanes, edit r, edit rows)
-    :load_run(to, start) => set(to, load_run(memory, value_of(start, r)), lanes, edit r, edit rows)
+      rows[to] = apply(operation, rows[source], row_of(operand, rows))
+    :load_run(to, start) => rows[to] = load_run(memory, value_of(start, r))
     :store_run(source, start) => store_run(edit memory, value_of(start, r), rows[source], lanes)
-    :sense_run(to, start) =>
-      set(to, gauge.row_from(seed, u32.wrap(value_of(start, r))), lanes, edit r, edit rows)
-    :load_each(to, address) =>
-      set(to, load_each(memory, row_of(address, rows)), lanes, edit r, edit rows)
+    :sense_run(to, start) => rows[to] = state.gauge.read_row(u32.wrap(value_of(start, r)))
+    :load_each(to, address) => rows[to] = load_each(memory, row_of(address, rows))
     :store_each(source, address) =>
       store_each(edit memory, row_of(address, rows), rows[source], lanes)
-    :sense_each(to, number) =>
-      set(to, sense_each(seed, row_of(number, rows)), lanes, edit r, edit rows)
+    :sense_each(to, number) => rows[to] = sense_each(seed, row_of(number, rows))
     :sum(to, term, sign) => r[to] = r[to] +% sign *% sum(row_of(term, rows), lanes)
     :peak(to, source, order) => return lanes - raise_peak(edit r[to], rows[source], order, lanes)
+    :keep(register) => r[register] = rows[register][lanes - 1]
     :count(counter, stride) => count(counter, stride, lanes, edit r)
   }
 
   0
-}
-
-// The register itself gets the last pass's value.
-inline fn set(to: Register, row: Row, lanes: Lanes, edit r: Registers, edit rows: Rows) {
-  rows[to] = row
-  r[to] = rows[to][lanes - 1]
 }
 
 inline fn row_of(operand: Operand, rows: Rows) -> Row {
