@@ -21,8 +21,11 @@ pub data Cursor {
   // What was left of the charge when the last save or restore began. A poll's timer runs from then.
   timer_start: Int,
 
-  // Since then, the checkpoints that were passed without a copy, and the cycles that went on those
-  // and on skipped polls.
+  // How much of the charge is only lent, to get to the end of a region. It can't pay for a save.
+  credit: Int = 0,
+
+  // Since the last save or restore, the checkpoints that were passed without a copy, and the cycles
+  // that went on those and on skipped polls.
   checkpoints: Int = 0,
   overhead: Int = 0,
 }
@@ -157,7 +160,7 @@ inline fn Cursor.poll(edit self, op: Op) {
 
 // This leaves the timer alone, since no poll can come before the next checkpoint.
 inline fn Cursor.early_checkpoint(edit self, op: Op) {
-  if @deadline < op.constant { fail Stop {} }
+  if @deadline - @credit < op.constant { fail Stop {} }
   @deadline -= op.cycles - 1
   @overhead += op.cycles
   @checkpoints += 1

@@ -78,7 +78,8 @@ pub fn Machine.run(edit self, code: Code) -> Bool {
   loop {
     at = engine.run(code, at, edit @state)
     op = code.ops[at.position]
-    if at.left() <= 0 or op.kind is :sweep { break }
+    power = at.left() - at.credit
+    if power <= 0 or op.kind is :sweep { break }
 
     region_cycles = @left_at_boundary(at) - at.left()
     if op.kind is :halt {
@@ -87,13 +88,76 @@ pub fn Machine.run(edit self, code: Code) -> Bool {
     }
 
     position = u16(at.position + 1)
-    if not @storage.save(position, @state.registers, op.extra, at.left()) { break }
+    if not @storage.save(position, @state.registers, op.extra, power) { break }
     @count_region(region_cycles + op.cycles, at.overhead + op.cycles, at.checkpoints + 1)
-    at = cursor_after(position, op.cycles, at.left())
+    at = Cursor { ..cursor_after(position, op.cycles, at.left()), credit: at.credit }
   }
 
   @cursor = at
   false
+}
+
+// Runs on past the end of the charge, as far as the save that ends that region, and returns the
+// charge that the region needs. Returns none if the program halts, or `credit` wasn't enough.
+pub fn Machine.overrun(edit self, code: Code, credit: Size) -> Int? {
+  @top_up(credit)
+  @cursor.credit = credit
+  if @run(code) or @cursor.left() <= 0 { return none }
+  op = code.ops[@cursor.position]
+  if op.kind is :halt | :sweep { none } else { @cursor.timer() + op.cycles }
+}
+
+// Follows `overrun`, as if the region had been run again from its restore, on this charge.
+pub fn Machine.recharge(edit self, charge: Size) {
+  @cursor.deadline += charge - @cursor.timer_start
+  (@cursor.timer_start, @cursor.credit) = (charge, 0)
+}
+
+// All that lasts through an outage. Memory's trailing zeros are left off.
+pub data Remains { memory: List<i32>, storage: Storage }
+
+pub fn Machine.remains(self) -> Remains {
+  Remains { memory: @state.memory[..@words_in_use()], storage: @storage }
+}
+
+// Whether the next charge would go just the same from these remains.
+pub fn Machine.has_remains(self, remains: Remains) -> Bool {
+  @storage.restore() == remains.storage.restore()
+    and @storage.restore_cycles() == remains.storage.restore_cycles()
+    and @state.memory[..@words_in_use()] == remains.memory
+}
+
+// Takes on the remains, and starts a new tally.
+pub fn Machine.reset_to(edit self, remains: Remains) {
+  (size, in_use) = (remains.memory.size, @words_in_use())
+  @state.memory[..size].copy_from(remains.memory)
+  if in_use > size { @state.memory[size..in_use].fill(0) }
+  (@storage, @tally) = (remains.storage, Tally {})
+}
+
+// Counts whole pages, up to the last that isn't all zeros.
+simd fn Machine.words_in_use(self) -> Size {
+  for page in reverse 0..memory_words / page_words {
+    var bits: i32 = 0
+    for word in @state.memory[page * page_words..(page + 1) * page_words] { bits |= word }
+    if bits != 0 { return (page + 1) * page_words }
+  }
+
+  0
+}
+
+const page_words = 1024
+
+pub fn Machine.add_tally(edit self, other: Tally) {
+  @tally = Tally {
+    useful: @tally.useful + other.useful,
+    checkpointing: @tally.checkpointing + other.checkpointing,
+    restoring: @tally.restoring + other.restoring,
+    repeated: @tally.repeated + other.repeated,
+    checkpoints: @tally.checkpoints + other.checkpoints,
+    torn_checkpoints: @tally.torn_checkpoints + other.torn_checkpoints,
+    outages: @tally.outages + other.outages,
+  }
 }
 
 // Ends a charge that `run` has spent.

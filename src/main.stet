@@ -1,5 +1,6 @@
 // The powercut command: its options, its files and its exit codes.
 import cli
+import cores
 import io
 import system
 import ./assembler
@@ -9,7 +10,7 @@ import ./isa { memory_words }
 import ./listing
 import ./machine { Machine }
 import ./ops { Code }
-import ./power { Charge, OutageRun, Outcome, SteadyRun, Supply }
+import ./power { Charge, Conditions, Outcome, SteadyRun, Supply }
 import ./program { Invalid, Program }
 import ./report
 import ./rewriter
@@ -99,9 +100,10 @@ fn run_file(file: cli.File, options: RunOptions) {
   program = read_image(file)
   (prepared, original) = (Code(prepare(program, options)), Code(program))
   max_cycles = options.max_cycles else no_cycle_limit
-  var run = OutageRun(options.charge, options.seed, max_cycles)
+  conditions = Conditions { supply: options.charge, seed: options.seed, max_cycles }
   var steady = SteadyRun(options.seed, max_cycles)
-  trial.run_together(edit run, prepared, edit steady, original, trial.cycles_per_round)
+  pace = trial.Pace.for_cores(cores.count())
+  run = trial.run_together(prepared, conditions, edit steady, original, pace)
   print(report.of_run(run.machine.tally))
   check_finished(run.outcome, run.machine)
   print(report.of_memory(run.machine.memory()[..options.show]))

@@ -1,6 +1,6 @@
 // The outage model, and whole runs of a program on it or on steady power.
 import random { Rng }
-import ./machine { Machine }
+import ./machine { Machine, Remains }
 import ./ops { Code }
 
 pub type Charge = i32 where it >= 1
@@ -31,6 +31,9 @@ pub type Outcome =
   | finished
   | stuck  // A full charge can't get from the last checkpoint to the next.
   | over_limit
+
+// The seed chooses both the readings and the charges.
+pub data Conditions { supply: Supply, seed: u64, max_cycles: Size }
 
 // A run can be done a part at a time. It has no outcome until it's over.
 pub type SteadyRun {
@@ -68,40 +71,117 @@ pub fn SteadyRun.run_until(edit self, code: Code, cycles: Int) {
   }
 }
 
-pub type OutageRun {
-  pub readonly machine: Machine,
-  pub readonly outcome: Outcome? = none,
+// The charges of a run, one after another.
+type Harvester {
   supply: Supply,
-  rng: Rng,
-  fruitless_charges: Int = 0,
-  supplied: Size = 0,
   max_cycles: Size,
+  rng: Rng,
+  draws: Int = 0,
+  supplied: Size = 0,
+  fruitless_charges: Int = 0,
 }
 
-// The seed chooses both the readings and the charges.
-pub fn OutageRun.new(supply: Supply, seed: u64, max_cycles: Size) -> OutageRun {
-  OutageRun { machine: Machine(seed), supply, rng: random.new(seed), max_cycles }
+fn Harvester.new(conditions: Conditions) -> Harvester {
+  Conditions { supply, seed, max_cycles } = conditions
+  Harvester { supply, max_cycles, rng: random.new(seed) }
 }
 
-// Runs whole charges until the run is over, or has had at least this many cycles in all.
-pub fn OutageRun.run_until(edit self, code: Code, cycles: Int) {
-  while @outcome is none and @supplied < cycles { @outcome = @run_charge(code) }
-}
-
-fn OutageRun.run_charge(edit self, code: Code) -> Outcome? {
+fn Harvester.next_charge(edit self) -> Size {
   drawn = if @fruitless_charges == patience {
     Int(@supply.max_charge)
   } else {
+    @draws += 1
     @rng.between(@supply.min_charge, @supply.max_charge)
   }
 
   charge = min(drawn, @max_cycles - @supplied)
   @supplied += charge
-  checkpoints_before = @machine.tally.checkpoints
-  if @machine.run_charge(code, charge) is :halted { return :finished }
-  if @supplied == @max_cycles { return :over_limit }
+  charge
+}
 
-  made_progress = @machine.tally.checkpoints > checkpoints_before
+// Returns an outcome if there's to be no other charge.
+fn Harvester.end_charge(edit self, made_progress: Bool) -> Outcome? {
+  if @supplied == @max_cycles { return :over_limit }
   @fruitless_charges = if made_progress { 0 } else { @fruitless_charges + 1 }
   if @fruitless_charges > patience { :stuck } else { none }
+}
+
+// Under the same conditions, this decides all the charges to come.
+fn Harvester.place(self) -> (Int, Int, Int) { (@draws, @supplied, @fruitless_charges) }
+
+pub type OutageRun {
+  pub readonly machine: Machine,
+  pub readonly outcome: Outcome? = none,
+  harvester: Harvester,
+}
+
+pub fn OutageRun.new(conditions: Conditions) -> OutageRun {
+  OutageRun { machine: Machine(conditions.seed), harvester: Harvester(conditions) }
+}
+
+// The cycles of all the charges so far.
+pub fn OutageRun.supplied(self) -> Size { @harvester.supplied }
+
+// Runs whole charges until the run is over, or has had at least this many cycles in all.
+pub fn OutageRun.run_until(edit self, code: Code, cycles: Int) {
+  while @outcome is none and @harvester.supplied < cycles {
+    checkpoints = @machine.tally.checkpoints
+    @outcome = match @machine.run_charge(code, @harvester.next_charge()) {
+      :halted => :finished
+      :outage => @harvester.end_charge(@machine.tally.checkpoints > checkpoints)
+    }
+  }
+}
+
+// All that decides how a run goes on from an outage.
+pub type Snapshot { remains: Remains, harvester: Harvester }
+
+pub fn Snapshot.supplied(self) -> Size { @harvester.supplied }
+
+pub fn OutageRun.is_at(self, snapshot: Snapshot) -> Bool {
+  @outcome is none
+    and @harvester.place() == snapshot.harvester.place()
+    and @machine.has_remains(snapshot.remains)
+}
+
+// The tally starts again from there.
+pub fn OutageRun.jump_to(edit self, snapshot: Snapshot) {
+  @machine.reset_to(snapshot.remains)
+  (@harvester, @outcome) = (snapshot.harvester, none)
+}
+
+// Moves on to the end of `later`, which has to have started where this run is.
+pub fn OutageRun.join(edit self, edit later: OutageRun) {
+  later.machine.add_tally(@machine.tally)
+  swap(edit self, edit later)
+}
+
+// Guesses where a run will be, faster than it can get there. It assumes that a region does the same
+// each time it's run, so it runs each only once, and just counts off the charges that it takes.
+pub type Scout { machine: Machine, harvester: Harvester }
+
+pub fn Scout.new(conditions: Conditions) -> Scout {
+  Scout { machine: Machine(conditions.seed), harvester: Harvester(conditions) }
+}
+
+// Returns its guess for an outage soon after this many cycles. Returns none, and is of no more
+// use, if the run would be over by then.
+pub fn Scout.look_ahead(edit self, code: Code, cycles: Int) -> Snapshot? {
+  var checkpoints = @machine.tally.checkpoints
+  @machine.power_up(@harvester.next_charge())
+  while @harvester.supplied < cycles {
+    needed = try @machine.overrun(code, @harvester.supply.max_charge)
+    var charge = 0
+    while charge < needed {
+      if @harvester.end_charge(@machine.tally.checkpoints > checkpoints) is not none { return none }
+      (charge, checkpoints) = (@harvester.next_charge(), @machine.tally.checkpoints)
+    }
+
+    @machine.recharge(charge)
+  }
+
+  // The last charge is run in earnest, so that memory has what the outage leaves half done.
+  if @machine.run(code) { return none }
+  if @harvester.end_charge(@machine.tally.checkpoints > checkpoints) is not none { return none }
+  Snapshot { remains: @machine.remains(), harvester: @harvester }
 }

@@ -1,6 +1,6 @@
 // Whole runs in one call, for tests.
 import ./ops { Code }
-import ./power { OutageRun, SteadyRun, Supply }
+import ./power { Conditions, OutageRun, SteadyRun, Supply }
 import ./program { Program }
 
 pub fn run_steadily(program: Program, seed: u64, max_cycles: Size) -> SteadyRun {
@@ -15,7 +15,7 @@ pub fn run_with_outages(
   seed: u64,
   max_cycles: Size,
 ) -> OutageRun {
-  var run = OutageRun(supply, seed, max_cycles)
+  var run = OutageRun(Conditions { supply, seed, max_cycles })
   run.run_until(Code(program), Int.max_value())
   run
 }

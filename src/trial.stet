@@ -1,28 +1,65 @@
-// Runs a program through outages, while another core runs its original on steady power.
+// Runs a program through outages, and its original on steady power, on up to four cores.
+//
+// The work goes in rounds. In each, one core carries the run with outages on for a stretch, and a
+// helper does the stretch after that, from a scout's guess at where it starts. The helper's work is
+// kept only if the run arrives at exactly that state, so a wrong guess can't change any answer.
 import parallel
 import ./ops { Code }
-import ./power { OutageRun, SteadyRun }
+import ./power { Conditions, OutageRun, Scout, Snapshot, SteadyRun }
 
-// About a millisecond's work, which is far more than it costs to hand work to a core.
-pub const cycles_per_round = 1 << 22
+pub data Pace {
+  stretch_cycles: Size = 1 << 22,  // About 2 ms, which is far more than it costs to start a round.
+  uses_scout: Bool,
+}
 
-// Goes on until the run with outages is over. The steady run is kept a round behind it and may be
-// left unfinished, since it could go on forever where the other gets stuck.
+// With fewer cores than a round has jobs, a scout costs more time than it saves.
+pub fn Pace.for_cores(count: Int) -> Pace { Pace { uses_scout: count >= 4 } }
+
+// Goes on until the run with outages is over, and returns it. The steady run is kept a round behind
+// and may be left unfinished, since it could go on forever where the other gets stuck.
 pub fn run_together(
-  edit run: OutageRun,
   prepared: Code,
+  conditions: Conditions,
   edit steady: SteadyRun,
   original: Code,
-  round_cycles: Size,
-) {
-  var goal = round_cycles
-  run.run_until(prepared, goal)
+  pace: Pace,
+) -> OutageRun {
+  // A short run is over before any thread is started.
+  var run = OutageRun(conditions)
+  run.run_until(prepared, pace.stretch_cycles)
+  if run.outcome is not none { return run }
+
+  var scout = Scout(conditions), helper = OutageRun(conditions)
+  var guess: Snapshot? = none, is_scouting = pace.uses_scout
   while run.outcome is none {
-    goal += round_cycles
+    middle = guess?.supplied() else run.supplied() + pace.stretch_cycles
+    end = if guess is none { middle } else { middle + pace.stretch_cycles }
     progress = run.machine.tally.useful
+    var next_guess: Snapshot? = none
     _ = parallel.both_complete(
-      () => run.run_until(prepared, goal),
-      () => steady.run_until(original, progress),
+      () => parallel.both_complete(
+        () => run.run_until(prepared, middle),
+        () => if is_scouting {
+          next_guess = scout.look_ahead(prepared, end + pace.stretch_cycles)
+        },
+      ),
+      () => parallel.both_complete(
+        () => steady.run_until(original, progress),
+        () => if guess is some(start) {
+          helper.jump_to(start)
+          helper.run_until(prepared, end)
+        },
+      ),
     )
+
+    // A scout that has been wrong once has lost the way for good.
+    if guess is some(start) {
+      if run.is_at(start) { run.join(edit helper) } else { next_guess = none }
+    }
+
+    is_scouting = next_guess is not none
+    guess = next_guess
   }
+
+  run
 }
