@@ -61,8 +61,10 @@ pub simd fn run(code: Code, start: Cursor, edit state: State) -> Cursor {
         :add_constant => at.compute_constant(:add, op, edit state)
         :and_constant => at.compute_constant(:bit_and, op, edit state)
         :shr_constant => at.compute_constant(:shr, op, edit state)
-        :load => at.load(op, edit state)
-        :store => at.store(op, edit state)
+        :load => at.load(address(op, state), op, edit state)
+        :load_constant => at.load(fixed_address(op), op, edit state)
+        :store => at.store(address(op, state), op, edit state)
+        :store_constant => at.store(fixed_address(op), op, edit state)
         :sense => at.sense(op, edit state)
         :jump => at.jump(op)
         :beq => at.branch(:eq, op, state)
@@ -75,23 +77,25 @@ pub simd fn run(code: Code, start: Cursor, edit state: State) -> Cursor {
         :early_checkpoint => at.early_checkpoint(op)
         :sweep => at.sweep(code.plans[op.constant], edit state)
         :checkpoint | :halt => fail Stop {}
-        :load_save_store => at.then_save(:load, next, edit state)
-        :add_save_store => at.then_save(:add, next, edit state)
-        :sub_save_store => at.then_save(:sub, next, edit state)
-        :offset_save_store => at.then_save(:add_constant, next, edit state)
+        :load_save_store => at.saving(:load, :store, next, edit state)
+        :add_save_put => at.saving(:add, :store_constant, next, edit state)
+        :sub_save_put => at.saving(:sub, :store_constant, next, edit state)
+        :offset_save_put => at.saving(:add_constant, :store_constant, next, edit state)
         :save_store => at.pair(:early_checkpoint, :store, next, edit state)
+        :save_put => at.pair(:early_checkpoint, :store_constant, next, edit state)
         :load_store => at.pair(:load, :store, next, edit state)
-        :add_store => at.pair(:add, :store, next, edit state)
-        :sub_store => at.pair(:sub, :store, next, edit state)
-        :offset_store => at.pair(:add_constant, :store, next, edit state)
-        :mask_store => at.pair(:and_constant, :store, next, edit state)
-        :store_store => at.pair(:store, :store, next, edit state)
+        :add_put => at.pair(:add, :store_constant, next, edit state)
+        :sub_put => at.pair(:sub, :store_constant, next, edit state)
+        :offset_put => at.pair(:add_constant, :store_constant, next, edit state)
+        :mask_put => at.pair(:and_constant, :store_constant, next, edit state)
+        :put_put => at.pair(:store_constant, :store_constant, next, edit state)
         :store_offset => at.pair(:store, :add_constant, next, edit state)
-        :load_load => at.pair(:load, :load, next, edit state)
+        :get_get => at.pair(:load_constant, :load_constant, next, edit state)
         :load_add => at.pair(:load, :add, next, edit state)
-        :load_sub => at.pair(:load, :sub, next, edit state)
-        :load_offset => at.pair(:load, :add_constant, next, edit state)
-        :load_mask => at.pair(:load, :and_constant, next, edit state)
+        :get_add => at.pair(:load_constant, :add, next, edit state)
+        :get_sub => at.pair(:load_constant, :sub, next, edit state)
+        :get_offset => at.pair(:load_constant, :add_constant, next, edit state)
+        :get_mask => at.pair(:load_constant, :and_constant, next, edit state)
         :mask_load => at.pair(:and_constant, :load, next, edit state)
         :shift_load => at.pair(:shr_constant, :load, next, edit state)
         :shift_mask => at.pair(:shr_constant, :and_constant, next, edit state)
@@ -100,8 +104,10 @@ pub simd fn run(code: Code, start: Cursor, edit state: State) -> Cursor {
         :sense_offset => at.pair(:sense, :add_constant, next, edit state)
         :offset_blt => at.pair(:add_constant, :blt, next, edit state)
         :offset_bne => at.pair(:add_constant, :bne, next, edit state)
-        :update => at.update(next, edit state, is_saving: false)
-        :update_saving => at.update(next, edit state, is_saving: true)
+        :update => at.update(address(op, state), :store, next, edit state)
+        :update_saving => at.update(address(op, state), :early_checkpoint, next, edit state)
+        :update_constant => at.update(fixed_address(op), :store, next, edit state)
+        :update_constant_saving => at.update(fixed_address(op), :early_checkpoint, next, edit state)
       }
     }
   } catch Stop {} {}
@@ -110,6 +116,10 @@ pub simd fn run(code: Code, start: Cursor, edit state: State) -> Cursor {
 }
 
 inline fn operand_of(op: Op, state: State) -> i32 { state.registers[op.base] +% op.constant }
+
+inline fn address(op: Op, state: State) -> u16 { address_of(operand_of(op, state)) }
+
+inline fn fixed_address(op: Op) -> u16 { address_of(op.constant) }
 
 inline fn Cursor.compute(edit self, operation: Operation, op: Op, edit state: State) {
   state.registers[op.to] = operation.apply(state.registers[op.source], operand_of(op, state))
@@ -121,14 +131,14 @@ inline fn Cursor.compute_constant(edit self, operation: Operation, op: Op, edit 
   @position += 1
 }
 
-inline fn Cursor.load(edit self, op: Op, edit state: State) {
-  state.registers[op.to] = state.memory[address_of(operand_of(op, state))]
+inline fn Cursor.load(edit self, from: u16, op: Op, edit state: State) {
+  state.registers[op.to] = state.memory[from]
   @position += 1
 }
 
-inline fn Cursor.store(edit self, op: Op, edit state: State) {
+inline fn Cursor.store(edit self, to: u16, op: Op, edit state: State) {
   if @position >= @deadline { fail Stop {} }
-  state.memory[address_of(operand_of(op, state))] = state.registers[op.source]
+  state.memory[to] = state.registers[op.source]
   @position += 1
 }
 
@@ -182,10 +192,10 @@ inline fn Cursor.pair(edit self, first: Kind, second: Kind, next: [Op], edit sta
   @part(second, next[1], edit state)
 }
 
-// Runs an op, a checkpoint and a store.
-inline fn Cursor.then_save(edit self, first: Kind, next: [Op], edit state: State) {
+// Runs two ops with a checkpoint between them.
+inline fn Cursor.saving(edit self, first: Kind, last: Kind, next: [Op], edit state: State) {
   @pair(first, :early_checkpoint, next, edit state)
-  @store(next[2], edit state)
+  @part(last, next[2], edit state)
 }
 
 // The kind is always a literal, so only its own arm is compiled.
@@ -196,8 +206,10 @@ inline fn Cursor.part(edit self, kind: Kind, op: Op, edit state: State) {
     :add_constant => @compute_constant(:add, op, edit state)
     :and_constant => @compute_constant(:bit_and, op, edit state)
     :shr_constant => @compute_constant(:shr, op, edit state)
-    :load => @load(op, edit state)
-    :store => @store(op, edit state)
+    :load => @load(address(op, state), op, edit state)
+    :load_constant => @load(fixed_address(op), op, edit state)
+    :store => @store(address(op, state), op, edit state)
+    :store_constant => @store(fixed_address(op), op, edit state)
     :sense => @sense(op, edit state)
     :blt => @branch(:lt, op, state)
     :bne => @branch(:ne, op, state)
@@ -206,12 +218,17 @@ inline fn Cursor.part(edit self, kind: Kind, op: Op, edit state: State) {
   }
 }
 
-inline fn Cursor.update(edit self, next: [Op], edit state: State, is_saving: Bool) {
-  address = address_of(operand_of(next[0], state))
-  word = state.memory[address] +% operand_of(next[1], state)
+// The third op is the store, or a checkpoint before it, which tests the power for both.
+inline fn Cursor.update(edit self, at: u16, third: Kind, next: [Op], edit state: State) {
+  word = state.memory[at] +% operand_of(next[1], state)
   state.registers[next[0].to] = word
   @position += 2
-  if is_saving { @early_checkpoint(next[2]) } else if @position >= @deadline { fail Stop {} }
-  state.memory[address] = word
+  if third is :early_checkpoint {
+    @early_checkpoint(next[2])
+  } else if @position >= @deadline {
+    fail Stop {}
+  }
+
+  state.memory[at] = word
   @position += 1
 }

@@ -25,7 +25,9 @@ pub type Kind =
   | and_constant
   | shr_constant
   | load
+  | load_constant
   | store
+  | store_constant
   | sense
   | jump
   | beq
@@ -41,24 +43,26 @@ pub type Kind =
   // Stands for the first instruction of a loop that has a plan, whose number is its constant.
   | sweep
 
-  // These run two or three ops. `fused` says which.
+  // These run two or three ops, and `fused` says which. `get` and `put` have constant addresses.
   | load_save_store
-  | add_save_store
-  | sub_save_store
-  | offset_save_store
+  | add_save_put
+  | sub_save_put
+  | offset_save_put
   | save_store
+  | save_put
   | load_store
-  | add_store
-  | sub_store
-  | offset_store
-  | mask_store
-  | store_store
+  | add_put
+  | sub_put
+  | offset_put
+  | mask_put
+  | put_put
   | store_offset
-  | load_load
+  | get_get
   | load_add
-  | load_sub
-  | load_offset
-  | load_mask
+  | get_add
+  | get_sub
+  | get_offset
+  | get_mask
   | mask_load
   | shift_load
   | shift_mask
@@ -71,6 +75,8 @@ pub type Kind =
   // These load a word, add to it and store it back, without or with a checkpoint before the store.
   | update
   | update_saving
+  | update_constant
+  | update_constant_saving
 
 // The most ops that one kind runs.
 pub const max_fused = 4
@@ -103,9 +109,13 @@ pub fn Code.new(program: Program) -> Code {
 
 // The kind that runs as many of these ops as it can, starting with the first.
 fn kind_for(next: [Op]) -> Kind {
-  if is_update(next[0], next[1], next[2]) { return :update }
+  is_constant = next[0].kind is :load_constant
+  if is_update(next[0], next[1], next[2]) {
+    return if is_constant { :update_constant } else { :update }
+  }
+
   if next[2].kind is :early_checkpoint and is_update(next[0], next[1], next[3]) {
-    return :update_saving
+    return if is_constant { :update_constant_saving } else { :update_saving }
   }
 
   fused(next[0].kind, next[1].kind, next[2].kind) else next[0].kind
@@ -113,9 +123,9 @@ fn kind_for(next: [Op]) -> Kind {
 
 fn is_update(load: Op, add: Op, store: Op) -> Bool {
   word = load.to
-  load.kind is :load
+  load.kind is :load | :load_constant
     and add.kind is :add | :add_constant
-    and store.kind is :store
+    and store.kind is :store | :store_constant
     and (add.to, add.source, store.source) == (word, word, word)
     and (store.base, store.constant) == (load.base, load.constant)
     and load.base != word
@@ -123,32 +133,34 @@ fn is_update(load: Op, add: Op, store: Op) -> Bool {
 }
 
 table fused(first: Kind, second: Kind, third: Kind) -> Kind? {
-  :load             | :early_checkpoint | :store => :load_save_store
-  :add              | :early_checkpoint | :store => :add_save_store
-  :sub              | :early_checkpoint | :store => :sub_save_store
-  :add_constant     | :early_checkpoint | :store => :offset_save_store
-  :early_checkpoint | :store            | _      => :save_store
-  :load             | :store            | _      => :load_store
-  :add              | :store            | _      => :add_store
-  :sub              | :store            | _      => :sub_store
-  :add_constant     | :store            | _      => :offset_store
-  :and_constant     | :store            | _      => :mask_store
-  :store            | :store            | _      => :store_store
-  :store            | :add_constant     | _      => :store_offset
-  :load             | :load             | _      => :load_load
-  :load             | :add              | _      => :load_add
-  :load             | :sub              | _      => :load_sub
-  :load             | :add_constant     | _      => :load_offset
-  :load             | :and_constant     | _      => :load_mask
-  :and_constant     | :load             | _      => :mask_load
-  :shr_constant     | :load             | _      => :shift_load
-  :shr_constant     | :and_constant     | _      => :shift_mask
-  :add_constant     | :and_constant     | _      => :offset_mask
-  :add_constant     | :add_constant     | _      => :offset_offset
-  :sense            | :add_constant     | _      => :sense_offset
-  :add_constant     | :blt              | _      => :offset_blt
-  :add_constant     | :bne              | _      => :offset_bne
-  _                 | _                 | _      => none
+  :load             | :early_checkpoint | :store          => :load_save_store
+  :add              | :early_checkpoint | :store_constant => :add_save_put
+  :sub              | :early_checkpoint | :store_constant => :sub_save_put
+  :add_constant     | :early_checkpoint | :store_constant => :offset_save_put
+  :early_checkpoint | :store            | _               => :save_store
+  :early_checkpoint | :store_constant   | _               => :save_put
+  :load             | :store            | _               => :load_store
+  :add              | :store_constant   | _               => :add_put
+  :sub              | :store_constant   | _               => :sub_put
+  :add_constant     | :store_constant   | _               => :offset_put
+  :and_constant     | :store_constant   | _               => :mask_put
+  :store_constant   | :store_constant   | _               => :put_put
+  :store            | :add_constant     | _               => :store_offset
+  :load_constant    | :load_constant    | _               => :get_get
+  :load             | :add              | _               => :load_add
+  :load_constant    | :add              | _               => :get_add
+  :load_constant    | :sub              | _               => :get_sub
+  :load_constant    | :add_constant     | _               => :get_offset
+  :load_constant    | :and_constant     | _               => :get_mask
+  :and_constant     | :load             | _               => :mask_load
+  :shr_constant     | :load             | _               => :shift_load
+  :shr_constant     | :and_constant     | _               => :shift_mask
+  :add_constant     | :and_constant     | _               => :offset_mask
+  :add_constant     | :add_constant     | _               => :offset_offset
+  :sense            | :add_constant     | _               => :sense_offset
+  :add_constant     | :blt              | _               => :offset_blt
+  :add_constant     | :bne              | _               => :offset_bne
+  _                 | _                 | _               => none
 }
 
 fn plan_loops(code: [Instruction], edit ops: [Op]) -> List<Plan> {
@@ -206,7 +218,13 @@ fn op_for(instruction: Instruction) -> Op {
       constant: from.constant,
     }
     :compute(operation, to, source, operand) => Op { ..computation(operation, source, operand), to }
+    :load(to, Operand { register: 0, constant }) => Op { kind: :load_constant, to, constant }
     :load(to, operand) => Op { ..with_operand(:load, operand), to }
+    :store(source, Operand { register: 0, constant }) => Op {
+      kind: :store_constant,
+      source,
+      constant,
+    }
     :store(source, operand) => Op { ..with_operand(:store, operand), source }
     :sense(to, operand) => Op { ..with_operand(:sense, operand), to }
     :jump(target) => Op { kind: :jump, extra: u16(target) }

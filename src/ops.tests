@@ -20,5 +20,5 @@ test "there's no telling when a checkpoint will come after a loop or a poll" {
 test "an op that's taken into an earlier one keeps a kind of its own" {
   code = Code(assemble("top: load r1, [5]\nadd r1, r1, r2\ncheckpoint r1\nstore r1, [5]\njmp top"))
   expect code.ops[..5].map(op => op.kind)
-    == [:update_saving, :add_save_store, :save_store, :store, :jump]
+    == [:update_constant_saving, :add_save_put, :save_put, :store_constant, :jump]
 }

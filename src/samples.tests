@@ -165,9 +165,9 @@ fn Writer.chain(edit self) {
   (word, base) = (1 + @rng.below(3), @pick([0, 0, 1, 7]))
   anything = ["load", "store", "sense", "add", "sub", "and", "shr", "checkpoint"]
   for usual in ["load", "add", "checkpoint", "store"] {
-    name = if @rng.chance(0.7) { usual } else { @pick(anything) }
+    name = if @rng.chance(0.6) { usual } else { @pick(anything) }
     (to, source) = (@usually(word), @usually(word))
-    operand = "r{@pick([0, 0, 2, 7])} + {1 + @rng.below(7)}"
+    operand = "r{@pick([0, 0, 0, 2, 7])} + {1 + @rng.below(7)}"
     match name {
       "load" | "store" => @line("{name} r{to}, [r{@usually(base)} + {@usually(1)}]")
       "sense" => @line("sense r{to}, {operand}")
