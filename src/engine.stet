@@ -168,9 +168,17 @@ inline fn Cursor.poll(edit self, op: Op) {
   @position += 1
 }
 
-// This leaves the timer alone, since no poll can come before the next checkpoint.
+// Without credit this leaves the timer alone, since neither a poll nor an outage can come before
+// the next checkpoint.
 inline fn Cursor.early_checkpoint(edit self, op: Op) {
-  if @deadline - @credit < op.constant { fail Stop {} }
+  if @credit == 0 {
+    if @deadline < op.constant { fail Stop {} }
+  } else {
+    // A region that's run on credit is never run again, so no checkpoint needs a copy.
+    if @left() - @credit < op.cycles { fail Stop {} }
+    @timer_start = @left()
+  }
+
   @deadline -= op.cycles - 1
   @overhead += op.cycles
   @checkpoints += 1

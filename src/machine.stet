@@ -107,6 +107,9 @@ pub fn Machine.overrun(edit self, code: Code, credit: Size) -> Int? {
   if op.kind is :halt | :sweep { none } else { @cursor.timer() + op.cycles }
 }
 
+// This includes those that the tally hasn't caught up with.
+pub fn Machine.checkpoints(self) -> Int { @tally.checkpoints + @cursor.checkpoints }
+
 // Follows `overrun`, as if the region had been run again from its restore, on this charge.
 pub fn Machine.recharge(edit self, charge: Size) {
   @cursor.deadline += charge - @cursor.timer_start

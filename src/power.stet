@@ -167,14 +167,14 @@ pub fn Scout.new(conditions: Conditions) -> Scout {
 // Returns its guess for an outage soon after this many cycles. Returns none, and is of no more
 // use, if the run would be over by then.
 pub fn Scout.look_ahead(edit self, code: Code, cycles: Int) -> Snapshot? {
-  var checkpoints = @machine.tally.checkpoints
+  var checkpoints = @machine.checkpoints()
   @machine.power_up(@harvester.next_charge())
   while @harvester.supplied < cycles {
     needed = try @machine.overrun(code, @harvester.supply.max_charge)
     var charge = 0
     while charge < needed {
-      if @harvester.end_charge(@machine.tally.checkpoints > checkpoints) is not none { return none }
-      (charge, checkpoints) = (@harvester.next_charge(), @machine.tally.checkpoints)
+      if @harvester.end_charge(@machine.checkpoints() > checkpoints) is not none { return none }
+      (charge, checkpoints) = (@harvester.next_charge(), @machine.checkpoints())
     }
 
     @machine.recharge(charge)
@@ -182,6 +182,6 @@ pub fn Scout.look_ahead(edit self, code: Code, cycles: Int) -> Snapshot? {
 
   // The last charge is run in earnest, so that memory has what the outage leaves half done.
   if @machine.run(code) { return none }
-  if @harvester.end_charge(@machine.tally.checkpoints > checkpoints) is not none { return none }
+  if @harvester.end_charge(@machine.checkpoints() > checkpoints) is not none { return none }
   Snapshot { remains: @machine.remains(), harvester: @harvester }
 }
