@@ -3,7 +3,7 @@
 import ./flow
 import ./gauge
 import ./interval { Interval, any_word, exactly }
-import ./isa { Condition, Instruction, Operand, Register, register_count }
+import ./isa { Condition, Instruction, Operand, Register, RegisterSet, register_count }
 
 pub type Access = nothing | reads(Interval) | writes(Interval)
 
@@ -13,38 +13,77 @@ const max_growths = 8
 
 data Bounds { registers: [Interval; register_count] }
 
-// What's known on arriving at an instruction.
-data State { bounds: Bounds, growths: [Int; register_count] = [0; register_count] }
+// What's known on arriving at each instruction. A register that isn't live there can't affect any
+// address, so it's left out, which saves most of the room.
+type States {
+  live: List<RegisterSet>,
+  is_reached: List<Bool>,
+  starts: List<u32>,  // Where each instruction's entries begin, in the lists below.
+  intervals: List<Interval>,
+  growths: List<u8>,  // Counted only until they're over `max_growths`.
+}
+
+fn States.new(take live: List<RegisterSet>) -> States {
+  count = live.size
+  var starts = List.filled(count, u32(0)), size = 0
+  for at, registers in live {
+    starts[at] = u32(size)
+    size += registers.count_ones()
+  }
+
+  States {
+    live,
+    is_reached: List.filled(count, false),
+    starts,
+    intervals: List.filled(size, any_word),
+    growths: List.filled(size, 0),
+  }
+}
+
+// Calls `visit` with each register that's live at an instruction, and the place of its entry.
+inline fn for_each_entry(live: RegisterSet, start: u32, visit: fn(Register, Int)) {
+  var rest = live, place = Int(start)
+  while rest != 0 {
+    visit(Register(rest.trailing_zeros()), place)
+    (rest, place) = (rest & (rest - 1), place + 1)
+  }
+}
+
+fn States.bounds_at(self, at: Int) -> Bounds {
+  var bounds = Bounds { registers: [any_word; register_count] }
+  bounds.registers[0] = exactly(0)
+  for_each_entry(@live[at], @starts[at], (register, place) => {
+    bounds.registers[register] = @intervals[place]
+  })
+
+  bounds
+}
 
 // Returns an Access for each instruction. One that can never run accesses nothing.
-pub fn find(code: [Instruction]) -> List<Access> {
-  states = analyze(code)
-  List.filled_by(code.size, at => match (code[at], states[at]) {
-    (:load(_, address), some(state)) => Access.reads(state.bounds.of(address).addresses())
-    (:store(_, address), some(state)) => :writes(state.bounds.of(address).addresses())
+pub fn find(code: [Instruction]) -> List<Access> { find_from(code, flow.live_registers(code)) }
+
+fn find_from(code: [Instruction], take live: List<RegisterSet>) -> List<Access> {
+  states = analyze(code, live)
+  List.filled_by(code.size, at => match (code[at], states.is_reached[at]) {
+    (:load(_, address), true) => Access.reads(states.bounds_at(at).of(address).addresses())
+    (:store(_, address), true) => :writes(states.bounds_at(at).of(address).addresses())
     else => :nothing
   })
 }
 
-fn analyze(code: [Instruction]) -> List<State?> {
+fn analyze(code: [Instruction], take live: List<RegisterSet>) -> States {
   depths = flow.loop_depths(code)
-  var states = List<State?>.filled(code.size, none)
-  states[0] = State { bounds: Bounds { registers: [exactly(0); register_count] } }
+  var states = States(live)
+  _ = states.merge(0, Bounds { registers: [exactly(0); register_count] }, Role { goes_back: false })
 
   // Taking the earliest instruction first lets a loop settle before the code that follows it.
   var due = Heap<Int>(), is_due = List.filled(code.size, false)
   due.push(0, (a, b) => a < b)
   while due.pop((a, b) => a < b) is some(at) {
     is_due[at] = false
-    before = states[at]?.bounds else panic("an instruction is only due once it has been reached")
+    before = states.bounds_at(at)
     before.step(code[at], at, (next, arriving) => {
-      has_changed = if edit states[next] is some(state) {
-        state.merge(arriving, role_of(code[next], next, depths))
-      } else {
-        states[next] = State { bounds: arriving }
-        true
-      }
-
+      has_changed = states.merge(next, arriving, role_of(code[next], next, depths))
       if has_changed and not replace(edit is_due[next], true) { due.push(next, (a, b) => a < b) }
     })
   }
@@ -110,26 +149,28 @@ fn Role.limit_for(self, register: Int, bounds: Bounds) -> Interval? {
   }
 }
 
-// Widens the state to cover `arriving`, and returns whether it had to. So as not to follow a loop
+// Widens a state to cover `arriving`, and returns whether it had to. So as not to follow a loop
 // pass by pass, it widens further than it must, which is always safe. Every loop has an instruction
 // that goes back, and giving up there is what makes the analysis end.
-fn State.merge(edit self, arriving: Bounds, role: Role) -> Bool {
-  var has_changed = false
-  for register in 0..register_count {
-    known = @bounds.registers[register]
+fn States.merge(edit self, at: Int, arriving: Bounds, role: Role) -> Bool {
+  is_first = not replace(edit @is_reached[at], true)
+  var has_changed = is_first
+  for_each_entry(@live[at], @starts[at], (register, place) => {
+    if is_first { @intervals[place] = arriving.registers[register] }
+    known = @intervals[place]
     var grown = known.union(arriving.registers[register])
-    if grown == known { continue }
+    if grown == known { return }
 
-    @growths[register] += 1
-    if role.goes_back and @growths[register] > max_growths {
+    if @growths[place] <= max_growths { @growths[place] += 1 }
+    if role.goes_back and @growths[place] > max_growths {
       grown = widen(known, grown, any_word)
     } else if role.limit_for(register, arriving) is some(limit) and limit != any_word {
       grown = widen(known, grown, limit)
     }
 
-    @bounds.registers[register] = grown
+    @intervals[place] = grown
     has_changed = true
-  }
+  })
 
   has_changed
 }

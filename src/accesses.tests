@@ -44,3 +44,8 @@ test "every address that a run uses was foreseen" (seed: u64) {
     expect accesses[step.at] is :reads(addresses) | :writes(addresses) and addresses.has(address)
   }
 }
+
+test "leaving out the registers that aren't live changes no bounds" (seed: u64) {
+  code = random_program(seed).code
+  expect find(code) == find_from(code, List.filled(code.size, RegisterSet(0xffff)))
+}
