@@ -127,7 +127,7 @@ fn Bounds.assuming(self, condition: Condition, source: Register, operand: Operan
 // An instruction's part in a loop. `compared` is set if it may decide whether the loop goes on.
 data Role { goes_back: Bool, compared: (Register, Operand)? = none }
 
-fn role_of(instruction: Instruction, at: Int, depths: [Int]) -> Role {
+fn role_of(instruction: Instruction, at: Int, depths: [i32]) -> Role {
   match instruction {
     :branch(_, source, operand, target) if target <= at or depths[target] < depths[at] => Role {
       goes_back: target <= at,

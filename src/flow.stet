@@ -48,8 +48,8 @@ pub fn loops(code: [Instruction]) -> Map<Int, Int> {
 }
 
 // How many loops each instruction is in.
-pub fn loop_depths(code: [Instruction]) -> List<Int> {
-  var depths = List.filled(code.size + 1, 0)
+pub fn loop_depths(code: [Instruction]) -> List<i32> {
+  var depths = List.filled(code.size + 1, i32(0))
   for first, last in loops(code) {
     depths[first] += 1
     depths[last + 1] -= 1
@@ -62,18 +62,33 @@ pub fn loop_depths(code: [Instruction]) -> List<Int> {
 
 // For each instruction, the registers whose values it or a later one may read.
 pub fn live_registers(code: [Instruction]) -> List<RegisterSet> {
-  edges = graph_of(code)
-  var live = List.filled(code.size, RegisterSet(0))
+  // The branches to each instruction, as a linked list. A Graph would take several times the room.
+  var last_to = List<u32?>.filled(code.size, none), earlier = List<u32?>.filled(code.size, none)
+  for at, instruction in code {
+    if instruction.target() is some(target) { earlier[at] = replace(edit last_to[target], u32(at)) }
+  }
 
-  // allow(slow-guard): the order is checked once, which costs less than one pass over it.
-  edges.reversed().iterate_to_fixed_point(postorder(edges), List.filled(code.size, true), at => {
-    var after = RegisterSet(0)
-    for next in edges.successors(at) { after |= live[next] }
-    before = live_before(code[at], after) & ~only_register(0)
-    replace(edit live[at], before) != before
-  })
+  // `after` gathers what the instructions that can follow each one need.
+  var live = List.filled(code.size, RegisterSet(0)), after = List.filled(code.size, RegisterSet(0))
+  var due = List.filled_by(code.size, at => u32(at))
+  while due.pop() is some(at) {
+    before = live_before(code[at], after[at]) & ~only_register(0)
+    if replace(edit live[at], before) == before { continue }
+    if at > 0 and code[at - 1].falls_through() { pass_back(before, at - 1, edit after, edit due) }
+    var branch = last_to[at]
+    while branch is some(from) {
+      pass_back(before, from, edit after, edit due)
+      branch = earlier[from]
+    }
+  }
 
   live
+}
+
+fn pass_back(needed: RegisterSet, to: u32, edit after: [RegisterSet], edit due: List<u32>) {
+  if needed & ~after[to] == 0 { return }
+  after[to] |= needed
+  due.push(to)
 }
 
 fn live_before(instruction: Instruction, after: RegisterSet) -> RegisterSet {

@@ -37,12 +37,17 @@ fn with_candidates(code: [Instruction]) -> List<Instruction> {
 
 // Keeps each checkpoint that's all that stands between a read and a write that may overwrite it.
 fn needed_checkpoints(code: [Instruction]) -> List<Bool> {
-  (edges, depths, access) = (flow.graph_of(code), flow.loop_depths(code), accesses.find(code))
+  access = accesses.find(code)  // This comes first, so that the rest can reuse its memory.
+  (edges, depths) = (flow.graph_of(code), flow.loop_depths(code))
   var is_boundary = code.map(instruction => instruction is :checkpoint(_))
   var behind = Search(edges.reversed()), ahead = Search(edges), reads = List<Interval>()
-  for candidate in List.filled_by(code.size, at => at).sorted_by(at => -depths[at]) {
-    if not is_boundary[candidate] { continue }
+  var candidates = List<Int>()
+  for at, is_candidate in is_boundary {
+    if is_candidate { candidates.push(at) }
+  }
 
+  candidates.sort_by(at => -depths[at])
+  for candidate in candidates {
     // If the last candidate was taken away and leads to this one, all that was behind it is behind
     // this one too. Carrying on from there saves searching a long region again for every store.
     if not behind.edges.successors(candidate).any(previous => ahead.is_reached[previous]) {
