@@ -164,16 +164,16 @@ pub fn Scout.new(conditions: Conditions) -> Scout {
   Scout { machine: Machine(conditions.seed), harvester: Harvester(conditions) }
 }
 
-// Returns its guess for an outage soon after this many cycles. Returns none, and is of no more
-// use, if the run would be over by then.
-pub fn Scout.look_ahead(edit self, code: Code, cycles: Int) -> Snapshot? {
+// Goes on to an outage soon after this many cycles. Returns false, and is of no more use, if the
+// run would be over by then.
+pub fn Scout.look_ahead(edit self, code: Code, cycles: Int) -> Bool {
   var checkpoints = @machine.checkpoints()
   @machine.power_up(@harvester.next_charge())
   while @harvester.supplied < cycles {
-    needed = try @machine.overrun(code, @harvester.supply.max_charge)
+    needed = @machine.overrun(code, @harvester.supply.max_charge) else return false
     var charge = 0
     while charge < needed {
-      if @harvester.end_charge(@machine.checkpoints() > checkpoints) is not none { return none }
+      if @harvester.end_charge(@machine.checkpoints() > checkpoints) is not none { return false }
       (charge, checkpoints) = (@harvester.next_charge(), @machine.checkpoints())
     }
 
@@ -181,7 +181,9 @@ pub fn Scout.look_ahead(edit self, code: Code, cycles: Int) -> Snapshot? {
   }
 
   // The last charge is run in earnest, so that memory has what the outage leaves half done.
-  if @machine.run(code) { return none }
-  if @harvester.end_charge(@machine.checkpoints() > checkpoints) is not none { return none }
+  not @machine.run(code) and @harvester.end_charge(@machine.checkpoints() > checkpoints) is none
+}
+
+pub fn Scout.guess(self) -> Snapshot {
   Snapshot { remains: @machine.remains(), harvester: @harvester }
 }

@@ -35,12 +35,11 @@ pub fn run_together(
     middle = guess?.supplied() else run.supplied() + pace.stretch_cycles
     end = if guess is none { middle } else { middle + pace.stretch_cycles }
     progress = run.machine.tally.useful
-    var next_guess: Snapshot? = none
     _ = parallel.both_complete(
       () => parallel.both_complete(
         () => run.run_until(prepared, middle),
         () => if is_scouting {
-          next_guess = scout.look_ahead(prepared, end + pace.stretch_cycles)
+          is_scouting = scout.look_ahead(prepared, end + pace.stretch_cycles)
         },
       ),
       () => parallel.both_complete(
@@ -54,11 +53,11 @@ pub fn run_together(
 
     // A scout that has been wrong once has lost the way for good.
     if guess is some(start) {
-      if run.is_at(start) { run.join(edit helper) } else { next_guess = none }
+      if run.is_at(start) { run.join(edit helper) } else { is_scouting = false }
     }
 
-    is_scouting = next_guess is not none
-    guess = next_guess
+    // Copying it here and not on the scout's core lets each guess reuse an earlier one's memory.
+    guess = if is_scouting { scout.guess() } else { none }
   }
 
   run

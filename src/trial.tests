@@ -44,7 +44,8 @@ fn is_scout_right(program: Program, supply: Supply, seed: u64) -> Bool {
   (code, conditions) = (Code(program), Conditions { supply, seed, max_cycles: 1_000_000 })
   var scout = Scout(conditions), run = OutageRun(conditions)
   for cycles in [1000, 2000, 3000] {
-    guess = scout.look_ahead(code, cycles) else return false
+    if not scout.look_ahead(code, cycles) { return false }
+    guess = scout.guess()
     run.run_until(code, guess.supplied())
     if not run.is_at(guess) { return false }
   }
