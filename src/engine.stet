@@ -240,3 +240,20 @@ inline fn Cursor.update(edit self, at: u16, third: Kind, next: [Op], edit state:
   state.memory[at] = word
   @position += 1
 }
+
+// Where a save leaves the cursor, if its copy isn't needed.
+pub inline fn Cursor.past_save(self, op: Op) -> Cursor {
+  Cursor {
+    ..self,
+    position: @position + 1,
+    deadline: @deadline + 1 - op.cycles,
+    timer_start: @left(),
+    checkpoints: @checkpoints + 1,
+  }
+}
+
+// The same place in the same region, had it been restored at the start of this charge.
+pub inline fn Cursor.on_charge(self, charge: Int, credit: Size) -> Cursor {
+  timer_start = charge + credit
+  Cursor { position: @position, deadline: @position + timer_start - @timer(), timer_start, credit }
+}

@@ -78,8 +78,7 @@ pub fn Machine.run(edit self, code: Code) -> Bool {
   loop {
     at = engine.run(code, at, edit @state)
     op = code.ops[at.position]
-    power = at.left() - at.credit
-    if power <= 0 or op.kind is :sweep { break }
+    if at.left() <= 0 or op.kind is :sweep { break }
 
     region_cycles = @left_at_boundary(at) - at.left()
     if op.kind is :halt {
@@ -88,32 +87,47 @@ pub fn Machine.run(edit self, code: Code) -> Bool {
     }
 
     position = u16(at.position + 1)
-    if not @storage.save(position, @state.registers, op.extra, power) { break }
+    if not @storage.save(position, @state.registers, op.extra, at.left()) { break }
     @count_region(region_cycles + op.cycles, at.overhead + op.cycles, at.checkpoints + 1)
-    at = Cursor { ..cursor_after(position, op.cycles, at.left()), credit: at.credit }
+    at = cursor_after(position, op.cycles, at.left())
   }
 
   @cursor = at
   false
 }
 
-// Runs on past the end of the charge, as far as the save that ends that region, and returns the
-// charge that the region needs. Returns none if the program halts, or `credit` wasn't enough.
-pub fn Machine.overrun(edit self, code: Code, credit: Size) -> Int? {
-  @top_up(credit)
-  @cursor.credit = credit
-  if @run(code) or @cursor.left() <= 0 { return none }
-  op = code.ops[@cursor.position]
-  if op.kind is :halt | :sweep { none } else { @cursor.timer() + op.cycles }
-}
+// A charge that covers a region, and whether it's the one to stop skimming at.
+pub data Recharge { charge: Size, is_last: Bool }
 
-// This includes those that the tally hasn't caught up with.
-pub fn Machine.checkpoints(self) -> Int { @tally.checkpoints + @cursor.checkpoints }
+// Runs each region only once, with `credit` cycles to finish it if its charge ends too soon.
+// `recharge` is then given the cycles that the region needs, and whether that charge completed a
+// checkpoint. The machine goes on as if it had run the region again on the new charge.
+//
+// Nothing is saved, and the tally is spoiled. Returns true when `run` can take over, at the first
+// save of the last charge, or false if the program halts or runs out of credit or charges.
+pub fn Machine.skim(
+  edit self,
+  code: Code,
+  credit: Size,
+  recharge: fn(Int, Bool) -> Recharge?,
+) -> Bool {
+  var at = @cursor.on_charge(@cursor.timer_start, credit)
+  loop {
+    at = engine.run(code, at, edit @state)
+    op = code.ops[at.position]
+    if at.left() <= 0 or op.kind is :halt | :sweep { return false }
+    if at.left() - credit < op.cycles {
+      next = recharge(at.timer() + op.cycles, at.checkpoints > 0) else return false
+      if next.is_last {
+        @cursor = at.on_charge(next.charge, 0)
+        return true
+      }
 
-// Follows `overrun`, as if the region had been run again from its restore, on this charge.
-pub fn Machine.recharge(edit self, charge: Size) {
-  @cursor.deadline += charge - @cursor.timer_start
-  (@cursor.timer_start, @cursor.credit) = (charge, 0)
+      at = at.on_charge(next.charge, credit)
+    }
+
+    at = at.past_save(op)
+  }
 }
 
 // All that lasts through an outage. Memory's trailing zeros are left off.

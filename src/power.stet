@@ -1,6 +1,6 @@
 // The outage model, and whole runs of a program on it or on steady power.
 import random { Rng }
-import ./machine { Machine, Remains }
+import ./machine { Machine, Recharge, Remains }
 import ./ops { Code }
 
 pub type Charge = i32 where it >= 1
@@ -167,21 +167,26 @@ pub fn Scout.new(conditions: Conditions) -> Scout {
 // Goes on to an outage soon after this many cycles. Returns false, and is of no more use, if the
 // run would be over by then.
 pub fn Scout.look_ahead(edit self, code: Code, cycles: Int) -> Bool {
-  var checkpoints = @machine.checkpoints()
   @machine.power_up(@harvester.next_charge())
-  while @harvester.supplied < cycles {
-    needed = @machine.overrun(code, @harvester.supply.max_charge) else return false
-    var charge = 0
-    while charge < needed {
-      if @harvester.end_charge(@machine.checkpoints() > checkpoints) is not none { return false }
-      (charge, checkpoints) = (@harvester.next_charge(), @machine.checkpoints())
-    }
+  is_there = @machine.skim(code, @harvester.supply.max_charge, (needed, made_progress) => {
+    charge = try @harvester.next_charge_of(needed, made_progress)
+    Recharge { charge, is_last: @harvester.supplied >= cycles }
+  })
 
-    @machine.recharge(charge)
+  // The last charge is run in earnest, so that memory has what its outage leaves half done.
+  is_there and not @machine.run(code) and @harvester.end_charge(made_progress: true) is none
+}
+
+// Ends this charge, and any after it that are under `needed`. Returns none if that ends the run.
+fn Harvester.next_charge_of(edit self, needed: Int, made_progress: Bool) -> Size? {
+  var outcome = @end_charge(made_progress)
+  while outcome is none {
+    charge = @next_charge()
+    if charge >= needed { return charge }
+    outcome = @end_charge(made_progress: false)
   }
 
-  // The last charge is run in earnest, so that memory has what the outage leaves half done.
-  not @machine.run(code) and @harvester.end_charge(@machine.checkpoints() > checkpoints) is none
+  none
 }
 
 pub fn Scout.guess(self) -> Snapshot {
