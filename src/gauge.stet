@@ -75,16 +75,22 @@ fn row_across_crossings(seed: u64, first: u32) -> Row {
 
 const log_size = 1024
 
-// The log is moved only after this many readings that weren't in it, so a program that jumps about
-// doesn't pay for a whole log each time.
+// The log is moved only after this many misses in a row that are near each other, so a program that
+// jumps about doesn't pay for a whole log each time.
 const misses_per_move = 32
 const misses_per_row = 4  // A whole row takes about as long as this many single readings.
 
 // Most programs take their readings in order, so a stretch of them is worked out at once.
-pub type Gauge { pub readonly seed: u64, first: u32, log: [i32; log_size], misses: Int }
+pub type Gauge {
+  pub readonly seed: u64,
+  first: u32,
+  log: [i32; log_size],
+  misses: Int = 0,
+  last_miss: u32 = 0,
+}
 
 pub fn Gauge.new(seed: u64) -> Gauge {
-  var gauge = Gauge { seed, first: 0, log: [0; log_size], misses: 0 }
+  var gauge = Gauge { seed, first: 0, log: [0; log_size] }
   gauge.move_log(0)
   gauge
 }
@@ -116,7 +122,9 @@ simd fn Gauge.read_row_outside_log(edit self, first: u32) -> Row {
 }
 
 fn Gauge.count_miss(edit self, number: u32, misses: Int) {
-  @misses += misses
+  is_near = Int(i32.wrap(number -% @last_miss)).abs() < log_size
+  @misses = if is_near { @misses + misses } else { 0 }
+  @last_miss = number
   if @misses >= misses_per_move { @move_log(number) }
 }
 

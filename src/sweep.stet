@@ -66,7 +66,7 @@ inline fn run_step(step: Step, lanes: Lanes, edit state: State) -> Int {
   match step {
     :spread(start, stride) => rows[start.register] = counting(value_of(start, r), stride)
     :compute(operation, to, source, operand) =>
-      rows[to] = apply(operation, rows[source], row_of(operand, rows))
+      rows[to] = apply(operation, rows[source], row_of(operand, rows), lanes)
     :load_run(to, start) => rows[to] = load_run(memory, value_of(start, r))
     :store_run(source, start) => store_run(edit memory, value_of(start, r), rows[source], lanes)
     :sense_run(to, start) => rows[to] = state.gauge.read_row(u32.wrap(value_of(start, r)))
@@ -96,12 +96,12 @@ inline fn counting(start: i32, stride: i32) -> Row {
 }
 
 // Naming the operation in each arm gives each a vector loop of its own.
-inline fn apply(operation: Operation, x: Row, y: Row) -> Row {
+inline fn apply(operation: Operation, x: Row, y: Row, lanes: Lanes) -> Row {
   match operation {
     :add => apply_to_each(:add, x, y)
     :sub => apply_to_each(:sub, x, y)
     :mul => apply_to_each(:mul, x, y)
-    :div | :rem => divide_each(operation, x, y)
+    :div | :rem => divide_each(operation, x, y, lanes)
     :bit_and => apply_to_each(:bit_and, x, y)
     :bit_or => apply_to_each(:bit_or, x, y)
     :bit_xor => apply_to_each(:bit_xor, x, y)
@@ -118,9 +118,11 @@ inline fn apply_to_each(operation: Operation, x: Row, y: Row) -> Row {
 }
 
 // No processor has vectors for this, and inline it would crowd out the rest.
-fn divide_each(operation: Operation, x: Row, y: Row) -> Row {
+fn divide_each(operation: Operation, x: Row, y: Row, lanes: Lanes) -> Row {
   hint.no_inline()
-  apply_to_each(operation, x, y)
+  var row: Row = [0; lane_count]
+  for k in 0..lanes { row[k] = operation.apply(x[k], y[k]) }
+  row
 }
 
 inline fn sum(terms: Row, lanes: Lanes) -> i32 {
