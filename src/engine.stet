@@ -3,7 +3,6 @@
 //
 // It doesn't count each cycle, or test the power at each one. Registers are lost in an outage, so
 // it does no harm to compute a little past the end of a charge, as long as nothing is stored.
-import hint
 import ./isa { Condition, Operation, address_of }
 import ./ops { Code, Kind, Op, max_fused }
 import ./plan { Plan }
@@ -39,7 +38,6 @@ pub inline fn Cursor.timer(self) -> Int { @timer_start - @left() }
 type Stop {}
 
 pub simd fn run(code: Code, start: Cursor, edit state: State) -> Cursor {
-  hint.no_inline()
   ops = code.ops[..]
   var at = start
   {

@@ -1,5 +1,4 @@
 // Made-up readings from a 12-bit strain gauge: the deck's sway, passing vehicles, and noise.
-import hint
 import splitmix
 import ./isa { Row, lane_count }
 
@@ -37,10 +36,7 @@ fn random_byte(seed: u64, number: u32) -> Int {
 inline fn row_from(seed: u64, first: u32) -> Row {
   var row: Row = [0; lane_count]
   phase = i32(first % crossing_period)
-  if phase > crossing_period - lane_count {
-    hint.cold_path()
-    return row_across_crossings(seed, first)
-  }
+  if phase > crossing_period - lane_count { return row_across_crossings(seed, first) }
 
   weight = i32(max(random_byte(~seed, first / crossing_period) - 128, 0))
   start = seed +% u64(first) *% splitmix.increment
@@ -67,7 +63,6 @@ fn increments_by_lane() -> [u64; lane_count] {
 }
 
 fn row_across_crossings(seed: u64, first: u32) -> Row {
-  hint.no_inline()
   var row: Row = [0; lane_count]
   for k in 0..lane_count { row[k] = reading(seed, first +% u32(k)) }
   row
@@ -110,13 +105,11 @@ pub inline fn Gauge.read_row(edit self, first: u32) -> Row {
 }
 
 fn Gauge.read_outside_log(edit self, number: u32) -> i32 {
-  hint.no_inline()
   @count_miss(number, 1)
   reading(@seed, number)
 }
 
 simd fn Gauge.read_row_outside_log(edit self, first: u32) -> Row {
-  hint.no_inline()
   @count_miss(first, misses_per_row)
   row_from(@seed, first)
 }

@@ -1,5 +1,4 @@
 // Runs a planned loop's passes side by side, a batch of up to sixteen at a time.
-import hint
 import ./gauge
 import ./isa { Memory, Operand, Operation, Register, Row }
 import ./isa { address_of, lane_count, memory_words, register_count }
@@ -117,9 +116,8 @@ inline fn apply_to_each(operation: Operation, x: Row, y: Row) -> Row {
   row
 }
 
-// No processor has vectors for this, and inline it would crowd out the rest.
+// No processor has vectors for this, so it leaves out the lanes that aren't in use.
 fn divide_each(operation: Operation, x: Row, y: Row, lanes: Lanes) -> Row {
-  hint.no_inline()
   var row: Row = [0; lane_count]
   for k in 0..lanes { row[k] = operation.apply(x[k], y[k]) }
   row
