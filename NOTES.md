@@ -6,6 +6,9 @@
   gauge kept a log. A gauge that only gives its present value isn't modelled.
 - **Must a checkpoint come directly before the write that needs it?** It's taken to mean anywhere
   between the read and the write, so that one checkpoint ahead of a loop can serve all its passes.
+- **May the emulator count repeated work without doing it?** It's taken to mean no: each charge
+  resumes from the last checkpoint. Running each region only once would be up to twice as fast on one
+  core, but the check of final memory could then never catch a missing checkpoint.
 
 ## Rules that must always hold
 1. Wherever the power fails, my program ends with the memory that the original leaves when it runs

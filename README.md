@@ -8,7 +8,7 @@ repeat, emulates the result through outages, and checks it against an uninterrup
     tmp/powercut asm examples/monitor.s -o tmp/monitor.bin
     tmp/powercut run tmp/monitor.bin --charge 200..400 --show 2
 
-That takes about half a second. The percentages are of useful work.
+That takes about 30 ms on four cores. The percentages are of useful work.
 
     original instructions             47
     checkpoints added                  1
@@ -64,11 +64,31 @@ after any of them. A checkpoint fills the spare one of two slots, and its last w
    loops where it can. Loading several totals before storing any lets one checkpoint serve them all.
 3. src/budget.stet cuts loops and long stretches with polls, and saves only the live registers.
 
+## How it emulates
+
+Every charge is emulated from its restore, so a region that isn't safe to repeat does spoil memory.
+
+- src/ops.stet decodes the program once, and fuses common runs of instructions. src/engine.stet tests
+  the power only at stores, saves and taken branches. It doesn't copy the registers for a checkpoint
+  that the same charge is sure to replace.
+- src/plan.stet finds loops whose passes are independent, apart from counters, sums and peaks.
+  src/sweep.stet runs sixteen of their passes at once.
+- src/trial.stet does the uninterrupted run on a second core. Given four, it also starts stretches of
+  the run with outages early, from a guess, and keeps one only if the run arrives at exactly that state.
+
+test/loads.sh runs about 500 million useful instructions of three kinds of firmware:
+
+| Firmware | Four cores | Two | One | Memory |
+|-|-|-|-|-|
+| examples/monitor.s, with ten times its windows | 0.23 s | 0.42 s | 0.53 s | 3.3 MB |
+| examples/ring.s, with a checkpoint every six instructions | 0.54 s | 0.60 s | 1.0 s | 3.3 MB |
+| 39,000 instructions in 3,000 stages | 0.23 s | 0.38 s | 0.54 s | 8.4 MB |
+
 ## What's proved, and what's tested
 
 Proved:
 - A save that's cut short at any word leaves what a restore returns unchanged. A whole one brings back
-  its position and each register that it names.
+  its position and each register that it names. Which saves the emulator can skip is only tested.
 - Interval arithmetic leaves out no result of an operation, no way through a comparison, and no
   address that two intervals share. Lists of reads and writes are found to clash exactly when two of
   their intervals overlap. Carrying intervals through a program and collecting those lists is only tested.
@@ -79,4 +99,5 @@ Checked on every `run`: final memory matches an uninterrupted run of the image t
 
 Only tested, on random programs and on cases worked by hand: that rewritten programs always pass that
 check, that no region overwrites what it read or exceeds its budget, that branches are repaired, that
-a run stops only when no charge is long enough, and that the report's counts are right.
+a run stops only when no charge is long enough, and that the report's counts are right. The emulator is
+compared with a plain one, charge by charge, and a run that's shared among cores with one that isn't.

@@ -13,3 +13,6 @@ grep -q 'final memory matches' out
 "$PROGRAM" rewrite monitor.bin -o safe.bin --budget 40
 timeout 20 "$PROGRAM" run safe.bin --as-is --charge 1..60 --show 14 > short
 [ "$(grep '^\[' out)" = "$(grep '^\[' short)" ]
+
+# On one core there's no scout, and the report is the same.
+STET_CORES=1 timeout 10 "$PROGRAM" run monitor.bin --show 14 | cmp - out
