@@ -4,7 +4,8 @@ import ./ops { Code }
 import ./power { Supply }
 import ./program { Invalid }
 import ./runs { run_steadily, run_with_outages }
-import ./samples { random_program }
+import ./samples { random_chains, random_program }
+import ./tracer
 
 const plenty = 10_000_000
 
@@ -13,16 +14,30 @@ const least_budget = 35
 
 fn expect_same_results(original: Program, supply: Supply, seed: u64) {
   steady = run_steadily(original, seed, plenty)
-  run = run_with_outages(rewrite(original, supply.min_charge), supply, seed, plenty)
+  run = run_with_outages(rewrite_for(original, supply).0, supply, seed, plenty)
   expect steady.outcome == :finished and run.outcome == :finished
   expect run.machine.first_difference(steady.machine) is none
   expect run.machine.tally.useful == steady.machine.tally.useful
+
+  // Those two runs share the emulator's short cuts, and the tracer has none.
+  plain = tracer.run(original.code, seed)
+  for address, word in plain.memory { expect run.machine.memory()[address] == word }
+  expect run.machine.memory().count(word => word != 0) == plain.memory.count((_, word) => word != 0)
+  expect run.machine.tally.useful
+    == plain.steps.count(step => not original.code[step.at].can_save())
 }
 
 test "outages change neither final memory nor useful work" (seed: u64, slack: u8, spread: u8) {
   min_charge = Charge(least_budget + slack / 4)
   supply = Supply { min_charge, max_charge: min_charge + spread / 4 }
   expect_same_results(random_program(seed), supply, seed)
+}
+
+test "nor do they on the smallest budget, or if most charges are under it" (seed: u64, slack: u8) {
+  original = each(random_program(seed), random_chains(seed))
+  (_, smallest) = rewrite_for(original, Supply { min_charge: 1, max_charge: least_budget })
+  max_charge = smallest + slack % 8
+  expect_same_results(original, Supply { min_charge: each(1, max_charge), max_charge }, seed)
 }
 
 test "rewriting adds nothing but checkpoints, and can be done again" (seed: u64) {

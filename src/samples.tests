@@ -4,8 +4,8 @@ import ./assembler { assemble }
 import ./isa { Condition, Operation }
 import ./program { Program }
 
-// r1 to r6 hold data, r7 to r9 count loops, and r10 counts the backward jumps that go just
-// anywhere.
+// r1 to r6 hold data, r7 to r9 count loops, r10 counts the backward jumps that go just anywhere,
+// and r11 to r13 hold the loops' limits.
 const data_registers = 6
 const max_depth_of_loops = 3
 const max_wild_jumps = 5
@@ -13,7 +13,13 @@ const max_wild_jumps = 5
 // These include the edges of memory and of a word.
 const constants = [0, 0, 1, 1, 2, 3, 4, 5, 7, 8, -1, -2, 31, 65_535, 65_537, 0x7fffffff, 0x80000000]
 
-type Writer { rng: Rng, text: Text = "", label_count: Int = 0 }
+type Writer {
+  rng: Rng,
+  text: Text = "",
+  label_count: Int = 0,
+  open_labels: List<Text> = [],  // Those that a wild jump may go to.
+  is_sealed: Bool = false,       // Inside a loop that might not end if it were entered midway.
+}
 
 // It always halts.
 pub fn random_program(seed: u64) -> Program {
@@ -21,7 +27,8 @@ pub fn random_program(seed: u64) -> Program {
   for _ in 0..3 { writer.block(0) }
 
   // Storing the registers makes a mistake in one show up in memory.
-  for r in 1..=data_registers {
+  last_stored = writer.pick([data_registers, data_registers, 15])
+  for r in 1..=last_stored {
     if writer.rng.chance(0.7) { writer.line("store r{r}, [{100 + r}]") }
   }
 
@@ -32,6 +39,7 @@ fn Writer.line(edit self, line: Str) { @text.add("{line}\n") }
 
 fn Writer.label(edit self) -> Text {
   @label_count += 1
+  if not @is_sealed { @open_labels.push("L{@label_count}") }
   "L{@label_count}"
 }
 
@@ -51,7 +59,7 @@ fn Writer.operand(edit self) -> Text {
 
 fn Writer.block(edit self, depth: Int) {
   for _ in 0..1 + @rng.below(5) {
-    match @rng.below(16) {
+    match @rng.below(18) {
       0..=2 => @line("load {@destination()}, [{@operand()}]")
       3..=5 => @line("store {@register()}, [{@operand()}]")
       6 => @line("sense {@destination()}, {@operand()}")
@@ -70,8 +78,10 @@ fn Writer.block(edit self, depth: Int) {
       }
       11 => {
         end = @label()
-        @line("add r10, r10, 1\nblt r10, {max_wild_jumps}, L{1 + @rng.below(@label_count)}\n{end}:")
+        target = @pick(@open_labels + [end])
+        @line("add r10, r10, 1\nblt r10, {max_wild_jumps}, {target}\n{end}:")
       }
+      12 | 13 if depth < max_depth_of_loops => @exact_loop(depth)
       else =>
         @line("{@pick(Operation.all).mnemonic()} {@destination()}, {@register()}, {@operand()}")
     }
@@ -92,6 +102,34 @@ fn Writer.counted_loop(edit self, depth: Int) {
   @line(opening)
   @block(depth + 1)
   @line("{closing}\n{end}:")
+}
+
+// A loop whose counter lands exactly on its limit, so that it can be closed by `bne`. The limit may
+// be in a register, and may depend on the data.
+fn Writer.exact_loop(edit self, depth: Int) {
+  was_sealed = replace(edit @is_sealed, true)
+  (top, end) = (@label(), @label())
+  (count, bound) = ("r{data_registers + 1 + depth}", "r{11 + depth}")
+  (start, stride) = (@pick([0, 0, 0, 3, -2, 65_533]), @pick([1, 1, 2, -1]))
+  @line(@pick(["mov {bound}, {@rng.below(6)}", "and {bound}, {@register()}, 3"]))
+  @line("mul {bound}, {bound}, {stride}\nadd {bound}, {bound}, {start + stride}")
+  limit = @pick([bound, bound, "{bound} + {stride}", "{start + stride * (1 + @rng.below(6))}"])
+  test = @pick([
+    "bne {count}, {limit}",
+    "bne {bound}, {count}",
+    if stride > 0 { "blt {count}, {limit}" } else { "bge {count}, {limit}" },
+    if stride > 0 { "bge {bound}, {count}" } else { "blt {bound}, {count}" },
+  ])
+  (opening, closing) = @pick([
+    ("{top}:", "{test}, {top}"),
+    ("jmp {end}\n{top}:", "{end}: {test}, {top}"),
+    ("{top}: beq {count}, {limit}, {end}", "jmp {top}\n{end}:"),
+  ])
+
+  @line("mov {count}, {start}\n{opening}")
+  @block(depth + 1)
+  @line("add {count}, {count}, {stride}\n{closing}")
+  @is_sealed = was_sealed
 }
 
 // Straight loops on a counter, in the shapes that can be swept and those that just can't. They

@@ -8,13 +8,17 @@ pub data Step {
   saved: u16? = none,    // Set if the step took a checkpoint.
 }
 
-pub fn steps(code: [Instruction]) -> List<Step> {
+pub data Trace { steps: List<Step>, memory: Map<Int, i32> }
+
+pub fn steps(code: [Instruction]) -> List<Step> { run(code, 1).steps }
+
+pub fn run(code: [Instruction], gauge_seed: u64) -> Trace {
   var taken = List<Step>(), memory = Map<Int, i32>(), registers = [i32(0); 16], at = 0, timer = 2
   loop {
     var step = Step { at }
     at += 1
     match code[step.at] {
-      :halt => return taken + [step]
+      :halt => return Trace { steps: taken + [step], memory }
       :compute(operation, to, x, y) =>
         registers[to] = operation.apply(registers[x], registers[y.register] +% y.constant)
       :load(to, y) => {
@@ -28,7 +32,7 @@ pub fn steps(code: [Instruction]) -> List<Step> {
         step.address = address
       }
       :sense(to, y) =>
-        registers[to] = gauge.reading(1, u32.wrap(registers[y.register] +% y.constant))
+        registers[to] = gauge.reading(gauge_seed, u32.wrap(registers[y.register] +% y.constant))
       :jump(target) => at = target
       :branch(condition, x, y, target) => if condition.holds(
         registers[x],
