@@ -4,6 +4,7 @@ import ./flow
 import ./gauge
 import ./interval { Interval, any_word, exactly }
 import ./isa { Condition, Instruction, Operand, Register, RegisterSet, register_count }
+import ./liveness
 
 pub type Access = nothing | reads(Interval) | writes(Interval)
 
@@ -60,7 +61,7 @@ fn States.bounds_at(self, at: Int) -> Bounds {
 }
 
 // Returns an Access for each instruction. One that can never run accesses nothing.
-pub fn find(code: [Instruction]) -> List<Access> { find_from(code, flow.live_registers(code)) }
+pub fn find(code: [Instruction]) -> List<Access> { find_from(code, liveness.live_registers(code)) }
 
 fn find_from(code: [Instruction], take live: List<RegisterSet>) -> List<Access> {
   states = analyze(code, live)

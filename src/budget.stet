@@ -5,6 +5,7 @@
 import graph { Graph }
 import ./flow
 import ./isa { Instruction }
+import ./liveness
 import ./power { Charge }
 import ./storage { transfer_cycles }
 
@@ -18,7 +19,7 @@ TooSmall is Shown {
 
 // Adds polls to code that has none, and has each poll and checkpoint save the live registers.
 pub fn fit(code: [Instruction], budget: Charge) -> List<Instruction> {
-  live = flow.live_registers(code)
+  live = liveness.live_registers(code)
   transfers = live.map(registers => transfer_cycles(registers))
   edges = flow.graph_of(code)
   needed = smallest_budget(edges, transfers)

@@ -1,7 +1,6 @@
-// Control flow: where code can go, which registers it still needs, and how to edit it without
-// breaking its branches.
+// Control flow: where code can go, and how to edit it without breaking its branches.
 import graph { Graph }
-import ./isa { Instruction, RegisterSet, Target, only_register }
+import ./isa { Instruction, Target }
 
 // Has a node for each instruction, with an edge to each one that can run next.
 pub fn graph_of(code: [Instruction]) -> Graph {
@@ -58,47 +57,4 @@ pub fn loop_depths(code: [Instruction]) -> List<i32> {
   for at in 1..code.size { depths[at] += depths[at - 1] }
   depths.truncate(code.size)
   depths
-}
-
-// For each instruction, the registers whose values it or a later one may read.
-pub fn live_registers(code: [Instruction]) -> List<RegisterSet> {
-  // The branches to each instruction, as a linked list. A Graph would take several times the room.
-  var last_to = List<u32?>.filled(code.size, none), earlier = List<u32?>.filled(code.size, none)
-  for at, instruction in code {
-    if instruction.target() is some(target) { earlier[at] = replace(edit last_to[target], u32(at)) }
-  }
-
-  // `after` gathers what the instructions that can follow each one need.
-  var live = List.filled(code.size, RegisterSet(0)), after = List.filled(code.size, RegisterSet(0))
-  var due = List.filled_by(code.size, at => u32(at))
-  while due.pop() is some(at) {
-    before = live_before(code[at], after[at]) & ~only_register(0)
-    if replace(edit live[at], before) == before { continue }
-    if at > 0 and code[at - 1].falls_through() { pass_back(before, at - 1, edit after, edit due) }
-    var branch = last_to[at]
-    while branch is some(from) {
-      pass_back(before, from, edit after, edit due)
-      branch = earlier[from]
-    }
-  }
-
-  live
-}
-
-fn pass_back(needed: RegisterSet, to: u32, edit after: [RegisterSet], edit due: List<u32>) {
-  if needed & ~after[to] == 0 { return }
-  after[to] |= needed
-  due.push(to)
-}
-
-fn live_before(instruction: Instruction, after: RegisterSet) -> RegisterSet {
-  match instruction {
-    :compute(_, to, source, operand) =>
-      (after & ~only_register(to)) | only_register(source) | only_register(operand.register)
-    :load(to, operand) | :sense(to, operand) =>
-      (after & ~only_register(to)) | only_register(operand.register)
-    :store(source, operand) | :branch(_, source, operand, _) =>
-      after | only_register(source) | only_register(operand.register)
-    :halt | :jump(_) | :checkpoint(_) | :poll(_, _) => after
-  }
 }

@@ -2,7 +2,7 @@
 // same position, and its kind alone says what to do. Choosing what to do takes as long as doing it,
 // so a kind may take in the next few ops too. Those keep kinds of their own, for a branch or a
 // restore that lands on them.
-import ./flow
+import ./liveness
 import ./isa { Condition, Instruction, Operand, Operation, Register }
 import ./plan { Plan }
 import ./program { Program }
@@ -164,7 +164,7 @@ table fused(first: Kind, second: Kind, third: Kind) -> Kind? {
 }
 
 fn plan_loops(code: [Instruction], edit ops: [Op]) -> List<Plan> {
-  live = flow.live_registers(code)
+  live = liveness.live_registers(code)
   var plans = List<Plan>()
   for last in 0..code.size {
     (first, found) = plan.for_loop(code, live, last) else continue

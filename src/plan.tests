@@ -1,10 +1,10 @@
 import ./assembler { assemble }
-import ./flow
+import ./liveness
 
 // The plan for a loop that has these lines, and counts in r1.
 fn plan_of(lines: Str) -> Plan? {
   code = assemble("top:\n{lines}\nadd r1, r1, 1\nblt r1, 99, top\nhalt").code
-  (try for_loop(code, flow.live_registers(code), code.size - 2)).1
+  (try for_loop(code, liveness.live_registers(code), code.size - 2)).1
 }
 
 test "a loop that fills a buffer takes three steps" {
