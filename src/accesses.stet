@@ -1,10 +1,14 @@
 // Works out which addresses each load and store can reach, by running the program on intervals
 // until they stop growing. Nothing is assumed about a word that comes from memory.
+//
+// The search isn't proved. Its answer is checked, and the check is.
 import ./flow
 import ./gauge
 import ./interval { Interval, any_word, exactly }
-import ./isa { Condition, Instruction, Operand, Register, RegisterSet, register_count }
+import ./isa { Condition, Instruction, Operand, Register, RegisterSet, address_of, register_count }
 import ./liveness
+import ./plain { Core, after, boot, execute, fetch, value_of }
+import ./storage { Registers }
 
 pub type Access = nothing | reads(Interval) | writes(Interval)
 
@@ -13,6 +17,8 @@ pub type Access = nothing | reads(Interval) | writes(Interval)
 const max_growths = 8
 
 data Bounds { registers: [Interval; register_count] }
+
+const at_boot = Bounds { registers: [exactly(0); register_count] }
 
 // What's known on arriving at each instruction. A register that isn't live there can't affect any
 // address, so it's left out, which saves most of the room.
@@ -60,22 +66,139 @@ fn States.bounds_at(self, at: Int) -> Bounds {
   bounds
 }
 
+// Whether each load and store of every run is within its instruction's Access.
+pub spec fn cover(accesses: [Access], code: [Instruction]) -> Bool {
+  accesses.size == code.size and every seed: u64 {
+    every steps: Size { foresee(accesses, code, after(code, seed, boot(), steps)) }
+  }
+}
+
+pub spec fn foresee(accesses: [Access], code: [Instruction], core: Core) -> Bool {
+  (accesses.get(core.at) else Access.nothing).foresees(fetch(code, core.at), core.registers)
+}
+
+pub spec fn Access.foresees(self, instruction: Instruction, r: Registers) -> Bool {
+  match instruction {
+    :load(_, y) => self is :reads(range) and range.has(address_of(value_of(y, r)))
+    :store(_, y) => self is :writes(range) and range.has(address_of(value_of(y, r)))
+    else => true
+  }
+}
+
 // Returns an Access for each instruction. One that can never run accesses nothing.
-pub fn find(code: [Instruction]) -> List<Access> { find_from(code, liveness.live_registers(code)) }
+pub fn find(code: [Instruction]) -> List<Access> {
+  claim cover(result, code)
+
+  find_from(code, liveness.live_registers(code))
+}
 
 fn find_from(code: [Instruction], take live: List<RegisterSet>) -> List<Access> {
-  states = analyze(code, live)
-  List.filled_by(code.size, at => match (code[at], states.is_reached[at]) {
-    (:load(_, address), true) => Access.reads(states.bounds_at(at).of(address).addresses())
-    (:store(_, address), true) => :writes(states.bounds_at(at).of(address).addresses())
-    else => :nothing
+  claim cover(result, code)
+
+  checked_accesses(code, analyze(code, live)) else panic("the address analysis missed a value")
+}
+
+// Returns none unless the states allow for the first boot, and for every step from any of them.
+fn checked_accesses(code: [Instruction], states: States) -> List<Access>? {
+  claim if result is some(accesses) { cover(accesses, code) }
+
+  if not states.allow(0, at_boot) { return none }
+  var accesses = List<Access>()
+  for at, instruction in code {
+    invariant accesses.size == at and are_checked(states, accesses, code)
+
+    accesses.push(try states.checked_access(instruction, at))
+  }
+
+  prove every seed: u64 {
+    every steps: Size { foresee(accesses, code, after(code, seed, boot(), steps)) }
+  } by {
+    every_run_is_admitted(states, accesses, code, seed, steps)
+  }
+
+  accesses
+}
+
+fn States.checked_access(self, instruction: Instruction, at: Size) -> Access? {
+  claim if result is some(access) { is_checked(self, access, instruction, at) }
+
+  if not @is_reached[at] { return Access.nothing }
+  bounds = @bounds_at(at)
+  var is_closed = true
+  bounds.step(instruction, at, (next, arriving) => {
+    if not @allow(next, arriving) { is_closed = false }
   })
+
+  if not is_closed { return none }
+  match instruction {
+    :load(_, address) => Access.reads(bounds.of(address).addresses())
+    :store(_, address) => Access.writes(bounds.of(address).addresses())
+    else => Access.nothing
+  }
+}
+
+fn States.allow(self, at: Int, arriving: Bounds) -> Bool {
+  claim if result {
+    every registers: Registers {
+      if arriving.have(registers) { @admit(at, registers) }
+    }
+  }
+
+  if not @is_reached[at] { return false }
+  bounds = @bounds_at(at)
+  every r in 0..register_count { bounds.registers[r].includes(arriving.registers[r]) }
+}
+
+spec fn Bounds.have(self, registers: Registers) -> Bool {
+  every r in 0..register_count { @registers[r].has(registers[r]) }
+}
+
+spec fn States.admit(self, at: Int, registers: Registers) -> Bool {
+  0 <= at < @is_reached.size
+    and @is_reached[at]
+    and @bounds_at(at) returns _
+    and @bounds_at(at).have(registers)
+}
+
+spec fn is_checked(states: States, access: Access, instruction: Instruction, at: Int) -> Bool {
+  every seed: u64 {
+    every core: Core {
+      next = execute(instruction, seed, core)
+      if core.at == at and states.admit(at, core.registers) {
+        states.admit(next.at, next.registers) and access.foresees(instruction, core.registers)
+      }
+    }
+  }
+}
+
+spec fn are_checked(states: States, accesses: [Access], code: [Instruction]) -> Bool {
+  accesses.size <= code.size
+    and every at in 0..accesses.size { is_checked(states, accesses[at], code[at], at) }
+}
+
+proof fn every_run_is_admitted(
+  states: States,
+  accesses: [Access],
+  code: [Instruction],
+  seed: u64,
+  steps: Int,
+) {
+  spec core = after(code, seed, boot(), steps)
+
+  require accesses.size == code.size, are_checked(states, accesses, code)
+  require states.admit(0, boot().registers)
+
+  claim states.admit(core.at, core.registers)
+
+  if steps > 0 {
+    every_run_is_admitted(states, accesses, code, seed, steps - 1)
+  }
 }
 
 fn analyze(code: [Instruction], take live: List<RegisterSet>) -> States {
   depths = flow.loop_depths(code)
   var states = States(live)
-  _ = states.merge(0, Bounds { registers: [exactly(0); register_count] }, Role { goes_back: false })
+  _ = states.merge(0, at_boot, Role { goes_back: false })
 
   // Taking the earliest instruction first lets a loop settle before the code that follows it.
   var due = Heap<Int>(), is_due = List.filled(code.size, false)
@@ -93,6 +216,10 @@ fn analyze(code: [Instruction], take live: List<RegisterSet>) -> States {
 }
 
 fn Bounds.of(self, operand: Operand) -> Interval {
+  claim every r: Registers {
+    if @have(r) { result.has(value_of(operand, r)) }
+  }
+
   interval.apply(:add, @registers[operand.register], exactly(operand.constant))
 }
 
@@ -120,6 +247,12 @@ fn Bounds.step(self, instruction: Instruction, at: Int, go_to: fn(Int, Bounds)) 
 }
 
 fn Bounds.assuming(self, condition: Condition, source: Register, operand: Operand) -> Bounds? {
+  claim every r: Registers {
+    if @have(r) and condition.holds(r[source], value_of(operand, r)) {
+      result is some(narrowed) and narrowed.have(r)
+    }
+  }
+
   (left, right) = try interval.assume(condition, @registers[source], @of(operand))
   narrowed = @setting(source, left)
   if operand.constant == 0 { narrowed.setting(operand.register, right) } else { narrowed }

@@ -49,3 +49,25 @@ test "leaving out the registers that aren't live changes no bounds" (seed: u64) 
   code = random_program(seed).code
   expect find(code) == find_from(code, List.filled(code.size, RegisterSet(0xffff)))
 }
+
+test "the check turns down bounds that were worked out for another program" {
+  source = "mov r1, 0\ntop: store r0, [r1]\nadd r1, r1, 1\nblt r1, 8, top\nhalt\nhalt"
+  code = assemble(source).code
+  states = analyze(code, liveness.live_registers(code))
+  expect checked_accesses(code, states) is not none
+
+  (before, changed) = each(
+    ("r1, 0", "r1, -1"),
+    ("r1, 8", "r1, 9"),
+    ("add r1, r1, 1", "sense r1, 1"),
+    ("top\nhalt\n", "top\nmov r1, 1\n"),
+  )
+  expect checked_accesses(assemble(source.replace(before, changed)).code, states) is none
+}
+
+test "the check turns down bounds that leave out the first boot" {
+  code = assemble("store r0, [r1]\nhalt").code
+  var states = analyze(code, liveness.live_registers(code))
+  states.intervals[0] = exactly(1)
+  expect checked_accesses(code, states) is none
+}

@@ -15,6 +15,10 @@ pub fn Interval.union(self, other: Interval) -> Interval {
   Interval { low: min(@low, other.low), high: max(@high, other.high) }
 }
 
+pub fn Interval.includes(self, other: Interval) -> Bool {
+  @low <= other.low and other.high <= @high
+}
+
 fn Interval.only_value(self) -> i32? {
   if @low == @high { @low } else { none }
 }
@@ -28,6 +32,12 @@ fn between(low: Int, high: Int) -> Interval {
 }
 
 pub fn apply(operation: Operation, x: Interval, y: Interval) -> Interval {
+  claim every left: i32 {
+    every right: i32 {
+      if x.has(left) and y.has(right) { result.has(operation.apply(left, right)) }
+    }
+  }
+
   if x.only_value() is some(left) and y.only_value() is some(right) {
     return exactly(operation.apply(left, right))
   }
@@ -92,6 +102,10 @@ fn Interval.differing_from(self, other: Interval) -> Interval? {
 
 // The addresses that these words can name. If they run past the end of memory, that's any address.
 pub fn Interval.addresses(self) -> Interval {
+  claim every word: i32 {
+    if @has(word) { result.has(address_of(word)) }
+  }
+
   first = Int(address_of(@low))
   last = first + @high - @low
   if last < memory_words { between(first, last) } else { any_address }
