@@ -2,14 +2,30 @@
 import ./budget { TooSmall }
 import ./flow
 import ./hazards
+import ./isa { Instruction }
+import ./origin { has_same_instructions, only_adds_saves }
 import ./power { Charge, Supply }
 import ./program { Program }
 
 // Checkpoints that the program already has are dropped, so it can be fitted to a new budget.
 // Fails if the budget is too small, or if the result is too long for the machine.
+//
+// The rewriting isn't proved, so its result is checked. A check fails only if there's a bug.
 pub fn rewrite(original: Program, budget_cycles: Charge) -> Program {
-  plain = flow.without_checkpoints(original.code)
-  Program(budget.fit(hazards.separate(plain), budget_cycles))
+  claim if succeeds {
+    any bare: List<Instruction> {
+      only_adds_saves(original.code, bare) and only_adds_saves(result.code, bare)
+    }
+  }
+
+  bare = flow.without_checkpoints(original.code)
+  rewritten = Program(budget.fit(hazards.separate(bare), budget_cycles))
+  if not has_same_instructions(original.code, bare)
+      or not has_same_instructions(rewritten.code, bare) {
+    panic("rewriting changed the program's own instructions")
+  }
+
+  rewritten
 }
 
 // Fits the program to the supply's shortest charge, and returns the budget too. If that charge is
