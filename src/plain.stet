@@ -48,6 +48,34 @@ pub spec fn after(code: [Instruction], seed: u64, start: Core, steps: Int) -> Co
   if steps <= 0 { start } else { step(code, seed, after(code, seed, start, steps - 1)) }
 }
 
+// The registers that the instruction saves, if it takes a checkpoint. The timer counts the cycles
+// since the last save or restore began.
+pub spec fn saved_by(instruction: Instruction, timer: Int) -> RegisterSet? {
+  match instruction {
+    :checkpoint(saved) => saved
+    :poll(saved, limit) if timer > limit => saved
+    else => none
+  }
+}
+
+pub spec fn cycles_for(instruction: Instruction, timer: Int) -> Int {
+  if saved_by(instruction, timer) is some(saved) { saved.count_ones() + 2 } else { 1 }
+}
+
+pub spec fn next_timer(instruction: Instruction, timer: Int) -> Int {
+  if instruction is :halt { return timer }
+  cycles_for(instruction, timer) + if saved_by(instruction, timer) is none { timer } else { 0 }
+}
+
+// The first boot is a restore of no registers.
+pub spec fn timer_after(code: [Instruction], seed: u64, steps: Int) -> Int {
+  claim result >= 2
+
+  if steps <= 0 { return 2 }
+  last = fetch(code, after(code, seed, boot(), steps - 1).at)
+  next_timer(last, timer_after(code, seed, steps - 1))
+}
+
 // Whether the instruction at `at` may be followed by the one at `next`.
 pub spec fn leads_to(instruction: Instruction, at: Int, next: Int) -> Bool {
   (instruction.falls_through() and next == at + 1)

@@ -1,5 +1,6 @@
 // Rewrites a program into regions that are safe to repeat, and that each fit one charge.
 import ./budget { TooSmall }
+import ./budget_check
 import ./flow
 import ./hazards
 import ./isa { Instruction }
@@ -18,6 +19,8 @@ pub fn rewrite(original: Program, budget_cycles: Charge) -> Program {
     }
   }
 
+  claim if succeeds { budget_check.regions_fit(result.code, budget_cycles) }
+
   bare = flow.without_checkpoints(original.code)
   rewritten = Program(budget.fit(hazards.separate(bare), budget_cycles))
   if not has_same_instructions(original.code, bare)
@@ -25,6 +28,7 @@ pub fn rewrite(original: Program, budget_cycles: Charge) -> Program {
     panic("rewriting changed the program's own instructions")
   }
 
+  if not budget_check.passes(rewritten, budget_cycles) { panic("a region may not fit the budget") }
   rewritten
 }
 
