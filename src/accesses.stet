@@ -7,6 +7,7 @@ import ./gauge
 import ./interval { Interval, any_word, exactly }
 import ./isa { Condition, Instruction, Operand, Register, RegisterSet, address_of, register_count }
 import ./liveness
+import ./origin { only_adds_saves, origin, origins, own_steps, runs_match }
 import ./plain { Core, after, boot, execute, fetch, value_of }
 import ./storage { Registers }
 
@@ -90,6 +91,49 @@ pub fn find(code: [Instruction]) -> List<Access> {
   claim cover(result, code)
 
   find_from(code, liveness.live_registers(code))
+}
+
+// Lays out the accesses of some bare code to match `code`, which is that with saves added.
+pub fn among_saves(accesses: [Access], code: [Instruction]) -> List<Access> {
+  claim every bare: List<Instruction> {
+    if cover(accesses, bare) and only_adds_saves(code, bare) { cover(result, code) }
+  }
+
+  places = origins(code)
+  moved = List.filled_by(code.size, at => if code[at].can_save() {
+    Access.nothing
+  } else {
+    accesses[places[at]]
+  })
+
+  prove every bare: List<Instruction> {
+    if cover(accesses, bare) and only_adds_saves(code, bare) { cover(moved, code) }
+  } by {
+    cover_moves(accesses, bare, moved, code)
+  }
+
+  moved
+}
+
+proof fn cover_moves(
+  accesses: [Access],
+  bare: [Instruction],
+  moved: [Access],
+  code: [Instruction],
+) {
+  require cover(accesses, bare), only_adds_saves(code, bare), moved.size == code.size
+  require every at in 0..code.size {
+    code[at].can_save() or accesses.get(origin(code, at)) == moved[at]
+  }
+
+  claim cover(moved, code)
+
+  prove every seed: u64 {
+    every steps: Size { foresee(moved, code, after(code, seed, boot(), steps)) }
+  } by {
+    runs_match(code, bare, seed, steps)
+    prove foresee(accesses, bare, after(bare, seed, boot(), own_steps(code, seed, steps)))
+  }
 }
 
 fn find_from(code: [Instruction], take live: List<RegisterSet>) -> List<Access> {

@@ -1,3 +1,4 @@
+import ./accesses
 import ./assembler { assemble }
 import ./hazards
 import ./samples { random_program }
@@ -49,7 +50,8 @@ test "a budget that's too small is refused, with one that would do" {
 }
 
 test "every region fits, down to the smallest budget" (seed: u64, slack: u8) {
-  code = hazards.separate(random_program(seed).code)
+  bare = random_program(seed).code
+  code = hazards.separate(bare, accesses.find(bare))
   var smallest = 0
   _ = fit(code, 1) catch e { smallest = e.needed }
   for budget in [smallest, smallest + slack / 4] {

@@ -9,10 +9,11 @@ import ./flow
 import ./interval { Interval }
 import ./isa { Instruction }
 
-// The new checkpoints don't name any registers yet.
-pub fn separate(code: [Instruction]) -> List<Instruction> {
+// Takes bare code, and what each of its instructions accesses. The new checkpoints don't name any
+// registers yet.
+pub fn separate(code: [Instruction], access: [Access]) -> List<Instruction> {
   padded = with_candidates(code)
-  is_kept = needed_checkpoints(padded)
+  is_kept = needed_checkpoints(padded, accesses.among_saves(access, padded))
   flow.splice(padded, at => if padded[at].can_save() and not is_kept[at] {
     []
   } else {
@@ -36,8 +37,7 @@ fn with_candidates(code: [Instruction]) -> List<Instruction> {
 }
 
 // Keeps each checkpoint that's all that stands between a read and a write that may overwrite it.
-fn needed_checkpoints(code: [Instruction]) -> List<Bool> {
-  access = accesses.find(code)  // This comes first, so that the rest can reuse its memory.
+fn needed_checkpoints(code: [Instruction], access: [Access]) -> List<Bool> {
   (edges, depths) = (flow.graph_of(code), flow.loop_depths(code))
   var is_boundary = code.map(instruction => instruction is :checkpoint(_))
   var behind = Search(edges.reversed()), ahead = Search(edges), reads = List<Interval>()

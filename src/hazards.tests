@@ -2,11 +2,13 @@ import ./assembler { assemble }
 import ./samples { random_program }
 import ./tracer
 
+fn separated(code: [Instruction]) -> List<Instruction> { separate(code, accesses.find(code)) }
+
 // Takes the checkpoints out of a program, and expects to get them back. A slash separates its
 // lines.
 fn expect_placed(source: Str) {
   expected = assemble("{source.replace("/", "\n")}\nend: halt").code
-  expect separate(flow.without_checkpoints(expected)) == expected
+  expect separated(flow.without_checkpoints(expected)) == expected
 }
 
 test "a write needs a checkpoint only if it follows a read of its word" {
@@ -54,7 +56,7 @@ test "copying needs checkpoints only if the arrays overlap" {
 }
 
 test "no run overwrites a word that it has read since its last checkpoint" (seed: u64) {
-  code = separate(random_program(seed).code)
+  code = separated(random_program(seed).code)
   var loaded = Set<Int>()
   for step in tracer.steps(code) {
     if step.saved is not none { loaded = Set() }

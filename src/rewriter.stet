@@ -1,4 +1,5 @@
 // Rewrites a program into regions that are safe to repeat, and that each fit one charge.
+import ./accesses
 import ./budget { TooSmall }
 import ./budget_check
 import ./flow
@@ -22,7 +23,8 @@ pub fn rewrite(original: Program, budget_cycles: Charge) -> Program {
   claim if succeeds { budget_check.regions_fit(result.code, budget_cycles) }
 
   bare = flow.without_checkpoints(original.code)
-  rewritten = Program(budget.fit(hazards.separate(bare), budget_cycles))
+  access = accesses.find(bare)
+  rewritten = Program(budget.fit(hazards.separate(bare, access), budget_cycles))
   if not has_same_instructions(original.code, bare)
       or not has_same_instructions(rewritten.code, bare) {
     panic("rewriting changed the program's own instructions")
