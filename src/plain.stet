@@ -48,6 +48,14 @@ pub spec fn after(code: [Instruction], seed: u64, start: Core, steps: Int) -> Co
   if steps <= 0 { start } else { step(code, seed, after(code, seed, start, steps - 1)) }
 }
 
+pub spec fn loads(code: [Instruction], core: Core, address: Int) -> Bool {
+  fetch(code, core.at) is :load(_, y) and address_of(value_of(y, core.registers)) == address
+}
+
+pub spec fn stores(code: [Instruction], core: Core, address: Int) -> Bool {
+  fetch(code, core.at) is :store(_, y) and address_of(value_of(y, core.registers)) == address
+}
+
 // The registers that the instruction saves, if it takes a checkpoint. The timer counts the cycles
 // since the last save or restore began.
 pub spec fn saved_by(instruction: Instruction, timer: Int) -> RegisterSet? {

@@ -3,6 +3,7 @@ import ./accesses
 import ./budget { TooSmall }
 import ./budget_check
 import ./flow
+import ./hazard_check
 import ./hazards
 import ./isa { Instruction }
 import ./origin { has_same_instructions, only_adds_saves }
@@ -21,6 +22,7 @@ pub fn rewrite(original: Program, budget_cycles: Charge) -> Program {
   }
 
   claim if succeeds { budget_check.regions_fit(result.code, budget_cycles) }
+  claim if succeeds { hazard_check.has_no_hazards(result.code) }
 
   bare = flow.without_checkpoints(original.code)
   access = accesses.find(bare)
@@ -31,6 +33,10 @@ pub fn rewrite(original: Program, budget_cycles: Charge) -> Program {
   }
 
   if not budget_check.passes(rewritten, budget_cycles) { panic("a region may not fit the budget") }
+  if not hazard_check.passes(rewritten.code, accesses.among_saves(access, rewritten.code)) {
+    panic("a region may overwrite what it read")
+  }
+
   rewritten
 }
 
