@@ -48,6 +48,31 @@ pub proof fn only_live_registers_matter(
   claim agree_on(live[x.at], x, y) and x.memory == y.memory
 }
 
+// Whether each checkpoint and poll saves all that's needed after it.
+pub spec fn are_saved(live: [RegisterSet], code: [Instruction]) -> Bool {
+  are_enough(live, code) and every at in 1..code.size {
+    if code[at - 1] is :checkpoint(saved) | :poll(saved, _) { includes(saved, live[at]) }
+  }
+}
+
+pub spec fn saves_enough(code: [Instruction]) -> Bool {
+  any live: List<RegisterSet> { are_saved(live, code) }
+}
+
+pub fn check_saves(code: [Instruction]) -> Bool {
+  claim if result { saves_enough(code) }
+
+  live = live_registers(code)
+  for at in 1..code.size {
+    if code[at - 1] is :checkpoint(saved) | :poll(saved, _) and live[at] & ~saved != 0 {
+      return false
+    }
+  }
+
+  prove are_saved(live, code)
+  true
+}
+
 // For each instruction, the registers whose values it or a later one may read.
 pub fn live_registers(code: [Instruction]) -> List<RegisterSet> {
   claim are_enough(result, code)

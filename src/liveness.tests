@@ -38,3 +38,9 @@ test "live registers are those that the plain version finds" (seed: u64) {
   code = random_program(seed).code
   expect live_registers(code) == plain_live_registers(code)
 }
+
+test "a save that leaves out a register that's needed later is found" {
+  source = "top: {each("checkpoint", "poll 9,")} r1, r2\nadd r1, r1, 1\nblt r1, r2, top\nhalt"
+  expect check_saves(assemble(source).code)
+  expect not check_saves(assemble(source.replace("r1, r2\n", each("r1\n", "r2\n"))).code)
+}

@@ -6,6 +6,7 @@ import ./flow
 import ./hazard_check
 import ./hazards
 import ./isa { Instruction }
+import ./liveness
 import ./origin { has_same_instructions, only_adds_saves }
 import ./power { Charge, Supply }
 import ./program { Program }
@@ -23,6 +24,7 @@ pub fn rewrite(original: Program, budget_cycles: Charge) -> Program {
 
   claim if succeeds { budget_check.regions_fit(result.code, budget_cycles) }
   claim if succeeds { hazard_check.has_no_hazards(result.code) }
+  claim if succeeds { liveness.saves_enough(result.code) }
 
   bare = flow.without_checkpoints(original.code)
   access = accesses.find(bare)
@@ -37,6 +39,7 @@ pub fn rewrite(original: Program, budget_cycles: Charge) -> Program {
     panic("a region may overwrite what it read")
   }
 
+  if not liveness.check_saves(rewritten.code) { panic("a checkpoint leaves out a live register") }
   rewritten
 }
 
