@@ -38,20 +38,56 @@ Damaged is Shown {
 
 data Fields { opcode: u8, source: Register = 0, extra: u16 = 0, operand: Operand = Operand {} }
 
+// Whether the bytes are an image of exactly this code.
+spec fn is_image(bytes: [u8], code: [Instruction]) -> Bool {
+  bytes.size == header_size + code.size * instruction_size
+    and bytes.starts_with(magic)
+    and bytes.load_le32(magic.size) == code.size
+    and every at in 0..code.size { instruction_at(bytes, at) == code[at] }
+}
+
+spec fn instruction_at(bytes: [u8], at: Int) -> Instruction? {
+  start = header_size + at * instruction_size
+  if 0 <= start <= bytes.size - instruction_size {
+    decode_instruction(bytes.load_le64(start))
+  } else {
+    none
+  }
+}
+
+pub proof fn an_image_reads_back(program: Program) {
+  claim decode(encode(program)).code == program.code
+}
+
 pub fn encode(program: Program) -> List<u8> {
+  claim is_image(result, program.code)
+
   var bytes = copy magic.bytes
   bytes.put_le32(u32(program.code.size))
-  for instruction in program.code { bytes.put_le64(encode_instruction(instruction)) }
+  for at, instruction in program.code {
+    invariant bytes.size == header_size + at * instruction_size
+    invariant bytes.starts_with(magic) and bytes.load_le32(magic.size) == program.code.size
+    invariant every done in 0..at { instruction_at(bytes, done) == program.code[done] }
+
+    bytes.put_le64(encode_instruction(instruction))
+  }
+
   bytes
 }
 
 pub fn decode(bytes: [u8]) -> Program {
+  claim every program: Program {
+    if is_image(bytes, program.code) { succeeds and result.code == program.code }
+  }
+
   if bytes.size < header_size or not bytes.starts_with(magic) { fail Damaged.not_an_image }
   count = Int(bytes.load_le32(magic.size))
   if bytes.size != header_size + count * instruction_size { fail Damaged.wrong_size }
 
   var code = List<Instruction>()
   for at in 0..count {
+    invariant code.size == at and every done in 0..at { instruction_at(bytes, done) == code[done] }
+
     word = bytes.load_le64(header_size + at * instruction_size)
     code.push(decode_instruction(word) else fail Damaged.bad_instruction(at))
   }

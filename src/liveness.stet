@@ -1,6 +1,6 @@
 // Which registers a program still needs at each instruction.
-import ./isa { Instruction, Register, RegisterSet, has_register, only_register }
-import ./plain { Core, agree_on, fetch, leads_to, step }
+import ./isa { Instruction, Register, RegisterSet, has_register, memory_words, only_register }
+import ./plain { Core, agree_on, fetch, leads_to, loads, step, stores }
 
 pub spec fn reads_register(instruction: Instruction, r: Register) -> Bool {
   match instruction {
@@ -43,9 +43,22 @@ pub proof fn only_live_registers_matter(
   spec y = step(code, seed, b)
 
   require are_enough(live, code), 0 <= a.at < code.size, 0 <= x.at < code.size
-  require agree_on(live[a.at], a, b), a.memory == b.memory
+  require agree_on(live[a.at], a, b)
+  require every address in 0..memory_words {
+    if loads(code, a, address) { a.memory[address] == b.memory[address] }
+  }
 
-  claim agree_on(live[x.at], x, y) and x.memory == y.memory
+  claim agree_on(live[x.at], x, y)
+  claim every address in 0..memory_words {
+    stores(code, a, address) == stores(code, b, address)
+      and if stores(code, a, address) {
+        x.memory[address] == y.memory[address]
+      } else {
+        x.memory[address] == a.memory[address] and y.memory[address] == b.memory[address]
+      }
+  }
+
+  claim if a.memory == b.memory { x.memory == y.memory }
 }
 
 // Whether each checkpoint and poll saves all that's needed after it.

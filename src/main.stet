@@ -78,6 +78,14 @@ fn assemble_file(file: cli.File, options: AsmOptions) {
 }
 
 fn rewrite_file(file: cli.File, options: RewriteOptions) {
+  claim before save_image(saved, _, _) {
+    any read_image(_) returned original {
+      rewriter.is_safe_rewrite(original.code, saved.code, options.budget)
+    }
+  }
+
+  claim never uses files except [read_image, save_image]
+
   rewritten = rewriter.rewrite(read_image(file), options.budget)
   save_image(rewritten, options.out.path(), file)
   print(report.of_rewrite(rewritten, options.budget))

@@ -20,7 +20,7 @@ Invalid is Shown {
   }
 }
 
-spec fn is_valid(code: [Instruction]) -> Bool {
+pub spec fn is_valid(code: [Instruction]) -> Bool {
   1 <= code.size <= max_instructions
     and not code[code.size - 1].falls_through()
     and every instruction in code {
