@@ -103,6 +103,9 @@ pub fn Instruction.falls_through(self) -> Bool { self is not :halt | :jump(_) }
 // Whether the instruction may take a checkpoint.
 pub fn Instruction.can_save(self) -> Bool { self is :checkpoint(_) | :poll(_, _) }
 
+// Whether it's one of the program's own instructions, short of its halt.
+pub spec fn Instruction.is_work(self) -> Bool { self is not :halt and not @can_save() }
+
 // If all that the instruction does is set a register to an operand, returns that operand.
 pub fn Instruction.as_move(self) -> Operand? {
   :compute(operation, _, source, operand) = self else return none

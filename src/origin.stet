@@ -64,13 +64,13 @@ pub fn has_same_instructions(code: [Instruction], bare: [Instruction]) -> Bool {
   true
 }
 
-// How many of a run's first steps are the program's own, and not checkpoints or polls.
+// How many of a run's first steps are the program's own work, and not checkpoints or polls.
 pub spec fn own_steps(code: [Instruction], seed: u64, steps: Int) -> Int {
   claim 0 <= result <= max(steps, 0)
 
   if steps <= 0 { return 0 }
   last = fetch(code, after(code, seed, boot(), steps - 1).at)
-  own_steps(code, seed, steps - 1) + Int(not last.can_save())
+  own_steps(code, seed, steps - 1) + Int(last.is_work())
 }
 
 // Both programs run the same instructions in the same order, on the same registers and memory.
@@ -82,6 +82,9 @@ pub proof fn runs_match(code: [Instruction], bare: [Instruction], seed: u64, ste
   claim 0 <= core.at <= code.size
   claim after(bare, seed, boot(), own_steps(code, seed, steps))
     == Core { ..core, at: origin(code, core.at) }
+  claim every n in 0..own_steps(code, seed, steps) {
+    fetch(bare, after(bare, seed, boot(), n).at) is not :halt
+  }
 
   if steps > 0 {
     runs_match(code, bare, seed, steps - 1)

@@ -1,75 +1,36 @@
-// What a program means when the power can fail, and the proof that a safe one ends the same anyway.
+// The proof that code which passes the rewriter's checks ends the same wherever the power fails.
 // Nothing here is compiled.
 import ./budget_check { regions_fit }
+import ./device { Device, Event, device_after }
 import ./hazard_check { has_no_hazards, is_safe, was_read }
-import ./isa { Instruction, RegisterSet, has_register, memory_words, register_count }
+import ./isa { Instruction, RegisterSet, memory_words }
 import ./liveness { are_saved, only_live_registers_matter, saves_enough }
 import ./origin { only_adds_saves, own_steps, runs_match }
-import ./plain { Core, after, agree_on, boot, cycles_for, fetch, loads, next_timer, saved_by, step }
-import ./plain { stores, timer_after }
+import ./plain { after, agree_on, boot, cycles_for, fetch, loads, saved_by, stores, timer_after }
 import ./program { is_valid }
-import ./storage { Registers }
-
-// A save that's torn leaves storage as it was, so it's just an outage before that instruction.
-pub type Event = instruction | outage
-
-// `steps` counts the instructions run, apart from those that an outage has made it go back over.
-pub spec data Checkpoint { at: Int, registers: Registers, timer: Int, steps: Int }
-pub spec data Device { core: Core, timer: Int, steps: Int, checkpoint: Checkpoint }
-
-pub spec fn keeping_only(saved: RegisterSet, registers: Registers) -> Registers {
-  claim every r in 0..register_count {
-    result[r] == if has_register(saved, u8(r)) { registers[r] } else { 0 }
-  }
-
-  var kept = registers
-  for r in 0..register_count {
-    if not has_register(saved, u8(r)) { kept[r] = 0 }
-  }
-
-  kept
-}
-
-pub spec fn Device.restored(self) -> Device {
-  Checkpoint { at, registers, timer, steps } = @checkpoint
-  Device { ..self, core: Core { at, registers, memory: @core.memory }, timer, steps }
-}
-
-pub spec fn Device.stepped(self, code: [Instruction], seed: u64) -> Device {
-  instruction = fetch(code, @core.at)
-  (core, timer, steps) = (step(code, seed, @core), next_timer(instruction, @timer), @steps + 1)
-  checkpoint = if saved_by(instruction, @timer) is some(saved) {
-    Checkpoint { at: core.at, registers: keeping_only(saved, core.registers), timer, steps }
-  } else {
-    @checkpoint
-  }
-
-  Device { core, timer, steps, checkpoint }
-}
-
-pub spec fn device_after(code: [Instruction], seed: u64, events: [Event]) -> Device {
-  last = events.last() else {
-    checkpoint = Checkpoint { at: 0, registers: boot().registers, timer: 2, steps: 0 }
-    return Device { core: boot(), timer: 2, steps: 0, checkpoint }
-  }
-
-  before = device_after(code, seed, events[..events.size - 1])
-  if last is :outage { before.restored() } else { before.stepped(code, seed) }
-}
 
 // Whether, on any readings and wherever the power fails, `code` only halts with the memory that
-// `original` halts with on steady power.
+// `original` halts with on steady power, and with the same count of useful work.
 pub spec fn ends_like(original: [Instruction], code: [Instruction]) -> Bool {
   every seed: u64 {
     every events: List<Event> {
       every steps: Size {
-        device = device_after(code, seed, events)
-        steady = after(original, seed, boot(), steps)
-        if fetch(code, device.core.at) is :halt and fetch(original, steady.at) is :halt {
-          device.core.memory == steady.memory
-        }
+        halts_alike(original, code, seed, steps, device_after(code, seed, events))
       }
     }
+  }
+}
+
+spec fn halts_alike(
+  original: [Instruction],
+  code: [Instruction],
+  seed: u64,
+  steps: Int,
+  device: Device,
+) -> Bool {
+  steady = after(original, seed, boot(), steps)
+  if fetch(code, device.core.at) is :halt and fetch(original, steady.at) is :halt {
+    device.core.memory == steady.memory and device.counts.useful == own_steps(original, seed, steps)
   }
 }
 
@@ -124,16 +85,12 @@ proof fn survives_with(
   prove every seed: u64 {
     every events: List<Event> {
       every steps: Size {
-        device = device_after(code, seed, events)
-        steady = after(original, seed, boot(), steps)
-        if fetch(code, device.core.at) is :halt and fetch(original, steady.at) is :halt {
-          device.core.memory == steady.memory
-        }
+        halts_alike(original, code, seed, steps, device_after(code, seed, events))
       }
     }
   } by {
     halts_as_if_steady(code, live, seed, events)
-    halts_match(original, bare, code, seed, steps, device_after(code, seed, events).steps)
+    halts_match(original, bare, code, seed, steps, place_after(code, seed, events).steps)
   }
 }
 
@@ -150,12 +107,12 @@ proof fn halts_match(
 
   require only_adds_saves(original, bare), only_adds_saves(code, bare)
 
-  claim if fetch(original, a.at) is :halt and fetch(code, b.at) is :halt { a.memory == b.memory }
+  claim if fetch(original, a.at) is :halt and fetch(code, b.at) is :halt {
+    a.memory == b.memory and own_steps(original, seed, m) == own_steps(code, seed, n)
+  }
 
   runs_match(original, bare, seed, m)
   runs_match(code, bare, seed, n)
-  halt_stays(bare, seed, own_steps(original, seed, m), own_steps(code, seed, n))
-  halt_stays(bare, seed, own_steps(code, seed, n), own_steps(original, seed, m))
 }
 
 proof fn halt_stays(code: [Instruction], seed: u64, steps: Int, later: Int) {
@@ -172,29 +129,42 @@ proof fn halt_stays(code: [Instruction], seed: u64, steps: Int, later: Int) {
 
 proof fn halts_as_if_steady(code: [Instruction], live: [RegisterSet], seed: u64, events: [Event]) {
   spec device = device_after(code, seed, events)
-  spec steady = after(code, seed, boot(), device.steps)
+  spec place = place_after(code, seed, events)
+  spec steady = after(code, seed, boot(), place.steps)
 
   require is_valid(code), has_no_hazards(code), are_saved(live, code), events.size <= 1 << 56
 
-  claim device.core.at == steady.at
+  claim device.core.at == steady.at and device.counts.useful == own_steps(code, seed, place.steps)
   claim if fetch(code, device.core.at) is :halt { device.core.memory == steady.memory }
 
   stays_on_track(code, live, seed, events)
   if fetch(code, device.core.at) is :halt {
-    prove every n in device.steps..furthest(code, seed, events) {
-      after(code, seed, boot(), n) == steady
-    } by {
-      halt_stays(code, seed, device.steps, n)
+    prove every n in place.steps..place.reach { after(code, seed, boot(), n) == steady } by {
+      halt_stays(code, seed, place.steps, n)
     }
 
     prove every address in 0..memory_words { device.core.memory[address] == steady.memory[address] }
   }
 }
 
-// The most steps that any attempt has got to.
-spec fn furthest(code: [Instruction], seed: u64, events: [Event]) -> Int {
-  if events.size == 0 { return 0 }
-  max(furthest(code, seed, events[..events.size - 1]), device_after(code, seed, events).steps)
+// How many steps into the steady run a device is, its checkpoint is, and any attempt has got.
+spec data Place { steps: Int, saved_steps: Int, reach: Int }
+
+spec fn Place.stepped(self, code: [Instruction], device: Device) -> Place {
+  steps = @steps + 1
+  saves = saved_by(fetch(code, device.core.at), device.timer) is not none
+  Place { steps, saved_steps: if saves { steps } else { @saved_steps }, reach: max(@reach, steps) }
+}
+
+spec fn place_after(code: [Instruction], seed: u64, events: [Event]) -> Place {
+  last = events.last() else return Place { steps: 0, saved_steps: 0, reach: 0 }
+  earlier = events[..events.size - 1]
+  before = place_after(code, seed, earlier)
+  if last is :outage {
+    Place { ..before, steps: before.saved_steps }
+  } else {
+    before.stepped(code, device_after(code, seed, earlier))
+  }
 }
 
 spec fn is_stored_during(code: [Instruction], seed: u64, from: Int, to: Int, address: Int) -> Bool {
@@ -209,16 +179,18 @@ spec fn follows(
   live: [RegisterSet],
   seed: u64,
   device: Device,
+  steps: Int,
   reach: Int,
 ) -> Bool {
-  steady = after(code, seed, boot(), device.steps)
+  steady = after(code, seed, boot(), steps)
   0 <= steady.at < live.size
     and agree_on(live[steady.at], steady, device.core)
     and device.core.registers[0] == 0
-    and device.timer == timer_after(code, seed, device.steps)
+    and device.timer == timer_after(code, seed, steps)
+    and device.counts.useful == own_steps(code, seed, steps)
     and every address in 0..memory_words {
       device.core.memory[address] == steady.memory[address]
-        or is_stored_during(code, seed, device.steps, reach, address)
+        or is_stored_during(code, seed, steps, reach, address)
     }
 }
 
@@ -227,12 +199,13 @@ spec fn is_on_track(
   live: [RegisterSet],
   seed: u64,
   device: Device,
-  reach: Int,
+  place: Place,
 ) -> Bool {
-  0 <= device.checkpoint.steps <= device.steps <= reach
-    and follows(code, live, seed, device, reach)
-    and follows(code, live, seed, device.restored(), reach)
-    and has_no_checkpoint(code, seed, device.checkpoint.steps, reach)
+  Place { steps, saved_steps, reach } = place
+  0 <= saved_steps <= steps <= reach
+    and follows(code, live, seed, device, steps, reach)
+    and follows(code, live, seed, device.restored(), saved_steps, reach)
+    and has_no_checkpoint(code, seed, saved_steps, reach)
 }
 
 spec fn has_no_checkpoint(code: [Instruction], seed: u64, from: Int, to: Int) -> Bool {
@@ -243,13 +216,13 @@ spec fn has_no_checkpoint(code: [Instruction], seed: u64, from: Int, to: Int) ->
 
 proof fn stays_on_track(code: [Instruction], live: [RegisterSet], seed: u64, events: [Event]) {
   require is_valid(code), has_no_hazards(code), are_saved(live, code), events.size <= 1 << 56
-  claim furthest(code, seed, events) <= events.size
+  claim place_after(code, seed, events).reach <= events.size
   claim is_on_track(
     code,
     live,
     seed,
     device_after(code, seed, events),
-    furthest(code, seed, events),
+    place_after(code, seed, events),
   )
 
   if events.size > 0 {
@@ -260,7 +233,7 @@ proof fn stays_on_track(code: [Instruction], live: [RegisterSet], seed: u64, eve
       live,
       seed,
       device_after(code, seed, earlier),
-      furthest(code, seed, earlier),
+      place_after(code, seed, earlier),
     )
   }
 }
@@ -270,28 +243,28 @@ proof fn step_stays_on_track(
   live: [RegisterSet],
   seed: u64,
   device: Device,
-  reach: Size,
+  place: Place,
 ) {
   spec next = device.stepped(code, seed)
-  spec next_reach = max(reach, next.steps)
+  spec next_place = place.stepped(code, device)
 
   require is_valid(code), has_no_hazards(code), are_saved(live, code)
-  require is_on_track(code, live, seed, device, reach)
+  require is_on_track(code, live, seed, device, place), place.reach <= 1 << 56
 
-  claim is_on_track(code, live, seed, next, next_reach)
+  claim is_on_track(code, live, seed, next, next_place)
 
-  steady = after(code, seed, boot(), device.steps)
+  steady = after(code, seed, boot(), place.steps)
   prove every address in 0..memory_words {
     if loads(code, steady, address) {
-      not is_stored_during(code, seed, device.steps, reach, address)
+      not is_stored_during(code, seed, place.steps, place.reach, address)
     }
   } by {
-    read_word_is_not_stored(code, seed, device.steps, reach, address)
+    read_word_is_not_stored(code, seed, place.steps, place.reach, address)
   }
 
   only_live_registers_matter(code, live, seed, steady, device.core)
-  prove follows(code, live, seed, next, next_reach)
-  prove follows(code, live, seed, next.restored(), next_reach)
+  prove follows(code, live, seed, next, next_place.steps, next_place.reach)
+  prove follows(code, live, seed, next.restored(), next_place.saved_steps, next_place.reach)
 }
 
 proof fn read_word_is_not_stored(
