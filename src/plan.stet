@@ -29,6 +29,10 @@ pub type Step =
 // Any comparison but `eq` and `ne`, as a signed one of words that have some bits flipped.
 pub data Order { flip: i32, or_equal: Bool }
 
+pub spec fn Order.holds(self, x: i32, y: i32) -> Bool {
+  if @or_equal { (x ^ @flip) <= (y ^ @flip) } else { (x ^ @flip) < (y ^ @flip) }
+}
+
 table order_of(condition: Condition) -> Order? {
   :lt        => Order { flip: 0, or_equal: false }
   :ge        => Order { flip: -1, or_equal: true }

@@ -1,4 +1,7 @@
 // Runs a planned loop's passes side by side, a batch of up to sixteen at a time.
+part proofs/sweep
+
+import ./batch { Lanes, batch_of, counted, peak_of, peaks_taken, stored, summed }
 import ./gauge
 import ./isa { Memory, Operand, Operation, Register, Row }
 import ./isa { address_of, lane_count, memory_words, register_count }
@@ -8,9 +11,6 @@ import ./storage { Registers }
 
 // The cycles that a sweep took, and the polls among them.
 pub data Swept { cycles: Int, polls: Int }
-
-// How many lanes of a batch are in use. The others are computed too, but never stored.
-type Lanes = Int where 1 <= it <= lane_count
 
 // Runs passes from the loop's first instruction, for as long as it's sure that the loop goes on,
 // its poll is skipped and there's power for its store. It stops just before the last pass's branch.
@@ -53,11 +53,15 @@ inline fn value_of(operand: Operand, r: Registers) -> i32 {
 }
 
 inline fn count(counter: Register, stride: i32, lanes: Lanes, edit r: Registers) {
+  claim r == (old r).with_item_at(counter, counted(old r[counter], stride, lanes))
+
   r[counter] = r[counter] +% stride *% i32(lanes)
 }
 
 // Returns how many instructions were skipped.
 inline fn run_step(step: Step, lanes: Lanes, edit state: State) -> Int {
+  claim batch_of(state, result) == batch_of(old state, 0).after_step(step, lanes)
+
   seed = state.gauge.seed
   edit r = state.registers
   edit rows = state.rows
@@ -73,7 +77,7 @@ inline fn run_step(step: Step, lanes: Lanes, edit state: State) -> Int {
     :store_each(source, address) =>
       store_each(edit memory, row_of(address, rows), rows[source], lanes)
     :sense_each(to, number) => rows[to] = sense_each(seed, row_of(number, rows))
-    :sum(to, term, sign) => r[to] = r[to] +% sign *% sum(row_of(term, rows), lanes)
+    :sum(to, term, sign) => r[to] = add_up(r[to], row_of(term, rows), sign, lanes)
     :peak(to, source, order) => return lanes - raise_peak(edit r[to], rows[source], order, lanes)
     :keep(register) => r[register] = rows[register][lanes - 1]
     :count(counter, stride) => count(counter, stride, lanes, edit r)
@@ -83,12 +87,16 @@ inline fn run_step(step: Step, lanes: Lanes, edit state: State) -> Int {
 }
 
 inline fn row_of(operand: Operand, rows: Rows) -> Row {
+  claim every k in 0..lane_count { result[k] == rows[operand.register][k] +% operand.constant }
+
   var row = rows[operand.register]
   for k in 0..lane_count { row[k] = row[k] +% operand.constant }
   row
 }
 
 inline fn counting(start: i32, stride: i32) -> Row {
+  claim every k in 0..lane_count { result[k] == counted(start, stride, k) }
+
   var row: Row = [0; lane_count]
   for k in 0..lane_count { row[k] = start +% i32(k) *% stride }
   row
@@ -96,6 +104,11 @@ inline fn counting(start: i32, stride: i32) -> Row {
 
 // Naming the operation in each arm gives each a vector loop of its own.
 inline fn apply(operation: Operation, x: Row, y: Row, lanes: Lanes) -> Row {
+  claim every k in 0..lane_count {
+    result[k]
+      == if k >= lanes and operation is :div | :rem { 0 } else { operation.apply(x[k], y[k]) }
+  }
+
   match operation {
     :add => apply_to_each(:add, x, y)
     :sub => apply_to_each(:sub, x, y)
@@ -123,9 +136,20 @@ fn divide_each(operation: Operation, x: Row, y: Row, lanes: Lanes) -> Row {
   row
 }
 
+inline fn add_up(start: i32, terms: Row, sign: i32, lanes: Lanes) -> i32 {
+  claim result == summed(start, terms, sign, lanes)
+
+  proof sign_comes_out(start, terms, sign, lanes)
+  start +% sign *% sum(terms, lanes)
+}
+
 inline fn sum(terms: Row, lanes: Lanes) -> i32 {
+  claim result == summed(0, terms, 1, lanes)
+
   var total: i32 = 0
   for k in 0..lane_count {
+    invariant total == summed(0, terms, 1, min(k, lanes))
+
     total = total +% if i32(k) < i32(lanes) { terms[k] } else { 0 }
   }
 
@@ -134,6 +158,9 @@ inline fn sum(terms: Row, lanes: Lanes) -> i32 {
 
 // Returns how many of the values became the peak in their turn.
 inline fn raise_peak(edit peak: i32, values: Row, order: Order, lanes: Lanes) -> Int {
+  claim peak == peak_of(old peak, values, order, lanes)
+  claim result == peaks_taken(old peak, values, order, lanes)
+
   start = peak ^ order.flip
   var keys: Row = [0; lane_count]
   for k in 0..lane_count { keys[k] = values[k] ^ order.flip }
@@ -145,25 +172,45 @@ inline fn raise_peak(edit peak: i32, values: Row, order: Order, lanes: Lanes) ->
   highest = max_with_earlier(highest, 8)
   for k in 0..lane_count { highest[k] = max(highest[k], start) }
 
+  prove every k in 0..lane_count { is_highest(highest[k], start, keys, k + 1) }
+  prove every k in 0..lane_count {
+    highest[k] == peak_of(peak, values, order, k + 1) ^ order.flip
+  } by {
+    peak_is_highest(peak, values, order, keys, k + 1)
+  }
+
   var before: Row = [0; lane_count], above: u32 = 0, level: u32 = 0
   for k in 0..lane_count {
     before[k] = if k >= 1 { highest[k - 1] } else { start }
   }
 
   for k in 0..lane_count {
+    invariant every j in 0..lane_count { has_bit32(above, j) == (j < k and keys[j] > before[j]) }
+
+    proof set_bit_if32(above, k, keys[k] > before[k])
     above |= if keys[k] > before[k] { u32(1) << k } else { 0 }
   }
 
   for k in 0..lane_count {
+    invariant every j in 0..lane_count { has_bit32(level, j) == (j < k and keys[j] >= before[j]) }
+
+    proof set_bit_if32(level, k, keys[k] >= before[k])
     level |= if keys[k] >= before[k] { u32(1) << k } else { 0 }
   }
 
-  peak = highest[lanes - 1] ^ order.flip
   taken = if order.or_equal { level } else { above }
+  prove every k in 0..lane_count {
+    has_bit32(taken, k) == order.holds(peak_of(peak, values, order, k), values[k])
+  }
+
+  proof bits_count_peaks(peak, values, order, taken, lanes)
+  peak = highest[lanes - 1] ^ order.flip
   (taken & ((u32(1) << lanes) - 1)).count_ones()
 }
 
 inline fn max_with_earlier(row: Row, distance: Size) -> Row {
+  claim every k in 0..lane_count { result[k] == max(row[max(k - distance, 0)], row[k]) }
+
   var earlier: Row = [0; lane_count]
   for k in 0..lane_count { earlier[k] = row[max(k - distance, 0)] }
   for k in 0..lane_count { earlier[k] = max(earlier[k], row[k]) }
@@ -171,6 +218,8 @@ inline fn max_with_earlier(row: Row, distance: Size) -> Row {
 }
 
 inline fn load_run(memory: Memory, start: i32) -> Row {
+  claim every k in 0..lane_count { result[k] == memory[address_of(counted(start, 1, k))] }
+
   first = Int(address_of(start))
   if first > memory_words - lane_count { return load_each(memory, counting(start, 1)) }
   var row: Row = [0; lane_count]
@@ -179,6 +228,8 @@ inline fn load_run(memory: Memory, start: i32) -> Row {
 }
 
 inline fn store_run(edit memory: Memory, start: i32, words: Row, lanes: Lanes) {
+  claim memory == stored(old memory, counting(start, 1), words, lanes)
+
   first = Int(address_of(start))
   if first > memory_words - lane_count {
     return store_each(edit memory, counting(start, 1), words, lanes)
@@ -191,6 +242,7 @@ inline fn store_run(edit memory: Memory, start: i32, words: Row, lanes: Lanes) {
   }
 
   for k in 0..lane_count { memory[first + k] = row[k] }
+  proof run_is_stored(old memory, counting(start, 1), words, first, lanes)
 }
 
 inline fn load_each(memory: Memory, addresses: Row) -> Row {
@@ -200,7 +252,13 @@ inline fn load_each(memory: Memory, addresses: Row) -> Row {
 }
 
 inline fn store_each(edit memory: Memory, addresses: Row, words: Row, lanes: Lanes) {
-  for k in 0..lanes { memory[address_of(addresses[k])] = words[k] }
+  claim memory == stored(old memory, addresses, words, lanes)
+
+  for k in 0..lanes {
+    invariant memory == stored(old memory, addresses, words, k)
+
+    memory[address_of(addresses[k])] = words[k]
+  }
 }
 
 inline fn sense_each(seed: u64, numbers: Row) -> Row {
