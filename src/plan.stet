@@ -4,7 +4,8 @@
 // counter. It has at most one store. No pass depends on an earlier one, except through counters,
 // sums and peaks. A peak is kept by a branch over a `mov`, which is the only other branch allowed.
 import ./isa { Condition, Instruction, Operand, Operation, Register, RegisterSet }
-import ./isa { has_register, lane_count, register_count }
+import ./isa { has_register, register_count }
+import ./loops { Usages }
 
 // What to do for all the lanes of a batch. Each register has a row, with its value in each lane.
 pub type Step =
@@ -64,118 +65,88 @@ pub fn for_loop(code: [Instruction], live: [RegisterSet], last: Int) -> (Int, Pl
   first = Int(head) + Int(poll_limit is not none)
   body = code[first..last]
 
-  var planner = try Planner.of(body, first)
-  var at = 0
-  while at < body.size {
-    if body[at] is :branch(skips, x, y, _) {
-      try planner.add_peak(isa.opposite(skips), x, y, body[at + 1])
-      at += 2
+  var planner = Planner(try loops.usages_in(body, first))
+  while planner.at < body.size {
+    if body[planner.at] is :branch(skips, x, y, _) {
+      try planner.add_peak(isa.opposite(skips), x, y, body[planner.at + 1])
     } else {
-      try planner.add(body[at])
-      at += 1
+      try planner.add(body[planner.at])
     }
   }
 
-  test = try planner.test_of(condition, source, operand)
-  if not planner.accesses_are_independent() { return none }
-
-  var steps = planner.steps
-  for register, role in planner.roles {
-    if role is :counter(stride) and register != test.counter.register {
-      steps.push(:count(Register(register), stride))
-    } else if role is :other and planner.has_row[register] {
-      if has_register(live[last], Register(register)) { steps.push(:keep(Register(register))) }
-    }
+  test = try test_of(condition, source, operand, planner.usages, body.size)
+  for register in 0..register_count {
+    if register != test.counter.register { planner.finish(Register(register), live[last]) }
   }
 
   store_offset = body.find_where(instruction => instruction is :store(_, _)) else 0
 
   // A `mov` that may be skipped would make the time of the store uncertain.
   if body[..store_offset].any(instruction => instruction.target() is not none) { return none }
-  (first, Plan { steps, test, size: body.size + 1, poll_limit, store_offset })
+  (first, Plan { steps: planner.steps, test, size: body.size + 1, poll_limit, store_offset })
 }
-
-// What a loop does with a register.
-type Role =
-  | fixed
-  | counter(stride: i32)  // Its only write adds a constant.
-  | other
 
 type Planner {
-  roles: [Role; register_count],
-  writes: [Int; register_count],
+  usages: Usages,
+  at: Size = 0,  // The next instruction of the body.
   steps: List<Step> = [],
 
-  // What this pass has added to each counter so far.
-  offsets: [i32; register_count] = [0; register_count],
-
   // Whether each register's row has its value at this point of the pass.
-  has_row: [Bool; register_count] = [false; register_count],
+  has_row: [Bool; register_count],
 }
 
-// Returns none unless the body is a straight run, apart from branches over one instruction. Going
-// backward finds an inner loop at once.
-fn Planner.of(body: [Instruction], first: Int) -> Planner? {
-  var roles = [Role.fixed; register_count], writes = [0; register_count]
-  for at, instruction in reverse body {
-    skips_one = instruction is :branch(_, _, _, target) and target == first + at + 2
-    if (skips_one and at + 1 < body.size) or instruction is :store(_, _) { continue }
-    :compute(_, to, _, _) | :load(to, _) | :sense(to, _) = instruction else return none
-    writes[to] += 1
-    roles[to] = match instruction.as_move() {
-      some(from) if from.register == to and writes[to] == 1 => :counter(from.constant)
-      else => :other
-    }
-  }
-
-  var planner = Planner { roles, writes }
-  planner.has_row[0] = true
-  planner
+fn Planner.new(usages: Usages) -> Planner {
+  var has_row = [false; register_count]
+  has_row[0] = true
+  Planner { usages, has_row }
 }
 
 // Returns none if the instruction needs something from an earlier pass.
 fn Planner.add(edit self, instruction: Instruction) -> ()? {
-  match instruction {
-    :compute(_, to, _, _) if @roles[to] is :counter(stride) => {
-      @offsets[to] = stride
-      @has_row[to] = false
-    }
-    :compute(operation, to, source, operand) => if @as_sum(instruction) is some((term, sign)) {
-      try @need_row(term.register)
-      @steps.push(:sum(to, term, sign))
-    } else {
-      try @need_row(source)
-      try @need_row(operand.register)
-      @set_row(to, :compute(operation, to, source, operand))
-    }
-    :load(to, address) => if @as_run(address) is some(start) {
-      @set_row(to, :load_run(to, start))
-    } else {
-      try @need_row(address.register)
-      @set_row(to, :load_each(to, address))
-    }
-    :sense(to, number) => if @as_run(number) is some(start) {
-      @set_row(to, :sense_run(to, start))
-    } else {
-      try @need_row(number.register)
-      @set_row(to, :sense_each(to, number))
-    }
-    :store(source, address) => {
-      try @need_row(source)
-      if @as_run(address) is some(start) {
-        @steps.push(:store_run(source, start))
-      } else {
-        try @need_row(address.register)
-        @steps.push(:store_each(source, address))
-      }
-    }
-    :halt | :jump(_) | :branch(_, _, _, _) | :checkpoint(_) | :poll(_, _) => return none
+  if instruction is :compute(_, to, _, _) and @usages.role(to) is :counter(_) {
+    (@has_row[to], @at) = (false, @at + 1)
+    return ()
   }
 
+  step = try @step_for(instruction)
+  match step {
+    :compute(_, _, source, operand) | :store_each(source, operand) => {
+      try @need_row(source)
+      try @need_row(operand.register)
+    }
+    :load_each(_, operand) | :sense_each(_, operand) | :sum(_, operand, _) =>
+      try @need_row(operand.register)
+    :store_run(source, _) => try @need_row(source)
+    else => {}
+  }
+
+  @push(step)
   ()
 }
 
-// Adds an instruction that runs only if the condition holds. Returns none unless it keeps a peak.
+fn Planner.step_for(self, instruction: Instruction) -> Step? {
+  match instruction {
+    :compute(operation, to, source, operand) => match @as_sum(instruction) {
+      some((term, sign)) => Step.sum(to, term, sign)
+      none => :compute(operation, to, source, operand)
+    }
+    :load(to, address) => match @usages.as_run(address, @at) {
+      some(start) => Step.load_run(to, start)
+      none => :load_each(to, address)
+    }
+    :sense(to, number) => match @usages.as_run(number, @at) {
+      some(start) => Step.sense_run(to, start)
+      none => :sense_each(to, number)
+    }
+    :store(source, address) => match @usages.as_run(address, @at) {
+      some(start) => Step.store_run(source, start)
+      none => :store_each(source, address)
+    }
+    :halt | :jump(_) | :branch(_, _, _, _) | :checkpoint(_) | :poll(_, _) => none
+  }
+}
+
+// Adds a `mov` that runs only if the condition holds. Returns none unless it keeps a peak.
 fn Planner.add_peak(
   edit self,
   condition: Condition,
@@ -185,7 +156,7 @@ fn Planner.add_peak(
 ) -> ()? {
   :compute(_, to, _, _) = move else return none
   value = try move.as_move()
-  if @writes[to] > 1 or value.register == to or value.constant != 0 { return none }
+  if @usages.registers[to].writes > 1 { return none }
   order = if x == to and y == value {
     try order_of(condition)
   } else if x == value.register and y == Operand { register: to } {
@@ -195,42 +166,52 @@ fn Planner.add_peak(
   }
 
   try @need_row(value.register)
-  @steps.push(:peak(to, value.register, order))
+  @push(:peak(to, value.register, order))
   ()
-}
-
-fn Planner.set_row(edit self, to: Register, step: Step) {
-  @steps.push(step)
-  @has_row[to] = true
 }
 
 // A sum or a peak never has a row, so a loop that reads one for anything else is turned down here.
 fn Planner.need_row(edit self, register: Register) -> ()? {
   if @has_row[register] { return () }
-  stride = match @roles[register] {
+  stride = match @usages.role(register) {
     :fixed => 0
     :counter(stride) => stride
     :other => return none
   }
 
-  @set_row(register, :spread(Operand { register, constant: @offsets[register] }, stride))
+  @push(:spread(@usages.from_start(Operand { register }, @at), stride))
   ()
 }
 
-// If the operand goes up by one in each pass, returns its value in terms of the pass's start.
-fn Planner.as_run(self, operand: Operand) -> Operand? {
-  if @roles[operand.register] == :counter(1) { @from_start(operand) } else { none }
+// Leaves the register as the last pass would, unless nothing is going to read it.
+fn Planner.finish(edit self, register: Register, live: RegisterSet) {
+  match @usages.role(register) {
+    :counter(stride) => @push(:count(register, stride))
+    :other => if @has_row[register] and has_register(live, register) { @push(:keep(register)) }
+    :fixed => {}
+  }
 }
 
-fn Planner.from_start(self, operand: Operand) -> Operand {
-  Operand { ..operand, constant: operand.constant +% @offsets[operand.register] }
+fn Planner.push(edit self, step: Step) {
+  @steps.push(step)
+  match step {
+    :spread(start, _) => @has_row[start.register] = true
+    :compute(_, to, _, _)
+      | :load_run(to, _)
+      | :load_each(to, _)
+      | :sense_run(to, _)
+      | :sense_each(to, _) => (@has_row[to], @at) = (true, @at + 1)
+    :store_run(_, _) | :store_each(_, _) | :sum(_, _, _) => @at += 1
+    :peak(_, _, _) => @at += 2
+    :keep(_) | :count(_, _) => {}
+  }
 }
 
 // If the instruction adds to a register or takes from it, and nothing else writes that register,
 // returns the term and its sign.
 fn Planner.as_sum(self, instruction: Instruction) -> (Operand, i32)? {
   :compute(operation, to, source, operand) = instruction else return none
-  if @writes[to] > 1 { return none }
+  if @usages.registers[to].writes > 1 { return none }
   match operation {
     :add if source == to => (operand, 1)
     :add if operand.register == to => (Operand { ..operand, register: source }, 1)
@@ -239,13 +220,20 @@ fn Planner.as_sum(self, instruction: Instruction) -> (Operand, i32)? {
   }
 }
 
-// Returns none unless the branch compares a fixed limit with a counter that's heading for it.
-fn Planner.test_of(self, condition: Condition, source: Register, operand: Operand) -> Test? {
+// Returns none unless the branch at `at` compares a fixed limit with a counter that's heading for
+// it.
+fn test_of(
+  condition: Condition,
+  source: Register,
+  operand: Operand,
+  usages: Usages,
+  at: Int,
+) -> Test? {
   left = Operand { register: source }
-  counter_is_left = @roles[source] is :counter(_)
+  counter_is_left = usages.role(source) is :counter(_)
   (counter, limit) = if counter_is_left { (left, operand) } else { (operand, left) }
-  :counter(stride) = @roles[counter.register] else return none
-  if stride == 0 or @roles[limit.register] is not :fixed { return none }
+  :counter(stride) = usages.role(counter.register) else return none
+  if stride == 0 or usages.role(limit.register) is not :fixed { return none }
 
   order = if condition is :ne {
     Order { flip: if stride > 0 { 0 } else { -1 }, or_equal: false }
@@ -257,18 +245,5 @@ fn Planner.test_of(self, condition: Condition, source: Register, operand: Operan
 
   is_rising = order.flip & 1 == 0
   if is_rising != (stride > 0) { return none }
-  Test { counter: @from_start(counter), stride, order, limit }
-}
-
-// Whether no lane can load a word that another lane stores, and there's at most one store.
-fn Planner.accesses_are_independent(self) -> Bool {
-  stores = @steps.filter(step => step is :store_run(_, _) | :store_each(_, _))
-  [store] = stores else return stores.is_empty()
-  @steps.all(step => match (step, store) {
-    (:load_run(_, from), :store_run(_, to)) if from.register == to.register => {
-      distance = Int(i16.wrap(from.constant -% to.constant))
-      distance == 0 or distance.abs() >= lane_count
-    }
-    else => step is not :load_run(_, _) | :load_each(_, _)
-  })
+  Test { counter: usages.from_start(counter, at), stride, order, limit }
 }
