@@ -2,6 +2,7 @@
 // instructions with at most one store, whose only branches skip a `mov`.
 import ./isa { Instruction, Operand, Register, lane_count, register_count }
 import ./liveness { writes_register }
+import ./plain { fetch }
 
 // What a loop does with a register.
 pub type Role =
@@ -16,9 +17,28 @@ pub data Usages { registers: [Usage; register_count] }
 pub spec data Loop { body: List<Instruction>, first: Int, usages: Usages }
 
 pub spec fn Loop.is_regular(self) -> Bool {
-  (every at in 0..@body.size { is_straight(@body, @first, at) })
+  @body.size <= Int.max_value()
+    and (every at in 0..@body.size { is_straight(@body, @first, at) })
     and (every r: Register { @usages.registers[r].describes(r, @body, 0) })
     and are_independent(@body, @usages)
+}
+
+// Whether every pass runs this instruction.
+pub spec fn Loop.always_reaches(self, j: Int) -> Bool {
+  0 <= j <= @body.size and fetch(@body, j - 1) is not :branch(_, _, _, _)
+}
+
+// What a register goes up by in each pass, if that's always the same.
+pub spec fn Loop.stride_of(self, r: Register) -> i32? {
+  match @usages.role(r) {
+    :fixed => 0
+    :counter(stride) => stride
+    :other => none
+  }
+}
+
+pub spec fn Loop.has_store(self, from: Int, to: Int) -> Bool {
+  any j in from..to { fetch(@body, j) is :store(_, _) }
 }
 
 spec fn is_straight(body: [Instruction], first: Int, at: Int) -> Bool {
