@@ -17,6 +17,11 @@ pub spec fn batch_of(state: State, skipped: Int) -> Batch {
   Batch { rows, registers, memory, seed: gauge.seed, skipped }
 }
 
+// Whether r0 and its row are zero.
+pub spec fn Batch.is_clean(self) -> Bool {
+  @registers[0] == 0 and every k in 0..lane_count { @rows[0][k] == 0 }
+}
+
 pub spec fn Batch.after_steps(self, steps: [Step], lanes: Lanes) -> Batch {
   last = steps.last() else return self
   @after_steps(steps[..steps.size - 1], lanes).after_step(last, lanes)
