@@ -2,8 +2,9 @@
 // same position, and its kind alone says what to do. Choosing what to do takes as long as doing it,
 // so a kind may take in the next few ops too. Those keep kinds of their own, for a branch or a
 // restore that lands on them.
+import ./charge { Firmware, are_long_enough, is_long_enough }
+import ./isa { Condition, Instruction, Operand, Operation, Register, RegisterSet }
 import ./liveness
-import ./isa { Condition, Instruction, Operand, Operation, Register }
 import ./plan { Plan }
 import ./program { Program }
 import ./storage { transfer_cycles }
@@ -92,23 +93,108 @@ pub data Op {
   cycles: u8 = 0,      // What that save takes.
 }
 
-pub type Code { pub readonly ops: List<Op>, pub readonly plans: List<Plan> }
+pub type Code {
+  pub readonly ops: List<Op>,
+  pub readonly plans: List<Plan>,
+  pub readonly firmware: ProofOnly<Firmware>,
+  pub readonly waits: ProofOnly<List<i32?>>,
+  pub readonly unfused: ProofOnly<List<Op>>,  // The ops, before any kind takes in the next few.
+}
+  claim @firmware.is_valid() and are_long_enough(@waits, @firmware.code)
+  claim @ops.size == @firmware.code.size + max_fused - 1 and @unfused.size == @ops.size
+  claim every at in 0..@firmware.code.size { is_fused(@ops[at], @unfused, at) }
+  claim every at in 0..@firmware.code.size {
+    stands_for(@unfused[at], at, @firmware, @waits, @plans)
+  }
+  claim every at in @firmware.code.size..@ops.size { @unfused[at].kind is :halt }
+
+pub spec fn is_fused(op: Op, unfused: [Op], at: Int) -> Bool {
+  0 <= at <= unfused.size - max_fused
+    and op == Op { ..unfused[at], kind: kind_for(unfused[at..at + max_fused]) }
+}
+
+pub spec fn stands_for(op: Op, at: Int, firmware: Firmware, waits: [i32?], plans: [Plan]) -> Bool {
+  if op.kind is not :sweep { return is_decoded(op, at, firmware.code, waits) }
+  plans.get(op.constant) is some(plan)
+    and plan.is_for(firmware.code, firmware.live)
+    and plan.shape.first == at
+}
+
+pub spec fn is_decoded(op: Op, at: Int, code: [Instruction], waits: [i32?]) -> Bool {
+  0 <= at < code.size
+    and if op.kind is :early_checkpoint {
+      code[at] is :checkpoint(saved)
+        and op.extra == saved
+        and op.cycles == transfer_cycles(saved)
+        and waits.get(at + 1) is some(some(wait))
+        and op.constant == at + op.cycles + wait
+    } else {
+      is_op_for(op, code[at])
+    }
+}
+
+// Whether the op does what the instruction does, given that r0 is zero.
+pub spec fn is_op_for(op: Op, instruction: Instruction) -> Bool {
+  Op { kind, to, source, base, constant, extra, cycles } = op
+  operand = Operand { register: base, constant }
+  match instruction {
+    :compute(operation, into, x, y) => into == to and match kind {
+      :add_constant => base == 0 and instruction.as_move() == Operand { register: source, constant }
+      :and_constant => base == 0 and (operation, x, y) == (Operation.bit_and, source, operand)
+      :shr_constant => base == 0 and (operation, x, y) == (Operation.shr, source, operand)
+      else => kind == computation_kind(operation) and (x, y) == (source, operand)
+    }
+    :load(into, y) =>
+      (into, y) == (to, operand) and (kind is :load or (kind is :load_constant and base == 0))
+    :store(x, y) =>
+      (x, y) == (source, operand) and (kind is :store or (kind is :store_constant and base == 0))
+    :sense(into, y) => (into, y) == (to, operand) and kind is :sense
+    :jump(target) => kind is :jump and extra == target
+    :branch(condition, x, y, target) =>
+      kind == branch_kind(condition) and (x, y) == (source, operand) and extra == target
+    :poll(saved, limit) =>
+      kind is :poll and (extra, constant) == (saved, limit) and cycles == transfer_cycles(saved)
+    :checkpoint(saved) =>
+      kind is :checkpoint and extra == saved and cycles == transfer_cycles(saved)
+    :halt => kind is :halt
+  }
+}
 
 pub fn Code.new(program: Program) -> Code {
-  var ops = List<Op>()
-  ops.reserve(program.code.size + max_fused - 1)
-  for instruction in program.code { ops.push(op_for(instruction)) }
-  mark_early_checkpoints(program.code, edit ops)
-  plans = plan_loops(program.code, edit ops)
+  claim result.firmware.code == program.code
+
+  code = program.code[..]
+  (live, waits) = (liveness.live_registers(code), cycles_until_saved(code))
+  spec firmware = Firmware { code, live }
+  var ops = decode(code, waits)
+  plans = plan_loops(code, live, edit ops, proof_only(waits))
 
   // The padding lets any op look at those that follow it.
   ops.grow_by(max_fused - 1, Op { kind: :halt })
-  for at in 0..program.code.size { ops[at].kind = kind_for(ops[at..at + max_fused]) }
-  Code { ops, plans }
+  spec unfused = ops
+  for at in 0..code.size {
+    invariant ops.size == unfused.size
+      and every later in at..ops.size { ops[later] == unfused[later] }
+    invariant every done in 0..at { is_fused(ops[done], unfused, done) }
+
+    prove ops[at..at + max_fused] == unfused[at..at + max_fused]
+    ops[at].kind = kind_for(ops[at..at + max_fused])
+  }
+
+  Code {
+    ops,
+    plans,
+    firmware: proof_only(firmware),
+    waits: proof_only(waits),
+    unfused: proof_only(unfused),
+  }
 }
 
 // The kind that runs as many of these ops as it can, starting with the first.
 fn kind_for(next: [Op]) -> Kind {
+  require next.size == max_fused
+  claim never panics
+
   is_constant = next[0].kind is :load_constant
   if is_update(next[0], next[1], next[2]) {
     return if is_constant { :update_constant } else { :update }
@@ -163,10 +249,21 @@ table fused(first: Kind, second: Kind, third: Kind) -> Kind? {
   _                 | _                 | _               => none
 }
 
-fn plan_loops(code: [Instruction], edit ops: [Op]) -> List<Plan> {
-  live = liveness.live_registers(code)
+fn plan_loops(
+  code: [Instruction],
+  live: [RegisterSet],
+  edit ops: [Op],
+  waits: ProofOnly<List<i32?>>,
+) -> List<Plan> {
+  spec firmware = Firmware { code, live }
+  proved require live.size == code.size and ops.size == code.size
+  proved require every at in 0..code.size { stands_for(ops[at], at, firmware, waits, []) }
+  claim every at in 0..code.size { stands_for(ops[at], at, firmware, waits, result) }
+
   var plans = List<Plan>()
   for last in 0..code.size {
+    invariant every at in 0..code.size { stands_for(ops[at], at, firmware, waits, plans) }
+
     (first, found) = plan.for_loop(code, live, last) else continue
     ops[first] = Op { kind: :sweep, constant: i32(plans.size) }
     plans.push(found)
@@ -177,28 +274,49 @@ fn plan_loops(code: [Instruction], edit ops: [Op]) -> List<Plan> {
 
 // If a charge is sure to last until the next checkpoint is complete, this one can never be
 // restored, so there's no need to copy its registers. Its constant is the least such deadline.
-fn mark_early_checkpoints(code: [Instruction], edit ops: [Op]) {
-  waits = cycles_until_saved(code)
+fn decode(code: [Instruction], waits: [i32?]) -> List<Op> {
+  claim result.size == code.size
+  claim every at in 0..code.size { is_decoded(result[at], at, code, waits) }
+
+  var ops = List<Op>()
+  ops.reserve(code.size + max_fused - 1)
   for at, instruction in code {
+    invariant ops.size == at and every done in 0..at { is_decoded(ops[done], done, code, waits) }
+
+    var op = op_for(instruction)
     if instruction is :checkpoint(saved) and waits[at + 1] is some(wait) {
-      ops[at].kind = :early_checkpoint
-      ops[at].constant = i32(at + transfer_cycles(saved) + wait)
+      (op.kind, op.constant) = (:early_checkpoint, i32(at + transfer_cycles(saved) + wait))
     }
+
+    ops.push(op)
   }
+
+  ops
 }
 
 // The most that it can take to run from each instruction to the end of a checkpoint or a halt. It's
 // none if a poll may come first, or if the way there may go back more than once.
 fn cycles_until_saved(code: [Instruction]) -> List<i32?> {
+  claim are_long_enough(result, code)
+
   var waits = List<i32?>.filled(code.size, none)
   for _ in 0..2 {
-    for at in reverse 0..code.size { waits[at] = wait_at(code[at], at, waits) }
+    invariant are_long_enough(waits, code)
+
+    for at in reverse 0..code.size {
+      invariant are_long_enough(waits, code)
+
+      if waits[at] is none { waits[at] = wait_at(code[at], at, waits) }
+    }
   }
 
   waits
 }
 
 fn wait_at(instruction: Instruction, at: Int, waits: [i32?]) -> i32? {
+  proved require every each in waits { each is none or (each is some(wait) and wait >= 1) }
+  claim if result is some(wait) { is_long_enough(wait, instruction, at, waits) }
+
   match instruction {
     :checkpoint(saved) => i32(transfer_cycles(saved))
     :halt => 1
@@ -210,6 +328,8 @@ fn wait_at(instruction: Instruction, at: Int, waits: [i32?]) -> i32? {
 }
 
 fn op_for(instruction: Instruction) -> Op {
+  claim is_op_for(result, instruction)
+
   match instruction {
     :compute(_, to, _, _) if instruction.as_move() is some(from) => Op {
       kind: :add_constant,
