@@ -3,6 +3,7 @@
 //
 // It doesn't count each cycle, or test the power at each one. Registers are lost in an outage, so
 // it does no harm to compute a little past the end of a charge, as long as nothing is stored.
+import ./charge { Firmware, Point }
 import ./isa { Condition, Operation, address_of }
 import ./ops { Code, Kind, Op, max_fused }
 import ./plan { Plan }
@@ -33,6 +34,18 @@ pub data Cursor {
 pub inline fn Cursor.left(self) -> Int { @deadline - @position }
 
 pub inline fn Cursor.timer(self) -> Int { @timer_start - @left() }
+
+pub spec fn Cursor.point(self, state: State) -> Point {
+  left = @deadline - @position
+  Point {
+    core: state.core(@position),
+    seed: state.gauge.seed,
+    left,
+    timer: @timer_start - left,
+    overhead: @overhead,
+    checkpoints: @checkpoints,
+  }
+}
 
 // The op at the cursor can't be run here, or the charge is spent.
 type Stop {}
@@ -73,7 +86,7 @@ pub simd fn run(code: Code, start: Cursor, edit state: State) -> Cursor {
         :bgeu => at.branch(:geu, op, state)
         :poll => at.poll(op)
         :early_checkpoint => at.early_checkpoint(op)
-        :sweep => at.sweep(code.plans[op.constant], edit state)
+        :sweep => at.sweep(code.plans[op.constant], edit state, code.firmware)
         :checkpoint | :halt => fail Stop {}
         :load_save_store => at.saving(:load, :store, next, edit state)
         :add_save_put => at.saving(:add, :store_constant, next, edit state)
@@ -184,10 +197,10 @@ inline fn Cursor.early_checkpoint(edit self, op: Op) {
 }
 
 // This leaves the cursor at the branch that ends the last pass.
-inline fn Cursor.sweep(edit self, plan: Plan, edit state: State) {
+inline fn Cursor.sweep(edit self, plan: Plan, edit state: State, firmware: ProofOnly<Firmware>) {
   left = @left()
   if left <= plan.store_offset { fail Stop {} }
-  done = sweep.run(plan, left, @timer(), edit state)
+  done = sweep.run(plan, left, @timer(), edit state, firmware, proof_only(@point(state)))
   @position += plan.size - 1
   @deadline = @position + left - done.cycles
   @overhead += done.polls

@@ -1,10 +1,12 @@
 // Runs a planned loop's passes side by side, a batch of up to sixteen at a time.
 part proofs/sweep
 
-import ./batch { Lanes, batch_of, counted, peak_of, peaks_taken, stored, summed }
+import ./batch { Batch, Lanes, batch_of, counted, peak_of, peaks_taken, stored, summed }
+import ./charge { Firmware, Point }
 import ./gauge
 import ./isa { Memory, Operand, Operation, Register, Row }
 import ./isa { address_of, lane_count, memory_words, register_count }
+import ./laps { a_batch_is_allowed, after_batch, at_bottom, at_top, goes_on, has_room, is_at_loop }
 import ./plan { Order, Plan, Step, Test }
 import ./state { Rows, State }
 import ./storage { Registers }
@@ -14,8 +16,26 @@ pub data Swept { cycles: Int, polls: Int }
 
 // Runs passes from the loop's first instruction, for as long as it's sure that the loop goes on,
 // its poll is skipped and there's power for its store. It stops just before the last pass's branch.
-pub simd fn run(plan: Plan, left: Int, timer: Int, edit state: State) -> Swept {
+pub simd fn run(
+  plan: Plan,
+  left: Int,
+  timer: Int,
+  edit state: State,
+  firmware: ProofOnly<Firmware>,
+  start: ProofOnly<Point>,
+) -> Swept {
+  spec is_ready = is_at_loop(plan, firmware, start)
+    and (old state).is_clean()
+    and (old state).is_at(start)
+    and (left, timer) == (start.left, start.timer)
   require left > plan.store_offset
+  claim if is_ready { state.is_clean() and state.gauge.seed == start.seed }
+  claim if is_ready {
+    firmware.allows(
+      start,
+      start.moved(state.core(start.core.at + plan.size - 1), result.cycles, result.polls),
+    )
+  }
 
   // Another pass may start if those before it have taken no more than this.
   var room = left - plan.store_offset - 1, poll_cycles = 0
@@ -27,24 +47,50 @@ pub simd fn run(plan: Plan, left: Int, timer: Int, edit state: State) -> Swept {
   pass_cycles = plan.size + poll_cycles
   sure_passes = fewest_passes(plan.test, state.registers)
   var passes = 0, cycles = 0
+  proof charge.staying_is_allowed(firmware, start)
   while passes < sure_passes and cycles <= room {
+    invariant if is_ready {
+      has_swept(plan, firmware, start, batch_of(state, 0), passes, cycles, sure_passes)
+    }
+
     var lanes = Lanes(min(sure_passes - passes, lane_count))
     if (lanes - 1) * pass_cycles > room - cycles { lanes = (room - cycles) / pass_cycles + 1 }
-    for step in plan.steps { cycles -= run_step(step, lanes, edit state) }
+    prove if is_ready { has_room(plan, start, cycles + (lanes - 1) * pass_cycles) }
+    proof if is_ready {
+      sweeps_on(plan, firmware, start, batch_of(state, 0), passes, cycles, sure_passes, lanes)
+    }
 
-    count(plan.test.counter.register, plan.test.stride, lanes, edit state.registers)
+    cycles += lanes * pass_cycles - run_batch(plan, lanes, edit state)
     passes += lanes
-    cycles += lanes * pass_cycles
   }
 
   Swept { cycles: cycles - poll_cycles - 1, polls: (passes - 1) * poll_cycles }
 }
 
+// Returns how many instructions were skipped.
+inline fn run_batch(plan: Plan, lanes: Lanes, edit state: State) -> Int {
+  claim batch_of(state, result) == after_batch(plan, batch_of(old state, 0), lanes)
+
+  var skipped = 0
+  for done, step in plan.steps {
+    invariant batch_of(state, skipped)
+      == batch_of(old state, 0).after_steps(plan.steps[..done], lanes)
+
+    skipped += run_step(step, lanes, edit state)
+  }
+
+  count(plan.test.counter.register, plan.test.stride, lanes, edit state.registers)
+  skipped
+}
+
 // How many passes there will be at least, including this one.
 inline fn fewest_passes(test: Test, r: Registers) -> Int {
+  claim if test.order.suits(test.stride) { result >= 1 and goes_on(test, r, result - 1) }
+
   Test { stride, order, .. } = test
   (counter, limit) = (value_of(test.counter, r) ^ order.flip, value_of(test.limit, r) ^ order.flip)
   gap = max(Int(limit) - counter + Int(order.or_equal), 0)
+  proof if order.suits(stride) { gap_lasts(test, r, gap) }
   1 + if stride is 1 | -1 { gap } else { gap.ceil_div(Int(stride).abs()) }
 }
 

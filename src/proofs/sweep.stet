@@ -1,6 +1,8 @@
 // Lemmas for the claims in sweep.stet.
 part of sweep
 
+import ../plain
+
 proof fn sign_comes_out(start: i32, terms: Row, sign: i32, n: Int) {
   require 0 <= n <= lane_count
   claim summed(start, terms, sign, n) == start +% sign *% summed(0, terms, 1, n)
@@ -50,4 +52,128 @@ proof fn run_is_stored(memory: Memory, addresses: Row, words: Row, first: Int, n
   }
 
   if n > 0 { run_is_stored(memory, addresses, words, first, n - 1) }
+}
+
+proof fn gap_lasts(test: Test, r: Registers, gap: Int) {
+  spec counter = value_of(test.counter, r)
+  spec flip = test.order.flip
+  spec pace = Int(test.stride).abs()
+
+  require test.order.suits(test.stride)
+  require gap
+    == max((value_of(test.limit, r) ^ flip) - (counter ^ flip) + Int(test.order.or_equal), 0)
+
+  claim goes_on(test, r, gap.ceil_div(pace))
+
+  prove every k in 0..gap.ceil_div(pace) {
+    test.order.holds(counted(counter, test.stride, k), value_of(test.limit, r))
+  } by {
+    prove k * pace < gap
+    key_rises(counter, test.order, test.stride, k)
+  }
+}
+
+proof fn key_rises(counter: i32, order: Order, stride: i32, k: Int) {
+  spec key = (counter ^ order.flip) + k * Int(stride).abs()
+
+  require order.suits(stride), k >= 0, key <= i32.max_value()
+
+  claim counted(counter, stride, k) ^ order.flip == key
+
+  if k > 0 {
+    key_rises(counter, order, stride, k - 1)
+    key_steps(counted(counter, stride, k - 1), order, stride)
+  }
+}
+
+proof fn key_steps(counter: i32, order: Order, stride: i32) {
+  spec key = (counter ^ order.flip) + Int(stride).abs()
+
+  require order.suits(stride), key <= i32.max_value()
+
+  claim (counter +% stride) ^ order.flip == key by bits
+}
+
+// What's true of a sweep between its batches.
+spec fn has_swept(
+  plan: Plan,
+  firmware: Firmware,
+  start: Point,
+  now: Batch,
+  passes: Int,
+  cycles: Int,
+  sure_passes: Int,
+) -> Bool {
+  (test, r) = (plan.test, start.core.registers)
+  now.is_clean()
+    and now.seed == start.seed
+    and passes >= 0
+    and cycles >= 0
+    and plain.value_of(test.limit, now.registers) == plain.value_of(test.limit, r)
+    and plain.value_of(test.counter, now.registers)
+      == counted(plain.value_of(test.counter, r), test.stride, passes)
+    and (if passes == 0 {
+      cycles == 0
+    } else {
+      firmware.allows(start, at_bottom(plan, start, now.registers, now.memory, passes, cycles))
+    })
+    and if passes < sure_passes and has_room(plan, start, cycles) {
+      firmware.allows(start, at_top(plan, start, now.registers, now.memory, passes, cycles))
+    } else {
+      true
+    }
+}
+
+proof fn sweeps_on(
+  plan: Plan,
+  firmware: Firmware,
+  start: Point,
+  now: Batch,
+  passes: Int,
+  cycles: Int,
+  sure_passes: Int,
+  lanes: Lanes,
+) {
+  spec pass_cycles = plan.size + laps.poll_cycles(plan)
+  spec end = after_batch(plan, now, lanes)
+  spec taken = lanes * pass_cycles - end.skipped
+
+  require is_at_loop(plan, firmware, start), now.skipped == 0
+  require has_swept(plan, firmware, start, now, passes, cycles, sure_passes)
+  require passes + lanes <= sure_passes, goes_on(plan.test, start.core.registers, sure_passes - 1)
+  require has_room(plan, start, cycles + (lanes - 1) * pass_cycles)
+
+  claim has_swept(
+    plan,
+    firmware,
+    start,
+    Batch { ..end, skipped: 0 },
+    passes + lanes,
+    cycles + taken,
+    sure_passes,
+  )
+
+  top = at_top(plan, start, now.registers, now.memory, passes, cycles)
+  counter = plain.value_of(plan.test.counter, start.core.registers)
+  prove every k in 0..=lanes {
+    counted(counted(counter, plan.test.stride, passes), plan.test.stride, k)
+      == counted(counter, plan.test.stride, passes + k)
+  }
+
+  prove goes_on(plan.test, now.registers, min(lanes, sure_passes - 1 - passes))
+  a_batch_is_allowed(plan, firmware, top, now, lanes)
+  charge.moves_join(
+    firmware,
+    start,
+    top,
+    at_bottom(plan, start, end.registers, end.memory, passes + lanes, cycles + taken),
+  )
+  if passes + lanes < sure_passes and has_room(plan, start, cycles + taken) {
+    charge.moves_join(
+      firmware,
+      start,
+      top,
+      at_top(plan, start, end.registers, end.memory, passes + lanes, cycles + taken),
+    )
+  }
 }
