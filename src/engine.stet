@@ -3,9 +3,13 @@
 //
 // It doesn't count each cycle, or test the power at each one. Registers are lost in an outage, so
 // it does no harm to compute a little past the end of a charge, as long as nothing is stored.
-import ./charge { Firmware, Point }
+part proofs/engine
+
+import ./charge { Firmware, Point, staying_is_allowed }
 import ./isa { Condition, Operation, address_of }
+import ./laps { is_at_loop }
 import ./ops { Code, Kind, Op, max_fused }
+import ./plain { fetch, saved_by }
 import ./plan { Plan }
 import ./state { State }
 import ./sweep
@@ -50,80 +54,127 @@ pub spec fn Cursor.point(self, state: State) -> Point {
 // The op at the cursor can't be run here, or the charge is spent.
 type Stop {}
 
+// Whether the engine is right to leave the next instruction to the machine, or to the outage.
+pub spec fn is_stop(code: Code, point: Point) -> Bool {
+  at = point.core.at
+  0 <= at < code.firmware.code.size
+    and (point.left <= 0 or match code.ops[at].kind {
+      :sweep => code.plans.get(code.ops[at].constant) is some(plan)
+        and is_at_loop(plan, code.firmware, point)
+        and point.left <= plan.store_offset
+      :halt => code.firmware.code[at] is :halt
+      else => saved_by(code.firmware.code[at], point.timer) == code.ops[at].extra
+        and code.ops[at].cycles == code.ops[at].extra.count_ones() + 2
+    })
+}
+
 pub simd fn run(code: Code, start: Cursor, edit state: State) -> Cursor {
+  proved require state.is_clean()
+  claim state.is_clean()
+    and state.gauge.seed == old state.gauge.seed
+    and result.credit == start.credit
+
+  // Whatever short cuts it takes, the charge will end just as it would have without them.
+  claim if start.credit == 0 {
+    code.firmware.allows(start.point(old state), result.point(state))
+      and result.timer_start == start.timer_start
+      and is_stop(code, result.point(state))
+  }
+
   ops = code.ops[..]
   var at = start
+  proof staying_is_allowed(code.firmware, start.point(state))
   {
     loop {
-      next = ops[at.position..at.position + max_fused]
-      op = next[0]
-      match op.kind {
-        :add => at.compute(:add, op, edit state)
-        :sub => at.compute(:sub, op, edit state)
-        :mul => at.compute(:mul, op, edit state)
-        :div => at.compute(:div, op, edit state)
-        :rem => at.compute(:rem, op, edit state)
-        :bit_and => at.compute(:bit_and, op, edit state)
-        :bit_or => at.compute(:bit_or, op, edit state)
-        :bit_xor => at.compute(:bit_xor, op, edit state)
-        :shl => at.compute(:shl, op, edit state)
-        :shr => at.compute(:shr, op, edit state)
-        :sar => at.compute(:sar, op, edit state)
-        :add_constant => at.compute_constant(:add, op, edit state)
-        :and_constant => at.compute_constant(:bit_and, op, edit state)
-        :shr_constant => at.compute_constant(:shr, op, edit state)
-        :load => at.load(address(op, state), op, edit state)
-        :load_constant => at.load(fixed_address(op), op, edit state)
-        :store => at.store(address(op, state), op, edit state)
-        :store_constant => at.store(fixed_address(op), op, edit state)
-        :sense => at.sense(op, edit state)
-        :jump => at.jump(op)
-        :beq => at.branch(:eq, op, state)
-        :bne => at.branch(:ne, op, state)
-        :blt => at.branch(:lt, op, state)
-        :bge => at.branch(:ge, op, state)
-        :bltu => at.branch(:ltu, op, state)
-        :bgeu => at.branch(:geu, op, state)
-        :poll => at.poll(op)
-        :early_checkpoint => at.early_checkpoint(op)
-        :sweep => at.sweep(code.plans[op.constant], edit state, code.firmware)
-        :checkpoint | :halt => fail Stop {}
-        :load_save_store => at.saving(:load, :store, next, edit state)
-        :add_save_put => at.saving(:add, :store_constant, next, edit state)
-        :sub_save_put => at.saving(:sub, :store_constant, next, edit state)
-        :offset_save_put => at.saving(:add_constant, :store_constant, next, edit state)
-        :save_store => at.pair(:early_checkpoint, :store, next, edit state)
-        :save_put => at.pair(:early_checkpoint, :store_constant, next, edit state)
-        :load_store => at.pair(:load, :store, next, edit state)
-        :add_put => at.pair(:add, :store_constant, next, edit state)
-        :sub_put => at.pair(:sub, :store_constant, next, edit state)
-        :offset_put => at.pair(:add_constant, :store_constant, next, edit state)
-        :mask_put => at.pair(:and_constant, :store_constant, next, edit state)
-        :put_put => at.pair(:store_constant, :store_constant, next, edit state)
-        :store_offset => at.pair(:store, :add_constant, next, edit state)
-        :get_get => at.pair(:load_constant, :load_constant, next, edit state)
-        :load_add => at.pair(:load, :add, next, edit state)
-        :get_add => at.pair(:load_constant, :add, next, edit state)
-        :get_sub => at.pair(:load_constant, :sub, next, edit state)
-        :get_offset => at.pair(:load_constant, :add_constant, next, edit state)
-        :get_mask => at.pair(:load_constant, :and_constant, next, edit state)
-        :mask_load => at.pair(:and_constant, :load, next, edit state)
-        :shift_load => at.pair(:shr_constant, :load, next, edit state)
-        :shift_mask => at.pair(:shr_constant, :and_constant, next, edit state)
-        :offset_mask => at.pair(:add_constant, :and_constant, next, edit state)
-        :offset_offset => at.pair(:add_constant, :add_constant, next, edit state)
-        :sense_offset => at.pair(:sense, :add_constant, next, edit state)
-        :offset_blt => at.pair(:add_constant, :blt, next, edit state)
-        :offset_bne => at.pair(:add_constant, :bne, next, edit state)
-        :update => at.update(address(op, state), :store, next, edit state)
-        :update_saving => at.update(address(op, state), :early_checkpoint, next, edit state)
-        :update_constant => at.update(fixed_address(op), :store, next, edit state)
-        :update_constant_saving => at.update(fixed_address(op), :early_checkpoint, next, edit state)
+      invariant state.is_clean()
+        and state.gauge.seed == old state.gauge.seed
+        and at.credit == start.credit
+      invariant if start.credit == 0 {
+        code.firmware.allows(start.point(old state), at.point(state))
+          and at.timer_start == start.timer_start
       }
+
+      at.run_op(code, ops, edit state)
     }
   } catch Stop {} {}
 
   at
+}
+
+inline fn Cursor.run_op(edit self, code: Code, ops: [Op], edit state: State) {
+  proved require state.is_clean() and ops == code.ops
+  claim state.is_clean() and state.gauge.seed == old state.gauge.seed and @credit == old @credit
+  claim if @credit == 0 {
+    is_move(code, (old self).point(old state), @point(state)) and @timer_start == old @timer_start
+  }
+
+  claim if @credit == 0 and fails { is_stop(code, @point(state)) }
+
+  next = ops[@position..@position + max_fused]
+  op = next[0]
+  match op.kind {
+    :add => @compute(:add, op, edit state)
+    :sub => @compute(:sub, op, edit state)
+    :mul => @compute(:mul, op, edit state)
+    :div => @compute(:div, op, edit state)
+    :rem => @compute(:rem, op, edit state)
+    :bit_and => @compute(:bit_and, op, edit state)
+    :bit_or => @compute(:bit_or, op, edit state)
+    :bit_xor => @compute(:bit_xor, op, edit state)
+    :shl => @compute(:shl, op, edit state)
+    :shr => @compute(:shr, op, edit state)
+    :sar => @compute(:sar, op, edit state)
+    :add_constant => @compute_constant(:add, op, edit state)
+    :and_constant => @compute_constant(:bit_and, op, edit state)
+    :shr_constant => @compute_constant(:shr, op, edit state)
+    :load => @load(address(op, state), op, edit state)
+    :load_constant => @load(fixed_address(op), op, edit state)
+    :store => @store(address(op, state), op, edit state)
+    :store_constant => @store(fixed_address(op), op, edit state)
+    :sense => @sense(op, edit state)
+    :jump => @jump(op)
+    :beq => @branch(:eq, op, state)
+    :bne => @branch(:ne, op, state)
+    :blt => @branch(:lt, op, state)
+    :bge => @branch(:ge, op, state)
+    :bltu => @branch(:ltu, op, state)
+    :bgeu => @branch(:geu, op, state)
+    :poll => @poll(op)
+    :early_checkpoint => @early_checkpoint(op)
+    :sweep => @sweep(code.plans[op.constant], edit state, code.firmware)
+    :checkpoint | :halt => fail Stop {}
+    :load_save_store => @saving(:load, :store, next, edit state)
+    :add_save_put => @saving(:add, :store_constant, next, edit state)
+    :sub_save_put => @saving(:sub, :store_constant, next, edit state)
+    :offset_save_put => @saving(:add_constant, :store_constant, next, edit state)
+    :save_store => @pair(:early_checkpoint, :store, next, edit state)
+    :save_put => @pair(:early_checkpoint, :store_constant, next, edit state)
+    :load_store => @pair(:load, :store, next, edit state)
+    :add_put => @pair(:add, :store_constant, next, edit state)
+    :sub_put => @pair(:sub, :store_constant, next, edit state)
+    :offset_put => @pair(:add_constant, :store_constant, next, edit state)
+    :mask_put => @pair(:and_constant, :store_constant, next, edit state)
+    :put_put => @pair(:store_constant, :store_constant, next, edit state)
+    :store_offset => @pair(:store, :add_constant, next, edit state)
+    :get_get => @pair(:load_constant, :load_constant, next, edit state)
+    :load_add => @pair(:load, :add, next, edit state)
+    :get_add => @pair(:load_constant, :add, next, edit state)
+    :get_sub => @pair(:load_constant, :sub, next, edit state)
+    :get_offset => @pair(:load_constant, :add_constant, next, edit state)
+    :get_mask => @pair(:load_constant, :and_constant, next, edit state)
+    :mask_load => @pair(:and_constant, :load, next, edit state)
+    :shift_load => @pair(:shr_constant, :load, next, edit state)
+    :shift_mask => @pair(:shr_constant, :and_constant, next, edit state)
+    :offset_mask => @pair(:add_constant, :and_constant, next, edit state)
+    :offset_offset => @pair(:add_constant, :add_constant, next, edit state)
+    :sense_offset => @pair(:sense, :add_constant, next, edit state)
+    :offset_blt => @pair(:add_constant, :blt, next, edit state)
+    :offset_bne => @pair(:add_constant, :bne, next, edit state)
+    :update => @update(address(op, state), :store, next, edit state)
+    :update_saving => @update(address(op, state), :early_checkpoint, next, edit state)
+    :update_constant => @update(fixed_address(op), :store, next, edit state)
+    :update_constant_saving => @update(fixed_address(op), :early_checkpoint, next, edit state)
+  }
 }
 
 inline fn operand_of(op: Op, state: State) -> i32 { state.registers[op.base] +% op.constant }

@@ -26,6 +26,7 @@ pub type Machine {
   storage: Storage,
   cursor: Cursor = Cursor { position: 0, deadline: 0, timer_start: 0 },
 }
+  claim @state.is_clean() and @storage.restore().registers[0] == 0
 
 pub fn Machine.new(gauge_seed: u64) -> Machine {
   Machine { state: state.blank(gauge_seed), storage: Storage() }
@@ -131,7 +132,8 @@ pub fn Machine.skim(
 }
 
 // All that lasts through an outage. Memory's trailing zeros are left off.
-pub data Remains { memory: List<i32>, storage: Storage }
+pub type Remains { memory: List<i32>, storage: Storage }
+  claim @storage.restore().registers[0] == 0
 
 pub fn Machine.remains(self) -> Remains {
   Remains { memory: @state.memory[..@words_in_use()], storage: @storage }

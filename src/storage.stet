@@ -34,13 +34,18 @@ pub fn Storage.save(
   claim result == (cycles >= transfer_cycles(saved))
 
   // Power lost midway leaves the previous checkpoint exactly as it was.
-  claim if not result { @restore() == (old self).restore() }
+  claim if not result {
+    @restore() == (old self).restore() and @restore_cycles() == (old self).restore_cycles()
+  }
 
-  // A whole checkpoint brings back the position and each register that it names.
-  claim if result { @restore().position == position }
+  // A whole checkpoint brings back the position and each register that it names, and no others.
+  claim if result {
+    @restore().position == position and @restore_cycles() == transfer_cycles(saved)
+  }
+
   claim if result {
     every r: Register {
-      if has_register(saved, r) { @restore().registers[r] == registers[r] }
+      @restore().registers[r] == if has_register(saved, r) { registers[r] } else { 0 }
     }
   }
 
