@@ -1,8 +1,14 @@
 // The emulator, which runs a program for one charge at a time. Each instruction takes one cycle,
 // apart from a checkpoint. Nothing but memory and checkpoint storage lasts from charge to charge.
-import ./engine { Cursor }
+part proofs/machine
+
+import ./charge { Fate, Firmware, Point, finish }
+import ./device { Checkpoint, Counts, Device }
+import ./engine { Cursor, is_stop }
 import ./isa { memory_words }
 import ./ops { Code }
+import ./plain { Core, fetch }
+import ./plan { Plan }
 import ./state { State }
 import ./storage { Processor, Storage }
 
@@ -28,7 +34,55 @@ pub type Machine {
 }
   claim @state.is_clean() and @storage.restore().registers[0] == 0
 
+pub spec fn Machine.seed(self) -> u64 { @state.gauge.seed }
+
+pub spec fn Machine.checkpoint(self) -> Checkpoint {
+  Processor { position, registers } = @storage.restore()
+  counts = Counts {
+    useful: @tally.useful,
+    overhead: @tally.checkpointing,
+    checkpoints: @tally.checkpoints,
+  }
+
+  Checkpoint { at: position, registers, timer: @storage.restore_cycles(), counts }
+}
+
+// The machine with no short cuts that this one stands for, once it has restored its checkpoint.
+pub spec fn Machine.resumed(self) -> Device {
+  checkpoint = @checkpoint()
+  Checkpoint { at, registers, timer, counts } = checkpoint
+  Device { core: Core { at, registers, memory: @state.memory }, timer, counts, checkpoint }
+}
+
+// What that machine would make of a charge.
+pub spec fn Machine.plain_fate(self, code: Code, charge: Int) -> Fate {
+  device = @resumed()
+  code.firmware.visible(finish(code.firmware.code, @seed(), device, charge - device.timer))
+}
+
+// What it would make of the rest of this charge, and `extra` cycles more.
+pub spec fn Machine.fate(self, code: Code, extra: Int) -> Fate {
+  code.firmware.fate(@cursor.point(@state), @checkpoint(), extra)
+}
+
+// Only a scout runs on credit.
+pub spec fn Machine.is_in_earnest(self) -> Bool { @cursor.credit == 0 }
+
+pub spec fn Machine.as_halted(self) -> Fate {
+  counts = @checkpoint().counts
+  :halted(@state.memory, Counts { ..counts, useful: counts.useful - 1 })
+}
+
+pub spec fn Machine.as_cut_off(self, code: Code, is_torn: Bool) -> Fate {
+  code.firmware.visible(:outage(@state.memory, @checkpoint(), is_torn))
+}
+
+pub spec fn Tally.total(self) -> Int { @useful + @checkpointing + @restoring + @repeated }
+
 pub fn Machine.new(gauge_seed: u64) -> Machine {
+  claim result.seed() == gauge_seed and result.tally == Tally {}
+  claim result.resumed() == device.device_after([], gauge_seed, [])
+
   Machine { state: state.blank(gauge_seed), storage: Storage() }
 }
 
@@ -53,6 +107,28 @@ pub type Ending = halted | outage
 
 // Resumes from the last checkpoint, and runs until the program halts or the charge is spent.
 pub fn Machine.run_charge(edit self, code: Code, charge: Size) -> Ending {
+  spec before = (old self).tally
+  spec expected = (old self).plain_fate(code, charge)
+
+  // Memory, the checkpoint and the counts are just what a machine with no short cuts would leave.
+  claim if result is :halted {
+    @as_halted() == expected
+  } else {
+    @as_cut_off(code, @tally.torn_checkpoints > before.torn_checkpoints) == expected
+  }
+
+  // Each cycle is counted once.
+  claim @tally.restoring == before.restoring + min((old self).checkpoint().timer, charge)
+  claim if result is :halted {
+    @tally.total() <= before.total() + charge and @tally.repeated == before.repeated
+  } else {
+    @tally.total() == before.total() + charge
+  }
+
+  claim @tally.outages == before.outages + Int(result is :outage)
+  claim 0 <= @tally.torn_checkpoints - before.torn_checkpoints <= Int(result is :outage)
+  claim @seed() == (old self).seed()
+
   @power_up(charge)
   if @run(code) { return :halted }
   @lose_power(code)
@@ -61,6 +137,17 @@ pub fn Machine.run_charge(edit self, code: Code, charge: Size) -> Ending {
 
 // Starts a charge, by restoring the last checkpoint.
 pub fn Machine.power_up(edit self, charge: Size) {
+  claim @is_in_earnest() and @seed() == (old self).seed()
+  claim every code: Code {
+    every extra: Size {
+      @fate(code, extra) == (old self).plain_fate(code, charge + extra)
+    }
+  }
+
+  claim @tally == Tally { ..old @tally, restoring: @tally.restoring }
+  claim @tally.restoring == old @tally.restoring + min((old self).checkpoint().timer, charge)
+  claim @uncounted() == charge - (old self).checkpoint().timer
+
   resumed = @storage.restore()
   @state.registers = resumed.registers
   @cursor = cursor_after(resumed.position, @storage.restore_cycles(), charge)
@@ -75,15 +162,45 @@ pub fn Machine.top_up(edit self, cycles: Size) {
 
 // Goes as far as the charge allows, and returns whether the program halted.
 pub fn Machine.run(edit self, code: Code) -> Bool {
+  spec is_earnest = (old self).is_in_earnest()
+  claim @seed() == (old self).seed() and @tally.has_same_losses(old @tally)
+  claim if is_earnest and result {
+    (old self).fate(code, 0) == @as_halted()
+      and @tally.total() <= (old @tally).total() + (old self).uncounted()
+  }
+
+  claim if is_earnest and not result {
+    @is_in_earnest()
+      and @has_gone_on_from(old self, code)
+      and @fate(code, 0) == @as_cut_off(code, @is_saving(code))
+  }
+
   var at = @cursor
   loop {
+    invariant @state.is_clean() and @storage.restore().registers[0] == 0
+    invariant @seed() == (old self).seed() and @tally.has_same_losses(old @tally)
+    invariant if is_earnest {
+      at.credit == 0 and Machine { ..self, cursor: at }.has_gone_on_from(old self, code)
+    }
+
     at = engine.run(code, at, edit @state)
+    prove if is_earnest {
+      Machine { ..self, cursor: at }.has_gone_on_from(old self, code)
+    }
+
+    spec (point, last) = (at.point(@state), @checkpoint())
+    prove if is_earnest {
+      (old self).fate(code, 0) == code.firmware.fate(point, last, 0)
+    }
+
+    proof if is_earnest { what_a_stop_means(code, point, last) }
     op = code.ops[at.position]
     if at.left() <= 0 or op.kind is :sweep { break }
 
     region_cycles = @left_at_boundary(at) - at.left()
     if op.kind is :halt {
       @count_region(region_cycles + 1, at.overhead, at.checkpoints)
+      prove @as_halted() == :halted(point.core.memory, point.device(last).counts)
       return true
     }
 
@@ -91,6 +208,11 @@ pub fn Machine.run(edit self, code: Code) -> Bool {
     if not @storage.save(position, @state.registers, op.extra, at.left()) { break }
     @count_region(region_cycles + op.cycles, at.overhead + op.cycles, at.checkpoints + 1)
     at = cursor_after(position, op.cycles, at.left())
+    spec saved = point.device(last).stepped(code.firmware.code, point.seed)
+    prove if is_earnest { @checkpoint().timer == op.cycles }
+    prove if is_earnest { @checkpoint().registers == saved.checkpoint.registers }
+    prove if is_earnest { @checkpoint() == saved.checkpoint }
+    prove if is_earnest { at.point(@state).device(@checkpoint()) == saved }
   }
 
   @cursor = at
@@ -181,10 +303,14 @@ pub fn Machine.add_tally(edit self, other: Tally) {
 
 // Ends a charge that `run` has spent.
 pub fn Machine.lose_power(edit self, code: Code) {
-  was_saving = @cursor.left() > 0 and code.ops[@cursor.position].kind is not :sweep
+  was_saving = @is_saving(code)
   @tally.repeated += max(@left_at_boundary(@cursor), 0)
   @tally.torn_checkpoints += Int(was_saving)
   @tally.outages += 1
+}
+
+fn Machine.is_saving(self, code: Code) -> Bool {
+  @cursor.left() > 0 and code.ops.get(@cursor.position)?.kind != :sweep
 }
 
 // What was left of the charge after the last save or restore. It's negative if that was cut short.
