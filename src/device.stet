@@ -52,12 +52,13 @@ pub spec fn Device.stepped(self, code: [Instruction], seed: u64) -> Device {
 // A save that's torn leaves storage as it was, so it's just an outage before that instruction.
 pub type Event = instruction | outage
 
-pub spec fn device_after(code: [Instruction], seed: u64, events: [Event]) -> Device {
-  last = events.last() else {
-    checkpoint = Checkpoint { at: 0, registers: boot().registers, timer: 2, counts: Counts {} }
-    return Device { core: boot(), timer: 2, counts: Counts {}, checkpoint }
-  }
+pub spec fn first_boot() -> Device {
+  checkpoint = Checkpoint { at: 0, registers: boot().registers, timer: 2, counts: Counts {} }
+  Device { core: boot(), timer: 2, counts: Counts {}, checkpoint }
+}
 
+pub spec fn device_after(code: [Instruction], seed: u64, events: [Event]) -> Device {
+  last = events.last() else return first_boot()
   before = device_after(code, seed, events[..events.size - 1])
   if last is :outage { before.restored() } else { before.stepped(code, seed) }
 }

@@ -81,7 +81,7 @@ pub spec fn Tally.total(self) -> Int { @useful + @checkpointing + @restoring + @
 
 pub fn Machine.new(gauge_seed: u64) -> Machine {
   claim result.seed() == gauge_seed and result.tally == Tally {}
-  claim result.resumed() == device.device_after([], gauge_seed, [])
+  claim result.resumed() == device.first_boot()
 
   Machine { state: state.blank(gauge_seed), storage: Storage() }
 }
@@ -156,6 +156,11 @@ pub fn Machine.power_up(edit self, charge: Size) {
 
 // Makes the present charge longer, so that a run on steady power can be done in parts.
 pub fn Machine.top_up(edit self, cycles: Size) {
+  claim @is_in_earnest() == (old self).is_in_earnest() and @seed() == (old self).seed()
+  claim every code: Code {
+    every extra: Size { @fate(code, extra) == (old self).fate(code, cycles + extra) }
+  }
+
   @cursor.deadline += cycles
   @cursor.timer_start += cycles
 }

@@ -1,5 +1,8 @@
 // The outage model, and whole runs of a program on it or on steady power.
 import random { Rng }
+import ./charge { finish }
+import ./device { first_boot }
+import ./history { halts_with, one_charge_is_steady }
 import ./machine { Machine, Recharge, Remains }
 import ./ops { Code }
 
@@ -46,7 +49,23 @@ pub type SteadyRun {
 // So that the first part has time for the first boot.
 const first_supply = 2
 
+// Whether the run is one that a machine with no short cuts makes of this code, on steady power.
+pub spec fn SteadyRun.is_faithful(self, code: Code, seed: u64) -> Bool {
+  firmware = code.firmware
+  @machine.seed() == seed and match @outcome {
+    none => @machine.is_in_earnest() and every extra in 0..=@max_cycles - @supplied {
+      left = @supplied + extra - first_boot().timer
+      @machine.fate(code, extra)
+        == firmware.visible(finish(firmware.code, seed, first_boot(), left))
+    }
+    some(:finished) => halts_with(firmware.code, seed, @machine.resumed().core.memory)
+    some(_) => true
+  }
+}
+
 pub fn SteadyRun.new(seed: u64, max_cycles: Size) -> SteadyRun {
+  claim every code: Code { result.is_faithful(code, seed) }
+
   var run = SteadyRun {
     machine: Machine(seed),
     supplied: min(first_supply, max_cycles),
@@ -59,11 +78,21 @@ pub fn SteadyRun.new(seed: u64, max_cycles: Size) -> SteadyRun {
 
 // Goes on until the run is over, or has had this many cycles in all.
 pub fn SteadyRun.run_until(edit self, code: Code, cycles: Int) {
+  spec seed = (old @machine).seed()
+  claim if (old self).is_faithful(code, seed) { @is_faithful(code, seed) }
+
   if @outcome is not none { return }
   total = cycles.clamp(@supplied, @max_cycles)
   @machine.top_up(total - @supplied)
   @supplied = total
   if @machine.run(code) {
+    proof one_charge_is_steady(
+      code.firmware.code,
+      seed,
+      first_boot(),
+      0,
+      total - first_boot().timer,
+    )
     @outcome = :finished
   } else if total == @max_cycles {
     @machine.lose_power(code)
