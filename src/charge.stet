@@ -213,7 +213,13 @@ pub proof fn changing_dead_registers_is_allowed(firmware: Firmware, point: Point
   }
 }
 
-proof fn dead_registers_are_unseen(firmware: Firmware, seed: u64, a: Device, b: Device, left: Int) {
+pub proof fn dead_registers_are_unseen(
+  firmware: Firmware,
+  seed: u64,
+  a: Device,
+  b: Device,
+  left: Int,
+) {
   spec code = firmware.code
 
   require firmware.is_valid(), 0 <= a.core.at < code.size

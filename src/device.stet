@@ -52,6 +52,12 @@ pub spec fn Device.stepped(self, code: [Instruction], seed: u64) -> Device {
 // A save that's torn leaves storage as it was, so it's just an outage before that instruction.
 pub type Event = instruction | outage
 
+// A claim about every List only covers 2^48 items, and a run may be longer.
+pub spec data History { events: List<Event> } where events.size <= max_run_cycles
+
+// This would take years.
+pub const max_run_cycles: Size = 1 << 56
+
 pub spec fn first_boot() -> Device {
   checkpoint = Checkpoint { at: 0, registers: boot().registers, timer: 2, counts: Counts {} }
   Device { core: boot(), timer: 2, counts: Counts {}, checkpoint }

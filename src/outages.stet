@@ -1,7 +1,7 @@
 // The proof that code which passes the rewriter's checks ends the same wherever the power fails.
 // Nothing here is compiled.
 import ./budget_check { regions_fit }
-import ./device { Device, Event, device_after }
+import ./device { Device, Event, History, device_after, max_run_cycles }
 import ./hazard_check { has_no_hazards, is_safe, was_read }
 import ./isa { Instruction, RegisterSet, memory_words }
 import ./liveness { are_saved, only_live_registers_matter, saves_enough }
@@ -13,9 +13,9 @@ import ./program { is_valid }
 // `original` halts with on steady power, and with the same count of useful work.
 pub spec fn ends_like(original: [Instruction], code: [Instruction]) -> Bool {
   every seed: u64 {
-    every events: List<Event> {
+    every history: History {
       every steps: Size {
-        halts_alike(original, code, seed, steps, device_after(code, seed, events))
+        halts_alike(original, code, seed, steps, device_after(code, seed, history.events))
       }
     }
   }
@@ -38,8 +38,8 @@ spec fn halts_alike(
 // the next save, or to a halt.
 pub spec fn always_fits(code: [Instruction], budget: Int) -> Bool {
   every seed: u64 {
-    every events: List<Event> {
-      device = device_after(code, seed, events)
+    every history: History {
+      device = device_after(code, seed, history.events)
       device.timer + cycles_for(fetch(code, device.core.at), device.timer) <= budget
     }
   }
@@ -74,23 +74,23 @@ proof fn survives_with(
   claim ends_like(original, code) and always_fits(code, budget)
 
   prove every seed: u64 {
-    every events: List<Event> {
-      device = device_after(code, seed, events)
+    every history: History {
+      device = device_after(code, seed, history.events)
       device.timer + cycles_for(fetch(code, device.core.at), device.timer) <= budget
     }
   } by {
-    stays_on_track(code, live, seed, events)
+    stays_on_track(code, live, seed, history.events)
   }
 
   prove every seed: u64 {
-    every events: List<Event> {
+    every history: History {
       every steps: Size {
-        halts_alike(original, code, seed, steps, device_after(code, seed, events))
+        halts_alike(original, code, seed, steps, device_after(code, seed, history.events))
       }
     }
   } by {
-    halts_as_if_steady(code, live, seed, events)
-    halts_match(original, bare, code, seed, steps, place_after(code, seed, events).steps)
+    halts_as_if_steady(code, live, seed, history.events)
+    halts_match(original, bare, code, seed, steps, place_after(code, seed, history.events).steps)
   }
 }
 
@@ -132,7 +132,7 @@ proof fn halts_as_if_steady(code: [Instruction], live: [RegisterSet], seed: u64,
   spec place = place_after(code, seed, events)
   spec steady = after(code, seed, boot(), place.steps)
 
-  require is_valid(code), has_no_hazards(code), are_saved(live, code), events.size <= 1 << 56
+  require is_valid(code), has_no_hazards(code), are_saved(live, code), events.size <= max_run_cycles
 
   claim device.core.at == steady.at and device.counts.useful == own_steps(code, seed, place.steps)
   claim if fetch(code, device.core.at) is :halt { device.core.memory == steady.memory }
@@ -215,7 +215,7 @@ spec fn has_no_checkpoint(code: [Instruction], seed: u64, from: Int, to: Int) ->
 }
 
 proof fn stays_on_track(code: [Instruction], live: [RegisterSet], seed: u64, events: [Event]) {
-  require is_valid(code), has_no_hazards(code), are_saved(live, code), events.size <= 1 << 56
+  require is_valid(code), has_no_hazards(code), are_saved(live, code), events.size <= max_run_cycles
   claim place_after(code, seed, events).reach <= events.size
   claim is_on_track(
     code,
@@ -249,7 +249,7 @@ proof fn step_stays_on_track(
   spec next_place = place.stepped(code, device)
 
   require is_valid(code), has_no_hazards(code), are_saved(live, code)
-  require is_on_track(code, live, seed, device, place), place.reach <= 1 << 56
+  require is_on_track(code, live, seed, device, place), place.reach <= max_run_cycles
 
   claim is_on_track(code, live, seed, next, next_place)
 
