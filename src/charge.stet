@@ -23,6 +23,32 @@ pub spec fn finish(code: [Instruction], seed: u64, device: Device, left: Int) ->
   finish(code, seed, device.stepped(code, seed), left - cycles)
 }
 
+pub spec fn Fate.plus(self, earlier: Counts) -> Fate {
+  match self {
+    :halted(memory, counts) => :halted(memory, counts.plus(earlier))
+    :outage(memory, checkpoint, is_torn) => :outage(memory, checkpoint.plus(earlier), is_torn)
+  }
+}
+
+// This lets a stretch of a run be counted from zero.
+pub proof fn counts_can_be_added_later(
+  code: [Instruction],
+  seed: u64,
+  device: Device,
+  earlier: Counts,
+  left: Int,
+) {
+  decreases max(left, 0)
+  claim finish(code, seed, device.plus(earlier), left)
+    == finish(code, seed, device, left).plus(earlier)
+
+  cycles = cycles_for(fetch(code, device.core.at), device.timer)
+  if left >= cycles {
+    prove device.plus(earlier).stepped(code, seed) == device.stepped(code, seed).plus(earlier)
+    counts_can_be_added_later(code, seed, device.stepped(code, seed), earlier, left - cycles)
+  }
+}
+
 pub spec data Firmware { code: List<Instruction>, live: List<RegisterSet> }
 
 pub spec fn Firmware.is_valid(self) -> Bool { is_valid(@code) and are_enough(@live, @code) }

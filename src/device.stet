@@ -6,10 +6,26 @@ import ./storage { Registers }
 // What a run has done, leaving out whatever an outage has made it go back over.
 pub spec data Counts { useful: Int = 0, overhead: Int = 0, checkpoints: Int = 0 }
 
+pub spec fn Counts.plus(self, other: Counts) -> Counts {
+  Counts {
+    useful: @useful + other.useful,
+    overhead: @overhead + other.overhead,
+    checkpoints: @checkpoints + other.checkpoints,
+  }
+}
+
 // A restore takes as long as the save did, so it brings back the timer too.
 pub spec data Checkpoint { at: Int, registers: Registers, timer: Int, counts: Counts }
 
 pub spec data Device { core: Core, timer: Int, counts: Counts, checkpoint: Checkpoint }
+
+pub spec fn Checkpoint.plus(self, earlier: Counts) -> Checkpoint {
+  Checkpoint { ..self, counts: @counts.plus(earlier) }
+}
+
+pub spec fn Device.plus(self, earlier: Counts) -> Device {
+  Device { ..self, counts: @counts.plus(earlier), checkpoint: @checkpoint.plus(earlier) }
+}
 
 pub spec fn keeping_only(saved: RegisterSet, registers: Registers) -> Registers {
   claim every r in 0..register_count {

@@ -3,7 +3,8 @@
 import ./charge { Fate, Firmware, dead_registers_are_unseen, finish }
 import ./device { Device, Event, History, device_after, first_boot, max_run_cycles }
 import ./isa { Instruction, Memory }
-import ./plain { after, boot, cycles_for, fetch }
+import ./outages { always_fits }
+import ./plain { after, boot, cycles_for, fetch, saved_by }
 import ./program { is_valid }
 
 // Whether the code halts on steady power, and leaves this memory.
@@ -58,6 +59,11 @@ pub proof fn history_begins(firmware: Firmware, seed: u64) {
   prove device_after(firmware.code, seed, History { events: [] }.events) == first_boot()
 }
 
+pub spec fn is_progress(fate: Fate, start: Device) -> Bool {
+  :outage(_, checkpoint, _) = fate else return true
+  checkpoint.counts.checkpoints > start.counts.checkpoints
+}
+
 // A charge that starts where some run left off ends where a longer one does. If every region fits
 // the charge, it gets past a checkpoint or halts.
 pub proof fn history_goes_on(
@@ -74,11 +80,13 @@ pub proof fn history_goes_on(
   require can_meet(firmware, seed, last, supplied), supplied + charge <= max_run_cycles
 
   claim can_meet(firmware, seed, fate, supplied + charge)
+  claim if charge > 0 and always_fits(firmware.code, charge) { is_progress(fate, device) }
 
   prove every history: History {
     if history.events.size <= supplied
         and has_met(firmware, device_after(firmware.code, seed, history.events), last) {
       can_meet(firmware, seed, fate, supplied + charge)
+        and if charge > 0 and always_fits(firmware.code, charge) { is_progress(fate, device) }
     }
   } by {
     events_go_on(firmware, seed, history.events, device, supplied, charge)
@@ -103,11 +111,16 @@ proof fn events_go_on(
   require events.size <= supplied, supplied + charge <= max_run_cycles
 
   claim can_meet(firmware, seed, fate, supplied + charge)
+  claim if charge > 0 and always_fits(firmware.code, charge) { is_progress(fate, device) }
 
   device_is_sound(code, seed, events)
+  prove device_after(code, seed, events + [:outage]) == plain.restored()
+  dead_registers_are_unseen(firmware, seed, plain.restored(), device, left)
+  if charge > 0 and always_fits(code, charge) {
+    region_is_completed(code, seed, events + [:outage], charge, left)
+  }
+
   if left > 0 {
-    prove device_after(code, seed, events + [:outage]) == plain.restored()
-    dead_registers_are_unseen(firmware, seed, plain.restored(), device, left)
     fate_is_met(firmware, seed, events + [:outage], left, fate, supplied + charge)
   } else {
     prove has_met(firmware, device_after(code, seed, History { events }.events), fate)
@@ -150,5 +163,50 @@ proof fn fate_is_met(
     fate_is_met(firmware, seed, events + [:instruction], left - cycles, fate, max_events)
   } else {
     prove has_met(firmware, device_after(code, seed, History { events }.events), fate)
+  }
+}
+
+proof fn region_is_completed(
+  code: [Instruction],
+  seed: u64,
+  events: [Event],
+  charge: Int,
+  left: Int,
+) {
+  spec device = device_after(code, seed, events)
+
+  require always_fits(code, charge), device.timer + left == charge
+  require events.size + max(left, 0) <= max_run_cycles
+  decreases max(left, 0)
+
+  claim is_progress(finish(code, seed, device, left), device)
+
+  instruction = fetch(code, device.core.at)
+  cycles = cycles_for(instruction, device.timer)
+  prove device_after(code, seed, History { events }.events).timer + cycles <= charge
+  if saved_by(instruction, device.timer) is not none {
+    progress_is_kept(code, seed, device, device.stepped(code, seed), left - cycles)
+  } else if instruction is not :halt {
+    prove device_after(code, seed, events + [:instruction]) == device.stepped(code, seed)
+    region_is_completed(code, seed, events + [:instruction], charge, left - cycles)
+  }
+}
+
+proof fn progress_is_kept(
+  code: [Instruction],
+  seed: u64,
+  start: Device,
+  device: Device,
+  left: Int,
+) {
+  require device.counts.checkpoints > start.counts.checkpoints
+  require device.checkpoint.counts.checkpoints > start.counts.checkpoints
+  decreases max(left, 0)
+
+  claim is_progress(finish(code, seed, device, left), start)
+
+  cycles = cycles_for(fetch(code, device.core.at), device.timer)
+  if left >= cycles {
+    progress_is_kept(code, seed, start, device.stepped(code, seed), left - cycles)
   }
 }

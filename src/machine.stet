@@ -73,6 +73,8 @@ pub spec fn Machine.as_halted(self) -> Fate {
   :halted(@state.memory, Counts { ..counts, useful: counts.useful - 1 })
 }
 
+pub spec fn Machine.as_waiting(self) -> Fate { :outage(@state.memory, @checkpoint(), false) }
+
 pub spec fn Machine.as_cut_off(self, code: Code, is_torn: Bool) -> Fate {
   code.firmware.visible(:outage(@state.memory, @checkpoint(), is_torn))
 }

@@ -1,10 +1,13 @@
 // The outage model, and whole runs of a program on it or on steady power.
+part proofs/power
+
 import random { Rng }
-import ./charge { finish }
-import ./device { first_boot }
-import ./history { halts_with, one_charge_is_steady }
+import ./charge { counts_can_be_added_later, finish }
+import ./device { Counts, first_boot, max_run_cycles }
+import ./history { can_meet, halts_with, history_begins, history_goes_on, one_charge_is_steady }
 import ./machine { Machine, Recharge, Remains }
 import ./ops { Code }
+import ./outages { always_fits }
 
 pub type Charge = i32 where it >= 1
 
@@ -115,6 +118,10 @@ fn Harvester.new(conditions: Conditions) -> Harvester {
   Harvester { supply, max_cycles, rng: random.new(seed) }
 }
 
+spec fn Harvester.is_under(self, conditions: Conditions) -> Bool {
+  @supply == conditions.supply and @supplied <= @max_cycles and @max_cycles == conditions.max_cycles
+}
+
 fn Harvester.next_charge(edit self) -> Size {
   drawn = if @fruitless_charges == patience {
     Int(@supply.max_charge)
@@ -144,7 +151,31 @@ pub type OutageRun {
   harvester: Harvester,
 }
 
+// Whether the run is one that a machine with no short cuts can make of this code, and is stuck only
+// if some region is too long. `earlier` is what was done before its tally began.
+pub spec fn OutageRun.is_faithful(
+  self,
+  code: Code,
+  conditions: Conditions,
+  earlier: Counts,
+) -> Bool {
+  fate = if @outcome == :finished { @machine.as_halted() } else { @machine.as_waiting() }
+  @machine.seed() == conditions.seed
+    and @harvester.is_under(conditions)
+    and can_meet(code.firmware, conditions.seed, fate.plus(earlier), @harvester.supplied)
+    and match @outcome {
+      none => @harvester.fruitless_charges <= patience
+      some(:stuck) => not always_fits(code.firmware.code, conditions.supply.max_charge)
+      some(:over_limit) => @harvester.supplied == conditions.max_cycles
+      some(:finished) => true
+    }
+}
+
 pub fn OutageRun.new(conditions: Conditions) -> OutageRun {
+  claim every code: Code { result.is_faithful(code, conditions, Counts {}) } by {
+    history_begins(code.firmware, conditions.seed)
+  }
+
   OutageRun { machine: Machine(conditions.seed), harvester: Harvester(conditions) }
 }
 
@@ -153,11 +184,40 @@ pub fn OutageRun.supplied(self) -> Size { @harvester.supplied }
 
 // Runs whole charges until the run is over, or has had at least this many cycles in all.
 pub fn OutageRun.run_until(edit self, code: Code, cycles: Int) {
+  claim @has_gone_on_from(old self, code)
+
   while @outcome is none and @harvester.supplied < cycles {
-    checkpoints = @machine.tally.checkpoints
-    @outcome = match @machine.run_charge(code, @harvester.next_charge()) {
-      :halted => :finished
-      :outage => @harvester.end_charge(@machine.tally.checkpoints > checkpoints)
+    invariant @has_gone_on_from(old self, code)
+
+    @run_charge(code)
+  }
+}
+
+inline fn OutageRun.run_charge(edit self, code: Code) {
+  proved require @outcome is none
+  claim @has_gone_on_from(old self, code)
+
+  (checkpoints, charge) = (@machine.tally.checkpoints, @harvester.next_charge())
+  @outcome = match @machine.run_charge(code, charge) {
+    :halted => :finished
+    :outage => @harvester.end_charge(@machine.tally.checkpoints > checkpoints)
+  }
+
+  prove every conditions: Conditions {
+    every earlier: Counts {
+      if (old self).is_faithful(code, conditions, earlier) {
+        @is_faithful(code, conditions, earlier)
+      }
+    }
+  } by {
+    charge_is_faithful(old @machine, @machine, code, earlier, old @harvester.supplied, charge)
+  }
+}
+
+pub spec fn OutageRun.has_gone_on_from(self, before: OutageRun, code: Code) -> Bool {
+  @machine.seed() == before.machine.seed() and every conditions: Conditions {
+    every earlier: Counts {
+      if before.is_faithful(code, conditions, earlier) { @is_faithful(code, conditions, earlier) }
     }
   }
 }
