@@ -24,7 +24,17 @@ pub data Tally {
   outages: Int = 0,
 }
 
-pub fn Tally.cycles(self) -> Int { @useful + @checkpointing + @restoring + @repeated }
+pub spec fn Tally.total(self) -> Int { @useful + @checkpointing + @restoring + @repeated }
+
+pub spec fn Tally.counts(self) -> Counts {
+  Counts { useful: @useful, overhead: @checkpointing, checkpoints: @checkpoints }
+}
+
+pub fn Tally.cycles(self) -> Int {
+  claim result == @total()
+
+  @useful + @checkpointing + @restoring + @repeated
+}
 
 pub type Machine {
   pub readonly tally: Tally = Tally {},
@@ -38,13 +48,7 @@ pub spec fn Machine.seed(self) -> u64 { @state.gauge.seed }
 
 pub spec fn Machine.checkpoint(self) -> Checkpoint {
   Processor { position, registers } = @storage.restore()
-  counts = Counts {
-    useful: @tally.useful,
-    overhead: @tally.checkpointing,
-    checkpoints: @tally.checkpoints,
-  }
-
-  Checkpoint { at: position, registers, timer: @storage.restore_cycles(), counts }
+  Checkpoint { at: position, registers, timer: @storage.restore_cycles(), counts: @tally.counts() }
 }
 
 // The machine with no short cuts that this one stands for, once it has restored its checkpoint.
@@ -78,8 +82,6 @@ pub spec fn Machine.as_waiting(self) -> Fate { :outage(@state.memory, @checkpoin
 pub spec fn Machine.as_cut_off(self, code: Code, is_torn: Bool) -> Fate {
   code.firmware.visible(:outage(@state.memory, @checkpoint(), is_torn))
 }
-
-pub spec fn Tally.total(self) -> Int { @useful + @checkpointing + @restoring + @repeated }
 
 pub fn Machine.new(gauge_seed: u64) -> Machine {
   claim result.seed() == gauge_seed and result.tally == Tally {}
@@ -264,12 +266,29 @@ pub fn Machine.skim(
 pub type Remains { memory: List<i32>, storage: Storage }
   claim @storage.restore().registers[0] == 0
 
+pub spec fn Remains.match_those_of(self, machine: Machine) -> Bool {
+  @storage.restore() == machine.storage.restore()
+    and @storage.restore_cycles() == machine.storage.restore_cycles()
+    and every address in 0..memory_words {
+      machine.state.memory[address] == (@memory.get(address) else 0)
+    }
+}
+
+pub proof fn remains_are_all_that_lasts(remains: Remains, a: Machine, b: Machine) {
+  require remains.match_those_of(a), remains.match_those_of(b), b.tally == Tally {}
+  claim b.as_waiting().plus(a.tally.counts()) == a.as_waiting()
+
+  prove a.state.memory == b.state.memory
+}
+
 pub fn Machine.remains(self) -> Remains {
   Remains { memory: @state.memory[..@words_in_use()], storage: @storage }
 }
 
 // Whether the next charge would go just the same from these remains.
 pub fn Machine.has_remains(self, remains: Remains) -> Bool {
+  claim if result { remains.match_those_of(self) }
+
   @storage.restore() == remains.storage.restore()
     and @storage.restore_cycles() == remains.storage.restore_cycles()
     and @state.memory[..@words_in_use()] == remains.memory
@@ -277,6 +296,8 @@ pub fn Machine.has_remains(self, remains: Remains) -> Bool {
 
 // Takes on the remains, and starts a new tally.
 pub fn Machine.reset_to(edit self, remains: Remains) {
+  claim remains.match_those_of(self) and @tally == Tally {} and @seed() == (old self).seed()
+
   (size, in_use) = (remains.memory.size, @words_in_use())
   @state.memory[..size].copy_from(remains.memory)
   if in_use > size { @state.memory[size..in_use].fill(0) }
@@ -285,16 +306,36 @@ pub fn Machine.reset_to(edit self, remains: Remains) {
 
 // Counts whole pages, up to the last that isn't all zeros.
 simd fn Machine.words_in_use(self) -> Size {
+  claim every address in result..memory_words { @state.memory[address] == 0 }
+
   for page in reverse 0..memory_words / page_words {
-    var bits: i32 = 0
-    for word in @state.memory[page * page_words..(page + 1) * page_words] { bits |= word }
-    if bits != 0 { return (page + 1) * page_words }
+    invariant every address in page * page_words..memory_words { @state.memory[address] == 0 }
+
+    end = (page + 1) * page_words
+    if not is_blank(@state.memory[page * page_words..end]) { return end }
   }
 
   0
 }
 
 const page_words = 1024
+
+inline fn is_blank(words: [i32]) -> Bool {
+  claim if result {
+    every word in words { word == 0 }
+  }
+
+  var bits: i32 = 0
+  for at, word in words {
+    invariant if bits == 0 {
+      every done in 0..at { words[done] == 0 }
+    }
+
+    bits |= word
+  }
+
+  bits == 0
+}
 
 pub fn Machine.add_tally(edit self, other: Tally) {
   @tally = Tally {

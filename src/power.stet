@@ -5,7 +5,7 @@ import random { Rng }
 import ./charge { counts_can_be_added_later, finish }
 import ./device { Counts, first_boot, max_run_cycles }
 import ./history { can_meet, halts_with, history_begins, history_goes_on, one_charge_is_steady }
-import ./machine { Machine, Recharge, Remains }
+import ./machine { Machine, Recharge, Remains, Tally, remains_are_all_that_lasts }
 import ./ops { Code }
 import ./outages { always_fits }
 
@@ -151,18 +151,21 @@ pub type OutageRun {
   harvester: Harvester,
 }
 
-// Whether the run is one that a machine with no short cuts can make of this code, and is stuck only
-// if some region is too long. `earlier` is what was done before its tally began.
+// Whether the run is one that a machine with no short cuts can make of this code, has counted each
+// cycle once, and is stuck only if some region is too long. `earlier` is what was done before its
+// tally began.
 pub spec fn OutageRun.is_faithful(
   self,
   code: Code,
   conditions: Conditions,
-  earlier: Counts,
+  earlier: Tally,
 ) -> Bool {
   fate = if @outcome == :finished { @machine.as_halted() } else { @machine.as_waiting() }
+  unspent = @harvester.supplied - earlier.total() - @machine.tally.total()
   @machine.seed() == conditions.seed
     and @harvester.is_under(conditions)
-    and can_meet(code.firmware, conditions.seed, fate.plus(earlier), @harvester.supplied)
+    and can_meet(code.firmware, conditions.seed, fate.plus(earlier.counts()), @harvester.supplied)
+    and (unspent == 0 or (unspent > 0 and @outcome == :finished))
     and match @outcome {
       none => @harvester.fruitless_charges <= patience
       some(:stuck) => not always_fits(code.firmware.code, conditions.supply.max_charge)
@@ -172,7 +175,7 @@ pub spec fn OutageRun.is_faithful(
 }
 
 pub fn OutageRun.new(conditions: Conditions) -> OutageRun {
-  claim every code: Code { result.is_faithful(code, conditions, Counts {}) } by {
+  claim every code: Code { result.is_faithful(code, conditions, Tally {}) } by {
     history_begins(code.firmware, conditions.seed)
   }
 
@@ -204,19 +207,26 @@ inline fn OutageRun.run_charge(edit self, code: Code) {
   }
 
   prove every conditions: Conditions {
-    every earlier: Counts {
+    every earlier: Tally {
       if (old self).is_faithful(code, conditions, earlier) {
         @is_faithful(code, conditions, earlier)
       }
     }
   } by {
-    charge_is_faithful(old @machine, @machine, code, earlier, old @harvester.supplied, charge)
+    charge_is_faithful(
+      old @machine,
+      @machine,
+      code,
+      earlier.counts(),
+      old @harvester.supplied,
+      charge,
+    )
   }
 }
 
 pub spec fn OutageRun.has_gone_on_from(self, before: OutageRun, code: Code) -> Bool {
   @machine.seed() == before.machine.seed() and every conditions: Conditions {
-    every earlier: Counts {
+    every earlier: Tally {
       if before.is_faithful(code, conditions, earlier) { @is_faithful(code, conditions, earlier) }
     }
   }
@@ -227,20 +237,65 @@ pub type Snapshot { remains: Remains, harvester: Harvester }
 
 pub fn Snapshot.supplied(self) -> Size { @harvester.supplied }
 
+pub spec fn Snapshot.is_under(self, conditions: Conditions) -> Bool {
+  @harvester.is_under(conditions)
+}
+
+pub spec fn Snapshot.shows(self, run: OutageRun) -> Bool {
+  run.outcome is none
+    and run.harvester.place() == @harvester.place()
+    and @remains.match_those_of(run.machine)
+}
+
+// Whether this is a faithful sequel to any faithful run that gets to the snapshot.
+pub spec fn OutageRun.carries_on(self, snapshot: Snapshot, code: Code) -> Bool {
+  every run: OutageRun {
+    every conditions: Conditions {
+      is_alike = snapshot.is_under(conditions) and @machine.seed() == conditions.seed
+      if is_alike and snapshot.shows(run) and run.is_faithful(code, conditions, Tally {}) {
+        @is_faithful(code, conditions, run.machine.tally)
+      }
+    }
+  }
+}
+
 pub fn OutageRun.is_at(self, snapshot: Snapshot) -> Bool {
+  claim if result { snapshot.shows(self) }
+
   @outcome is none
     and @harvester.place() == snapshot.harvester.place()
     and @machine.has_remains(snapshot.remains)
 }
 
-// The tally starts again from there.
-pub fn OutageRun.jump_to(edit self, snapshot: Snapshot) {
+// Jumps to the snapshot, and goes on as `run_until` does. The tally starts again from there.
+pub fn OutageRun.run_from(edit self, snapshot: Snapshot, code: Code, cycles: Int) {
+  claim @machine.seed() == (old @machine).seed() and @carries_on(snapshot, code)
+
   @machine.reset_to(snapshot.remains)
   (@harvester, @outcome) = (snapshot.harvester, none)
+  prove every run: OutageRun {
+    if snapshot.shows(run) {
+      @machine.as_waiting().plus(run.machine.tally.counts()) == run.machine.as_waiting()
+    }
+  } by {
+    remains_are_all_that_lasts(snapshot.remains, run.machine, @machine)
+  }
+
+  prove @carries_on(snapshot, code)
+  @run_until(code, cycles)
 }
 
 // Moves on to the end of `later`, which has to have started where this run is.
 pub fn OutageRun.join(edit self, edit later: OutageRun) {
+  claim later.machine.seed() == (old @machine).seed()
+  claim every code: Code {
+    every conditions: Conditions {
+      if (old later).is_faithful(code, conditions, old @machine.tally) {
+        @is_faithful(code, conditions, Tally {})
+      }
+    }
+  }
+
   later.machine.add_tally(@machine.tally)
   swap(edit self, edit later)
 }
@@ -249,6 +304,8 @@ pub fn OutageRun.join(edit self, edit later: OutageRun) {
 // each time it's run, so it runs each only once, and just counts off the charges that it takes.
 pub type Scout { machine: Machine, harvester: Harvester }
 
+pub spec fn Scout.is_under(self, conditions: Conditions) -> Bool { @harvester.is_under(conditions) }
+
 pub fn Scout.new(conditions: Conditions) -> Scout {
   Scout { machine: Machine(conditions.seed), harvester: Harvester(conditions) }
 }
@@ -256,6 +313,10 @@ pub fn Scout.new(conditions: Conditions) -> Scout {
 // Goes on to an outage soon after this many cycles. Returns false, and is of no more use, if the
 // run would be over by then.
 pub fn Scout.look_ahead(edit self, code: Code, cycles: Int) -> Bool {
+  claim every conditions: Conditions {
+    if (old self).is_under(conditions) { @is_under(conditions) }
+  }
+
   @machine.power_up(@harvester.next_charge())
   is_there = @machine.skim(code, @harvester.supply.max_charge, (needed, made_progress) => {
     charge = try @harvester.next_charge_of(needed, made_progress)

@@ -4,6 +4,7 @@
 // helper does the stretch after that, from a scout's guess at where it starts. The helper's work is
 // kept only if the run arrives at exactly that state, so a wrong guess can't change any answer.
 import parallel
+import ./machine { Tally }
 import ./ops { Code }
 import ./power { Conditions, OutageRun, Scout, Snapshot, SteadyRun }
 
@@ -24,6 +25,10 @@ pub fn run_together(
   original: Code,
   pace: Pace,
 ) -> OutageRun {
+  proved require steady.is_faithful(original, conditions.seed)
+  claim steady.is_faithful(original, conditions.seed)
+  claim result.is_faithful(prepared, conditions, Tally {}) and result.outcome is not none
+
   // A short run is over before any thread is started.
   var run = OutageRun(conditions)
   run.run_until(prepared, pace.stretch_cycles)
@@ -32,6 +37,11 @@ pub fn run_together(
   var scout = Scout(conditions), helper = OutageRun(conditions)
   var guess: Snapshot? = none, is_scouting = pace.uses_scout
   while run.outcome is none {
+    invariant steady.is_faithful(original, conditions.seed)
+    invariant run.is_faithful(prepared, conditions, Tally {})
+    invariant helper.machine.seed() == conditions.seed and scout.is_under(conditions)
+    invariant if guess is some(start) { start.is_under(conditions) }
+
     middle = guess?.supplied() else run.supplied() + pace.stretch_cycles
     end = if guess is none { middle } else { middle + pace.stretch_cycles }
     progress = run.machine.tally.useful
@@ -44,10 +54,7 @@ pub fn run_together(
       ),
       () => parallel.both_complete(
         () => steady.run_until(original, progress),
-        () => if guess is some(start) {
-          helper.jump_to(start)
-          helper.run_until(prepared, end)
-        },
+        () => if guess is some(start) { helper.run_from(start, prepared, end) },
       ),
     )
 
