@@ -3,15 +3,19 @@
 import ./charge { Fate, Firmware, dead_registers_are_unseen, finish }
 import ./device { Device, Event, History, device_after, first_boot, max_run_cycles }
 import ./isa { Instruction, Memory }
-import ./outages { always_fits }
+import ./origin { own_steps }
+import ./outages { always_fits, ends_like }
 import ./plain { after, boot, cycles_for, fetch, saved_by }
 import ./program { is_valid }
 
-// Whether the code halts on steady power, and leaves this memory.
-pub spec fn halts_with(code: [Instruction], seed: u64, memory: Memory) -> Bool {
+// Whether the code halts on steady power, with this memory, after this many of its own
+// instructions.
+pub spec fn halts_with(code: [Instruction], seed: u64, memory: Memory, useful: Int) -> Bool {
   any steps: Size {
     core = after(code, seed, boot(), steps)
-    fetch(code, core.at) is :halt and core.memory == memory
+    fetch(code, core.at) is :halt
+      and core.memory == memory
+      and own_steps(code, seed, steps) == useful
   }
 }
 
@@ -23,8 +27,11 @@ pub proof fn one_charge_is_steady(
   left: Int,
 ) {
   require device.core == after(code, seed, boot(), steps), steps + left <= max_run_cycles
+  require device.counts.useful == own_steps(code, seed, steps)
   decreases max(left, 0)
-  claim if finish(code, seed, device, left) is :halted(memory, _) { halts_with(code, seed, memory) }
+  claim if finish(code, seed, device, left) is :halted(memory, counts) {
+    halts_with(code, seed, memory, counts.useful)
+  }
 
   instruction = fetch(code, device.core.at)
   cycles = cycles_for(instruction, device.timer)
@@ -50,6 +57,22 @@ spec fn has_met(firmware: Firmware, device: Device, fate: Fate) -> Bool {
       and device.counts == counts
     :outage(memory, checkpoint, _) => device.core.memory == memory
       and firmware.live_part(device.checkpoint) == firmware.live_part(checkpoint)
+  }
+}
+
+pub proof fn fates_agree(
+  original: [Instruction],
+  firmware: Firmware,
+  seed: u64,
+  fate: Fate,
+  steady: Fate,
+) {
+  require ends_like(original, firmware.code), can_meet(firmware, seed, fate, max_run_cycles)
+
+  claim if (fate, steady) is (:halted(memory, counts), :halted(steady_memory, steady_counts)) {
+    if halts_with(original, seed, steady_memory, steady_counts.useful) {
+      memory == steady_memory and counts.useful == steady_counts.useful
+    }
   }
 }
 

@@ -5,7 +5,7 @@ part proofs/machine
 import ./charge { Fate, Firmware, Point, finish }
 import ./device { Checkpoint, Counts, Device }
 import ./engine { Cursor, is_stop }
-import ./isa { memory_words }
+import ./isa { Memory, memory_words }
 import ./ops { Code }
 import ./plain { Core, fetch }
 import ./plan { Plan }
@@ -46,6 +46,8 @@ pub type Machine {
 
 pub spec fn Machine.seed(self) -> u64 { @state.gauge.seed }
 
+pub spec fn Machine.words(self) -> Memory { @state.memory }
+
 pub spec fn Machine.checkpoint(self) -> Checkpoint {
   Processor { position, registers } = @storage.restore()
   Checkpoint { at: position, registers, timer: @storage.restore_cycles(), counts: @tally.counts() }
@@ -72,6 +74,7 @@ pub spec fn Machine.fate(self, code: Code, extra: Int) -> Fate {
 // Only a scout runs on credit.
 pub spec fn Machine.is_in_earnest(self) -> Bool { @cursor.credit == 0 }
 
+// The tally counts the halt as useful work, and a Fate doesn't.
 pub spec fn Machine.as_halted(self) -> Fate {
   counts = @checkpoint().counts
   :halted(@state.memory, Counts { ..counts, useful: counts.useful - 1 })

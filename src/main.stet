@@ -5,11 +5,13 @@ import io
 import system
 import ./assembler
 import ./budget { TooSmall }
+import ./history { fates_agree, halts_with }
 import ./image
 import ./isa { memory_words }
 import ./listing
 import ./machine { Machine }
 import ./ops { Code }
+import ./outages { always_fits, ends_like }
 import ./power { Charge, Conditions, Outcome, SteadyRun, Supply }
 import ./program { Invalid, Program }
 import ./report
@@ -91,8 +93,17 @@ fn rewrite_file(file: cli.File, options: RewriteOptions) {
   print(report.of_rewrite(rewritten, options.budget))
 }
 
+spec fn RunOptions.cover_every_region(self) -> Bool {
+  not @as_is and if @budget is some(budget) { budget <= @charge.max_charge }
+}
+
 // Returns the program that's to face the outages, and reports any rewriting.
 fn prepare(original: Program, options: RunOptions) -> Program {
+  claim if succeeds and not options.as_is { ends_like(original.code, result.code) }
+  claim if succeeds and options.cover_every_region() {
+    always_fits(result.code, options.charge.max_charge)
+  }
+
   if options.as_is { return original }
   (rewritten, budget) = if options.budget is some(chosen) {
     (rewriter.rewrite(original, chosen), chosen)
@@ -104,8 +115,24 @@ fn prepare(original: Program, options: RunOptions) -> Program {
   rewritten
 }
 
-fn run_file(file: cli.File, options: RunOptions) {
-  program = read_image(file)
+fn run_program(program: Program, options: RunOptions) {
+  // It only succeeds if memory is what a machine with no short cuts leaves on steady power.
+  // The useful work of a rewritten program is then that machine's too, with one cycle for the halt.
+  claim if succeeds {
+    any trial.run_together returned run {
+      any useful: Int {
+        halts_with(program.code, options.seed, run.machine.words(), useful)
+          and (options.as_is or run.machine.tally.useful == useful + 1)
+      }
+    }
+  }
+
+  // A rewritten program never ends with the wrong memory, or gets stuck on charges that it fits.
+  claim if fails Failure(failure) {
+    (options.as_is or failure.exit_code != wrong_memory_code)
+      and (not options.cover_every_region() or failure.exit_code != no_progress_code)
+  }
+
   (prepared, original) = (Code(prepare(program, options)), Code(program))
   max_cycles = options.max_cycles else no_cycle_limit
   conditions = Conditions { supply: options.charge, seed: options.seed, max_cycles }
@@ -118,6 +145,16 @@ fn run_file(file: cli.File, options: RunOptions) {
 
   steady.run_until(original, max_cycles)
   check_finished(steady.outcome, steady.machine)
+  proof if not options.as_is {
+    fates_agree(
+      program.code,
+      prepared.firmware,
+      options.seed,
+      run.machine.as_halted(),
+      steady.machine.as_halted(),
+    )
+  }
+
   if run.machine.first_difference(steady.machine) is some(address) {
     fail Failure {
       exit_code: wrong_memory_code,
@@ -149,7 +186,7 @@ fn carry_out(command: Command) {
     :asm(file, options) => assemble_file(file, options)
     :list(file) => print(listing.list(read_image(file)))
     :rewrite(file, options) => rewrite_file(file, options)
-    :run(file, options) => run_file(file, options)
+    :run(file, options) => run_program(read_image(file), options)
   }
 }
 

@@ -61,7 +61,7 @@ pub spec fn SteadyRun.is_faithful(self, code: Code, seed: u64) -> Bool {
       @machine.fate(code, extra)
         == firmware.visible(finish(firmware.code, seed, first_boot(), left))
     }
-    some(:finished) => halts_with(firmware.code, seed, @machine.resumed().core.memory)
+    some(:finished) => halts_with(firmware.code, seed, @machine.words(), @machine.tally.useful - 1)
     some(_) => true
   }
 }
