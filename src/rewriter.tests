@@ -4,7 +4,7 @@ import ./ops { Code }
 import ./power { Supply }
 import ./program { Invalid }
 import ./runs { run_steadily, run_with_outages }
-import ./samples { random_chains, random_program }
+import ./samples { random_chains, random_program, random_tangle }
 import ./tracer
 
 const plenty = 10_000_000
@@ -38,6 +38,19 @@ test "nor do they on the smallest budget, or if most charges are under it" (seed
   (_, smallest) = rewrite_for(original, Supply { min_charge: 1, max_charge: least_budget })
   max_charge = smallest + slack % 8
   expect_same_results(original, Supply { min_charge: each(1, max_charge), max_charge }, seed)
+}
+
+// The proofs say nothing of a rewrite that panics, so this is what shows that the checks pass.
+test "tangled code passes the checks on any budget, and ends the same if it halts" (seed: u64) {
+  original = random_tangle(seed)
+  (_, smallest) = rewrite_for(original, Supply { min_charge: 1, max_charge: least_budget })
+  budget = each(smallest, least_budget, i32.max_value())
+  supply = Supply { min_charge: budget, max_charge: budget }
+  if run_steadily(original, seed, 1000).outcome == :finished {
+    expect_same_results(original, supply, seed)
+  } else {
+    expect run_with_outages(rewrite(original, budget), supply, seed, 1000).outcome != :stuck
+  }
 }
 
 test "rewriting adds nothing but checkpoints, and can be done again" (seed: u64) {

@@ -132,6 +132,27 @@ fn Writer.exact_loop(edit self, depth: Int) {
   @is_sealed = was_sealed
 }
 
+// Any instruction may follow any other, and a branch may go anywhere. So loops overlap, some code
+// can't be reached, and it may not halt.
+pub fn random_tangle(seed: u64) -> Program {
+  var writer = Writer { rng: random.new(seed) }
+  size = writer.pick([2, 8, 16, 40])
+  for at in 0..size { writer.line("L{at}: {writer.any_instruction(size)}") }
+  assemble("{writer.text}L{size}: {writer.pick(["halt", "halt", "halt", "jmp L1"])}")
+}
+
+fn Writer.any_instruction(edit self, last_label: Int) -> Text {
+  target = "L{@rng.below(last_label + 1)}"
+  match @rng.below(20) {
+    0..=3 => "load {@destination()}, [{@operand()}]"
+    4..=7 => "store {@register()}, [{@operand()}]"
+    8 => "sense {@destination()}, {@operand()}"
+    9..=12 => "{@pick(Condition.all).mnemonic()} {@register()}, {@operand()}, {target}"
+    13 => @pick(["jmp {target}", "halt", "checkpoint {@register()}", "poll 9, {@register()}"])
+    else => "{@pick(Operation.all).mnemonic()} {@destination()}, {@register()}, {@operand()}"
+  }
+}
+
 // Straight loops on a counter, in the shapes that can be swept and those that just can't. They
 // may not halt. r1 and r2 count, r3 and r4 are scratch, r5 and r6 gather results, and r7 is fixed.
 pub fn random_loops(seed: u64) -> Program {
