@@ -17,8 +17,13 @@ TooSmall is Shown {
   }
 }
 
+// Enough for any program: 17 cycles to restore every register, one to run, and 17 to save.
+pub const always_enough = 35
+
 // Adds polls to code that has none, and has each poll and checkpoint save the live registers.
 pub fn fit(code: [Instruction], budget: Charge) -> List<Instruction> {
+  claim if fails TooSmall(refusal) { budget < refusal.needed <= always_enough }
+
   live = liveness.live_registers(code)
   transfers = live.map(registers => transfer_cycles(registers))
   edges = flow.graph_of(code)
@@ -37,6 +42,9 @@ pub fn fit(code: [Instruction], budget: Charge) -> List<Instruction> {
 
 // Enough to restore, run one instruction and save, anywhere in the code.
 fn smallest_budget(edges: Graph, transfers: [Int]) -> Int {
+  proved require every transfer in transfers { transfer <= 17 }
+  claim result <= always_enough
+
   var needed = 0
   for at, restore in transfers {
     needed = max(needed, restore + 1)

@@ -39,7 +39,7 @@ Damaged is Shown {
 data Fields { opcode: u8, source: Register = 0, extra: u16 = 0, operand: Operand = Operand {} }
 
 // Whether the bytes are an image of exactly this code.
-spec fn is_image(bytes: [u8], code: [Instruction]) -> Bool {
+pub spec fn is_image(bytes: [u8], code: [Instruction]) -> Bool {
   bytes.size == header_size + code.size * instruction_size
     and bytes.starts_with(magic)
     and bytes.load_le32(magic.size) == code.size

@@ -89,6 +89,7 @@ pub fn check_saves(code: [Instruction]) -> Bool {
 // For each instruction, the registers whose values it or a later one may read.
 pub fn live_registers(code: [Instruction]) -> List<RegisterSet> {
   claim are_enough(result, code)
+  claim every set in result { not has_register(set, 0) }
 
   // The branches to each instruction, as a linked list. A Graph would take several times the room.
   var last_to = List<u32?>.filled(code.size, none), earlier = List<u32?>.filled(code.size, none)

@@ -69,6 +69,10 @@ fn read_image(file: cli.File) -> Program {
 }
 
 fn save_image(program: Program, out: Path, input: cli.File) {
+  claim before io.save(_, bytes) { image.is_image(bytes, program.code) }
+  claim if succeeds { io.save returned _ }
+  claim never uses files except [io.is_same_file, io.save]
+
   if io.is_same_file(out, input.path()) { fail bad_input("--out would overwrite the input") }
   io.save(out, image.encode(program))
 }

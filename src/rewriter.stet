@@ -27,6 +27,7 @@ pub spec fn is_safe_rewrite(original: [Instruction], code: [Instruction], budget
 // Fails if the budget is too small, or if the result is too long for the machine.
 pub fn rewrite(original: Program, budget_cycles: Charge) -> Program {
   claim if succeeds { is_safe_rewrite(original.code, result.code, budget_cycles) }
+  claim if fails TooSmall(refusal) { budget_cycles < refusal.needed <= budget.always_enough }
 
   bare = flow.without_checkpoints(original.code)
   access = accesses.find(bare)
@@ -54,6 +55,9 @@ pub fn rewrite(original: Program, budget_cycles: Charge) -> Program {
 pub fn rewrite_for(original: Program, supply: Supply) -> (Program, Charge) {
   claim if succeeds { is_safe_rewrite(original.code, result.0.code, result.1) }
   claim if succeeds { supply.min_charge <= result.1 <= supply.max_charge }
+
+  // Charges are only called too short if even the longest is.
+  claim if fails TooSmall(refusal) { supply.max_charge < refusal.needed <= budget.always_enough }
 
   (rewrite(original, supply.min_charge), supply.min_charge) catch TooSmall { needed, .. } {
     longer = Charge(min(needed, Int(supply.max_charge)))

@@ -94,6 +94,16 @@ test "without the rewrite, an outage spoils the same sums" {
   expect memory_after(assemble(sums), [10, plenty]) == [7, 4]
 }
 
+test "a program that always uses every register needs a budget of 35" {
+  stores = List.filled_by(15, at => "store r{at + 1}, [{at}]\n").join("")
+  busy = assemble("top: {stores}jmp top")
+  expect rewrite_for(busy, Supply { min_charge: 1, max_charge: 35 }).1 == 35
+  expect rewrite_for(busy, Supply { min_charge: 1, max_charge: 34 }) fails TooSmall {
+    budget: 34,
+    needed: 35,
+  }
+}
+
 test "a program that leaves no room for its checkpoints is refused" {
   full = Program(List.filled(65_535, assemble(sums).code[0]) + [:halt])
   expect rewrite(full, 60_000) fails Invalid.too_long(65_537)
