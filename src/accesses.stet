@@ -132,7 +132,6 @@ proof fn cover_moves(
     every steps: Size { foresee(moved, code, after(code, seed, boot(), steps)) }
   } by {
     runs_match(code, bare, seed, steps)
-    prove foresee(accesses, bare, after(bare, seed, boot(), own_steps(code, seed, steps)))
   }
 }
 
@@ -148,11 +147,7 @@ fn checked_accesses(code: [Instruction], states: States) -> List<Access>? {
 
   if not states.allow(0, at_boot) { return none }
   var accesses = List<Access>()
-  for at, instruction in code {
-    invariant accesses.size == at and are_checked(states, accesses, code)
-
-    accesses.push(try states.checked_access(instruction, at))
-  }
+  for at, instruction in code { accesses.push(try states.checked_access(instruction, at)) }
 
   prove every seed: u64 {
     every steps: Size { foresee(accesses, code, after(code, seed, boot(), steps)) }

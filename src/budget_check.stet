@@ -24,8 +24,6 @@ pub fn passes(program: Program, budget: Int) -> Bool {
   needs = cycles_to_safety(code)
   if transfer_cycles(0) + needs[0] > budget { return false }
   for at, instruction in code {
-    invariant every done in 0..at { leaves_time(code[done], done, needs, budget) }
-
     if not has_time(instruction, at, needs, budget) { return false }
   }
 

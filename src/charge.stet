@@ -44,7 +44,6 @@ pub proof fn counts_can_be_added_later(
 
   cycles = cycles_for(fetch(code, device.core.at), device.timer)
   if left >= cycles {
-    prove device.plus(earlier).stepped(code, seed) == device.stepped(code, seed).plus(earlier)
     counts_can_be_added_later(code, seed, device.stepped(code, seed), earlier, left - cycles)
   }
 }
@@ -99,10 +98,6 @@ pub spec fn Firmware.allows(self, from: Point, to: Point) -> Bool {
   }
 }
 
-pub proof fn staying_is_allowed(firmware: Firmware, point: Point) {
-  claim firmware.allows(point, point)
-}
-
 pub proof fn moves_join(firmware: Firmware, a: Point, b: Point, c: Point) {
   require firmware.allows(a, b), firmware.allows(b, c)
   claim firmware.allows(a, c)
@@ -143,14 +138,6 @@ pub proof fn passing_is_allowed(firmware: Firmware, point: Point) {
   require point.can_pass(instruction)
 
   claim firmware.allows(point, next)
-
-  prove every last: Checkpoint {
-    every extra: Size {
-      firmware.fate(next, last, extra) == firmware.fate(point, last, extra)
-    }
-  } by {
-    prove next.device(last) == point.device(last).stepped(firmware.code, point.seed)
-  }
 }
 
 // Whether each wait is enough to get from its instruction to the end of a checkpoint or a halt.
@@ -201,10 +188,7 @@ proof fn checkpoint_is_replaced(
   decreases max(left, 0)
   claim finish(code, seed, a, left) == finish(code, seed, b, left)
 
-  if code[a.core.at] is :checkpoint(_) {
-    prove a.stepped(code, seed) == b.stepped(code, seed)
-  } else if code[a.core.at] is not :halt {
-    prove leads_to(code[a.core.at], a.core.at, a.stepped(code, seed).core.at)
+  if code[a.core.at] is not :checkpoint(_) | :halt {
     checkpoint_is_replaced(
       code,
       waits,

@@ -5,7 +5,7 @@
 // it does no harm to compute a little past the end of a charge, as long as nothing is stored.
 part proofs/engine
 
-import ./charge { Firmware, Point, staying_is_allowed }
+import ./charge { Firmware, Point }
 import ./isa { Condition, Operation, address_of }
 import ./laps { is_at_loop }
 import ./ops { Code, Kind, Op, max_fused }
@@ -83,12 +83,9 @@ pub simd fn run(code: Code, start: Cursor, edit state: State) -> Cursor {
 
   ops = code.ops[..]
   var at = start
-  proof staying_is_allowed(code.firmware, start.point(state))
   {
     loop {
-      invariant state.is_clean()
-        and state.gauge.seed == old state.gauge.seed
-        and at.credit == start.credit
+      // Each op is an allowed move, and a chain of those is one too.
       invariant if start.credit == 0 {
         code.firmware.allows(start.point(old state), at.point(state))
           and at.timer_start == start.timer_start

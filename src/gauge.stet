@@ -82,9 +82,7 @@ fn increments_by_lane() -> [u64; lane_count] {
 proof fn increments_add_up(seed: u64, first: u32, k: Int) {
   require 0 <= k < lane_count, first + k <= u32.max_value()
   claim (seed +% u64(first) *% splitmix.increment) +% lane_increments[k]
-      == seed +% u64(first + k) *% splitmix.increment by {
-    cases k
-  }
+    == seed +% u64(first + k) *% splitmix.increment
 }
 
 fn row_across_crossings(seed: u64, first: u32) -> Row {

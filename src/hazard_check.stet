@@ -53,14 +53,12 @@ pub fn passes(code: [Instruction], access: [Access]) -> Bool {
   // The earliest read is followed first, and picks up most of the others on its way.
   var reads = List<Read>()
   for at in reverse 0..code.size {
-    invariant lists_reads(reads, access, at)
-
     if access[at] is :reads(addresses) { reads.push(Read { at: u32(at), addresses }) }
   }
 
   var marks = List.filled(code.size, Mark {})
   for page in 0..page_count {
-    invariant marks.size == code.size and every mark in marks { mark.page < page }
+    // Words don't affect each other, so a page that has passed stays safe.
     invariant every address in 0..page * page_words { is_safe(code, address) }
 
     if not follow_reads(code, access, page, reads_of(page, reads, access), edit marks) {
@@ -94,11 +92,7 @@ fn reads_of(page: Page, reads: [Read], _access: [Access]) -> List<u32> {
   }
 
   var found = List<u32>()
-  for done, read in reads {
-    invariant every other in reads[..done] {
-      if touches(other.addresses, page) { found.has(other.at) }
-    }
-
+  for read in reads {
     if touches(read.addresses, page) { found.push(read.at) }
   }
 
@@ -229,7 +223,6 @@ proof fn settled_page_is_safe(
     }
   } by {
     reads_are_marked(code, access, page, marks, k, seed, steps)
-    prove foresee(access, code, after(code, seed, boot(), steps))
   }
 }
 
@@ -253,6 +246,5 @@ proof fn reads_are_marked(
 
   if steps > 0 {
     reads_are_marked(code, access, page, marks, k, seed, steps - 1)
-    prove foresee(access, code, after(code, seed, boot(), steps - 1))
   }
 }

@@ -137,7 +137,6 @@ proof fn events_go_on(
   claim if charge > 0 and always_fits(firmware.code, charge) { is_progress(fate, device) }
 
   device_is_sound(code, seed, events)
-  prove device_after(code, seed, events + [:outage]) == plain.restored()
   dead_registers_are_unseen(firmware, seed, plain.restored(), device, left)
   if charge > 0 and always_fits(code, charge) {
     region_is_completed(code, seed, events + [:outage], charge, left)
@@ -145,8 +144,6 @@ proof fn events_go_on(
 
   if left > 0 {
     fate_is_met(firmware, seed, events + [:outage], left, fate, supplied + charge)
-  } else {
-    prove has_met(firmware, device_after(code, seed, History { events }.events), fate)
   }
 }
 
@@ -182,10 +179,7 @@ proof fn fate_is_met(
   instruction = fetch(code, device.core.at)
   cycles = cycles_for(instruction, device.timer)
   if left >= cycles and instruction is not :halt {
-    prove device_after(code, seed, events + [:instruction]) == device.stepped(code, seed)
     fate_is_met(firmware, seed, events + [:instruction], left - cycles, fate, max_events)
-  } else {
-    prove has_met(firmware, device_after(code, seed, History { events }.events), fate)
   }
 }
 
@@ -206,11 +200,9 @@ proof fn region_is_completed(
 
   instruction = fetch(code, device.core.at)
   cycles = cycles_for(instruction, device.timer)
-  prove device_after(code, seed, History { events }.events).timer + cycles <= charge
   if saved_by(instruction, device.timer) is not none {
     progress_is_kept(code, seed, device, device.stepped(code, seed), left - cycles)
   } else if instruction is not :halt {
-    prove device_after(code, seed, events + [:instruction]) == device.stepped(code, seed)
     region_is_completed(code, seed, events + [:instruction], charge, left - cycles)
   }
 }

@@ -66,7 +66,6 @@ pub fn encode(program: Program) -> List<u8> {
   bytes.put_le32(u32(program.code.size))
   for at, instruction in program.code {
     invariant bytes.size == header_size + at * instruction_size
-    invariant bytes.starts_with(magic) and bytes.load_le32(magic.size) == program.code.size
     invariant every done in 0..at { instruction_at(bytes, done) == program.code[done] }
 
     bytes.put_le64(encode_instruction(instruction))

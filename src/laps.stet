@@ -1,7 +1,7 @@
 // The proof that a batch of a planned loop's passes is an allowed move. Nothing here is compiled.
 import ./batch { Batch, Lanes, counted }
 import ./charge { Firmware, Point, changing_dead_registers_is_allowed, moves_join }
-import ./charge { passing_is_allowed, staying_is_allowed }
+import ./charge { passing_is_allowed }
 import ./isa { Memory, Register, has_register }
 import ./passes {
   Passes, goes_straight, memory_never_changes, operand_counts, r0_stays_zero, register_counts,
@@ -110,12 +110,6 @@ pub proof fn a_batch_is_allowed(
   skips_are_bounded(p, lanes)
   if goes_on(test, start.registers, lanes) and has_room(plan, point, cycles) {
     loop_goes_round(plan, firmware, bottom, p, lanes)
-    moves_join(
-      firmware,
-      point,
-      bottom,
-      at_top(plan, point, end.registers, end.memory, lanes, cycles),
-    )
   }
 }
 
@@ -172,9 +166,7 @@ proof fn passes_are_allowed(plan: Plan, firmware: Firmware, point: Point, p: Pas
   size = plan.shape.body.size
   cycles = (n - 1) * pass_cycles - p.skipped(n - 1, size)
   top = at_top(plan, point, p.core(n - 1, 0).registers, p.core(n - 1, 0).memory, n - 1, cycles)
-  if n == 1 {
-    staying_is_allowed(firmware, point)
-  } else {
+  if n > 1 {
     bottom = after_passes(plan, point, p, n - 1)
     passes_are_allowed(plan, firmware, point, p, n - 1)
     loop_goes_round(plan, firmware, bottom, p, n - 1)
@@ -195,9 +187,7 @@ proof fn body_is_allowed(plan: Plan, firmware: Firmware, top: Point, p: Passes, 
 
   claim firmware.allows(top, here)
 
-  if j == 0 {
-    staying_is_allowed(firmware, top)
-  } else {
+  if j > 0 {
     body_is_allowed(plan, firmware, top, p, k, j - 1)
     before = top.moved(p.core(k, j - 1), j - 1 - p.skips(k, j - 1), 0)
     if before.core.at == plan.shape.first + j - 1 {
@@ -235,7 +225,6 @@ proof fn loop_goes_round(plan: Plan, firmware: Firmware, bottom: Point, p: Passe
     register_counts(p, plan.test.limit.register, 0, n)
     prove value_of(tested, r)
       == counted(value_of(plan.test.counter, p.registers), plan.test.stride, n - 1)
-    prove plan.test.order.holds(value_of(tested, r), value_of(plan.test.limit, r))
     prove condition.holds(r[source], value_of(operand, r))
   }
 

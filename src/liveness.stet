@@ -82,7 +82,6 @@ pub fn check_saves(code: [Instruction]) -> Bool {
     }
   }
 
-  prove are_saved(live, code)
   true
 }
 
@@ -112,7 +111,6 @@ pub fn live_registers(code: [Instruction]) -> List<RegisterSet> {
     var branch = last_to[at]
     while branch is some(from) {
       invariant are_gathered(code, live, after, at)
-      invariant are_settled(code, live, after, due)
       invariant if branch is some(b) { b < code.size and code[b].target() == at }
       invariant every p in 0..code.size {
         is_left = branch is some(b) and p <= b and code[p].target() == at

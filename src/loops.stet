@@ -81,7 +81,6 @@ pub fn usages_in(body: [Instruction], first: Int) -> Usages? {
 
   var usages = Usages { registers: [Usage {}; register_count] }
   for at, instruction in reverse body {
-    invariant every later in at..body.size { is_straight(body, first, later) }
     invariant every r: Register { usages.registers[r].describes(r, body, at) }
 
     skips_one = instruction is :branch(_, _, _, target) and target == first + at + 2

@@ -189,8 +189,6 @@ pub fn Machine.run(edit self, code: Code) -> Bool {
 
   var at = @cursor
   loop {
-    invariant @state.is_clean() and @storage.restore().registers[0] == 0
-    invariant @seed() == (old self).seed() and @tally.has_same_losses(old @tally)
     invariant if is_earnest {
       at.credit == 0 and Machine { ..self, cursor: at }.has_gone_on_from(old self, code)
     }
@@ -201,10 +199,6 @@ pub fn Machine.run(edit self, code: Code) -> Bool {
     }
 
     spec (point, last) = (at.point(@state), @checkpoint())
-    prove if is_earnest {
-      (old self).fate(code, 0) == code.firmware.fate(point, last, 0)
-    }
-
     proof if is_earnest { what_a_stop_means(code, point, last) }
     op = code.ops[at.position]
     if at.left() <= 0 or op.kind is :sweep { break }
@@ -212,7 +206,6 @@ pub fn Machine.run(edit self, code: Code) -> Bool {
     region_cycles = @left_at_boundary(at) - at.left()
     if op.kind is :halt {
       @count_region(region_cycles + 1, at.overhead, at.checkpoints)
-      prove @as_halted() == :halted(point.core.memory, point.device(last).counts)
       return true
     }
 
@@ -223,7 +216,6 @@ pub fn Machine.run(edit self, code: Code) -> Bool {
     spec saved = point.device(last).stepped(code.firmware.code, point.seed)
     prove if is_earnest { @checkpoint().timer == op.cycles }
     prove if is_earnest { @checkpoint().registers == saved.checkpoint.registers }
-    prove if is_earnest { @checkpoint() == saved.checkpoint }
     prove if is_earnest { at.point(@state).device(@checkpoint()) == saved }
   }
 
@@ -280,8 +272,6 @@ pub spec fn Remains.match_those_of(self, machine: Machine) -> Bool {
 pub proof fn remains_are_all_that_lasts(remains: Remains, a: Machine, b: Machine) {
   require remains.match_those_of(a), remains.match_those_of(b), b.tally == Tally {}
   claim b.as_waiting().plus(a.tally.counts()) == a.as_waiting()
-
-  prove a.state.memory == b.state.memory
 }
 
 pub fn Machine.remains(self) -> Remains {
@@ -312,8 +302,6 @@ simd fn Machine.words_in_use(self) -> Size {
   claim every address in result..memory_words { @state.memory[address] == 0 }
 
   for page in reverse 0..memory_words / page_words {
-    invariant every address in page * page_words..memory_words { @state.memory[address] == 0 }
-
     end = (page + 1) * page_words
     if not is_blank(@state.memory[page * page_words..end]) { return end }
   }
@@ -329,13 +317,7 @@ inline fn is_blank(words: [i32]) -> Bool {
   }
 
   var bits: i32 = 0
-  for at, word in words {
-    invariant if bits == 0 {
-      every done in 0..at { words[done] == 0 }
-    }
-
-    bits |= word
-  }
+  for word in words { bits |= word }
 
   bits == 0
 }

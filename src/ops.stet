@@ -173,11 +173,10 @@ pub fn Code.new(program: Program) -> Code {
   ops.grow_by(max_fused - 1, Op { kind: :halt })
   spec unfused = ops
   for at in 0..code.size {
+    // Going forward means that each kind is chosen from ops that haven't been fused yet.
     invariant ops.size == unfused.size
       and every later in at..ops.size { ops[later] == unfused[later] }
-    invariant every done in 0..at { is_fused(ops[done], unfused, done) }
 
-    prove ops[at..at + max_fused] == unfused[at..at + max_fused]
     ops[at].kind = kind_for(ops[at..at + max_fused])
   }
 
@@ -262,8 +261,6 @@ fn plan_loops(
 
   var plans = List<Plan>()
   for last in 0..code.size {
-    invariant every at in 0..code.size { stands_for(ops[at], at, firmware, waits, plans) }
-
     (first, found) = plan.for_loop(code, live, last) else continue
     ops[first] = Op { kind: :sweep, constant: i32(plans.size) }
     plans.push(found)
@@ -281,8 +278,6 @@ fn decode(code: [Instruction], waits: [i32?]) -> List<Op> {
   var ops = List<Op>()
   ops.reserve(code.size + max_fused - 1)
   for at, instruction in code {
-    invariant ops.size == at and every done in 0..at { is_decoded(ops[done], done, code, waits) }
-
     var op = op_for(instruction)
     if instruction is :checkpoint(saved) and waits[at + 1] is some(wait) {
       (op.kind, op.constant) = (:early_checkpoint, i32(at + transfer_cycles(saved) + wait))
@@ -301,11 +296,10 @@ fn cycles_until_saved(code: [Instruction]) -> List<i32?> {
 
   var waits = List<i32?>.filled(code.size, none)
   for _ in 0..2 {
+    // A wait is right as soon as it's set, so stopping after two rounds only leaves some unknown.
     invariant are_long_enough(waits, code)
 
     for at in reverse 0..code.size {
-      invariant are_long_enough(waits, code)
-
       if waits[at] is none { waits[at] = wait_at(code[at], at, waits) }
     }
   }

@@ -20,8 +20,6 @@ pub fn origins(code: [Instruction]) -> List<u32> {
 
   var found = List.filled(code.size + 1, u32(0))
   for at, instruction in code {
-    invariant every done in 0..=at { found[done] == origin(code, done) }
-
     found[at + 1] = found[at] + u32(Int(not instruction.can_save()))
   }
 

@@ -139,11 +139,10 @@ proof fn halts_as_if_steady(code: [Instruction], live: [RegisterSet], seed: u64,
 
   stays_on_track(code, live, seed, events)
   if fetch(code, device.core.at) is :halt {
+    // No earlier attempt got past the halt, so none has left a store that's still to be repeated.
     prove every n in place.steps..place.reach { after(code, seed, boot(), n) == steady } by {
       halt_stays(code, seed, place.steps, n)
     }
-
-    prove every address in 0..memory_words { device.core.memory[address] == steady.memory[address] }
   }
 }
 

@@ -73,10 +73,6 @@ pub proof fn only_write_carries(p: Passes, r: Register, k: Int) {
     p.core(k, i).registers[r] == p.core(k + 1, 0).registers[r]
   }
 
-  prove every i in 0..=j { p.core(k, i).registers[r] == p.core(k, 0).registers[r] } by {
-    register_is_left_alone(p, r, k, 0, i)
-  }
-
   prove every i in j + 1..=p.shape.body.size {
     p.core(k, i).registers[r] == p.core(k + 1, 0).registers[r]
   } by {
@@ -122,7 +118,6 @@ proof fn register_moves_on(p: Passes, r: Register, stride: i32, k: Int) {
     only_write_carries(p, r, k)
     goes_straight(p, k, j)
     r0_stays_zero(p, k, j)
-    prove p.shape.always_reaches(j)
     prove p.core(k, j + 1).registers[r] == p.core(k, j).registers[r] +% stride
   }
 }
@@ -149,7 +144,6 @@ pub proof fn memory_never_changes(p: Passes, k: Int, j: Int) {
   require not p.shape.has_store(0, p.shape.body.size), k >= 0, 0 <= j <= p.shape.body.size
   claim p.core(k, j).memory == p.memory
 
-  memory_is_left_alone(p, k, 0, j)
   if k > 0 { memory_never_changes(p, k - 1, p.shape.body.size) }
 }
 

@@ -46,8 +46,6 @@ proof fn order_matches(condition: Condition) {
           and order.with_sides_swapped().holds(y, x) == condition.holds(x, y)
       }
     }
-  } by {
-    cases condition
   }
 }
 
@@ -251,7 +249,6 @@ fn Planner.new(usages: Usages, shape: ProofOnly<Loop>) -> Planner {
   var has_row = [false; register_count]
   has_row[0] = true
   proof no_steps_reach_the_first_stage(shape)
-  prove first_stage() == Stage { at: 0, has_row, is_final: [false; register_count] }
   Planner { usages, has_row, shape }
 }
 
@@ -329,7 +326,6 @@ fn Planner.add_peak(
   }
 
   proof order_matches(condition)
-  prove is_peak(@shape.body[@at], move, to, value.register, order)
   try @need_row(value.register)
   @push(:peak(to, value.register, order))
   ()
@@ -434,7 +430,6 @@ fn test_of(
     (try order_of(condition)).with_sides_swapped()
   }
 
-  proof order_matches(condition)
   is_rising = order.flip & 1 == 0
   if is_rising != (stride > 0) { return none }
   Test { counter: usages.from_start(counter, at), stride, order, limit }

@@ -189,11 +189,7 @@ pub fn OutageRun.supplied(self) -> Size { @harvester.supplied }
 pub fn OutageRun.run_until(edit self, code: Code, cycles: Int) {
   claim @has_gone_on_from(old self, code)
 
-  while @outcome is none and @harvester.supplied < cycles {
-    invariant @has_gone_on_from(old self, code)
-
-    @run_charge(code)
-  }
+  while @outcome is none and @harvester.supplied < cycles { @run_charge(code) }
 }
 
 inline fn OutageRun.run_charge(edit self, code: Code) {
@@ -273,6 +269,8 @@ pub fn OutageRun.run_from(edit self, snapshot: Snapshot, code: Code, cycles: Int
 
   @machine.reset_to(snapshot.remains)
   (@harvester, @outcome) = (snapshot.harvester, none)
+
+  // Apart from its tally, this machine is now the same as that of any run which gets here.
   prove every run: OutageRun {
     if snapshot.shows(run) {
       @machine.as_waiting().plus(run.machine.tally.counts()) == run.machine.as_waiting()

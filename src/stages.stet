@@ -180,7 +180,6 @@ pub proof fn an_allowed_step_keeps_up(steps: [Step], step: Step, stage: Stage, s
   require reach(steps, stage, shape), stage.allows(step, shape)
   claim reach(steps + [step], stage.after(step), shape)
 
-  prove shape.is_regular() and shape.always_reaches(stage.after(step).at)
   prove every start: Batch {
     every lanes: Lanes {
       if start.is_clean() and start.skipped == 0 {

@@ -47,7 +47,6 @@ pub simd fn run(
   pass_cycles = plan.size + poll_cycles
   sure_passes = fewest_passes(plan.test, state.registers)
   var passes = 0, cycles = 0
-  proof charge.staying_is_allowed(firmware, start)
   while passes < sure_passes and cycles <= room {
     invariant if is_ready {
       has_swept(plan, firmware, start, batch_of(state, 0), passes, cycles, sure_passes)
@@ -55,7 +54,6 @@ pub simd fn run(
 
     var lanes = Lanes(min(sure_passes - passes, lane_count))
     if (lanes - 1) * pass_cycles > room - cycles { lanes = (room - cycles) / pass_cycles + 1 }
-    prove if is_ready { has_room(plan, start, cycles + (lanes - 1) * pass_cycles) }
     proof if is_ready {
       sweeps_on(plan, firmware, start, batch_of(state, 0), passes, cycles, sure_passes, lanes)
     }
@@ -221,8 +219,6 @@ inline fn raise_peak(edit peak: i32, values: Row, order: Order, lanes: Lanes) ->
   prove every k in 0..lane_count { is_highest(highest[k], start, keys, k + 1) }
   prove every k in 0..lane_count {
     highest[k] == peak_of(peak, values, order, k + 1) ^ order.flip
-  } by {
-    peak_is_highest(peak, values, order, keys, k + 1)
   }
 
   var before: Row = [0; lane_count], above: u32 = 0, level: u32 = 0
@@ -233,22 +229,16 @@ inline fn raise_peak(edit peak: i32, values: Row, order: Order, lanes: Lanes) ->
   for k in 0..lane_count {
     invariant every j in 0..lane_count { has_bit32(above, j) == (j < k and keys[j] > before[j]) }
 
-    proof set_bit_if32(above, k, keys[k] > before[k])
     above |= if keys[k] > before[k] { u32(1) << k } else { 0 }
   }
 
   for k in 0..lane_count {
     invariant every j in 0..lane_count { has_bit32(level, j) == (j < k and keys[j] >= before[j]) }
 
-    proof set_bit_if32(level, k, keys[k] >= before[k])
     level |= if keys[k] >= before[k] { u32(1) << k } else { 0 }
   }
 
   taken = if order.or_equal { level } else { above }
-  prove every k in 0..lane_count {
-    has_bit32(taken, k) == order.holds(peak_of(peak, values, order, k), values[k])
-  }
-
   proof bits_count_peaks(peak, values, order, taken, lanes)
   peak = highest[lanes - 1] ^ order.flip
   (taken & ((u32(1) << lanes) - 1)).count_ones()
@@ -300,11 +290,7 @@ inline fn load_each(memory: Memory, addresses: Row) -> Row {
 inline fn store_each(edit memory: Memory, addresses: Row, words: Row, lanes: Lanes) {
   claim memory == stored(old memory, addresses, words, lanes)
 
-  for k in 0..lanes {
-    invariant memory == stored(old memory, addresses, words, k)
-
-    memory[address_of(addresses[k])] = words[k]
-  }
+  for k in 0..lanes { memory[address_of(addresses[k])] = words[k] }
 }
 
 inline fn sense_each(seed: u64, numbers: Row) -> Row {

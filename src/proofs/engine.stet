@@ -28,6 +28,7 @@ proof fn a_move_is_allowed(code: Code, start: Point, from: Point, to: Point) {
   if is_within(code, from, to, max_fused) {
     instructions_are_allowed(code, start, from, to, max_fused)
   } else {
+    // A sweep proves that its own move is allowed.
     charge.moves_join(code.firmware, start, from, to)
   }
 }
@@ -45,6 +46,7 @@ proof fn instructions_are_allowed(code: Code, start: Point, from: Point, to: Poi
       charge.passing_is_allowed(code.firmware, from)
     }
 
+    // With the joins in this file pruned, the proof of `run_op` took ten times as long.
     charge.moves_join(code.firmware, start, from, from.past(instruction))
     instructions_are_allowed(code, start, from.past(instruction), to, count - 1)
   }

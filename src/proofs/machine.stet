@@ -65,7 +65,6 @@ proof fn store_is_out_of_reach(
     == :outage(device.core.memory, device.checkpoint, false)
 
   if left > 0 {
-    prove fetch(firmware.code, device.core.at) == plan.shape.body[done]
     store_is_out_of_reach(plan, firmware, seed, device.stepped(firmware.code, seed), left - 1)
   }
 }

@@ -8,11 +8,8 @@ proof fn starts_mirrored(start: Batch, shape: Loop, lanes: Lanes) {
 
   claim mirrors(start, p, lanes, first_stage())
 
-  nothing_skipped_yet(p, lanes)
   prove every k in 0..lanes { p.core(k, 0).registers[0] == 0 } by { r0_stays_zero(p, k, 0) }
 }
-
-proof fn nothing_skipped_yet(p: Passes, n: Int) { claim p.skipped(n, 0) == 0 }
 
 proof fn all_passes_run(p: Passes, n: Int, j: Int) {
   require p.is_regular(), p.shape.always_reaches(j)
@@ -42,16 +39,13 @@ proof fn step_mirrors(batch: Batch, p: Passes, lanes: Lanes, stage: Stage, step:
     operand_is_counted(batch, p, lanes, stage, start, stride, Operand { register: start.register })
   } else if step is :count(r, stride) {
     register_counts(p, r, stride, lanes)
-    r0_stays_zero(p, lanes, 0)
-  } else if step is :keep(_) {
-    r0_stays_zero(p, lanes, 0)
   } else if step is :store_run(_, _) | :store_each(_, _) {
     store_mirrors(batch, p, lanes, stage, step)
   } else if step is :sum(to, term, sign) {
     sum_mirrors(batch, p, lanes, stage, to, term, sign)
   } else if step is :peak(to, source, order) {
     peak_mirrors(batch, p, lanes, stage, to, source, order)
-  } else {
+  } else if step is not :keep(_) {
     row_mirrors(batch, p, lanes, stage, step)
   }
 }
@@ -200,8 +194,6 @@ proof fn peak_mirrors(
     every r: Register {
       r == to or p.core(k, stage.at + 2).registers[r] == p.core(k, stage.at).registers[r]
     }
-  } by {
-    passes.register_is_left_alone(p, r, k, stage.at, stage.at + 2)
   }
 }
 
@@ -241,7 +233,5 @@ proof fn pass_keeps_peak(p: Passes, k: Int, j: Int, to: Register, source: Regist
 
   goes_straight(p, k, j)
   r0_stays_zero(p, k, j)
-  prove p.core(k, j + 1).registers == r
   prove (p.core(k, j + 1).at == p.shape.first + j + 1) == is_taken
-  prove p.skips(k, j + 1) == p.skips(k, j)
 }

@@ -17,13 +17,6 @@ spec fn is_highest(word: i32, start: i32, keys: Row, n: Int) -> Bool {
     and (word == start or any k in 0..n { word == keys[k] })
 }
 
-proof fn peak_is_highest(start: i32, values: Row, order: Order, keys: Row, n: Int) {
-  require 0 <= n <= lane_count, every k in 0..lane_count { keys[k] == values[k] ^ order.flip }
-  claim is_highest(peak_of(start, values, order, n) ^ order.flip, start ^ order.flip, keys, n)
-
-  if n > 0 { peak_is_highest(start, values, order, keys, n - 1) }
-}
-
 proof fn bits_count_peaks(start: i32, values: Row, order: Order, taken: u32, n: Int) {
   require 0 <= n <= lane_count
   require every k in 0..lane_count {
@@ -68,7 +61,6 @@ proof fn gap_lasts(test: Test, r: Registers, gap: Int) {
   prove every k in 0..gap.ceil_div(pace) {
     test.order.holds(counted(counter, test.stride, k), value_of(test.limit, r))
   } by {
-    prove k * pace < gap
     key_rises(counter, test.order, test.stride, k)
   }
 }
@@ -160,7 +152,6 @@ proof fn sweeps_on(
       == counted(counter, plan.test.stride, passes + k)
   }
 
-  prove goes_on(plan.test, now.registers, min(lanes, sure_passes - 1 - passes))
   a_batch_is_allowed(plan, firmware, top, now, lanes)
   charge.moves_join(
     firmware,
