@@ -63,6 +63,8 @@ after any of them. A checkpoint fills the spare one of two slots, and its last w
 2. src/hazards.stet puts a checkpoint between each read and any write that may overwrite it, outside
    loops where it can. Loading several totals before storing any lets one checkpoint serve them all.
 3. src/budget.stet cuts loops and long stretches with polls, and saves only the live registers.
+4. src/rewriter.stet checks the result. Only a bug can fail a check, and the tool then panics (exit
+   code 101) before it writes or runs anything.
 
 ## How it emulates
 
@@ -82,22 +84,53 @@ test/loads.sh runs about 500 million useful instructions of three kinds of firmw
 |-|-|-|-|-|
 | examples/monitor.s, with ten times its windows | 0.23 s | 0.42 s | 0.53 s | 3.3 MB |
 | examples/ring.s, with a checkpoint every six instructions | 0.54 s | 0.60 s | 1.0 s | 3.3 MB |
-| 39,000 instructions in 3,000 stages | 0.23 s | 0.38 s | 0.54 s | 8.4 MB |
+| 39,000 instructions in 3,000 stages | 0.23 s | 0.38 s | 0.54 s | 9.0 MB |
 
 ## What's proved, and what's tested
 
-Proved:
+The proofs compare the tool with a *plain machine*, which runs one instruction at a time with no short
+cuts (src/plain.stet and src/device.stet). They cover every program, the made-up readings of every
+seed, and outages at any points, in runs of up to 2^56 cycles.
+
+**Checked on every rewrite.** The searches that bound addresses and place checkpoints aren't proved.
+Their result is checked, and the checks are proved. In code that passes them (`is_safe_rewrite`):
+- Your instructions run in the same order, and each branch goes where it went before.
+- No write overwrites a word that was read since the last checkpoint.
+- Each checkpoint and poll saves every register that's needed after it.
+- Every region fits the budget, with the restore before it and the save after it.
+- Wherever the power fails, if it and the original both halt, they leave the same memory and have
+  done the same useful work.
+
+**Proved of the emulator:**
+- Each charge leaves the memory, the checkpoint and the counts that the plain machine would, apart
+  from saved registers that will never be read. That covers fused instructions, loops that run sixteen
+  passes at a time, and checkpoints whose copy is skipped.
+- A charge that ends in an outage adds exactly its length to the counts of cycles, and one that halts
+  adds no more. A whole run, even on four cores, is one that the plain machine could make, with the
+  same useful work and checkpoint overhead, and it counts no cycle twice.
 - A save that's cut short at any word leaves what a restore returns unchanged. A whole one brings back
-  its position and each register that it names. Which saves the emulator can skip is only tested.
-- Interval arithmetic leaves out no result of an operation, no way through a comparison, and no
-  address that two intervals share. Lists of reads and writes are found to clash exactly when two of
-  their intervals overlap. Carrying intervals through a program and collecting those lists is only tested.
-- Each instruction decodes to what was encoded, no image can crash the decoder, and a program is
-  accepted only if its branches stay inside it and it ends with `halt` or `jmp`.
+  its position and each register that it names.
+- A reading is from 0 to 4,095, and is the same whether it comes singly, in a row or from the log.
 
-Checked on every `run`: final memory matches an uninterrupted run of the image that was given.
+**Proved of the commands:**
+- `rewrite` saves only the image of code that passed the checks. An image reads back as the same
+  program, and none can crash the decoder. A program is accepted only if its branches stay inside it
+  and it ends with `halt` or `jmp`.
+- `run` succeeds only if final memory is what the plain machine leaves on steady power. If it did the
+  rewriting, it never finds the memory wrong, and never gets stuck unless `--budget` is above the
+  longest charge. With `--as-is`, memory is only checked on each run.
+- A budget of 35 or more is never refused as too small. When `run` chooses the budget, it's refused
+  only if the longest charge is under the size that the refusal names.
 
-Only tested, on random programs and on cases worked by hand: that rewritten programs always pass that
-check, that no region overwrites what it read or exceeds its budget, that branches are repaired, that
-a run stops only when no charge is long enough, and that the report's counts are right. The emulator is
-compared with a plain one, charge by charge, and a run that's shared among cores with one that isn't.
+**Where the proofs stop.** Apart from the decoder's, they don't rule out a panic, and none shows that a
+run ends. The plain machine shares the emulator's arithmetic, comparisons and formula for readings, so
+a slip there would be in both. Cases worked by hand test the first two, and the totals in test/loads.sh
+pin the third.
+
+**Only tested,** on random programs and on cases worked by hand:
+- That the rewriter's result always passes its checks, and that it has few checkpoints.
+- That a run which can't progress does stop, and that one whose budget is above the longest charge
+  stops only if it has to.
+- That charges are drawn from `--charge`, and that four cores give the same report as one. That
+  includes adding up their outages and torn checkpoints, and telling restores from repeated work.
+- The assembler, the listing, the options, the printed report, the exit codes and the speed.

@@ -6,7 +6,7 @@ import ./plain { after, boot, cycles_for, fetch, leads_to, next_timer, timer_aft
 import ./program { Program }
 import ./storage { transfer_cycles }
 
-// Whether, on any readings, each instruction ends within the budget of the start of its region's
+// Whether, for any seed, each instruction ends within the budget of the start of its region's
 // restore. That includes the save that ends the region.
 pub spec fn regions_fit(code: [Instruction], budget: Int) -> Bool {
   every seed: u64 {

@@ -9,7 +9,7 @@ import ./origin { only_adds_saves, own_steps, runs_match }
 import ./plain { after, agree_on, boot, cycles_for, fetch, loads, saved_by, stores, timer_after }
 import ./program { is_valid }
 
-// Whether, on any readings and wherever the power fails, `code` only halts with the memory that
+// Whether, for any seed and wherever the power fails, `code` only halts with the memory that
 // `original` halts with on steady power, and with the same count of useful work.
 pub spec fn ends_like(original: [Instruction], code: [Instruction]) -> Bool {
   every seed: u64 {
