@@ -7,7 +7,9 @@ import ./runs { run_steadily, run_with_outages }
 import ./samples { random_chains, random_program, random_tangle }
 import ./tracer
 
-const plenty = 10_000_000
+// A rare sample runs millions of instructions, and short charges can spend hundreds of cycles on
+// each.
+const plenty = 1 << 40
 
 // Enough for any program: 17 cycles to restore every register, one to run, and 17 to save.
 const least_budget = 35
@@ -38,6 +40,12 @@ test "nor do they on the smallest budget, or if most charges are under it" (seed
   (_, smallest) = rewrite_for(original, Supply { min_charge: 1, max_charge: least_budget })
   max_charge = smallest + slack % 8
   expect_same_results(original, Supply { min_charge: each(1, max_charge), max_charge }, seed)
+}
+
+test "nor for a sample that needs eight million charges" {
+  set_time_limit(120s)
+  seed: u64 = 2_700_795_660_095_867_002
+  expect_same_results(random_program(seed), Supply { min_charge: 1, max_charge: 33 }, seed)
 }
 
 // The proofs say nothing of a rewrite that panics, so this is what shows that the checks pass.

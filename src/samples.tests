@@ -88,7 +88,8 @@ fn Writer.block(edit self, depth: Int) {
   }
 }
 
-// Each kind ends soon, even if a wild jump enters it with a count that another loop left.
+// Each kind ends, even if a wild jump enters it with a count that another loop left, such as
+// 65,533.
 fn Writer.counted_loop(edit self, depth: Int) {
   (top, end, passes) = (@label(), @label(), 1 + @rng.below(7))
   count = "r{data_registers + 1 + depth}"
