@@ -66,6 +66,13 @@ test problem_in {
   "jmp r1"              => :bad_target
 }
 
+test "a named constant from 0x80000000 up isn't negative" {
+  expect assemble("sign = 0x80000000\nand r1, r1, sign - 1\nhalt").code[0]
+    == :compute(:bit_and, 1, 1, Operand { constant: 0x7fff_ffff })
+}
+
+test "a poll's limit isn't wrapped" { expect problem_in("poll 0xffffffff") is not none }
+
 test "a program has to end, and its labels have to be inside it" {
   expect assemble("mov r1, 1") fails Invalid.open_end
   expect assemble("jmp end\nend:") fails Invalid.stray_target(0)
