@@ -73,6 +73,32 @@ test "a named constant from 0x80000000 up isn't negative" {
 
 test "a poll's limit isn't wrapped" { expect problem_in("poll 0xffffffff") is not none }
 
+// A number near zero, or near an edge of a signed or an unsigned word.
+fn near_edge(offset: i8) -> Int { each(-(1 << 31), 0, 1 << 31, 1 << 32) + offset % 3 }
+
+fn fits_word(number: Int) -> Bool { -(1 << 31) <= number < 1 << 32 }
+
+test "a sum of names is the sum of their numbers, or is out of range" (a: i8, b: i8) {
+  (x, y) = (near_edge(a), near_edge(b))
+  (sign, total) = each(("+", x + y), ("-", x - y))
+  source = "x = {x}\ny = {y}\nsense r1, x {sign} y\nhalt"
+  if [x, y, total].all(fits_word) {
+    expect assemble(source).code[0] == :sense(1, Operand { constant: i32.wrap(total) })
+  } else {
+    expect assemble(source) fails SyntaxError { problem: :out_of_range, .. }
+  }
+}
+
+test "a poll has just the limit that was written, or is refused" (offset: i8) {
+  written = near_edge(offset)
+  source = "poll {written}\nhalt"
+  if i32.of(written) is some(limit) {
+    expect assemble(source).code[0] == :poll(0, limit)
+  } else {
+    expect assemble(source) fails SyntaxError { .. }
+  }
+}
+
 test "a program has to end, and its labels have to be inside it" {
   expect assemble("mov r1, 1") fails Invalid.open_end
   expect assemble("jmp end\nend:") fails Invalid.stray_target(0)
