@@ -36,5 +36,7 @@
 - Nothing is assumed about a word that's loaded from memory. An index that's kept there has to be
   masked or tested, or its address is uncertain.
 - The cycles of a torn checkpoint count as repeated work. The first boot counts as a restore.
+- In assembly, a constant or a sum is from -2^31 to 2^32 - 1, and a name stands for the number that was
+  written. A poll's limit has to be under 2^31.
 - Division by zero gives -1, and its remainder is the dividend. A shift uses its count's low five bits.
 - A program that never halts runs until it's interrupted, unless `--max-cycles` is given.

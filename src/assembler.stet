@@ -14,6 +14,7 @@ pub table Problem    | message: LogLine {
   duplicate_name     | "this name is already defined"
   bad_value          | "expected a number, or a constant that's defined"
   out_of_range       | "the value doesn't fit in 32 bits"
+  limit_too_large    | "a poll's limit can't be over 2147483647"
   bad_register       | "expected a register from r0 to r15"
   write_to_zero      | "r0 is always zero, and can't be written"
   misplaced_register | "an operand can only have a register as its first term"
@@ -25,7 +26,10 @@ SyntaxError is Shown {
   fn text(self) -> LogLine { "line {@line_number}: {@problem.message}" }
 }
 
-type Symbol = label(Target) | constant(i32)
+// A word as it's written, whether signed or unsigned. It's only wrapped to go into an operand.
+type Constant = Int where i32.min_value() <= it <= u32.max_value()
+
+type Symbol = label(Target) | constant(Constant)
 type Symbols { by_name: Map<Text, Symbol> = Map() }
 
 pub fn assemble(source: Str) -> Program {
@@ -100,7 +104,8 @@ fn Symbols.instruction(self, statement: Str) -> Instruction {
     ("sense", [to, number]) => :sense(destination(to), @operand(number))
     ("jmp", [label]) => :jump(@target(label))
     ("checkpoint", _) => :checkpoint(register_set(operands))
-    ("poll", [limit, ..]) => :poll(register_set(operands[1..]), @constant(limit))
+    ("poll", [limit, ..]) =>
+      :poll(register_set(operands[1..]), i32.of(@constant(limit)) else fail Problem.limit_too_large)
     else => fail Problem.unknown_form
   }
 }
@@ -117,13 +122,15 @@ fn Symbols.address(self, text: Str) -> Operand {
 // Reads "r1", "size - 1" or "r1 + size - 1".
 fn Symbols.operand(self, text: Str) -> Operand {
   first_term = text.split_in(signs)[0]
-  base = register_named(first_term.trim()) else return Operand { constant: @constant(text) }
+  base = register_named(first_term.trim()) else return Operand { constant: @word(text) }
   offset = text.trim_prefix(first_term)
-  Operand { register: base, constant: if offset.is_empty() { 0 } else { @constant(offset) } }
+  Operand { register: base, constant: if offset.is_empty() { 0 } else { @word(offset) } }
 }
 
-// Adds up numbers and named constants. The total may be written as a signed or an unsigned word.
-fn Symbols.constant(self, text: Str) -> i32 {
+fn Symbols.word(self, text: Str) -> i32 { i32.wrap(@constant(text)) }
+
+// Adds up numbers and named constants.
+fn Symbols.constant(self, text: Str) -> Constant {
   var total = i128(0), sign = 1, end = 0
   terms = text.split_in(signs)
   for index, term in terms {
@@ -138,8 +145,7 @@ fn Symbols.constant(self, text: Str) -> i32 {
     end += 1
   }
 
-  if not i32.min_value() <= total <= u32.max_value() { fail Problem.out_of_range }
-  i32.wrap(total)
+  Constant.of(total) else fail Problem.out_of_range
 }
 
 fn Symbols.term(self, text: Str) -> Int {
