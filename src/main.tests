@@ -136,3 +136,20 @@ test "a run can be limited, and its options are checked" with scenarios {
     }
   })
 }
+
+test "checkpoints that rewriting drops don't count toward the limit" with scenarios {
+  with_tool(() => {
+    write_file("old.s", "checkpoint r1, r2, r3\nhalt")
+    expect run_command("asm old.s -o old.bin") == CommandResult {}
+    expect verdict_of("old.bin --max-cycles 3") == CommandResult {}
+  })
+}
+
+test "if it's the uninterrupted run that's over the limit, the message says so" with scenarios {
+  with_tool(() => {
+    write_file("wait.s", "mov r1, 1\ntop: checkpoint\nbne r1, 0, top\nhalt")
+    expect run_command("asm wait.s -o wait.bin") == CommandResult {}
+    expect verdict_of("wait.bin --as-is --max-cycles 500")
+      == refusal(4, "an uninterrupted run hadn't halted after 500 cycles")
+  })
+}
