@@ -1,5 +1,6 @@
 // These tests run the real main on a simulated computer.
 import server/scenarios { CommandResult, read_file, run_command, write_file }
+import ./samples { random_chains }
 
 // Adds 1 to word 0, a thousand times.
 const counter = """
@@ -151,5 +152,21 @@ test "if it's the uninterrupted run that's over the limit, the message says so" 
     expect run_command("asm wait.s -o wait.bin") == CommandResult {}
     expect verdict_of("wait.bin --as-is --max-cycles 500")
       == refusal(4, "an uninterrupted run hadn't halted after 500 cycles")
+  })
+}
+
+fn cycles_in(stdout: Str) -> Int {
+  row = stdout.lines().first_where(line => line.starts_with("cycles")) else panic("no report")
+  row.trim_prefix("cycles").trim().replace(",", "").to_int() else panic("no count")
+}
+
+test "a limit stops just those runs that report more cycles" (seed: u64) with scenarios {
+  with_tool(() => {
+    write_file("any.bin", image.encode(random_chains(seed)))
+    command = "run any.bin --charge {each("20..60", "100000")}"
+    unlimited = run_command(command)
+    cycles = cycles_in(unlimited.stdout)
+    expect run_command("{command} --max-cycles {cycles}") == unlimited
+    expect run_command("{command} --max-cycles {cycles - 1}").exit_code == 4
   })
 }
