@@ -39,4 +39,6 @@
 - In assembly, a constant or a sum is from -2^31 to 2^32 - 1, and a name stands for the number that was
   written. A poll's limit has to be under 2^31.
 - Division by zero gives -1, and its remainder is the dividend. A shift uses its count's low five bits.
-- A program that never halts runs until it's interrupted, unless `--max-cycles` is given.
+- A program that never halts runs until it's interrupted, unless `--max-cycles` is given. That cuts the
+  power for good, which the report counts as an outage. It limits the uninterrupted run only with
+  `--as-is`.

@@ -140,15 +140,18 @@ fn run_program(program: Program, options: RunOptions) {
   (prepared, original) = (Code(prepare(program, options)), Code(program))
   max_cycles = options.max_cycles else no_cycle_limit
   conditions = Conditions { supply: options.charge, seed: options.seed, max_cycles }
-  var steady = SteadyRun(options.seed, max_cycles)
+
+  // If a rewritten program halts then so does its original, whose own checkpoints may cost more.
+  max_steady_cycles = if options.as_is { max_cycles } else { no_cycle_limit }
+  var steady = SteadyRun(options.seed, max_steady_cycles)
   pace = trial.Pace.for_cores(cores.count())
   run = trial.run_together(prepared, conditions, edit steady, original, pace)
   print(report.of_run(run.machine.tally))
-  check_finished(run.outcome, run.machine)
+  check_finished("the program", run.outcome, run.machine)
   print(report.of_memory(run.machine.memory()[..options.show]))
 
-  steady.run_until(original, max_cycles)
-  check_finished(steady.outcome, steady.machine)
+  steady.run_until(original, max_steady_cycles)
+  check_finished("an uninterrupted run", steady.outcome, steady.machine)
   proof if not options.as_is {
     fates_agree(
       program.code,
@@ -170,7 +173,7 @@ fn run_program(program: Program, options: RunOptions) {
   print("final memory matches an uninterrupted run\n")
 }
 
-fn check_finished(outcome: Outcome?, machine: Machine) {
+fn check_finished(subject: Str, outcome: Outcome?, machine: Machine) {
   match outcome else panic("the run isn't over") {
     :finished => {}
     :stuck => fail Failure {
@@ -180,7 +183,7 @@ fn check_finished(outcome: Outcome?, machine: Machine) {
     }
     :over_limit => fail Failure {
       exit_code: over_limit_code,
-      message: "the program hadn't halted after {machine.tally.cycles()} cycles",
+      message: "{subject} hadn't halted after {machine.tally.cycles()} cycles",
     }
   }
 }
