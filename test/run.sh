@@ -30,6 +30,11 @@ expect_exit 0 "$PROGRAM" asm spin.s -o spin.bin
 expect_exit 3 timeout 20 "$PROGRAM" run spin.bin --as-is
 expect_text err 'from instruction 1 '
 
+# This halts on steady power, but each outage loses its count.
+printf 'top: checkpoint\nadd r1, r1, 1\nblt r1, 1000, top\nhalt\n' > lost.s
+expect_exit 0 "$PROGRAM" asm lost.s -o lost.bin
+expect_exit 3 timeout 20 "$PROGRAM" run lost.bin --as-is
+
 expect_exit 2 "$PROGRAM" list missing
 expect_text err 'no such file or folder'
 
