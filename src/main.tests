@@ -1,5 +1,7 @@
 // These tests run the real main on a simulated computer.
+import random
 import server/scenarios { CommandResult, read_file, run_command, write_file }
+import ./isa { Instruction }
 import ./samples { random_chains }
 
 // Adds 1 to word 0, a thousand times.
@@ -168,5 +170,20 @@ test "a limit stops just those runs that report more cycles" (seed: u64) with sc
     cycles = cycles_in(unlimited.stdout)
     expect run_command("{command} --max-cycles {cycles}") == unlimited
     expect run_command("{command} --max-cycles {cycles - 1}").exit_code == 4
+  })
+}
+
+test "any program that halts on steady power gets a verdict as it is" (seed: u64) with scenarios {
+  with_tool(() => {
+    // Each checkpoint saves any registers at all, so the loop's counter is often lost.
+    var rng = random.new(seed)
+    code = random_chains(seed).code.map(instruction => if instruction.can_save() {
+      Instruction.checkpoint(u16(rng.below(256)))
+    } else {
+      instruction
+    })
+
+    write_file("any.bin", image.encode(Program(code)))
+    expect verdict_of("any.bin --as-is --charge 100..200").exit_code is 0 | 1 | 3
   })
 }
