@@ -26,6 +26,9 @@
 ## Other rules
 - A charge's length is drawn evenly from `--charge`. After 16 in a row that complete no checkpoint,
   the next is the longest. Only if that fails too is the run stuck.
+- With `--as-is`, a run is also given up for lack of progress, with no report, if its useful work is over
+  a million instructions and over 100 times the cycles of the whole uninterrupted run. `--max-cycles`
+  takes the place of that limit.
 - A budget has to cover a restore, one instruction and a save at every point in the program, even one
   where no checkpoint would go. A smaller one is refused, with the size that would do. 35 always does.
 - `run` takes the shortest charge as its budget. If that's too small, it takes the smallest budget

@@ -145,7 +145,19 @@ fn run_program(program: Program, options: RunOptions) {
   max_steady_cycles = if options.as_is { max_cycles } else { no_cycle_limit }
   var steady = SteadyRun(options.seed, max_steady_cycles)
   pace = trial.Pace.for_cores(cores.count())
-  run = trial.run_together(prepared, conditions, edit steady, original, pace)
+  stops_if_astray = options.as_is and options.max_cycles is none
+  run = trial.run_together(prepared, conditions, edit steady, original, pace, stops_if_astray)
+
+  // Catching up first makes the verdict the same wherever the cores' last round ended.
+  steady.run_until(original, run.machine.tally.useful)
+  if stops_if_astray and trial.is_astray(run, steady) {
+    fail Failure {
+      exit_code: no_progress_code,
+      message: "outages keep setting the program back: an uninterrupted run halts after "
+        + "{steady.machine.tally.cycles()} cycles (--max-cycles lets this one go on)",
+    }
+  }
+
   print(report.of_run(run.machine.tally))
   check_finished("the program", run.outcome, run.machine)
   print(report.of_memory(run.machine.memory()[..options.show]))

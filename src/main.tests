@@ -173,6 +173,36 @@ test "a limit stops just those runs that report more cycles" (seed: u64) with sc
   })
 }
 
+// The second loop is only run if an outage in the first has lost r1.
+fn assemble_detour(passes: Int, waits: Int) {
+  source = """
+          mov r1, 1
+    top:  checkpoint r2
+          add r2, r2, 1
+          blt r2, {passes}, top
+          bne r1, 0, end
+    wait: checkpoint r3
+          add r3, r3, 1
+          blt r3, {waits}, wait
+    end:  halt
+    """
+  write_file("detour.bin", image.encode(assembler.assemble(source)))
+}
+
+test "extra work is allowed up to a million instructions, or 100 times over" with scenarios {
+  with_tool(() => {
+    (passes, waits) = each((100, 490_000), (3000, 740_000))
+    assemble_detour(passes, waits)
+    expect verdict_of("detour.bin --as-is") == CommandResult {}
+
+    assemble_detour(passes, waits + 20_000)
+    astray = "outages keep setting the program back: an uninterrupted run halts after "
+      + "{5 * passes + 5} cycles (--max-cycles lets this one go on)"
+    expect run_command("run detour.bin --as-is") == refusal(3, astray)
+    expect verdict_of("detour.bin --as-is --max-cycles 9000000") == CommandResult {}
+  })
+}
+
 test "any program that halts on steady power gets a verdict as it is" (seed: u64) with scenarios {
   with_tool(() => {
     // Each checkpoint saves any registers at all, so the loop's counter is often lost.

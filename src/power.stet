@@ -62,7 +62,8 @@ pub spec fn SteadyRun.is_faithful(self, code: Code, seed: u64) -> Bool {
         == firmware.visible(finish(firmware.code, seed, first_boot(), left))
     }
     some(:finished) => halts_with(firmware.code, seed, @machine.words(), @machine.tally.useful - 1)
-    some(_) => true
+    some(:stuck) => false
+    some(:over_limit) => true
   }
 }
 

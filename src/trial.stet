@@ -16,6 +16,19 @@ pub data Pace {
 // With fewer cores than a round has jobs, a scout costs more time than it saves.
 pub fn Pace.for_cores(count: Int) -> Pace { Pace { uses_scout: count >= 4 } }
 
+// Outages can keep setting back code that wasn't rewritten, even as it completes its checkpoints.
+// This leaves ample room for code that does extra work after each restore.
+const max_work_per_steady_cycle = 100
+const always_allowed_work = 1_000_000
+
+// Whether the run has done far more work than the whole of the steady one. Once true, it stays so.
+pub fn is_astray(run: OutageRun, steady: SteadyRun) -> Bool {
+  work = run.machine.tally.useful
+  steady.outcome == :finished
+    and work > always_allowed_work
+    and work > max_work_per_steady_cycle * steady.machine.tally.cycles()
+}
+
 // Goes on until the run with outages is over, and returns it. The steady run is kept a round behind
 // and may be left unfinished, since it could go on forever where the other gets stuck.
 pub fn run_together(
@@ -24,10 +37,12 @@ pub fn run_together(
   edit steady: SteadyRun,
   original: Code,
   pace: Pace,
+  stops_if_astray: Bool = false,
 ) -> OutageRun {
   proved require steady.is_faithful(original, conditions.seed)
   claim steady.is_faithful(original, conditions.seed)
-  claim result.is_faithful(prepared, conditions, Tally {}) and result.outcome is not none
+  claim result.is_faithful(prepared, conditions, Tally {})
+  claim result.outcome is not none or (stops_if_astray and is_astray(result, steady))
 
   // A short run is over before any thread is started.
   var run = OutageRun(conditions)
@@ -36,7 +51,7 @@ pub fn run_together(
 
   var scout = Scout(conditions), helper = OutageRun(conditions)
   var guess: Snapshot? = none, is_scouting = pace.uses_scout
-  while run.outcome is none {
+  while run.outcome is none and not (stops_if_astray and is_astray(run, steady)) {
     invariant steady.is_faithful(original, conditions.seed)
     invariant run.is_faithful(prepared, conditions, Tally {})
     invariant helper.machine.seed() == conditions.seed and scout.is_under(conditions)
