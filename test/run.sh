@@ -38,5 +38,9 @@ expect_exit 3 timeout 20 "$PROGRAM" run lost.bin --as-is
 expect_exit 2 "$PROGRAM" list missing
 expect_text err 'no such file or folder'
 
+# A file that's far too large for an image isn't read to its end.
+(head -c 50000000 /dev/zero && touch read_it_all) | expect_exit 2 "$PROGRAM" list /dev/stdin
+[ ! -e read_it_all ] || { echo "50 MB were read as an image"; exit 1; }
+
 expect_exit 0 "$PROGRAM" --help
 expect_text out usage
