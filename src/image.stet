@@ -8,11 +8,13 @@
 must not panic
 
 import ./isa { Condition, Destination, Instruction, Operand, Operation, Register }
-import ./program { Program }
+import ./program { Program, max_instructions }
 
 const magic = "PCUT"
 const header_size = 8
 const instruction_size = 8
+
+pub const max_bytes = header_size + max_instructions * instruction_size
 
 const halt_opcode: u8 = 0x00
 const load_opcode: u8 = 0x01
@@ -60,7 +62,7 @@ pub proof fn an_image_reads_back(program: Program) {
 }
 
 pub fn encode(program: Program) -> List<u8> {
-  claim is_image(result, program.code)
+  claim is_image(result, program.code) and result.size <= max_bytes
 
   var bytes = copy magic.bytes
   bytes.put_le32(u32(program.code.size))

@@ -64,7 +64,7 @@ fn bad_input(message: Str) -> Failure { Failure { exit_code: bad_input_code, mes
 fn print(text: Str) { io.with_stdout(add => add(text)) }
 
 fn read_image(file: cli.File) -> Program {
-  bytes = io.read(file.path())
+  bytes = io.read(file.path(), max_bytes: image.max_bytes)
   image.decode(bytes) catch e { fail bad_input("{file.text()}: {e}") }
 }
 

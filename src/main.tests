@@ -55,6 +55,16 @@ test "bad input is named, and nothing is written" with scenarios {
   })
 }
 
+test "the largest image is read, and a larger file isn't" with scenarios {
+  with_tool(() => {
+    largest = image.encode(Program(List.filled(65_536, Instruction.halt)))
+    write_file("largest.bin", largest)
+    write_file("larger.bin", largest + [0])
+    expect verdict_of("largest.bin --as-is") == CommandResult {}
+    expect verdict_of("larger.bin --as-is") == refusal(2, "\"larger.bin\": it's too large")
+  })
+}
+
 test "a rewritten image has its checkpoint" with scenarios {
   with_tool(() => {
     stdout = """
