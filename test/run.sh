@@ -42,5 +42,9 @@ expect_text err 'no such file or folder'
 (head -c 50000000 /dev/zero && touch read_it_all) | expect_exit 2 "$PROGRAM" list /dev/stdin
 [ ! -e read_it_all ] || { echo "50 MB were read as an image"; exit 1; }
 
+# An image that's sent down a pipe is the same as one that's saved.
+expect_exit 0 "$PROGRAM" rewrite loop.bin -o safe.bin
+"$PROGRAM" rewrite loop.bin -o /dev/stdout | cmp - safe.bin
+
 expect_exit 0 "$PROGRAM" --help
 expect_text out usage
