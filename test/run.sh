@@ -43,8 +43,13 @@ expect_text err 'no such file or folder'
 [ ! -e read_it_all ] || { echo "50 MB were read as an image"; exit 1; }
 
 # An image that's sent down a pipe is the same as one that's saved.
-expect_exit 0 "$PROGRAM" rewrite loop.bin -o safe.bin
-"$PROGRAM" rewrite loop.bin -o /dev/stdout | cmp - safe.bin
+for command in 'asm loop.s' 'rewrite loop.bin'; do
+  expect_exit 0 "$PROGRAM" $command -o saved.bin
+  for name in /dev/stdout /dev/fd/1 /dev//stdout; do
+    "$PROGRAM" $command -o $name 2> err | cmp - saved.bin
+    cmp out err  # The report isn't lost.
+  done
+done
 
 expect_exit 0 "$PROGRAM" --help
 expect_text out usage
