@@ -35,6 +35,7 @@
   that works, provided that the longest charge covers it.
 - Rewriting drops the checkpoints and polls that a program already has. It's refused if the result
   wouldn't fit the machine.
+- `rewrite` prints its report to standard error if the image is going to standard output.
 - A write after a read is a hazard even if the region had already written that word.
 - Nothing is assumed about a word that's loaded from memory. An index that's kept there has to be
   masked or tested, or its address is uncertain.

@@ -63,6 +63,8 @@ fn bad_input(message: Str) -> Failure { Failure { exit_code: bad_input_code, mes
 
 fn print(text: Str) { io.with_stdout(add => add(text)) }
 
+fn is_stdout(path: Path) -> Bool { io.is_same_file(path, "/dev/stdout") }
+
 fn read_image(file: cli.File) -> Program {
   bytes = io.read(file.path(), max_bytes: image.max_bytes)
   image.decode(bytes) catch e { fail bad_input("{file.text()}: {e}") }
@@ -90,11 +92,12 @@ fn rewrite_file(file: cli.File, options: RewriteOptions) {
     }
   }
 
-  claim never uses files except [read_image, save_image]
+  claim never uses files except [read_image, save_image, io.is_same_file]
 
   rewritten = rewriter.rewrite(read_image(file), options.budget)
   save_image(rewritten, options.out.path(), file)
-  print(report.of_rewrite(rewritten, options.budget))
+  summary = report.of_rewrite(rewritten, options.budget)
+  if is_stdout(options.out.path()) { io.print_error(summary.trim_end()) } else { print(summary) }
 }
 
 spec fn RunOptions.cover_every_region(self) -> Bool {
