@@ -81,6 +81,8 @@ pub fn decode(bytes: [u8]) -> Program {
     if is_image(bytes, program.code) { succeeds and result.code == program.code }
   }
 
+  claim if succeeds { is_image(bytes, result.code) }
+
   if bytes.size < header_size or not bytes.starts_with(magic) { fail Damaged.not_an_image }
   count = Int(bytes.load_le32(magic.size))
   if bytes.size != header_size + count * instruction_size { fail Damaged.wrong_size }

@@ -134,6 +134,9 @@ fn run_program(program: Program, options: RunOptions) {
     }
   }
 
+  // The run faces the charges that were asked for.
+  claim before trial.run_together(_, faced, _, _, _, _) { faced.supply == options.charge }
+
   // A rewritten program never ends with the wrong memory, or gets stuck on charges that it fits.
   claim if fails Failure(failure) {
     (options.as_is or failure.exit_code != wrong_memory_code)

@@ -124,6 +124,8 @@ spec fn Harvester.is_under(self, conditions: Conditions) -> Bool {
 }
 
 fn Harvester.next_charge(edit self) -> Size {
+  claim result <= @supply.max_charge and (result >= @supply.min_charge or @supplied == @max_cycles)
+
   drawn = if @fruitless_charges == patience {
     Int(@supply.max_charge)
   } else {
