@@ -9,6 +9,16 @@
 - **May the emulator count repeated work without doing it?** It's taken to mean no: each charge
   resumes from the last checkpoint. Running each region only once would be up to twice as fast on one
   core, but the check of final memory could then never catch a missing checkpoint.
+- **Do charges under 35 cycles matter?** The spec's are a few hundred, so it's taken to mean no, and some
+  that would do are refused. `mov r1, 1`, `store r1, [0]`, `halt` runs in 5 cycles but is said to need 6,
+  and code that can't be reached counts too. An exact answer would need a second search for cuts.
+- **Which budget should `run` choose if the shortest charge is tiny?** It takes the smallest that works,
+  which repeats little work but takes many checkpoints. On `--charge 1..400` the example monitor takes
+  5.3 million, against 0.9 million with `--budget 100`, and a long program's polls may not fit the
+  machine. It could take a share of the mean charge instead.
+- **What counts as progress for code that's run `--as-is`?** Only completed checkpoints, within the limit
+  on work below. So code that keeps its place in memory alone is called stuck after 17 charges, though
+  it would finish. Counting any change to memory would let some broken code run forever.
 
 ## Rules that must always hold
 1. Wherever the power fails, my program ends with the memory that the original leaves when it runs
@@ -21,7 +31,7 @@
    rewritten program that could finish.
 6. Rewriting changes nothing but checkpoints: my instructions run in the same order, and each branch
    goes where it went before.
-7. The report counts each cycle once, and its useful work is exactly the original's.
+7. The report counts each cycle once, and a rewritten program's useful work is exactly the original's.
 
 ## Other rules
 - A charge's length is drawn evenly from `--charge`. After 16 in a row that complete no checkpoint,

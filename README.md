@@ -66,6 +66,9 @@ after any of them. A checkpoint fills the spare one of two slots, and its last w
 4. src/rewriter.stet checks the result. Only a bug can fail a check, and the tool then panics (exit
    code 101) before it writes or runs anything.
 
+The time that this takes can grow with the square of a program's size, if it has thousands of branches
+and few hazards. The slowest that's known takes 1 s for 12,000 instructions, and 20 s for 62,000.
+
 ## How it emulates
 
 Every charge is emulated from its restore, so a region that isn't safe to repeat does spoil memory.
@@ -110,12 +113,13 @@ Their result is checked, and the checks are proved. In code that passes them (`i
   same useful work and checkpoint overhead, and it counts no cycle twice.
 - A save that's cut short at any word leaves what a restore returns unchanged. A whole one brings back
   its position and each register that it names.
+- Each charge that's drawn is within `--charge`, unless `--max-cycles` cuts it short.
 - A reading is from 0 to 4,095, and is the same whether it comes singly, in a row or from the log.
 
 **Proved of the commands:**
 - `rewrite` saves only the image of code that passed the checks. An image reads back as the same
-  program, and none can crash the decoder. A program is accepted only if its branches stay inside it
-  and it ends with `halt` or `jmp`.
+  program, one with the wrong header or size is refused, and none can crash the decoder. A program is
+  accepted only if its branches stay inside it and it ends with `halt` or `jmp`.
 - `run` succeeds only if final memory is what the plain machine leaves on steady power. If it did the
   rewriting, it never finds the memory wrong, and never gets stuck unless `--budget` is above the
   longest charge. With `--as-is`, memory is only checked on each run.
@@ -123,14 +127,17 @@ Their result is checked, and the checks are proved. In code that passes them (`i
   only if the longest charge is under the size that the refusal names.
 
 **Where the proofs stop.** Apart from the decoder's, they don't rule out a panic, and none shows that a
-run ends. The plain machine shares the emulator's arithmetic, comparisons and formula for readings, so
-a slip there would be in both. Cases worked by hand test the first two, and the totals in test/loads.sh
-pin the third.
+run ends. The plain machine shares the emulator's arithmetic, comparisons, wrapping of addresses and
+formula for readings, so a slip there would be in both. Cases worked by hand test the first two, a
+separate tracer the third, and the totals in test/loads.sh pin the last.
 
 **Only tested,** on random programs and on cases worked by hand:
 - That the rewriter's result always passes its checks, and that it has few checkpoints.
+- That a program is refused as too long only if it is. A rewriter that said so of every program would
+  satisfy the claims.
 - That a run which can't progress does stop, and that one whose budget is above the longest charge
-  stops only if it has to.
-- That charges are drawn from `--charge`, and that four cores give the same report as one. That
-  includes adding up their outages and torn checkpoints, and telling restores from repeated work.
+  stops only if it has to. With `--as-is`, a run that would finish may be stopped (see NOTES.md).
+- That `--max-cycles` stops a rewritten program only if it takes more cycles.
+- That four cores give the same report as one. That includes adding up their outages and torn
+  checkpoints, and telling restores from repeated work.
 - The assembler, the listing, the options, the printed report, the exit codes and the speed.

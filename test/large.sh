@@ -1,5 +1,5 @@
 #!/bin/sh
-# Rewrites and runs programs that nearly fill the machine, in the shapes that are hardest to analyze.
+# Rewrites and runs programs that nearly fill the machine, with long regions, many hazards or many loops.
 set -eu
 
 # Takes a name, and awk statements that print the program.
