@@ -1,25 +1,5 @@
 # Notes
 
-## Open questions about the spec
-- **Does a reading that's taken again after an outage have the same value?** It has to, or final
-  memory couldn't match an uninterrupted run. So `sense` asks for a reading by its number, as if the
-  gauge kept a log. A gauge that only gives its present value isn't modelled.
-- **Must a checkpoint come directly before the write that needs it?** It's taken to mean anywhere
-  between the read and the write, so that one checkpoint ahead of a loop can serve all its passes.
-- **May the emulator count repeated work without doing it?** It's taken to mean no: each charge
-  resumes from the last checkpoint. Running each region only once would be up to twice as fast on one
-  core, but the check of final memory could then never catch a missing checkpoint.
-- **Do charges under 35 cycles matter?** The spec's are a few hundred, so it's taken to mean no, and some
-  that would do are refused. `mov r1, 1`, `store r1, [0]`, `halt` runs in 5 cycles but is said to need 6,
-  and code that can't be reached counts too. An exact answer would need a second search for cuts.
-- **Which budget should `run` choose if the shortest charge is tiny?** It takes the smallest that works,
-  which repeats little work but takes many checkpoints. On `--charge 1..400` the example monitor takes
-  5.3 million, against 0.9 million with `--budget 100`, and a long program's polls may not fit the
-  machine. It could take a share of the mean charge instead.
-- **What counts as progress for code that's run `--as-is`?** Only completed checkpoints, within the limit
-  on work below. So code that keeps its place in memory alone is called stuck after 17 charges, though
-  it would finish. Counting any change to memory would let some broken code run forever.
-
 ## Rules that must always hold
 1. Wherever the power fails, my program ends with the memory that the original leaves when it runs
    uninterrupted.
@@ -30,19 +10,28 @@
 5. If charges are too short for progress, the tool says so and stops. It never says so of a
    rewritten program that could finish.
 6. Rewriting changes nothing but checkpoints: my instructions run in the same order, and each branch
-   goes where it went before.
+   goes where it went before. With `--reorder` alone, in place of the same order, each stretch leaves
+   the same memory and the same needed registers as mine does.
 7. The report counts each cycle once, and a rewritten program's useful work is exactly the original's.
+8. Every other rule here holds with `--reorder` too, judged against the program as I wrote it.
+9. `--reorder` never gives me more checkpoints and polls in all, and never gets a program or a budget
+   refused that's accepted without it.
 
 ## Other rules
+- A reading that's taken again after an outage has the same value: `sense` asks for it by its number.
+- A checkpoint may be anywhere between a read and the write that needs it, such as ahead of a loop.
 - A charge's length is drawn evenly from `--charge`. After 16 in a row that complete no checkpoint,
   the next is the longest. Only if that fails too is the run stuck.
+- Only a completed checkpoint counts as progress. So with `--as-is`, code that keeps its place in memory
+  alone is called stuck, though it would finish.
 - With `--as-is`, a run is also given up for lack of progress, with no report, if its useful work is over
   a million instructions and over 100 times the cycles of the whole uninterrupted run. `--max-cycles`
   takes the place of that limit.
 - A budget has to cover a restore, one instruction and a save at every point in the program, even one
-  where no checkpoint would go. A smaller one is refused, with the size that would do. 35 always does.
+  where no checkpoint would go or that can't be reached. A smaller one is refused, with the size that
+  would do. 35 always does.
 - `run` takes the shortest charge as its budget. If that's too small, it takes the smallest budget
-  that works, provided that the longest charge covers it.
+  that works, provided that the longest charge covers it, however many checkpoints and polls that needs.
 - Rewriting drops the checkpoints and polls that a program already has. It's refused if the result
   wouldn't fit the machine.
 - `rewrite` prints its report to standard error if the image is going to standard output.
@@ -56,3 +45,19 @@
 - A program that never halts runs until it's interrupted, unless `--max-cycles` is given. That cuts the
   power for good, which the report counts as an outage. It limits the uninterrupted run only with
   `--as-is`.
+
+## Other rules of `--reorder`
+- It's bad input with `--as-is`.
+- Once old checkpoints and polls are dropped, a stretch is a run of instructions with no branch, jump or
+  halt, which can only be entered at its start. Any branch's target starts one, even if that branch is
+  never taken. Instructions only move within their stretch, and none is added or removed.
+- A store never passes a load or store that may reach the same word. Two addresses made from one
+  register, unchanged in between, are different words if their offsets differ after wrapping.
+- A value that's made and used up within a stretch may go in any register that isn't needed then.
+- A stretch gets one checkpoint at most, unless one of its loads may read what it stored earlier, or
+  registers or the budget are short. Then it gets as few groups as those allow. A stretch that can't
+  gain doesn't cost the others their gain.
+- Unless checkpoints and polls together come out fewer, the image is the one made without the option.
+- A budget is refused, or chosen by `run`, as without the option. A program that only fits the machine
+  when it's reordered is accepted.
+- The report's row `saved by reordering` is how many fewer checkpoints and polls there are, and may be 0.
