@@ -106,6 +106,24 @@ pub fn Instruction.can_save(self) -> Bool { self is :checkpoint(_) | :poll(_, _)
 // Whether it's one of the program's own instructions, short of its halt.
 pub spec fn Instruction.is_work(self) -> Bool { self is not :halt and not @can_save() }
 
+// Whether it only works on registers and memory, so that it can be part of a stretch.
+pub fn Instruction.is_movable(self) -> Bool {
+  self is :compute(_, _, _, _) | :load(_, _) | :store(_, _) | :sense(_, _)
+}
+
+pub fn Instruction.destination(self) -> Destination? {
+  if self is :compute(_, to, _, _) | :load(to, _) | :sense(to, _) { to } else { none }
+}
+
+// The register and the operand that it reads. r0 stands in for any that it doesn't have.
+pub fn Instruction.inputs(self) -> (Register, Operand) {
+  match self {
+    :compute(_, _, x, y) | :store(x, y) | :branch(_, x, y, _) => (x, y)
+    :load(_, y) | :sense(_, y) => (0, y)
+    :halt | :jump(_) | :checkpoint(_) | :poll(_, _) => (0, Operand {})
+  }
+}
+
 // If all that the instruction does is set a register to an operand, returns that operand.
 pub fn Instruction.as_move(self) -> Operand? {
   :compute(operation, _, source, operand) = self else return none

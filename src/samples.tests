@@ -1,7 +1,7 @@
 // Random programs for tests. They use few addresses, so that accesses often collide.
 import random { Rng }
 import ./assembler { assemble }
-import ./isa { Condition, Operation }
+import ./isa { Condition, Instruction, Operation }
 import ./program { Program }
 
 // r1 to r6 hold data, r7 to r9 count loops, r10 counts the backward jumps that go just anywhere,
@@ -19,6 +19,11 @@ type Writer {
   label_count: Int = 0,
   open_labels: List<Text> = [],  // Those that a wild jump may go to.
   is_sealed: Bool = false,       // Inside a loop that might not end if it were entered midway.
+}
+
+// A slash separates the lines. A halt is added, with the label `end`.
+pub fn code_of(source: Str) -> List<Instruction> {
+  assemble("{source.replace("/", "\n")}\nend: halt").code
 }
 
 // It always halts.
