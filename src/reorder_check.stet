@@ -1,0 +1,121 @@
+// Checks that reordered code does what the bare code did. It shares only the stretches and their
+// values, the live registers and the checked address bounds with the search that chose the order.
+import ./accesses { Access }
+import ./isa { Instruction, RegisterSet, address_of, has_register, register_count }
+import ./liveness
+import ./stretches { Stretch, Value, Values }
+
+// For each instruction of a stretch in `moved`, `order` has the offset in it that it came from.
+pub fn passes(bare: [Instruction], access: [Access], moved: [Instruction], order: [Int]) -> Bool {
+  if moved.size != bare.size or order.size != bare.size { return false }
+  for at, instruction in bare {
+    is_kept = if instruction.is_movable() {
+      moved[at].is_movable()
+    } else {
+      moved[at] == instruction
+    }
+
+    if not is_kept { return false }
+  }
+
+  live = liveness.live_registers(bare)
+  for stretch in stretches.find(bare) {
+    if not stretch_passes(bare, access, moved, order, live, stretch) { return false }
+  }
+
+  true
+}
+
+// One version of a stretch. `places` has each instruction's offset in the other version.
+data Version { code: List<Instruction>, values: List<Values>, places: List<Int> }
+
+fn Version.new(code: [Instruction], places: [Int]) -> Version {
+  Version { code, values: stretches.values(code), places }
+}
+
+fn stretch_passes(
+  bare: [Instruction],
+  access: [Access],
+  moved: [Instruction],
+  order: [Int],
+  live: [RegisterSet],
+  stretch: Stretch,
+) -> Bool {
+  Stretch { first, end } = stretch
+  was = Version(bare[first..end], inverse(order[first..end]) else return false)
+  now = Version(moved[first..end], order[first..end])
+  has_same_values(was, now, live[first], live[end]) and has_same_accesses(was, access[first..end])
+}
+
+// Returns none unless the order has each offset once.
+fn inverse(order: [Int]) -> List<Int>? {
+  var places = List.filled(order.size, 0)
+  for place, offset in order {
+    if offset < 0 or offset >= order.size { return none }
+    places[offset] = place
+  }
+
+  for k in 0..order.size {
+    if order[places[k]] != k or places[order[k]] != k { return none }
+  }
+
+  places
+}
+
+// Whether each instruction does the same to the same values, and each register that's needed
+// afterwards ends with the same one.
+fn has_same_values(was: Version, now: Version, before: RegisterSet, after: RegisterSet) -> Bool {
+  for j, instruction in now.code {
+    i = now.places[j]
+    ((x, y), (new_x, new_y)) = (was.code[i].inputs(), instruction.inputs())
+    if not is_alike(was.code[i], instruction)
+        or not is_same_value(was.values[i][x], now.values[j][new_x], was.places, before)
+        or not is_same_value(
+          was.values[i][y.register],
+          now.values[j][new_y.register],
+          was.places,
+          before,
+        ) {
+      return false
+    }
+  }
+
+  (last, new_last) = (was.values[was.code.size], now.values[now.code.size])
+  every r in 0..register_count {
+    not has_register(after, u8(r)) or is_same_value(last[r], new_last[r], was.places, before)
+  }
+}
+
+// Whether the instructions differ only in their registers.
+fn is_alike(a: Instruction, b: Instruction) -> Bool {
+  a.inputs().1.constant == b.inputs().1.constant and match (a, b) {
+    (:compute(operation, _, _, _), :compute(other, _, _, _)) => operation == other
+    (:load(_, _), :load(_, _)) | (:store(_, _), :store(_, _)) | (:sense(_, _), :sense(_, _)) => true
+    else => false
+  }
+}
+
+// The two versions are only known to start with the same words in r0 and the `live` registers.
+fn is_same_value(was: Value, now: Value, places: [Int], live: RegisterSet) -> Bool {
+  if was >= register_count { return now == register_count + places[was - register_count] }
+  now == was and (was == 0 or has_register(live, u8(was)))
+}
+
+// Whether no store has passed a load or a store that may reach the same word.
+fn has_same_accesses(was: Version, access: [Access]) -> Bool {
+  for i, instruction in was.code {
+    if instruction is not :store(_, _) { continue }
+    for k, place in was.places {
+      if (k < i) != (place < was.places[i]) and not are_apart(was, access, i, k) { return false }
+    }
+  }
+
+  true
+}
+
+fn are_apart(was: Version, access: [Access], i: Int, k: Int) -> Bool {
+  (:reads(xs) | :writes(xs), :reads(ys) | :writes(ys)) = (access[i], access[k]) else return true
+  (x, y) = (was.code[i].inputs().1, was.code[k].inputs().1)
+  has_one_base = was.values[i][x.register] == was.values[k][y.register]
+  not xs.overlaps(ys) or (has_one_base and address_of(x.constant) != address_of(y.constant))
+}
