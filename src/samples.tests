@@ -26,6 +26,11 @@ pub fn code_of(source: Str) -> List<Instruction> {
   assemble("{source.replace("/", "\n")}\nend: halt").code
 }
 
+// Lines for `code_of`: the pattern once for each number, which takes the place of its #.
+pub fn for_words(first: Int, end: Int, pattern: Str = "load r1, [#] / add r1, r1, 1 / store r1, [#]") -> Text {
+  List.filled_by(end - first, n => pattern.replace("#", "{first + n}")).join(" / ")
+}
+
 // It always halts.
 pub fn random_program(seed: u64) -> Program {
   var writer = Writer { rng: random.new(seed) }
@@ -244,4 +249,38 @@ fn Writer.chain(edit self) {
 
 fn Writer.usually(edit self, number: Int) -> Int {
   if @rng.chance(0.85) { number } else { 1 + @rng.below(3) }
+}
+
+// A loop of stretches that mostly update words, with anything from one to ten registers to spare.
+// r1 to r3 are scratch, r4 is an uncertain address, and r5 counts. It always halts.
+pub fn random_updates(seed: u64) -> Program {
+  var writer = Writer { rng: random.new(seed) }
+  writer.line("sense r1, 0\nand r1, r1, 3\nstore r1, [99]\nload r4, [99]\ntop:")
+  for _ in 0..1 + writer.rng.below(3) {
+    (end, words) = (writer.label(), writer.pick([3, 8, 40]))
+    if writer.rng.chance(0.5) { writer.line("blt {writer.register()}, 2, {end}") }
+    for _ in 0..1 + writer.rng.below(writer.pick([4, 20])) { writer.update(words) }
+    writer.line("{end}:")
+  }
+
+  writer.line("add r5, r5, 1\nblt r5, 4, top")
+  for r in 1..=writer.pick([3, 13, 15]) {
+    if r > 3 or writer.rng.chance(0.5) { writer.line("store r{r}, [{100 + r}]") }
+  }
+
+  assemble("{writer.text}halt")
+}
+
+fn Writer.update(edit self, words: Int) {
+  (x, y, z) = ("r{@usually(1)}", "r{@usually(2)}", "r{1 + @rng.below(3)}")
+  word = "[r{@pick([0, 0, 0, 0, 0, 0, 4, 5])} + {@rng.below(words) + @pick([0, 0, 0, 65_536])}]"
+  @line(match @rng.below(12) {
+    0 => "load {z}, {word}"
+    1 => "store {z}, {word}"
+    2 => "{@pick(Operation.all).mnemonic()} {z}, {x}, {y} + 1"
+    3 => @pick(["xor r4, r4, 1", "checkpoint {z}", "sense {z}, {x}"])
+    4 => "load {x}, {word}\nsense {y}, r5\nadd {x}, {x}, {y}\nstore {x}, {word}"
+    5 => "load {x}, {word}\nsub {x}, {x}, {z}\nstore {x}, {word}"
+    else => "load {x}, {word}\nadd {x}, {x}, {1 + @rng.below(9)}\nstore {x}, {word}"
+  })
 }

@@ -1,0 +1,289 @@
+// Orders a stretch into groups, whose loads all come ahead of the stores that need a checkpoint.
+//
+// It fills one region at a time. A step that takes up no more registers than it frees goes in as
+// soon as it can. So do loads and stores while there's room, but a store that would overwrite
+// something read in this region is put off to the next. Other steps wait until they're needed.
+import ./dependences { Dependences }
+import ./interval { any_word }
+import ./isa { Instruction, register_count }
+import ./lineup { Lineup }
+import ./words { Words }
+
+// `order` has the offset that each instruction came from.
+pub data Arrangement { code: List<Instruction>, order: List<Int> }
+
+data Policy {
+  // Supposes that earlier code has read every word, and that later code overwrites them all.
+  is_wary: Bool,
+
+  // Starts with the steps that have the most checkpoints still to follow, and not the earliest.
+  is_longest_first: Bool,
+
+  // How many registers a group may fill.
+  room: Int,
+}
+
+// No policy is best for every stretch and every budget, so this returns what each one gives.
+pub fn arrangements(stretch: Dependences) -> List<Arrangement> {
+  var found = List<Arrangement>()
+  for is_wary in [false, true] {
+    for is_longest_first in [false, true] {
+      var room = register_count - 1
+      while room >= 0 {
+        var grouper = Grouper(stretch, Policy { is_wary, is_longest_first, room })
+        if grouper.place_all() {
+          found.push_unique(Arrangement {
+            code: grouper.lineup.code(),
+            order: grouper.lineup.order,
+          })
+        }
+
+        room = grouper.room_used - 1
+      }
+    }
+  }
+
+  found
+}
+
+// These keep the time linear. A region ends once this many anchors have been turned away, and a
+// step that isn't needed yet only goes in early if it brings at most this many with it.
+const patience = 32
+const max_early_steps = 16
+
+// Each step is first offered a place on the terms that it takes up no more registers. An anchor
+// that can't meet those comes round again.
+type Turn = free_store | free_step | anchor
+
+data Offer { turn: Turn, rank: Int, offset: Int }
+
+fn Offer.is_before(self, other: Offer) -> Bool {
+  (Int(@turn), @rank, @offset) < (Int(other.turn), other.rank, other.offset)
+}
+
+type Grouper {
+  stretch: read Dependences,
+  policy: Policy,
+  lineup: Lineup,
+  is_anchor: List<Bool>,
+  ranks: List<Int>,
+  waits: List<Int>,  // This gets to 0 once every anchor that has to precede the step is placed.
+  was_refused: List<Bool>,  // It would have freed a register, but couldn't have its own.
+  offers: Heap<Offer> = Heap(),
+  put_off: List<Int> = [],
+  region_reads: Words = Words(),
+  room_used: Int = 0,
+}
+
+fn Grouper.new(stretch: Dependences, policy: Policy) -> Grouper {
+  size = stretch.steps.size
+  var waits = List.filled(stretch.unlocks.node_count, 0)
+  for node in 0..waits.size {
+    for next in stretch.unlocks.successors(node) { waits[next] += 1 }
+  }
+
+  Grouper {
+    stretch,
+    policy,
+    lineup: Lineup(stretch),
+    is_anchor: anchors(stretch, policy),
+    ranks: if policy.is_longest_first { longest_first(stretch) } else { List.filled(size, 0) },
+    waits,
+    was_refused: List.filled(size, false),
+  }
+}
+
+// An anchor is a step whose region matters: a store, or a load whose word may be overwritten later.
+fn anchors(stretch: Dependences, policy: Policy) -> List<Bool> {
+  var is_anchor = List.filled(stretch.unlocks.node_count, false), written = Words()
+  for offset, step in reverse stretch.steps {
+    match step.access {
+      :reads(words) => is_anchor[offset] = policy.is_wary or written.overlap(words)
+      :writes(words) => {
+        is_anchor[offset] = true
+        written.add(words)
+      }
+      :nothing => {}
+    }
+  }
+
+  is_anchor
+}
+
+// A step's rank is lower for each load and overwriting store on the longest chain that waits for
+// it.
+fn longest_first(stretch: Dependences) -> List<Int> {
+  steps = stretch.steps
+  var is_overwrite = List.filled(steps.size, false), read = Words()
+  for offset, step in steps {
+    is_overwrite[offset] = step.access is :writes(words) and read.overlap(words)
+    if step.access is :reads(words) { read.add(words) }
+  }
+
+  var ranks = List.filled(stretch.unlocks.node_count, 0)
+  for offset in reverse 0..steps.size {
+    for node in [stretch.join_after(offset), offset] {
+      for next in stretch.unlocks.successors(node) { ranks[node] = min(ranks[node], ranks[next]) }
+    }
+
+    if is_overwrite[offset] { ranks[offset] -= 1 }
+  }
+
+  ties = tie_breaks(stretch)
+  List.filled_by(steps.size, offset => 3 * ranks[offset] + ties[offset])
+}
+
+// Gives 1 to work that leads to a final step, which fills a register for good. Otherwise it
+// gives -1 to work that reads a shared value, whose register is free once all such work is done.
+fn tie_breaks(stretch: Dependences) -> List<Int> {
+  var ties = List.filled(stretch.steps.size, 0)
+  for offset, step in reverse stretch.steps {
+    is_sharing = step.inputs.any(value => {
+      readers = stretch.readers.successors(value)
+      readers.size > 1 and readers[readers.size - 1] < stretch.steps.size
+    })
+
+    if step.is_final { ties[offset] = 1 }
+    if is_sharing and ties[offset] == 0 { ties[offset] = -1 }
+    for need in stretch.needs.successors(offset) {
+      if ties[need] == 0 { ties[need] = ties[offset] }
+    }
+  }
+
+  ties
+}
+
+// Returns false if the registers fill up with values that can't be finished with.
+fn Grouper.place_all(edit self) -> Bool {
+  size = @stretch.steps.size
+  @unlock(List.filled_by(size, offset => offset).filter(offset => @waits[offset] == 0))
+  if @policy.is_wary { @region_reads.add(any_word) }
+  @free_registers()
+  @keep_from(0)
+  @fill_region()
+  while not @put_off.is_empty() {
+    placed = @lineup.order.size
+    @region_reads = Words()
+    for offset in replace(edit @put_off, []) { @offer(offset) }
+    @fill_region()
+    if @lineup.order.size == placed { return false }
+  }
+
+  for offset in 0..size {
+    if not @lineup.is_placed[offset] and not @try_to_place(offset, max_steps: size) { return false }
+  }
+
+  true
+}
+
+fn Grouper.fill_region(edit self) {
+  var refusals = 0
+  while refusals < patience and @offers.pop((a, b) => a.is_before(b)) is some(offer) {
+    offset = offer.offset
+    if @lineup.is_placed[offset] { continue }
+    is_hazard = @is_hazard(offset)
+    if not is_hazard and @accept(offer) { continue }
+
+    if offer.turn is :anchor { refusals += 1 }
+    if is_hazard or offer.turn is :anchor {
+      @put_off.push(offset)
+    } else if @is_anchor[offset] {
+      @offers.push(Offer { turn: :anchor, rank: @ranks[offset], offset }, (a, b) => a.is_before(b))
+    }
+  }
+}
+
+fn Grouper.is_hazard(self, offset: Int) -> Bool {
+  @stretch.steps[offset].access is :writes(words) and @region_reads.overlap(words)
+}
+
+// Places the step if there's room for it.
+fn Grouper.accept(edit self, offer: Offer) -> Bool {
+  (placed, was_live) = (@lineup.order.size, @lineup.live_count())
+  max_steps = if offer.turn is :anchor { @stretch.steps.size } else { max_early_steps }
+  var fits = @try_to_place(offer.offset, max_steps)
+  live = @lineup.live_count()
+  if fits and live > was_live {
+    // Until something has been put off, there's no group to limit.
+    fits = offer.turn is :anchor and (@put_off.is_empty() or live <= @policy.room)
+    if fits and not @put_off.is_empty() { @room_used = max(@room_used, live) }
+  }
+
+  if fits { @keep_from(placed) } else { @lineup.truncate(placed) }
+  fits
+}
+
+// Settles on the steps from this place in the lineup on.
+fn Grouper.keep_from(edit self, first: Int) {
+  var unlocked = List<Int>()
+  for place in first..@lineup.order.size {
+    offset = @lineup.order[place]
+    if @stretch.steps[offset].access is :reads(words) { @region_reads.add(words) }
+    if @is_anchor[offset] { @stop_waiting_for(offset, edit unlocked) }
+  }
+
+  @unlock(unlocked)
+}
+
+// Places what the step needs, then the step, then whatever can free a register. If it returns
+// false, it may have got part of the way.
+fn Grouper.try_to_place(edit self, offset: Int, max_steps: Int) -> Bool {
+  for step in reverse (@with_needs(offset, max_steps) else return false) {
+    if not @lineup.place(step) { return false }
+  }
+
+  @free_registers()
+  true
+}
+
+fn Grouper.free_registers(edit self) {
+  while @lineup.find_last_reader(reader => @can_follow(reader)) is some(reader) {
+    @was_refused[reader] = not @lineup.place(reader)
+  }
+}
+
+// The step and all that it needs which isn't placed, latest first.
+fn Grouper.with_needs(self, offset: Int, max_steps: Int) -> List<Int>? {
+  var found = List<Int>(), due = Heap<Int>()
+  due.push(offset, (a, b) => a > b)
+  while due.pop((a, b) => a > b) is some(step) {
+    if found.last() == step { continue }
+    if found.size == max_steps { return none }
+    found.push(step)
+    for need in @stretch.needs.successors(step) {
+      if not @lineup.is_placed[need] { due.push(need, (a, b) => a > b) }
+    }
+  }
+
+  found
+}
+
+fn Grouper.can_follow(self, offset: Int) -> Bool {
+  is_allowed = match @stretch.steps[offset].access {
+    :nothing => not @was_refused[offset]
+    :reads(_) => false
+    :writes(_) => @waits[offset] == 0 and not @is_hazard(offset)
+  }
+
+  is_allowed and @stretch.needs.successors(offset).all(need => @lineup.is_placed[need])
+}
+
+// Offers these steps, and all that were only waiting for them because of an anchor behind them.
+fn Grouper.unlock(edit self, take nodes: List<Int>) {
+  while nodes.pop() is some(node) {
+    if node < @stretch.steps.size { @offer(node) }
+    if not @is_anchor[node] { @stop_waiting_for(node, edit nodes) }
+  }
+}
+
+fn Grouper.stop_waiting_for(edit self, node: Int, edit unlocked: List<Int>) {
+  for next in @stretch.unlocks.successors(node) {
+    @waits[next] -= 1
+    if @waits[next] == 0 { unlocked.push(next) }
+  }
+}
+
+fn Grouper.offer(edit self, offset: Int) {
+  turn: Turn = if @stretch.steps[offset].access is :writes(_) { :free_store } else { :free_step }
+  @offers.push(Offer { turn, rank: 0, offset }, (a, b) => a.is_before(b))
+}
