@@ -4,7 +4,7 @@
 // short loop takes a checkpoint about once per budget, and not on every pass.
 import graph { Graph }
 import ./flow
-import ./isa { Instruction }
+import ./isa { Instruction, RegisterSet }
 import ./liveness
 import ./power { Charge }
 import ./storage { transfer_cycles }
@@ -24,7 +24,13 @@ pub const always_enough = 35
 pub fn fit(code: [Instruction], budget: Charge) -> List<Instruction> {
   claim if fails TooSmall(refusal) { budget < refusal.needed <= always_enough }
 
-  live = liveness.live_registers(code)
+  fit_saving(code, liveness.live_registers(code), budget)
+}
+
+// The same for part of a program, whose live registers can't be told from the part alone.
+pub fn fit_saving(code: [Instruction], live: [RegisterSet], budget: Charge) -> List<Instruction> {
+  claim if fails TooSmall(refusal) { budget < refusal.needed <= always_enough }
+
   transfers = live.map(registers => transfer_cycles(registers))
   edges = flow.graph_of(code)
   needed = smallest_budget(edges, transfers)

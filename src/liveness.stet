@@ -187,7 +187,7 @@ fn pass_back(needed: RegisterSet, to: u32, edit after: [RegisterSet], edit due: 
   due.push(to)
 }
 
-fn live_before(instruction: Instruction, after: RegisterSet) -> RegisterSet {
+pub fn live_before(instruction: Instruction, after: RegisterSet) -> RegisterSet {
   claim provides(result & ~only_register(0), instruction, after)
 
   match instruction {

@@ -1,0 +1,51 @@
+import ./samples { code_of, for_words }
+
+fn reordered(source: Str, budget_cycles: Charge = 200) -> List<Instruction> {
+  bare = code_of(source)
+  choose(bare, accesses.find(bare), budget_cycles).code
+}
+
+// Returns the checkpoints and the polls.
+fn saves_in(source: Str, budget_cycles: Charge = 200) -> (Int, Int) {
+  code = reordered(source, budget_cycles)
+  separated = hazards.separate(code, accesses.find(code))
+  (separated.size - code.size, budget.fit(separated, budget_cycles).size - separated.size)
+}
+
+test "loads are gathered ahead of stores" {
+  expect saves_in(for_words(0, 15)) == (1, 0)
+  expect saves_in(for_words(0, 16)) == (2, 0)
+}
+
+test "a tight budget gets smaller groups" { expect saves_in(for_words(0, 60), 20) == (20, 0) }
+
+test "a stretch that can't gain is left alone, and the others still gain" {
+  stuck = each(
+    "{for_words(0, 1)} / {for_words(0, 1)} / load r2, [7] / store r2, [8]",
+    for_words(0, 4, "load r1, [#] / store r1, [100 + #]"),
+  )
+  source = "{stuck} / jmp go / go: {for_words(10, 20)}"
+  size = code_of(stuck).size - 1
+  expect reordered(source)[..size] == code_of(stuck)[..size]
+  expect saves_in(source) == (saves_in(stuck).0 + 1, 0)
+}
+
+test "a stretch whose groups wouldn't fit the budget doesn't stop another's" {
+  busy = "{for_words(0, 4)} / jmp use / use: {for_words(2, 9, "store r#, [50 + #]")}"
+  expect reordered(busy, 21) == code_of(busy)
+
+  // As it's written, this has seven checkpoints and the same five polls.
+  expect saves_in("{busy} / jmp go / go: {for_words(10, 13)}", 21) == (5, 5)
+}
+
+test "hazards with other stretches count, however far away those are" {
+  gap = "jmp gap / gap: {for_words(0, each(1, 150), "add r2, r2, #")} / jmp go / go:"
+  expect saves_in("load r1, [0] / {gap} store r0, [0] / {for_words(1, 2)}").0 == 1
+
+  clear = "top: store r0, [1] / add r3, r3, 1 / blt r3, 9, top"
+  expect saves_in("{for_words(0, 1)} / load r1, [1] / {clear}").0 == 1
+}
+
+test "a word that's set and then updated needs no checkpoint of its own" {
+  expect saves_in("{for_words(0, 3)} / store r0, [5] / {for_words(3, 6)}") == (1, 0)
+}
