@@ -1,5 +1,5 @@
 // Rewrites a program into regions that are safe to repeat, and that each fit one charge.
-import ./accesses
+import ./accesses { Access }
 import ./budget { TooSmall }
 import ./budget_check
 import ./flow
@@ -11,6 +11,8 @@ import ./origin { has_same_instructions, only_adds_saves }
 import ./outages { always_fits, ends_like, safe_code_survives }
 import ./power { Charge, Supply }
 import ./program { Program }
+import ./reorder
+import ./reorder_check
 
 // All that's promised of rewritten code.
 pub spec fn is_safe_rewrite(original: [Instruction], code: [Instruction], budget: Int) -> Bool {
@@ -30,24 +32,69 @@ pub fn rewrite(original: Program, budget_cycles: Charge) -> Program {
   claim if fails TooSmall(refusal) { budget_cycles < refusal.needed <= budget.always_enough }
 
   bare = flow.without_checkpoints(original.code)
-  access = accesses.find(bare)
-  rewritten = Program(budget.fit(hazards.separate(bare, access), budget_cycles))
+  checked(original.code, bare, add_saves(bare, budget_cycles), budget_cycles)
+}
 
-  // The rewriting isn't proved, so its result is checked. Only a bug can fail one of these.
+// Code with its checkpoints and polls, and what each instruction of its bare code accesses.
+data Unchecked { code: List<Instruction>, access: List<Access> }
+
+fn add_saves(bare: [Instruction], budget_cycles: Charge) -> Unchecked {
+  claim if succeeds { accesses.cover(result.access, bare) }
+  claim if fails TooSmall(refusal) { budget_cycles < refusal.needed <= budget.always_enough }
+
+  access = accesses.find(bare)
+  Unchecked { code: budget.fit(hazards.separate(bare, access), budget_cycles), access }
+}
+
+// The rewriting isn't proved, so its result is checked. Only a bug can make this panic.
+fn checked(
+  original: [Instruction],
+  bare: [Instruction],
+  take unchecked: Unchecked,
+  budget_cycles: Charge,
+) -> Program {
+  proved require accesses.cover(unchecked.access, bare)
+  claim if succeeds { is_safe_rewrite(original, result.code, budget_cycles) }
+
+  rewritten = Program(take unchecked.code)
   code = rewritten.code[..]
-  if not has_same_instructions(original.code, bare) or not has_same_instructions(code, bare) {
+  if not has_same_instructions(original, bare) or not has_same_instructions(code, bare) {
     panic("rewriting changed the program's own instructions")
   }
 
-  if not hazard_check.passes(code, accesses.among_saves(access, code)) {
+  if not hazard_check.passes(code, accesses.among_saves(unchecked.access, code)) {
     panic("a region may overwrite what it read")
   }
 
   if not budget_check.passes(rewritten, budget_cycles) { panic("a region may not fit the budget") }
   if not liveness.check_saves(code) { panic("a checkpoint leaves out a live register") }
 
-  proof safe_code_survives(original.code, bare, code, budget_cycles)
+  proof safe_code_survives(original, bare, code, budget_cycles)
   rewritten
+}
+
+// Like `rewrite`, but reorders the program if that takes fewer checkpoints and polls, and returns
+// how many fewer.
+pub fn rewrite_reordered(original: Program, budget_cycles: Charge) -> (Program, Size) {
+  bare = flow.without_checkpoints(original.code)
+  in_order = add_saves(bare, budget_cycles)
+  draft = reorder.choose(bare, in_order.access, budget_cycles)
+  reordered = with_fewer_saves(draft.code, budget_cycles, in_order.code.size)
+    else return (checked(original.code, bare, in_order, budget_cycles), 0)
+
+  if not has_same_instructions(original.code, bare)
+      or not reorder_check.passes(bare, in_order.access, draft.code, draft.order) {
+    panic("reordering changed what the program does")
+  }
+
+  rewritten = checked(draft.code, draft.code, reordered, budget_cycles)
+  saved = in_order.code.size - rewritten.code.size
+  (rewritten, saved)
+}
+
+fn with_fewer_saves(moved: [Instruction], budget_cycles: Charge, size_to_beat: Size) -> Unchecked? {
+  unchecked = add_saves(moved, budget_cycles) catch TooSmall { .. } { return none }
+  if unchecked.code.size < size_to_beat { unchecked } else { none }
 }
 
 // Fits the program to the supply's shortest charge, and returns the budget too. If that charge is

@@ -4,7 +4,9 @@ import ./ops { Code }
 import ./power { Supply }
 import ./program { Invalid }
 import ./runs { run_steadily, run_with_outages }
-import ./samples { random_chains, random_program, random_tangle }
+import ./samples {
+  code_of, for_words, random_chains, random_program, random_tangle, random_updates,
+}
 import ./tracer
 
 // A rare sample runs millions of instructions, and short charges can spend hundreds of cycles on
@@ -15,8 +17,12 @@ const plenty = 1 << 40
 const least_budget = 35
 
 fn expect_same_results(original: Program, supply: Supply, seed: u64) {
+  expect_to_end_like(original, rewrite_for(original, supply).0, supply, seed)
+}
+
+fn expect_to_end_like(original: Program, rewritten: Program, supply: Supply, seed: u64) {
   steady = run_steadily(original, seed, plenty)
-  run = run_with_outages(rewrite_for(original, supply).0, supply, seed, plenty)
+  run = run_with_outages(rewritten, supply, seed, plenty)
   expect steady.outcome == :finished and run.outcome == :finished
   expect run.machine.first_difference(steady.machine) is none
   expect run.machine.tally.useful == steady.machine.tally.useful
@@ -123,4 +129,35 @@ test "the monitor needs one checkpoint for its eight stores, and survives short 
   original = assemble(monitor.utf8_lossy().replace("windows = 58000", "windows = 40"))
   expect rewrite(original, 200).code.count(instruction => instruction is :checkpoint(_)) == 1
   expect_same_results(original, Supply { min_charge: each(35, 200), max_charge: 200 }, 1)
+}
+
+fn expect_no_loss(original: Program, budget: Charge) -> Program {
+  ((reordered, saved), in_order) = (rewrite_reordered(original, budget), rewrite(original, budget))
+  expect reordered.code.count(instruction => instruction.can_save()) + saved
+    == in_order.code.count(instruction => instruction.can_save())
+  expect saved > 0 or reordered.code == in_order.code
+  reordered
+}
+
+test "reordering never loses, and changes neither memory nor useful work" (seed: u64, slack: u8) {
+  original = each(random_updates(seed), random_chains(seed), random_program(seed))
+  (_, smallest) = rewrite_for(original, Supply { min_charge: 1, max_charge: least_budget })
+  expect rewrite_reordered(original, smallest - 1) fails TooSmall { .. }
+
+  budget = each(smallest + slack % 16, 200)
+  supply = Supply { min_charge: budget, max_charge: budget + 20 }
+  expect_to_end_like(original, expect_no_loss(original, budget), supply, seed)
+}
+
+test "tangled code passes the checks when it's reordered too" (seed: u64) {
+  expect expect_no_loss(random_tangle(seed), each(least_budget, i32.max_value())) succeeds
+}
+
+test "a program that only fits the machine when it's reordered is accepted" {
+  set_time_limit(120s)
+  updates = code_of(for_words(0, 3))
+  nearly_full = Program(updates + List.filled(65_535 - updates.size, Instruction.halt))
+  expect rewrite(nearly_full, 200) fails Invalid.too_long(65_538)
+  expect rewrite_reordered(nearly_full, 200).1 == 2
+  expect rewrite_reordered(Program(nearly_full.code + [:halt]), 200) fails Invalid.too_long(65_537)
 }

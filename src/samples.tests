@@ -27,7 +27,11 @@ pub fn code_of(source: Str) -> List<Instruction> {
 }
 
 // Lines for `code_of`: the pattern once for each number, which takes the place of its #.
-pub fn for_words(first: Int, end: Int, pattern: Str = "load r1, [#] / add r1, r1, 1 / store r1, [#]") -> Text {
+pub fn for_words(
+  first: Int,
+  end: Int,
+  pattern: Str = "load r1, [#] / add r1, r1, 1 / store r1, [#]",
+) -> Text {
   List.filled_by(end - first, n => pattern.replace("#", "{first + n}")).join(" / ")
 }
 
