@@ -32,16 +32,20 @@ data AsmOptions {
 data RewriteOptions {
   out: cli.File,         // where to write the new image
   budget: Charge = 200,  // the cycles that each region has to fit in
+  reorder: Bool,         // move instructions so that one checkpoint serves many writes
 }
 
 data RunOptions {
   charge: Supply = Supply { min_charge: 200, max_charge: 400 },  // the cycles that a charge lasts
   budget: Charge?,  // the cycles that a region has to fit in, if not the shortest charge
   seed: u64 = 1,  // chooses the readings and the outages
+  reorder: Bool,  // move instructions so that one checkpoint serves many writes
   as_is: Bool,  // run the image without rewriting it
   show: WordCount = 0,  // print this many words of final memory
   max_cycles: Size?,  // give up on a run that takes longer
-} where not (as_is and budget is not none), "--budget has no effect with --as-is"
+}
+  where not (as_is and budget is not none), "--budget has no effect with --as-is",
+    not (as_is and reorder), "--reorder can't be used with --as-is"
 
 type WordCount = Int where 0 <= it <= memory_words
 
@@ -88,15 +92,15 @@ fn assemble_file(file: cli.File, options: AsmOptions) {
 fn rewrite_file(file: cli.File, options: RewriteOptions) {
   claim before save_image(saved, _, _) {
     any read_image(_) returned original {
-      rewriter.is_safe_rewrite(original.code, saved.code, options.budget)
+      rewriter.is_safe(original.code, saved.code, options.budget, options.reorder)
     }
   }
 
   claim never uses files except [read_image, save_image, io.is_same_file]
 
-  rewritten = rewriter.rewrite(read_image(file), options.budget)
-  save_image(rewritten, options.out.path(), file)
-  summary = report.of_rewrite(rewritten, options.budget)
+  rewritten = rewriter.rewrite_within(read_image(file), options.budget, options.reorder)
+  save_image(rewritten.program, options.out.path(), file)
+  summary = report.of_rewrite(rewritten)
   if is_stdout(options.out.path()) { io.print_error(summary.trim_end()) } else { print(summary) }
 }
 
@@ -112,14 +116,14 @@ fn prepare(original: Program, options: RunOptions) -> Program {
   }
 
   if options.as_is { return original }
-  (rewritten, budget) = if options.budget is some(chosen) {
-    (rewriter.rewrite(original, chosen), chosen)
+  rewritten = if options.budget is some(chosen) {
+    rewriter.rewrite_within(original, chosen, options.reorder)
   } else {
-    rewriter.rewrite_for(original, options.charge)
+    rewriter.rewrite_for(original, options.charge, options.reorder)
   }
 
-  print(report.of_rewrite(rewritten, budget))
-  rewritten
+  print(report.of_rewrite(rewritten))
+  rewritten.program
 }
 
 fn run_program(program: Program, options: RunOptions) {

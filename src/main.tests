@@ -2,7 +2,7 @@
 import random
 import server/scenarios { CommandResult, read_file, run_command, write_file }
 import ./isa { Instruction }
-import ./samples { random_chains }
+import ./samples { code_of, for_words, random_chains, random_updates }
 
 // Adds 1 to word 0, a thousand times.
 const counter = """
@@ -225,5 +225,168 @@ test "any program that halts on steady power gets a verdict as it is" (seed: u64
 
     write_file("any.bin", image.encode(Program(code)))
     expect verdict_of("any.bin --as-is --charge 100..200").exit_code is 0 | 1 | 3
+  })
+}
+
+fn save_as(name: Str, source: Str) { write_file(name, image.encode(assembler.assemble(source))) }
+
+const totals = """
+  ; Three totals, all through r1. After the loop, r1 is needed, and so is the zero in r3.
+  top:    add r2, r2, 1
+          load r1, [0]
+          add r1, r1, 1
+          store r1, [0]
+          load r1, [1]
+          add r1, r1, r2
+          store r1, [1]
+          load r1, [2]
+          sub r1, r1, 3
+          store r1, [2]
+          blt r2, 100, top
+          store r1, [3]
+          store r3, [4]
+          halt
+  """
+
+test "with --reorder, one checkpoint serves three totals" with scenarios {
+  with_tool(() => {
+    save_as("totals.bin", totals)
+    stdout = """
+      original instructions             14
+      checkpoints added                  1
+      polls added                        0
+      saved by reordering                2
+      budget in cycles               5,000
+      outages                            0
+      checkpoints taken                100
+      checkpoints torn                   0
+      cycles                         1,805
+        useful work                  1,103
+        checkpoint overhead            700  +63.5%
+        restores                         2  +0.2%
+        repeated work                    0  +0.0%
+      [0]                              100
+      [1]                            5,050
+      [2]                             -300
+      [3]                             -300
+      [4]                                0
+      final memory matches an uninterrupted run
+
+      """
+    expect run_command("run totals.bin --reorder --charge 5000 --show 5")
+      == CommandResult { stdout }
+
+    refused = run_command("run totals.bin --reorder --as-is")
+    expect refused.exit_code == 2 and refused.stdout == "" and refused.stderr.contains("--as-is")
+  })
+}
+
+const record = """
+          load r2, [9]            ; An uncertain address, which turns out to be 0.
+          load r1, [r2]           ; Two fields of one record.
+          add r1, r1, 5
+          store r1, [r2]
+          load r1, [r2 + 1]
+          add r1, r1, 7
+          store r1, [r2 + 1]
+          jmp maybe
+  maybe:  load r1, [r2 + 1]       ; This may be word 1, and is.
+          add r1, r1, 1
+          store r1, [r2 + 1]
+          load r1, [1]
+          mul r1, r1, 3
+          store r1, [1]
+          jmp wraps
+  wraps:  load r1, [r2]           ; These two addresses are one word.
+          add r1, r1, 1
+          store r1, [r2]
+          load r1, [r2 + 65536]
+          mul r1, r1, 2
+          store r1, [r2 + 65536]
+          halt
+  """
+
+test "a record's fields are reordered, but not addresses that may be one word" with scenarios {
+  with_tool(() => {
+    save_as("record.bin", record)
+    stdout = """
+      original instructions             22
+      checkpoints added                  5
+      polls added                        0
+      saved by reordering                1
+      budget in cycles                 200
+      outages                            0
+      checkpoints taken                  5
+      checkpoints torn                   0
+      cycles                            45
+        useful work                     22
+        checkpoint overhead             21  +95.5%
+        restores                         2  +9.1%
+        repeated work                    0  +0.0%
+      [0]                               12
+      [1]                               24
+      final memory matches an uninterrupted run
+
+      """
+    expect run_command("run record.bin --reorder --charge 200 --show 2") == CommandResult { stdout }
+  })
+}
+
+test "twenty totals take two groups, or gain nothing on the smallest budget" with scenarios {
+  with_tool(() => {
+    write_file(
+      "twenty.bin",
+      image.encode(
+        Program(code_of(for_words(0, 20, "load r1, [#] / add r1, r1, # + 1 / store r1, [#]")))
+      ),
+    )
+    stdout = """
+      original instructions             61
+      checkpoints added                  2
+      polls added                        0
+      saved by reordering               18
+      budget in cycles                 200
+
+      """
+    expect run_command("rewrite twenty.bin --reorder -o safe.bin") == CommandResult { stdout }
+    expect run_command("list safe.bin").stdout.count("checkpoint") == 2
+    expect verdict_of("safe.bin --as-is --charge 1..200") == CommandResult {}
+
+    tight = """
+      original instructions             61
+      checkpoints added                 20
+      polls added                       19
+      saved by reordering                0
+      budget in cycles                   7
+      outages                           39
+      checkpoints taken                 39
+      checkpoints torn                   0
+      cycles                           278
+        useful work                     61
+        checkpoint overhead             98  +160.7%
+        restores                       100  +163.9%
+        repeated work                   19  +31.1%
+      [0]                                1
+      [1]                                2
+      final memory matches an uninterrupted run
+
+      """
+    expect run_command("run twenty.bin --reorder --charge 7 --show 2")
+      == CommandResult { stdout: tight }
+  })
+}
+
+fn budget_in(result: CommandResult) -> Text? {
+  result.stdout.lines().first_where(line => line.starts_with("budget"))
+}
+
+test "--reorder has no say in which budget is chosen or refused" (seed: u64, longest: u8)
+    with scenarios {
+  with_tool(() => {
+    write_file("any.bin", image.encode(random_updates(seed)))
+    command = "run any.bin --charge 1..{1 + longest % 50}"
+    (plain, reordered) = (run_command(command), run_command("{command} --reorder"))
+    expect (reordered.exit_code, reordered.stderr) == (plain.exit_code, plain.stderr)
+    expect budget_in(reordered) == budget_in(plain)
   })
 }

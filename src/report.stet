@@ -1,15 +1,16 @@
 // What the commands print about their work.
 import ./machine { Tally }
-import ./program { Program }
+import ./rewriter { Rewritten }
 
-pub fn of_rewrite(rewritten: Program, budget: Int) -> Text {
-  code = rewritten.code
+pub fn of_rewrite(rewritten: Rewritten) -> Text {
+  code = rewritten.program.code
   checkpoints = code.count(instruction => instruction is :checkpoint(_))
   polls = code.count(instruction => instruction is :poll(_, _))
   row("original instructions", code.size - checkpoints - polls)
     + row("checkpoints added", checkpoints)
     + row("polls added", polls)
-    + row("budget in cycles", budget)
+    + (if rewritten.saved is some(saved) { row("saved by reordering", saved) } else { "" })
+    + row("budget in cycles", rewritten.budget)
 }
 
 pub fn of_run(tally: Tally) -> Text {

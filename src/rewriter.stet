@@ -25,6 +25,24 @@ pub spec fn is_safe_rewrite(original: [Instruction], code: [Instruction], budget
     }
 }
 
+// The same, but each stretch only has to do what the original's does, in any order.
+pub spec fn is_safe_reordering(original: [Instruction], code: [Instruction], budget: Int) -> Bool {
+  ends_like(original, code)
+    and always_fits(code, budget)
+    and has_no_hazards(code)
+    and saves_enough(code)
+}
+
+pub spec fn is_safe(
+  original: [Instruction],
+  code: [Instruction],
+  budget: Int,
+  reorders: Bool,
+) -> Bool {
+  is_safe_rewrite(original, code, budget)
+    or (reorders and is_safe_reordering(original, code, budget))
+}
+
 // Checkpoints that the program already has are dropped, so it can be fitted to a new budget.
 // Fails if the budget is too small, or if the result is too long for the machine.
 pub fn rewrite(original: Program, budget_cycles: Charge) -> Program {
@@ -97,17 +115,38 @@ fn with_fewer_saves(moved: [Instruction], budget_cycles: Charge, size_to_beat: S
   if unchecked.code.size < size_to_beat { unchecked } else { none }
 }
 
-// Fits the program to the supply's shortest charge, and returns the budget too. If that charge is
-// no use but a longer one would be, it takes the smallest budget that works.
-pub fn rewrite_for(original: Program, supply: Supply) -> (Program, Charge) {
-  claim if succeeds { is_safe_rewrite(original.code, result.0.code, result.1) }
-  claim if succeeds { supply.min_charge <= result.1 <= supply.max_charge }
+// `saved` is set if reordering was asked for.
+pub data Rewritten { program: Program, budget: Charge, saved: Size? = none }
+
+pub fn rewrite_within(original: Program, budget_cycles: Charge, reorders: Bool) -> Rewritten {
+  claim if succeeds {
+    result.budget == budget_cycles
+      and is_safe(original.code, result.program.code, budget_cycles, reorders)
+  }
+
+  claim if fails TooSmall(refusal) { budget_cycles < refusal.needed <= budget.always_enough }
+
+  if not reorders {
+    return Rewritten { program: rewrite(original, budget_cycles), budget: budget_cycles }
+  }
+
+  (program, saved) = rewrite_reordered(original, budget_cycles)
+  Rewritten { program, budget: budget_cycles, saved }
+}
+
+// Fits the program to the supply's shortest charge. If that charge is no use but a longer one would
+// be, it takes the smallest budget that works.
+pub fn rewrite_for(original: Program, supply: Supply, reorders: Bool = false) -> Rewritten {
+  claim if succeeds {
+    is_safe(original.code, result.program.code, result.budget, reorders)
+  }
+
+  claim if succeeds { supply.min_charge <= result.budget <= supply.max_charge }
 
   // Charges are only called too short if even the longest is.
   claim if fails TooSmall(refusal) { supply.max_charge < refusal.needed <= budget.always_enough }
 
-  (rewrite(original, supply.min_charge), supply.min_charge) catch TooSmall { needed, .. } {
-    longer = Charge(min(needed, Int(supply.max_charge)))
-    (rewrite(original, longer), longer)
+  rewrite_within(original, supply.min_charge, reorders) catch TooSmall { needed, .. } {
+    rewrite_within(original, Charge(min(needed, Int(supply.max_charge))), reorders)
   }
 }

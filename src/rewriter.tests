@@ -17,7 +17,7 @@ const plenty = 1 << 40
 const least_budget = 35
 
 fn expect_same_results(original: Program, supply: Supply, seed: u64) {
-  expect_to_end_like(original, rewrite_for(original, supply).0, supply, seed)
+  expect_to_end_like(original, rewrite_for(original, supply).program, supply, seed)
 }
 
 fn expect_to_end_like(original: Program, rewritten: Program, supply: Supply, seed: u64) {
@@ -43,7 +43,7 @@ test "outages change neither final memory nor useful work" (seed: u64, slack: u8
 
 test "nor do they on the smallest budget, or if most charges are under it" (seed: u64, slack: u8) {
   original = each(random_program(seed), random_chains(seed))
-  (_, smallest) = rewrite_for(original, Supply { min_charge: 1, max_charge: least_budget })
+  smallest = rewrite_for(original, Supply { min_charge: 1, max_charge: least_budget }).budget
   max_charge = smallest + slack % 8
   expect_same_results(original, Supply { min_charge: each(1, max_charge), max_charge }, seed)
 }
@@ -57,7 +57,7 @@ test "nor for a sample that needs eight million charges" {
 // The proofs say nothing of a rewrite that panics, so this is what shows that the checks pass.
 test "tangled code passes the checks on any budget, and ends the same if it halts" (seed: u64) {
   original = random_tangle(seed)
-  (_, smallest) = rewrite_for(original, Supply { min_charge: 1, max_charge: least_budget })
+  smallest = rewrite_for(original, Supply { min_charge: 1, max_charge: least_budget }).budget
   budget = each(smallest, least_budget, i32.max_value())
   supply = Supply { min_charge: budget, max_charge: budget }
   if run_steadily(original, seed, 1000).outcome == :finished {
@@ -111,7 +111,7 @@ test "without the rewrite, an outage spoils the same sums" {
 test "a program that always uses every register needs a budget of 35" {
   stores = List.filled_by(15, at => "store r{at + 1}, [{at}]\n").join("")
   busy = assemble("top: {stores}jmp top")
-  expect rewrite_for(busy, Supply { min_charge: 1, max_charge: 35 }).1 == 35
+  expect rewrite_for(busy, Supply { min_charge: 1, max_charge: 35 }).budget == 35
   expect rewrite_for(busy, Supply { min_charge: 1, max_charge: 34 }) fails TooSmall {
     budget: 34,
     needed: 35,
@@ -141,7 +141,7 @@ fn expect_no_loss(original: Program, budget: Charge) -> Program {
 
 test "reordering never loses, and changes neither memory nor useful work" (seed: u64, slack: u8) {
   original = each(random_updates(seed), random_chains(seed), random_program(seed))
-  (_, smallest) = rewrite_for(original, Supply { min_charge: 1, max_charge: least_budget })
+  smallest = rewrite_for(original, Supply { min_charge: 1, max_charge: least_budget }).budget
   expect rewrite_reordered(original, smallest - 1) fails TooSmall { .. }
 
   budget = each(smallest + slack % 16, 200)
