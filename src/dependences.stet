@@ -29,6 +29,11 @@ pub data Dependences {
 
 pub fn Dependences.join_after(self, offset: Int) -> Int { @steps.size + offset }
 
+// Whether the value is still needed after the stretch.
+pub fn Dependences.outlasts(self, value: Value) -> Bool {
+  @readers.successors(value).last() is some(reader) and reader == @steps.size
+}
+
 // Takes a stretch, what its instructions access, and the registers that are needed after it.
 pub fn Dependences.new(code: [Instruction], access: [Access], needed: RegisterSet) -> Dependences {
   values = stretches.values(code)

@@ -69,10 +69,12 @@ type Grouper {
   ranks: List<Int>,
   waits: List<Int>,  // This gets to 0 once every anchor that has to precede the step is placed.
   was_refused: List<Bool>,  // It would have freed a register, but couldn't have its own.
+  is_overdue: List<Bool>,  // For each value.
   offers: Heap<Offer> = Heap(),
   put_off: List<Int> = [],
   region_reads: Words = Words(),
   room_used: Int = 0,
+  next_anchor: Int = 0,  // All those that were written before this are placed.
 }
 
 fn Grouper.new(stretch: Dependences, policy: Policy) -> Grouper {
@@ -90,6 +92,7 @@ fn Grouper.new(stretch: Dependences, policy: Policy) -> Grouper {
     ranks: if policy.is_longest_first { longest_first(stretch) } else { List.filled(size, 0) },
     waits,
     was_refused: List.filled(size, false),
+    is_overdue: List.filled(stretch.readers.node_count, false),
   }
 }
 
@@ -138,11 +141,9 @@ fn longest_first(stretch: Dependences) -> List<Int> {
 fn tie_breaks(stretch: Dependences) -> List<Int> {
   var ties = List.filled(stretch.steps.size, 0)
   for offset, step in reverse stretch.steps {
-    is_sharing = step.inputs.any(value => {
-      readers = stretch.readers.successors(value)
-      readers.size > 1 and readers[readers.size - 1] < stretch.steps.size
-    })
-
+    is_sharing = step.inputs.any(
+      value => stretch.readers.successors(value).size > 1 and not stretch.outlasts(value)
+    )
     if step.is_final { ties[offset] = 1 }
     if is_sharing and ties[offset] == 0 { ties[offset] = -1 }
     for need in stretch.needs.successors(offset) {
@@ -181,14 +182,15 @@ fn Grouper.fill_region(edit self) {
   while refusals < patience and @offers.pop((a, b) => a.is_before(b)) is some(offer) {
     offset = offer.offset
     if @lineup.is_placed[offset] { continue }
-    is_hazard = @is_hazard(offset)
-    if not is_hazard and @accept(offer) { continue }
-
+    refusal = @consider(offer) else continue
     if offer.turn is :anchor { refusals += 1 }
-    if is_hazard or offer.turn is :anchor {
+    if refusal is :hazard or offer.turn is :anchor {
       @put_off.push(offset)
     } else if @is_anchor[offset] {
-      @offers.push(Offer { turn: :anchor, rank: @ranks[offset], offset }, (a, b) => a.is_before(b))
+      @offer_again(offset, @ranks[offset])
+    } else if refusal is :too_much_at_once and @lineup.holds_input_of(offset) {
+      // Otherwise such steps could pile up until their inputs filled every register.
+      @offer_again(offset, Int.min_value())
     }
   }
 }
@@ -197,20 +199,31 @@ fn Grouper.is_hazard(self, offset: Int) -> Bool {
   @stretch.steps[offset].access is :writes(words) and @region_reads.overlap(words)
 }
 
-// Places the step if there's room for it.
-fn Grouper.accept(edit self, offer: Offer) -> Bool {
+type Refusal = hazard | too_much_at_once | no_room
+
+// Places the step, or says why not.
+fn Grouper.consider(edit self, offer: Offer) -> Refusal? {
+  if @is_hazard(offer.offset) { return :hazard }
   (placed, was_live) = (@lineup.order.size, @lineup.live_count())
   max_steps = if offer.turn is :anchor { @stretch.steps.size } else { max_early_steps }
-  var fits = @try_to_place(offer.offset, max_steps)
-  live = @lineup.live_count()
-  if fits and live > was_live {
-    // Until something has been put off, there's no group to limit.
-    fits = offer.turn is :anchor and (@put_off.is_empty() or live <= @policy.room)
-    if fits and not @put_off.is_empty() { @room_used = max(@room_used, live) }
+  if not @try_to_place(offer.offset, max_steps) {
+    @lineup.truncate(placed)
+    return :too_much_at_once
   }
 
-  if fits { @keep_from(placed) } else { @lineup.truncate(placed) }
-  fits
+  // Until something has been put off, there's no group whose size could be limited.
+  live = @lineup.live_count()
+  if live > was_live and not (offer.turn is :anchor and @put_off.is_empty()) {
+    if offer.turn is not :anchor or live > @policy.room {
+      @lineup.truncate(placed)
+      return :no_room
+    }
+
+    @room_used = max(@room_used, live)
+  }
+
+  @keep_from(placed)
+  none
 }
 
 // Settles on the steps from this place in the lineup on.
@@ -223,6 +236,7 @@ fn Grouper.keep_from(edit self, first: Int) {
   }
 
   @unlock(unlocked)
+  @offer_overdue()
 }
 
 // Places what the step needs, then the step, then whatever can free a register. If it returns
@@ -286,4 +300,24 @@ fn Grouper.stop_waiting_for(edit self, node: Int, edit unlocked: List<Int>) {
 fn Grouper.offer(edit self, offset: Int) {
   turn: Turn = if @stretch.steps[offset].access is :writes(_) { :free_store } else { :free_step }
   @offers.push(Offer { turn, rank: 0, offset }, (a, b) => a.is_before(b))
+}
+
+fn Grouper.offer_again(edit self, offset: Int, rank: Int) {
+  @offers.push(Offer { turn: :anchor, rank, offset }, (a, b) => a.is_before(b))
+}
+
+// Offers the readers of each value that would be used up by now, in the code as it was written.
+fn Grouper.offer_overdue(edit self) {
+  size = @stretch.steps.size
+  while @next_anchor < size and (@lineup.is_placed[@next_anchor] or not @is_anchor[@next_anchor]) {
+    @next_anchor += 1
+  }
+
+  stretch = @stretch
+  for value in @lineup.held() {
+    readers = stretch.readers.successors(value)
+    if readers[readers.size - 1] >= @next_anchor { continue }
+    if replace(edit @is_overdue[value], true) { continue }
+    for reader in readers { @offer_again(reader, Int.min_value()) }
+  }
 }

@@ -65,6 +65,12 @@ test "a value that can be used up before the checkpoint takes up none" {
   expect fewest_groups("{for_words(0, 100, pattern)} / store r2, [300]", 3) == 1
 }
 
+test "so does one that's used up by the end of a long calculation" {
+  start = "sense r2, 0 / {for_words(0, 40, "xor r2, r2, #")}"
+  sums = for_words(0, 100, "load r1, [#] / add r2, r2, r1 / store r0, [#]")
+  expect fewest_groups("{start} / {sums} / store r2, [300]") == 1
+}
+
 test "a total that's needed afterwards goes in the last group" {
   kept = "load r2, [99] / add r2, r2, 1 / store r2, [99]"
   expect fewest_found(stretch_of("{kept} / {for_words(0, 29)}", 15, 0b100)) == 2
@@ -140,17 +146,22 @@ fn short_stretch(seed: u64, free: Int) -> Dependences {
   stretch_of(lines.join(" / "), free, u16(rng.below(8) * 2))
 }
 
-// The policies can miss the best order if registers are very short. This pins how seldom.
-test "trying every order almost never finds fewer groups" {
-  set_time_limit(120s)
-  (free, expected_misses) = each((3, 1), (6, 0))
-  var misses = 0
+// With three free registers, other seeds give about one stretch in a thousand where it does.
+test "trying every order finds no fewer groups in these short stretches" {
+  free = each(3, 6)
   for seed in 0..500 {
     stretch = short_stretch(u64(seed), free)
     var lineup = Lineup(stretch), tried = Set<(List<Bool>, Int, List<Int>)>()
-    found = fewest_found(stretch) else Int.max_value()
-    if can_beat(found, stretch, edit lineup, edit tried) { misses += 1 }
+    expect not can_beat(
+      fewest_found(stretch) else Int.max_value(),
+      stretch,
+      edit lineup,
+      edit tried,
+    )
   }
+}
 
-  expect misses == expected_misses
+test "work whose results are never used doesn't clog the registers" {
+  unused = "load r1, [#] / store r1, [#] / sense r2, 0 / {for_words(0, 3, "add r3, r1, r2")}"
+  expect fewest_groups(for_words(0, 26, unused)) == 2
 }

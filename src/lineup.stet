@@ -64,6 +64,23 @@ pub fn Lineup.truncate(edit self, size: Int) {
   }
 }
 
+// The values that are in registers, and still to be read.
+pub fn Lineup.held(self) -> List<Value> {
+  var found = List<Value>()
+  for r, value in @contents {
+    if has_register(@busy, u8(r)) { found.push(value) }
+  }
+
+  found
+}
+
+// Whether one of the step's inputs is in a register that the stretch will free.
+pub fn Lineup.holds_input_of(self, offset: Int) -> Bool {
+  @stretch.steps[offset].inputs.any(
+    value => @contents[@homes[value].register] == value and not @stretch.outlasts(value)
+  )
+}
+
 // Looks among the steps that are all that keeps some register busy.
 pub fn Lineup.find_last_reader(self, is_wanted: fn(Int) -> Bool) -> Int? {
   for r, value in @contents {
