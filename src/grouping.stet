@@ -7,43 +7,51 @@ import ./dependences { Dependences }
 import ./interval { any_word }
 import ./isa { Instruction, register_count }
 import ./lineup { Lineup }
+import ./storage { transfer_cycles }
 import ./words { Words }
 
 // `order` has the offset that each instruction came from.
 pub data Arrangement { code: List<Instruction>, order: List<Int> }
 
+type Approach =
+  | in_place  // Moves only what it must, which keeps a checkpoint near the middle of long code.
+  | earliest_first
+  | longest_first  // Starts with the steps that have the most checkpoints still to follow.
+
 data Policy {
+  approach: Approach,
+
   // Supposes that earlier code has read every word, and that later code overwrites them all.
   is_wary: Bool,
 
-  // Starts with the steps that have the most checkpoints still to follow, and not the earliest.
-  is_longest_first: Bool,
-
   // How many registers a group may fill.
   room: Int,
+
+  budget_cycles: Int,
 }
 
-// No policy is best for every stretch and every budget, so this returns what each one gives.
-pub fn arrangements(stretch: Dependences) -> List<Arrangement> {
-  var found = List<Arrangement>()
-  for is_wary in [false, true] {
-    for is_longest_first in [false, true] {
+// How long a region can get, and still have time for a restore, a group's loads and a save.
+fn Policy.spare_steps(self) -> Int { @budget_cycles - @room - 2 * (@room + transfer_cycles(0)) }
+
+// No policy is best for every stretch and every budget, so this passes on what each one gives. It
+// starts with large groups, and `judge` returns whether smaller ones are worth trying.
+pub fn try_policies(stretch: Dependences, budget_cycles: Int, judge: fn(Arrangement) -> Bool) {
+  var verdicts = Map<List<Int>, Bool>()
+  for approach in Approach.all {
+    for is_wary in [false, true] {
       var room = register_count - 1
       while room >= 0 {
-        var grouper = Grouper(stretch, Policy { is_wary, is_longest_first, room })
+        var grouper = Grouper(stretch, Policy { approach, is_wary, room, budget_cycles })
         if grouper.place_all() {
-          found.push_unique(Arrangement {
-            code: grouper.lineup.code(),
-            order: grouper.lineup.order,
-          })
+          found = Arrangement { code: grouper.lineup.code(), order: copy grouper.lineup.order }
+          goes_on = verdicts.get_or_insert_by(copy found.order, () => judge(found))
+          if not goes_on { break }
         }
 
         room = grouper.room_used - 1
       }
     }
   }
-
-  found
 }
 
 // These keep the time linear. A region ends once this many anchors have been turned away, and a
@@ -74,7 +82,8 @@ type Grouper {
   put_off: List<Int> = [],
   region_reads: Words = Words(),
   room_used: Int = 0,
-  next_anchor: Int = 0,  // All those that were written before this are placed.
+  next_step: Int = 0,    // Every step that was written before this is placed.
+  next_anchor: Int = 0,  // So is every anchor before this.
 }
 
 fn Grouper.new(stretch: Dependences, policy: Policy) -> Grouper {
@@ -89,7 +98,11 @@ fn Grouper.new(stretch: Dependences, policy: Policy) -> Grouper {
     policy,
     lineup: Lineup(stretch),
     is_anchor: anchors(stretch, policy),
-    ranks: if policy.is_longest_first { longest_first(stretch) } else { List.filled(size, 0) },
+    ranks: if policy.approach is :longest_first {
+      longest_first(stretch)
+    } else {
+      List.filled(size, 0)
+    },
     waits,
     was_refused: List.filled(size, false),
     is_overdue: List.filled(stretch.readers.node_count, false),
@@ -178,6 +191,7 @@ fn Grouper.place_all(edit self) -> Bool {
 }
 
 fn Grouper.fill_region(edit self) {
+  if @policy.approach is :in_place { @go_on_as_written() }
   var refusals = 0
   while refusals < patience and @offers.pop((a, b) => a.is_before(b)) is some(offer) {
     offset = offer.offset
@@ -191,6 +205,24 @@ fn Grouper.fill_region(edit self) {
     } else if refusal is :too_much_at_once and @lineup.holds_input_of(offset) {
       // Otherwise such steps could pile up until their inputs filled every register.
       @offer_again(offset, Int.min_value())
+    }
+  }
+}
+
+// Gets as far as the first hazard, and then further while the region has time.
+fn Grouper.go_on_as_written(edit self) {
+  (size, full_size) = (@stretch.steps.size, @lineup.order.size + @policy.spare_steps())
+  while @next_step < size and @lineup.is_placed[@next_step] { @next_step += 1 }
+
+  var skipped = 0
+  for offset in @next_step..size {
+    if skipped == patience or (skipped > 0 and @lineup.order.size >= full_size) { return }
+    if @lineup.is_placed[offset] { continue }
+    if @waits[offset] > 0 {
+      skipped += 1
+    } else if @consider(Offer { turn: :anchor, rank: 0, offset }) is not none {
+      skipped += 1
+      @put_off.push(offset)
     }
   }
 }
@@ -251,6 +283,7 @@ fn Grouper.try_to_place(edit self, offset: Int, max_steps: Int) -> Bool {
 }
 
 fn Grouper.free_registers(edit self) {
+  if @policy.approach is :in_place { return }
   while @lineup.find_last_reader(reader => @can_follow(reader)) is some(reader) {
     @was_refused[reader] = not @lineup.place(reader)
   }
@@ -298,7 +331,9 @@ fn Grouper.stop_waiting_for(edit self, node: Int, edit unlocked: List<Int>) {
 }
 
 fn Grouper.offer(edit self, offset: Int) {
-  turn: Turn = if @stretch.steps[offset].access is :writes(_) { :free_store } else { :free_step }
+  access = @stretch.steps[offset].access
+  if @policy.approach is :in_place and not (access is :reads(_) and @is_anchor[offset]) { return }
+  turn: Turn = if access is :writes(_) { :free_store } else { :free_step }
   @offers.push(Offer { turn, rank: 0, offset }, (a, b) => a.is_before(b))
 }
 

@@ -29,6 +29,16 @@ fn groups_in(stretch: Dependences, order: [Int]) -> (Int, List<Int>) {
   (groups, loads)
 }
 
+fn arrangements(stretch: Dependences) -> List<Arrangement> {
+  var found = List<Arrangement>()
+  try_policies(stretch, 200, arrangement => {
+    found.push(arrangement)
+    true
+  })
+
+  found
+}
+
 fn fewest_found(stretch: Dependences) -> Int? {
   arrangements(stretch).map(found => groups_in(stretch, found.order).0).min()
 }

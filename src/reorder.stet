@@ -67,12 +67,17 @@ fn Draft.improve(
 
   as_written = try @cost_near(stretch, budget_cycles)
   var least = as_written, singles = List<(Cost, Arrangement)>()
-  for tried in grouping.arrangements(Dependences(best.code, own, @live[end])) {
+  ties = Dependences(best.code, own, @live[end])
+  grouping.try_policies(ties, budget_cycles, tried => {
     @adopt(stretch, tried, access)
-    cost = @cost_near(stretch, budget_cycles) else continue
-    if cost.checkpoints < as_written.checkpoints and cost < least { (best, least) = (tried, cost) }
+    cost = @cost_near(stretch, budget_cycles) else return true
+    gains = cost.checkpoints < as_written.checkpoints
+    if gains and cost < least { (best, least) = (tried, cost) }
     if is_one_group(tried.code) { singles.push((cost, tried)) }
-  }
+
+    // Smaller groups may need fewer polls, but seldom fewer checkpoints.
+    gains and cost.checkpoints <= least.saves + 1
+  })
 
   @adopt(stretch, best, access)
   (cost, spare) = try singles.min_by(single => single.0)

@@ -49,3 +49,10 @@ test "hazards with other stretches count, however far away those are" {
 test "a word that's set and then updated needs no checkpoint of its own" {
   expect saves_in("{for_words(0, 3)} / store r0, [5] / {for_words(3, 6)}") == (1, 0)
 }
+
+test "a long stretch's one checkpoint goes where it needs no poll" {
+  (before, between, after) = each((150, 1, 150), (1, 150, 150), (150, 150, 1), (100, 100, 100))
+  work = [before, between, after].map(count => for_words(0, count, "xor r2, r2, #"))
+  expect saves_in("{work[0]} / {for_words(0, 1)} / {work[1]} / {for_words(1, 2)} / {work[2]}")
+    == (1, 0)
+}
