@@ -32,10 +32,10 @@ pub fn choose(bare: [Instruction], access: [Access], budget_cycles: Charge) -> D
 
   // Code that's far away, or was reordered later, may give a stretch a checkpoint that wasn't seen.
   while not spares.is_empty() {
-    counts = draft.checkpoints_before()
+    crowded = draft.crowded_stretches()
     count = spares.size
     spares.retain(((stretch, spare)) => {
-      is_crowded = counts[stretch.first..stretch.end + 1].sum() > 1
+      is_crowded = crowded.has(stretch.first)
       if is_crowded { draft.adopt(stretch, spare, access) }
       not is_crowded
     })
@@ -130,11 +130,21 @@ fn saved_count(instruction: Instruction) -> Int {
   if instruction is :checkpoint(saved) | :poll(saved, _) { saved.count_ones() } else { 0 }
 }
 
-// How many checkpoints the whole program would have directly before each instruction.
-fn Draft.checkpoints_before(self) -> List<Int> {
+// The start of each stretch that has several checkpoints when the whole program is rewritten.
+fn Draft.crowded_stretches(self) -> Set<Int> {
   separated = hazards.separate(@code, @access)
+  entries = Set.of(separated.filter_map(instruction => instruction.target()))
   places = origins(separated)
-  var counts = List.filled(@code.size, 0)
-  for at, instruction in separated { counts[places[at]] += Int(instruction.can_save()) }
-  counts
+  var crowded = Set<Int>(), first = 0, count = 0
+  for at, instruction in separated {
+    if entries.has(Target(at)) { (first, count) = (at, 0) }
+    if instruction.can_save() {
+      count += 1
+      if count > 1 { crowded.add(places[first]) }
+    } else if not instruction.is_movable() {
+      (first, count) = (at + 1, 0)
+    }
+  }
+
+  crowded
 }

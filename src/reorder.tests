@@ -1,3 +1,4 @@
+import random
 import ./samples { code_of, for_words }
 
 fn reordered(source: Str, budget_cycles: Charge = 200) -> List<Instruction> {
@@ -55,4 +56,43 @@ test "a long stretch's one checkpoint goes where it needs no poll" {
   work = [before, between, after].map(count => for_words(0, count, "xor r2, r2, #"))
   expect saves_in("{work[0]} / {for_words(0, 1)} / {work[1]} / {for_words(1, 2)} / {work[2]}")
     == (1, 0)
+}
+
+// Stretches among any branches, where no load follows a store to its word and registers are ample.
+fn without_reloads(seed: u64) -> Text {
+  var rng = random.new(seed), lines = List<Text>()
+  count = 1 + rng.below(6)
+  for label in 0..count {
+    lines.push("L{label}: sense r4, r4")
+    var stored = Set<Int>()
+    for _ in 0..rng.below(12) {
+      (x, y, word) = (1 + rng.below(3), 1 + rng.below(3), rng.below(5))
+      if stored.has(word) or rng.chance(0.4) {
+        lines.push("mov r{x}, r4 + {y} / store r{x}, [{word}]")
+        stored.add(word)
+      } else {
+        lines.push("load r{x}, [{word}] / add r4, r4, r{x}")
+      }
+    }
+
+    lines.push("beq r4, 0, L{rng.below(count)}")
+    if rng.chance(0.2) {
+      lines.push("{for_words(0, 110, "xor r4, r4, #")} / beq r4, 0, end")
+    }
+  }
+
+  lines.join(" / ")
+}
+
+test "a stretch that never loads what it stored gets one checkpoint at most" (seed: u64) {
+  code = reordered(without_reloads(seed), 1_000_000)
+  separated = hazards.separate(code, accesses.find(code))
+  expect most_in_a_stretch(separated) <= 1
+}
+
+fn most_in_a_stretch(separated: [Instruction]) -> Int {
+  filled = separated.map(one => if one.can_save() { code_of("mov r1, 0")[0] } else { one })
+  counts = stretches.find(filled)
+    .map(found => separated[found.first..found.end].count(one => one.can_save()))
+  counts.max() else 0
 }
