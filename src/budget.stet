@@ -4,7 +4,7 @@
 // short loop takes a checkpoint about once per budget, and not on every pass.
 import graph { Graph }
 import ./flow
-import ./isa { Instruction, RegisterSet }
+import ./isa { Instruction, RegisterSet, has_register }
 import ./liveness
 import ./power { Charge }
 import ./storage { transfer_cycles }
@@ -29,6 +29,7 @@ pub fn fit(code: [Instruction], budget: Charge) -> List<Instruction> {
 
 // The same for part of a program, whose live registers can't be told from the part alone.
 pub fn fit_saving(code: [Instruction], live: [RegisterSet], budget: Charge) -> List<Instruction> {
+  proved require every set in live { not has_register(set, 0) }
   claim if fails TooSmall(refusal) { budget < refusal.needed <= always_enough }
 
   transfers = live.map(registers => transfer_cycles(registers))

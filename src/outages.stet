@@ -8,6 +8,7 @@ import ./liveness { are_saved, only_live_registers_matter, saves_enough }
 import ./origin { only_adds_saves, own_steps, runs_match }
 import ./plain { after, agree_on, boot, cycles_for, fetch, loads, saved_by, stores, timer_after }
 import ./program { is_valid }
+import ./reorder_check { is_reordering, keep_pace }
 
 // Whether, for any seed and wherever the power fails, `code` only halts with the memory that
 // `original` halts with on steady power, and with the same count of useful work.
@@ -113,6 +114,62 @@ proof fn halts_match(
 
   runs_match(original, bare, seed, m)
   runs_match(code, bare, seed, n)
+}
+
+pub proof fn reordered_code_survives(
+  original: [Instruction],
+  bare: [Instruction],
+  moved: [Instruction],
+  code: [Instruction],
+) {
+  require only_adds_saves(original, bare), is_reordering(bare, moved), ends_like(moved, code)
+  claim ends_like(original, code)
+
+  prove every seed: u64 {
+    every history: History {
+      every steps: Size {
+        halts_alike(original, code, seed, steps, device_after(code, seed, history.events))
+      }
+    }
+  } by {
+    work = own_steps(original, seed, steps)
+    reordering_halts_too(original, bare, moved, seed, steps)
+    prove halts_alike(moved, code, seed, work, device_after(code, seed, history.events))
+  }
+}
+
+proof fn reordering_halts_too(
+  original: [Instruction],
+  bare: [Instruction],
+  moved: [Instruction],
+  seed: u64,
+  steps: Size,
+) {
+  spec work = own_steps(original, seed, steps)
+  spec a = after(original, seed, boot(), steps)
+  spec b = after(moved, seed, boot(), work)
+
+  require only_adds_saves(original, bare), is_reordering(bare, moved)
+
+  claim own_steps(moved, seed, work) == work
+  claim if fetch(original, a.at).is_work() { fetch(moved, b.at).is_work() }
+  claim if fetch(original, a.at) is :halt { fetch(moved, b.at) is :halt and a.memory == b.memory }
+
+  if steps > 0 { reordering_halts_too(original, bare, moved, seed, steps - 1) }
+  runs_match(original, bare, seed, steps)
+  reordering_keeps_up(bare, moved, seed, work)
+}
+
+proof fn reordering_keeps_up(bare: [Instruction], moved: [Instruction], seed: u64, steps: Size) {
+  spec a = after(bare, seed, boot(), steps)
+  spec b = after(moved, seed, boot(), steps)
+
+  require is_reordering(bare, moved)
+
+  claim if fetch(bare, a.at).is_work() { fetch(moved, b.at).is_work() }
+  claim if fetch(bare, a.at) is :halt { fetch(moved, b.at) is :halt and a.memory == b.memory }
+
+  prove any live: List<RegisterSet> { keep_pace(bare, moved, live, seed, steps) }
 }
 
 proof fn halt_stays(code: [Instruction], seed: u64, steps: Int, later: Int) {

@@ -97,7 +97,7 @@ fn Draft.adopt(edit self, stretch: Stretch, arrangement: Arrangement, access: [A
     @code[at] = arrangement.code[place]
     @order[at] = offset
     @access[at] = access[stretch.first + offset]
-    @live[at] = liveness.live_before(@code[at], @live[at + 1]) & ~only_register(0)
+    @live[at] = liveness.live_before(@code[at], @live[at + 1])
   }
 }
 
@@ -117,7 +117,7 @@ fn Draft.cost_near(self, stretch: Stretch, budget_cycles: Charge) -> Cost? {
 
   separated = hazards.separate(excerpt, @access[first..end] + [Access.nothing])
   live = origins(separated)[..separated.size]
-    .map(at => if first + at < end { @live[first + at] } else { 0 })
+    .map(at => if first + at < end { @live[first + at] & ~only_register(0) } else { 0 })
   fitted = budget.fit_saving(separated, live, budget_cycles) catch TooSmall { .. } { return none }
   Cost {
     saves: fitted.size - excerpt.size,

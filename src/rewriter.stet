@@ -8,11 +8,11 @@ import ./hazards
 import ./isa { Instruction }
 import ./liveness { saves_enough }
 import ./origin { has_same_instructions, only_adds_saves }
-import ./outages { always_fits, ends_like, safe_code_survives }
+import ./outages { always_fits, ends_like, reordered_code_survives, safe_code_survives }
 import ./power { Charge, Supply }
-import ./program { Program }
+import ./program { Program, max_instructions }
 import ./reorder
-import ./reorder_check
+import ./reorder_check { is_reordering }
 
 // All that's promised of rewritten code.
 pub spec fn is_safe_rewrite(original: [Instruction], code: [Instruction], budget: Int) -> Bool {
@@ -31,6 +31,13 @@ pub spec fn is_safe_reordering(original: [Instruction], code: [Instruction], bud
     and always_fits(code, budget)
     and has_no_hazards(code)
     and saves_enough(code)
+    and any bare: List<Instruction> {
+      any moved: List<Instruction> {
+        only_adds_saves(original, bare)
+          and is_reordering(bare, moved)
+          and only_adds_saves(code, moved)
+      }
+    }
 }
 
 pub spec fn is_safe(
@@ -73,8 +80,17 @@ fn checked(
 ) -> Program {
   proved require accesses.cover(unchecked.access, bare)
   claim if succeeds { is_safe_rewrite(original, result.code, budget_cycles) }
+  claim if succeeds {
+    result.code == old unchecked.code and only_adds_saves(result.code, bare)
+  }
 
-  rewritten = Program(take unchecked.code)
+  claim fails == (old unchecked.code.size > max_instructions)
+
+  rewritten = Program(take unchecked.code) catch e {
+    if e is :too_long(_) { fail e }
+    panic("rewriting spoiled the program")
+  }
+
   code = rewritten.code[..]
   if not has_same_instructions(original, bare) or not has_same_instructions(code, bare) {
     panic("rewriting changed the program's own instructions")
@@ -94,8 +110,30 @@ fn checked(
 // Like `rewrite`, but reorders the program if that takes fewer checkpoints and polls, and returns
 // how many fewer.
 pub fn rewrite_reordered(original: Program, budget_cycles: Charge) -> (Program, Size) {
-  bare = flow.without_checkpoints(original.code)
+  claim if succeeds { is_safe(original.code, result.0.code, budget_cycles, true) }
+  claim if fails TooSmall(refusal) { budget_cycles < refusal.needed <= budget.always_enough }
+
+  // It never loses: whatever `rewrite` accepts gets fewer saves, or else the very same code.
+  claim if rewrite(original, budget_cycles) returns usual {
+    succeeds
+      and result.0.code.size + result.1 == usual.code.size
+      and (result.1 > 0 or result.0.code == usual.code)
+  }
+
+  claim if rewrite(original, budget_cycles) fails TooSmall(usual) {
+    fails TooSmall(refusal) and refusal == usual
+  }
+
+  stripped = Program(flow.without_checkpoints(original.code)) catch _ {
+    panic("dropping the checkpoints spoiled the program")
+  }
+
+  bare = stripped.code
   in_order = add_saves(bare, budget_cycles)
+  prove if rewrite(original, budget_cycles) returns usual {
+    usual.code == in_order.code and in_order.code.size <= max_instructions
+  }
+
   draft = reorder.choose(bare, in_order.access, budget_cycles)
   reordered = with_fewer_saves(draft.code, budget_cycles, in_order.code.size)
     else return (checked(original.code, bare, in_order, budget_cycles), 0)
@@ -106,11 +144,16 @@ pub fn rewrite_reordered(original: Program, budget_cycles: Charge) -> (Program, 
   }
 
   rewritten = checked(draft.code, draft.code, reordered, budget_cycles)
+  proof reordered_code_survives(original.code, bare, draft.code, rewritten.code)
   saved = in_order.code.size - rewritten.code.size
   (rewritten, saved)
 }
 
 fn with_fewer_saves(moved: [Instruction], budget_cycles: Charge, size_to_beat: Size) -> Unchecked? {
+  claim if result is some(found) {
+    found.code.size < size_to_beat and accesses.cover(found.access, moved)
+  }
+
   unchecked = add_saves(moved, budget_cycles) catch TooSmall { .. } { return none }
   if unchecked.code.size < size_to_beat { unchecked } else { none }
 }
