@@ -8,7 +8,7 @@ import ./liveness { are_saved, only_live_registers_matter, saves_enough }
 import ./origin { only_adds_saves, own_steps, runs_match }
 import ./plain { after, agree_on, boot, cycles_for, fetch, loads, saved_by, stores, timer_after }
 import ./program { is_valid }
-import ./reorder_check { is_reordering, keep_pace }
+import ./reorder_check { is_reordering }
 
 // Whether, for any seed and wherever the power fails, `code` only halts with the memory that
 // `original` halts with on steady power, and with the same count of useful work.
@@ -132,9 +132,7 @@ pub proof fn reordered_code_survives(
       }
     }
   } by {
-    work = own_steps(original, seed, steps)
     reordering_halts_too(original, bare, moved, seed, steps)
-    prove halts_alike(moved, code, seed, work, device_after(code, seed, history.events))
   }
 }
 
@@ -157,19 +155,6 @@ proof fn reordering_halts_too(
 
   if steps > 0 { reordering_halts_too(original, bare, moved, seed, steps - 1) }
   runs_match(original, bare, seed, steps)
-  reordering_keeps_up(bare, moved, seed, work)
-}
-
-proof fn reordering_keeps_up(bare: [Instruction], moved: [Instruction], seed: u64, steps: Size) {
-  spec a = after(bare, seed, boot(), steps)
-  spec b = after(moved, seed, boot(), steps)
-
-  require is_reordering(bare, moved)
-
-  claim if fetch(bare, a.at).is_work() { fetch(moved, b.at).is_work() }
-  claim if fetch(bare, a.at) is :halt { fetch(moved, b.at) is :halt and a.memory == b.memory }
-
-  prove any live: List<RegisterSet> { keep_pace(bare, moved, live, seed, steps) }
 }
 
 proof fn halt_stays(code: [Instruction], seed: u64, steps: Int, later: Int) {

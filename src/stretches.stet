@@ -46,8 +46,6 @@ pub fn find(code: [Instruction]) -> List<Stretch> {
   for at in 1..code.size {
     invariant first == last_edge(code, at - 1)
 
-    prove is_edge(code, at)
-      == (not code[at - 1].is_movable() or not code[at].is_movable() or is_target[at])
     if code[at - 1].is_movable() {
       if code[at].is_movable() and not is_target[at] { continue }
       found.push(Stretch { first, end: at })

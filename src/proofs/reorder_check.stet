@@ -152,7 +152,6 @@ proof fn register_has_value(version: Version, pass: Pass, offset: Int, r: Int) {
 
   claim 0 <= value < register_count + offset and pass.core(offset).registers[r] == pass.word(value)
 
-  prove stretches.follows_on(version.values, version.code, offset)
   if offset > 0 { register_has_value(version, pass, offset - 1, r) }
 }
 
@@ -168,10 +167,6 @@ spec fn keeps_pair(was: Version, a: Pass, i: Int, k: Int) -> Bool {
   if a.stores(i, address) and a.reaches(k, address) { not was.swaps(i, k) }
 }
 
-proof fn fields_differ(base: i32, x: i32, y: i32) {
-  claim if address_of(x) != address_of(y) { address_of(base +% x) != address_of(base +% y) }
-}
-
 proof fn pair_is_kept(was: Version, access: [Access], a: Pass, i: Int, k: Int) {
   spec x = fetch(a.code, i).inputs().1
   spec y = fetch(a.code, k).inputs().1
@@ -185,7 +180,6 @@ proof fn pair_is_kept(was: Version, access: [Access], a: Pass, i: Int, k: Int) {
 
   register_has_value(was, a, i, x.register)
   register_has_value(was, a, k, y.register)
-  fields_differ(a.core(i).registers[x.register], x.constant, y.constant)
 }
 
 // A run through each version of a stretch that has passed the check, from the same state.
@@ -228,10 +222,6 @@ proof fn registers_agree(twins: Twins, i: Int, r: Int, j: Int, new_r: Int) {
 
   register_has_value(twins.was, twins.a, i, r)
   register_has_value(twins.now, twins.b, j, new_r)
-  if value >= register_count {
-    prove go_back(twins.was.places, twins.now.places, value - register_count)
-    prove twins.agree_at(twins.was.place(value - register_count))
-  }
 }
 
 // If the same stores to a word have been done, then the same one was last.
@@ -246,21 +236,22 @@ proof fn words_agree(twins: Twins, i: Int, j: Int, address: Int) {
 
   Twins { was, now, a, b, .. } = twins
   (last, new_last) = (a.last_store(i, address), b.last_store(j, address))
+
+  // Each word holds what its last store put there.
   memory_has_last_store(a, i, address)
   memory_has_last_store(b, j, address)
   if last >= 0 {
     prove go_back(was.places, now.places, last)
     prove twins.agree_at(was.place(last))
     no_store_is_later(b, j, address, was.place(last))
-    prove was.place(last) <= new_last
   }
 
   if new_last >= 0 {
     prove go_back(was.places, now.places, new_last)
-    prove twins.agree_at(new_last)
     prove a.stores(now.place(new_last), address)
-    no_store_is_later(a, i, address, now.place(new_last))
     prove keeps_pair(was, a, last, now.place(new_last))
+
+    // Stores to one word keep their order, so neither of these can be later than the other.
     prove now.place(new_last) == last
   }
 }
@@ -271,23 +262,12 @@ proof fn next_instruction_agrees(twins: Twins, j: Int) {
 
   Twins { was, now, a, b, live } = twins
   i = now.place(j)
-  prove go_back(was.places, now.places, j)
   prove reads_the_same(was, now, live, j)
   ((x, y), (new_x, new_y)) = (fetch(a.code, i).inputs(), fetch(b.code, j).inputs())
   registers_agree(twins, i, x, j, new_x)
-  registers_agree(twins, i, y.register, j, new_y.register)
+  registers_agree(twins, i, y.register, j, new_y.register)  // The same goes for the operand.
   prove a.source(i) == b.source(j) and a.operand(i) == b.operand(j)
-  if fetch(a.code, i) is :load(_, _) {
-    address = address_of(a.operand(i))
-    prove every k in 0..a.code.size {
-      if a.stores(k, address) { (k < i) == (was.place(k) < j) }
-    } by {
-      prove keeps_pair(was, a, k, i)
-      prove go_back(was.places, now.places, k)
-    }
-
-    words_agree(twins, i, j, address)
-  }
+  if fetch(a.code, i) is :load(_, _) { words_agree(twins, i, j, address_of(a.operand(i))) }
 }
 
 proof fn instructions_agree(twins: Twins, end: Int) {
@@ -383,7 +363,6 @@ proof fn pass_is_part_of_run(
 
   if offset > 0 {
     pass_is_part_of_run(code, first, end, pass, entry, offset - 1)
-    prove fetch(pass.code, offset - 1) == fetch(code, first + offset - 1)
   }
 }
 
@@ -407,7 +386,6 @@ proof fn access_is_foreseen(
   claim access[first..end][offset].foresees(a.code[offset], a.core(offset).registers)
 
   pass_is_part_of_run(bare, first, end, a, entry, offset)
-  prove foresee(access, bare, after(bare, a.seed, boot(), steps))
 }
 
 proof fn checked_stretch_does_the_same(
@@ -495,17 +473,13 @@ proof fn runs_keep_pace(
     (a, b) = (after(bare, seed, boot(), steps - 1), after(moved, seed, boot(), steps - 1))
     runs_keep_pace(bare, moved, live, seed, steps - 1)
     came_from_edge(bare, seed, steps - 1)
-    came_from_edge(bare, seed, steps)
     if not fetch(bare, a.at).is_movable() {
       only_live_registers_matter(bare, live, seed, a, b)
-      prove keep_pace(bare, moved, live, seed, steps)
     } else if is_edge(bare, a.at + 1) {
       (first, end) = (last_edge(bare, a.at), a.at + 1)
       runs_keep_pace(bare, moved, live, seed, steps - (end - first))
-      prove ends_stretch(bare, end)
       prove does_the_same(bare, moved, live, first, end)
       prove keep_pace_through(bare, moved, live, first, end, seed, steps)
-      prove keep_pace(bare, moved, live, seed, steps)
     }
   }
 }
