@@ -161,3 +161,13 @@ test "a program that only fits the machine when it's reordered is accepted" {
   expect rewrite_reordered(nearly_full, 200).1 == 2
   expect rewrite_reordered(Program(nearly_full.code + [:halt]), 200) fails Invalid.too_long(65_537)
 }
+
+const ring: [u8] = embed "../examples/ring.s"
+
+test "reordered, the ring takes one checkpoint on each pass, as small as one placed by hand" {
+  original = assemble(ring.utf8_lossy().replace("readings = 20000000", "readings = 100"))
+  (reordered, saved) = rewrite_reordered(original, 200)
+  tally = run_steadily(reordered, 1, plenty).machine.tally
+  expect saved == 3 and tally.checkpoints == 100 and tally.checkpointing == 900
+  expect_to_end_like(original, reordered, Supply { min_charge: 1, max_charge: 200 }, 1)
+}

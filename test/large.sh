@@ -1,13 +1,14 @@
 #!/bin/sh
 # Rewrites and runs programs that nearly fill the machine, with long regions, many hazards or many loops.
 set -eu
+options=$*  # slow/large.sh passes --reorder.
 
 # Takes a name, and awk statements that print the program.
 check() {
   echo "$1"
   awk "BEGIN { $2; print \"halt\" }" > large.s
   "$PROGRAM" asm large.s -o large.bin
-  "$PROGRAM" run large.bin > out
+  "$PROGRAM" run large.bin $options > out
   grep -q 'final memory matches' out
 }
 
