@@ -1,5 +1,13 @@
 # Notes
 
+## Open questions about the spec
+- **Must `--reorder` find the very fewest groups?** That would mean trying every order, so it's taken to
+  mean the best of a few quick ways. Separate updates do get the fewest. Where values are shared and
+  registers are short it can miss: with three free, about one short random stretch in 250 does.
+- **What if "one checkpoint for a stretch" and "it never loses" clash?** The second wins. So a stretch
+  keeps two checkpoints if one would take more polls than that saves, or if the whole program gains
+  nothing, as when the second checkpoint only moves ahead of a loop.
+
 ## Rules that must always hold
 1. Wherever the power fails, my program ends with the memory that the original leaves when it runs
    uninterrupted.
@@ -56,8 +64,9 @@
 - A value that's made and used up within a stretch may go in any register that isn't needed then.
 - A stretch gets one checkpoint at most, unless one of its loads may read what it stored earlier, or
   registers or the budget are short. Then it gets as few groups as those allow. A stretch that can't
-  gain doesn't cost the others their gain.
+  gain is left as it's written, and doesn't cost the others their gain.
 - Unless checkpoints and polls together come out fewer, the image is the one made without the option.
 - A budget is refused, or chosen by `run`, as without the option. A program that only fits the machine
-  when it's reordered is accepted.
+  when it's reordered is accepted. If it still doesn't fit, the refusal gives its reordered size.
 - The report's row `saved by reordering` is how many fewer checkpoints and polls there are, and may be 0.
+  It counts those in the code, and not cycles: a group's checkpoint saves more registers.

@@ -35,6 +35,11 @@ That takes about 30 ms on four cores. The percentages are of useful work.
 A smaller budget means more checkpoints and less repeated work. The exit code is 1 if final memory
 is wrong, 2 for bad input, 3 if charges are too short for progress, and 4 if `--max-cycles` ran out.
 
+Code that loads, changes and stores one total after another needs a checkpoint for each. With
+`--reorder`, `rewrite` and `run` gather the loads ahead of the stores, in spare registers. That takes
+examples/ring.s from four checkpoints a pass to one, and its overhead from +87.5% to +37.5%. If it saves
+nothing, you get the same image as without it. NOTES.md says what may move.
+
 ## The machine
 
 It has 16 registers and 65,536 words of memory, all of 32 bits and zero at first. `r0` is always
@@ -68,6 +73,20 @@ after any of them. A checkpoint fills the spare one of two slots, and its last w
 
 The time that this takes can grow with the square of a program's size, if it has thousands of branches
 and few hazards. The slowest that's known takes 1 s for 12,000 instructions, and 20 s for 62,000.
+
+## How it reorders
+
+This comes before step 2 above. A *stretch* is straight code that can only be entered at its start.
+
+1. src/dependences.stet finds which of a stretch's instructions have to stay in order.
+2. src/grouping.stet proposes orders, with groups of different sizes, and src/lineup.stet finds their
+   registers.
+3. src/reorder.stet takes the one that gives the fewest checkpoints and polls, in the stretch and the
+   code around it.
+4. src/reorder_check.stet checks the result against your program, and the tool panics if that fails.
+
+One stretch of 20,000 updates takes 3 s, or 9 s on a budget of 20. Code with thousands of branches that's
+slow to rewrite takes about twice as long.
 
 ## How it emulates
 
@@ -104,6 +123,10 @@ Their result is checked, and the checks are proved. In code that passes them (`i
 - Wherever the power fails, if it and the original both halt, they leave the same memory and have
   done the same useful work.
 
+**Checked on every reordering.** The search for an order isn't proved either, and its check is. With
+`--reorder`, all of the above holds against the program as you wrote it, apart from the order. In place
+of that, each stretch leaves the same memory and the same needed registers (`is_safe_reordering`).
+
 **Proved of the emulator:**
 - Each charge leaves the memory, the checkpoint and the counts that the plain machine would, apart
   from saved registers that will never be read. That covers fused instructions, loops that run sixteen
@@ -125,6 +148,9 @@ Their result is checked, and the checks are proved. In code that passes them (`i
   longest charge. With `--as-is`, memory is only checked on each run.
 - A budget of 35 or more is never refused as too small. When `run` chooses the budget, it's refused
   only if the longest charge is under the size that the refusal names.
+- At any one budget, a program that's accepted without `--reorder` isn't refused with it, and gets either
+  the same code or shorter code, by as many instructions as it's said to save. A budget that's refused
+  without the option is refused with it, and the same size is named.
 
 **Where the proofs stop.** Apart from the decoder's, they don't rule out a panic, and none shows that a
 run ends. The plain machine shares the emulator's arithmetic, comparisons, wrapping of addresses and
@@ -133,6 +159,10 @@ separate tracer the third, and the totals in test/loads.sh pin the last.
 
 **Only tested,** on random programs and on cases worked by hand:
 - That the rewriter's result always passes its checks, and that it has few checkpoints.
+- That reordering passes its check, uses each of your instructions once, and saves anything at all. That
+  includes one checkpoint for a stretch, and how few groups it makes (see NOTES.md).
+- That `run` chooses the same budget with `--reorder`, and that a program which only fits the machine
+  when it's reordered is accepted.
 - That a program is refused as too long only if it is. A rewriter that said so of every program would
   satisfy the claims.
 - That a run which can't progress does stop, and that one whose budget is above the longest charge

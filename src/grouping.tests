@@ -156,7 +156,7 @@ fn short_stretch(seed: u64, free: Int) -> Dependences {
   stretch_of(lines.join(" / "), free, u16(rng.below(8) * 2))
 }
 
-// With three free registers, other seeds give about one stretch in a thousand where it does.
+// With three free registers, other seeds give about one stretch in 250 where it does.
 test "trying every order finds no fewer groups in these short stretches" {
   free = each(3, 6)
   for seed in 0..500 {
