@@ -1,12 +1,9 @@
 # Notes
 
 ## Open questions about the spec
-- **Must `--reorder` find the very fewest groups?** That would mean trying every order, so it's taken to
-  mean the best of a few quick ways. Separate updates do get the fewest. Where values are shared and
-  registers are short it can miss: with three free, about one short random stretch in 250 does.
-- **What if "one checkpoint for a stretch" and "it never loses" clash?** The second wins. So a stretch
-  keeps two checkpoints if one would take more polls than that saves, or if the whole program gains
-  nothing, as when the second checkpoint only moves ahead of a loop.
+- **What if a kept checkpoint leaves out a register that's needed after it?** Saving only those named
+  would break rule 1. So it saves the needed ones as well, without a warning, and `list` shows them.
+  The other choice would be to refuse the program.
 
 ## Rules that must always hold
 1. Wherever the power fails, my program ends with the memory that the original leaves when it runs
@@ -24,6 +21,9 @@
 8. Every other rule here holds with `--reorder` too, judged against the program as I wrote it.
 9. `--reorder` never gives me more checkpoints and polls in all, and never gets a program or a budget
    refused that's accepted without it.
+10. With `--keep-checkpoints`, none of my checkpoints is dropped or moved. A branch to one still reaches
+    it, and a branch to the instruction after it still skips it. Rules 1 to 7 hold too.
+11. If my program has no checkpoints, `--keep-checkpoints` gives byte for byte the image made without it.
 
 ## Other rules
 - A reading that's taken again after an outage has the same value: `sense` asks for it by its number.
@@ -37,11 +37,11 @@
   takes the place of that limit.
 - A budget has to cover a restore, one instruction and a save at every point in the program, even one
   where no checkpoint would go or that can't be reached. A smaller one is refused, with the size that
-  would do. 35 always does.
+  would do. 35 always does, or 37 if a kept checkpoint names `r0`.
 - `run` takes the shortest charge as its budget. If that's too small, it takes the smallest budget
   that works, provided that the longest charge covers it, however many checkpoints and polls that needs.
-- Rewriting drops the checkpoints and polls that a program already has. It's refused if the result
-  wouldn't fit the machine.
+- Rewriting drops the polls that a program already has, and without `--keep-checkpoints` its checkpoints
+  too. It's refused if the result wouldn't fit the machine.
 - `rewrite` prints its report to standard error if the image is going to standard output.
 - A write after a read is a hazard even if the region had already written that word.
 - Nothing is assumed about a word that's loaded from memory. An index that's kept there has to be
@@ -65,8 +65,25 @@
 - A stretch gets one checkpoint at most, unless one of its loads may read what it stored earlier, or
   registers or the budget are short. Then it gets as few groups as those allow. A stretch that can't
   gain is left as it's written, and doesn't cost the others their gain.
+- "As few groups" means the best of a few quick ways, and not of every order. Separate updates do get
+  the fewest. Where values are shared and registers are short it can miss: with three free, about one
+  short random stretch in 250 does.
+- Where one checkpoint for a stretch clashes with rule 9, the rule wins. So a stretch keeps two
+  checkpoints if one would take more polls than that saves, or if the whole program gains nothing, as
+  when the second checkpoint only moves ahead of a loop.
 - Unless checkpoints and polls together come out fewer, the image is the one made without the option.
 - A budget is refused, or chosen by `run`, as without the option. A program that only fits the machine
   when it's reordered is accepted. If it still doesn't fit, the refusal gives its reordered size.
 - The report's row `saved by reordering` is how many fewer checkpoints and polls there are, and may be 0.
   It counts those in the code, and not cycles: a group's checkpoint saves more registers.
+
+## Other rules of `--keep-checkpoints`
+- It's bad input with `--as-is` or `--reorder`.
+- Every `checkpoint` in the image is mine, even one that can't be reached or that an earlier rewrite added.
+- Mine save the registers that I named, needed or not. Each takes its cycle, even `r0`, and counts against
+  the budget. So a budget may be refused, or `run` may choose a larger one, only because of the option.
+- Mine end a region as the tool's own do. It adds a checkpoint only where a write still needs one, which
+  may be right after mine if a branch skips that, and adds polls as usual.
+- The report's row `checkpoints kept` follows `original instructions`, and may be 0. `checkpoints added`
+  counts only the tool's own, and `original instructions` leaves out all checkpoints and polls. In a run,
+  mine count as taken or torn like any others.
