@@ -9,19 +9,22 @@ import ./flow
 import ./interval { Interval }
 import ./isa { Instruction }
 
-// Takes bare code, and what each of its instructions accesses. The new checkpoints don't name any
-// registers yet.
+// Takes code with no polls, and what each instruction of its bare code accesses. Any checkpoints
+// that it has stay as they are. The new ones don't name any registers yet.
 pub fn separate(code: [Instruction], access: [Access]) -> List<Instruction> {
   padded = with_candidates(code)
-  is_kept = needed_checkpoints(padded, accesses.among_saves(access, padded))
-  flow.splice(padded, at => if padded[at].can_save() and not is_kept[at] {
-    []
-  } else {
-    [padded[at]]
+  is_needed = needed_checkpoints(padded, accesses.among_saves(access, padded))
+  flow.splice(padded, at => {
+    if padded[at] != undecided { return [padded[at]] }
+    if is_needed[at] { [:checkpoint(0)] } else { [] }
   })
 }
 
-// Adds a checkpoint before every store, which is enough by itself. It also adds one on each way
+// Holds the place of a checkpoint that may be needed. As a poll, it can't be taken for the code's
+// own.
+const undecided = Instruction.poll(0, 0)
+
+// Adds a candidate before every store, which is enough by itself. It also adds one on each way
 // into a loop, which can stand in for those inside when the reads that they guard are outside.
 fn with_candidates(code: [Instruction]) -> List<Instruction> {
   depths = flow.loop_depths(code)
@@ -29,21 +32,21 @@ fn with_candidates(code: [Instruction]) -> List<Instruction> {
   flow.splice(code, at => {
     var replacement = List<Instruction>()
     jumps_into_loop = code[at].target() is some(target) and depths[target] > depths[at]
-    if code[at] is :store(_, _) or jumps_into_loop { replacement.push(:checkpoint(0)) }
+    if code[at] is :store(_, _) or jumps_into_loop { replacement.push(undecided) }
     replacement.push(code[at])
-    if code[at].falls_through() and loops.has(at + 1) { replacement.push(:checkpoint(0)) }
+    if code[at].falls_through() and loops.has(at + 1) { replacement.push(undecided) }
     replacement
   })
 }
 
-// Keeps each checkpoint that's all that stands between a read and a write that may overwrite it.
+// Keeps each candidate that's all that stands between a read and a write that may overwrite it.
 fn needed_checkpoints(code: [Instruction], access: [Access]) -> List<Bool> {
   (edges, depths) = (flow.graph_of(code), flow.loop_depths(code))
-  var is_boundary = code.map(instruction => instruction is :checkpoint(_))
+  var is_boundary = code.map(instruction => instruction.can_save())
   var behind = Search(edges.reversed()), ahead = Search(edges), reads = List<Interval>()
   var candidates = List<Int>()
-  for at, is_candidate in is_boundary {
-    if is_candidate { candidates.push(at) }
+  for at, instruction in code {
+    if instruction == undecided { candidates.push(at) }
   }
 
   candidates.sort_by(at => -depths[at])

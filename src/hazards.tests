@@ -1,5 +1,5 @@
 import ./assembler { assemble }
-import ./samples { random_program }
+import ./samples { code_of, random_program }
 import ./tracer
 
 fn separated(code: [Instruction]) -> List<Instruction> { separate(code, accesses.find(code)) }
@@ -53,6 +53,26 @@ test "copying needs checkpoints only if the arrays overlap" {
   expect_placed(
     "top: load r2, [r1] / checkpoint / store r2, [r1 + 7] / add r1, r1, 1 / blt r1, 8, top"
   )
+}
+
+// Each + is a checkpoint that's to be added to those that are there.
+fn expect_added(source: Str) {
+  code = code_of(source.replace("+ /", ""))
+  expect separate(code, accesses.find(flow.without_checkpoints(code)))
+    == code_of(source.replace("+ /", "checkpoint /"))
+}
+
+test "a checkpoint that's already there stays, needed or not, and ends its region" {
+  expect_added("load r1, [0] / checkpoint r4 / mov r1, 1 / store r1, [0]")
+  expect_added("checkpoint / checkpoint / store r1, [0] / halt / checkpoint")
+  expect_added("checkpoint / load r1, [0] / + / store r1, [0] / checkpoint")
+  expect_added("load r1, [0] / top: checkpoint / store r1, [0] / bne r1, 0, top")
+}
+
+test "a write needs another only if a branch from a read skips the one that's there" {
+  expect_added("load r1, [0] / beq r1, 0, put / checkpoint r1 / put: + / store r1, [0]")
+  expect_added("load r1, [0] / beq r1, 0, put / put: checkpoint r1 / store r1, [0]")
+  expect_added("sense r1, 0 / beq r1, 0, put / load r1, [0] / checkpoint r1 / put: store r1, [0]")
 }
 
 test "no run overwrites a word that it has read since its last checkpoint" (seed: u64) {
