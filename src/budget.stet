@@ -20,9 +20,21 @@ TooSmall is Shown {
 // Enough for any program: 17 cycles to restore every register, one to run, and 17 to save.
 pub const always_enough = 35
 
-// Adds polls to code that has none, and has each poll and checkpoint save the live registers.
+// r0 is never live, but a checkpoint that names it takes a cycle more to save, and to restore.
+pub const enough_with_r0 = always_enough + 2
+
+pub spec fn enough_for(code: [Instruction]) -> Int {
+  names_r0 = any instruction in code {
+    instruction is :checkpoint(named) and has_register(named, 0)
+  }
+
+  if names_r0 { enough_with_r0 } else { always_enough }
+}
+
+// Adds polls to code that has none. Each poll and checkpoint saves the live registers, and a
+// checkpoint also saves any that it already names.
 pub fn fit(code: [Instruction], budget: Charge) -> List<Instruction> {
-  claim if fails TooSmall(refusal) { budget < refusal.needed <= always_enough }
+  claim if fails TooSmall(refusal) { budget < refusal.needed <= enough_for(code) }
 
   fit_saving(code, liveness.live_registers(code), budget)
 }
@@ -30,27 +42,32 @@ pub fn fit(code: [Instruction], budget: Charge) -> List<Instruction> {
 // The same for part of a program, whose live registers can't be told from the part alone.
 pub fn fit_saving(code: [Instruction], live: [RegisterSet], budget: Charge) -> List<Instruction> {
   proved require every set in live { not has_register(set, 0) }
-  claim if fails TooSmall(refusal) { budget < refusal.needed <= always_enough }
+  claim if fails TooSmall(refusal) { budget < refusal.needed <= enough_for(code) }
 
-  transfers = live.map(registers => transfer_cycles(registers))
+  saved = List.filled_by(code.size, at => {
+    if code[at] is :checkpoint(named) { live[at] | named } else { live[at] }
+  })
+
+  transfers = saved.map(registers => transfer_cycles(registers))
   edges = flow.graph_of(code)
   needed = smallest_budget(edges, transfers)
   if budget < needed { fail TooSmall { budget, needed } }
 
   cuts = choose_cuts(code, edges, transfers, budget)
   flow.splice(code, at => {
-    if code[at] is :checkpoint(_) { return [:checkpoint(live[at])] }
+    if code[at] is :checkpoint(_) { return [:checkpoint(saved[at])] }
     if not cuts.is_cut[at] { return [code[at]] }
 
     // The poll can be skipped while there's time for its own cycle and the longest way on.
-    [:poll(live[at], i32(budget - 1 - cuts.cycles_to_safety[at])), code[at]]
+    [:poll(saved[at], i32(budget - 1 - cuts.cycles_to_safety[at])), code[at]]
   })
 }
 
 // Enough to restore, run one instruction and save, anywhere in the code.
 fn smallest_budget(edges: Graph, transfers: [Int]) -> Int {
-  proved require every transfer in transfers { transfer <= 17 }
-  claim result <= always_enough
+  proved require every transfer in transfers { transfer <= 18 }
+  claim result <= enough_with_r0
+  claim if (every transfer in transfers { transfer <= 17 }) { result <= always_enough }
 
   var needed = 0
   for at, restore in transfers {

@@ -1,7 +1,7 @@
 import ./accesses
 import ./assembler { assemble }
 import ./hazards
-import ./samples { random_program }
+import ./samples { code_of, random_program }
 import ./tracer
 
 // The cycles that each region of a run takes, with a restore before it and its checkpoint after.
@@ -47,6 +47,24 @@ test "a budget that's too small is refused, with one that would do" {
   code = assemble("{additions(9)}halt").code
   expect fit(code, 6) fails TooSmall { budget: 6, needed: 7 }
   expect region_cycles(fit(code, 7)).max() == 7
+}
+
+test "a checkpoint saves the registers that it names, and those that are needed" {
+  expect fit(code_of("checkpoint r0, r4 / store r1, [0]"), 100)
+    == code_of("checkpoint r0, r1, r4 / store r1, [0]")
+}
+
+test "registers that nothing needs count against the budget, to save and to restore" {
+  code = assemble("{additions(9)}checkpoint r2, r3, r4, r5\n{additions(9)}halt").code
+  expect fit(code, 10) fails TooSmall { budget: 10, needed: 11 }
+  budget = each(11..24)
+  expect region_cycles(fit(code, Charge(budget))).all(cycles => cycles <= budget)
+}
+
+test "two checkpoints of all sixteen registers need the largest budget" {
+  code = [Instruction.checkpoint(0xffff), :checkpoint(0xffff), :halt]
+  expect fit(code, 36) fails TooSmall { budget: 36, needed: 37 }
+  expect fit(code, 37) == code
 }
 
 test "every region fits, down to the smallest budget" (seed: u64, slack: u8) {
