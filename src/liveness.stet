@@ -125,7 +125,7 @@ pub fn live_registers(code: [Instruction]) -> List<RegisterSet> {
   live
 }
 
-spec fn includes(set: RegisterSet, part: RegisterSet) -> Bool {
+pub spec fn includes(set: RegisterSet, part: RegisterSet) -> Bool {
   every r: Register {
     if has_register(part, r) { has_register(set, r) }
   }
