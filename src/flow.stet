@@ -35,6 +35,10 @@ pub fn without_checkpoints(code: [Instruction]) -> List<Instruction> {
   splice(code, at => if code[at].can_save() { [] } else { [code[at]] })
 }
 
+pub fn without_polls(code: [Instruction]) -> List<Instruction> {
+  splice(code, at => if code[at] is :poll(_, _) { [] } else { [code[at]] })
+}
+
 // The last position of each loop, by its first. A loop runs from a label to the last branch back to
 // it. That misjudges tangled code, so it's only used for choices that can't make a result wrong.
 pub fn loops(code: [Instruction]) -> Map<Int, Int> {

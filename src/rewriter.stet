@@ -6,6 +6,7 @@ import ./flow
 import ./hazard_check { has_no_hazards }
 import ./hazards
 import ./isa { Instruction }
+import ./keep_check { keeps_checkpoints }
 import ./liveness { saves_enough }
 import ./origin { has_same_instructions, only_adds_saves }
 import ./outages { always_fits, ends_like, reordered_code_survives, safe_code_survives }
@@ -57,18 +58,40 @@ pub fn rewrite(original: Program, budget_cycles: Charge) -> Program {
   claim if fails TooSmall(refusal) { budget_cycles < refusal.needed <= budget.always_enough }
 
   bare = flow.without_checkpoints(original.code)
-  checked(original.code, bare, add_saves(bare, budget_cycles), budget_cycles)
+  checked(original.code, bare, add_saves(bare, bare, budget_cycles), budget_cycles)
+}
+
+// Like `rewrite`, but only drops the program's polls, and works around its checkpoints.
+pub fn rewrite_keeping(original: Program, budget_cycles: Charge) -> Program {
+  claim if succeeds {
+    is_safe_rewrite(original.code, result.code, budget_cycles)
+      and keeps_checkpoints(original.code, result.code)
+  }
+
+  claim if fails TooSmall(refusal) {
+    budget_cycles < refusal.needed <= budget.enough_for(original.code)
+  }
+
+  bare = flow.without_checkpoints(original.code)
+  unchecked = add_saves(flow.without_polls(original.code), bare, budget_cycles)
+  rewritten = checked(original.code, bare, unchecked, budget_cycles)
+  if not keep_check.passes(original.code, rewritten.code) {
+    panic("rewriting dropped or moved a checkpoint that was to be kept")
+  }
+
+  rewritten
 }
 
 // Code with its checkpoints and polls, and what each instruction of its bare code accesses.
 data Unchecked { code: List<Instruction>, access: List<Access> }
 
-fn add_saves(bare: [Instruction], budget_cycles: Charge) -> Unchecked {
+// `code` is the bare code, with any checkpoints that are to be kept.
+fn add_saves(code: [Instruction], bare: [Instruction], budget_cycles: Charge) -> Unchecked {
   claim if succeeds { accesses.cover(result.access, bare) }
-  claim if fails TooSmall(refusal) { budget_cycles < refusal.needed <= budget.always_enough }
+  claim if fails TooSmall(refusal) { budget_cycles < refusal.needed <= budget.enough_for(code) }
 
   access = accesses.find(bare)
-  Unchecked { code: budget.fit(hazards.separate(bare, access), budget_cycles), access }
+  Unchecked { code: budget.fit(hazards.separate(code, access), budget_cycles), access }
 }
 
 // The rewriting isn't proved, so its result is checked. Only a bug can make this panic.
@@ -129,7 +152,7 @@ pub fn rewrite_reordered(original: Program, budget_cycles: Charge) -> (Program, 
   }
 
   bare = stripped.code
-  in_order = add_saves(bare, budget_cycles)
+  in_order = add_saves(bare, bare, budget_cycles)
   prove if rewrite(original, budget_cycles) returns usual {
     usual.code == in_order.code and in_order.code.size <= max_instructions
   }
@@ -154,7 +177,7 @@ fn with_fewer_saves(moved: [Instruction], budget_cycles: Charge, size_to_beat: S
     found.code.size < size_to_beat and accesses.cover(found.access, moved)
   }
 
-  unchecked = add_saves(moved, budget_cycles) catch TooSmall { .. } { return none }
+  unchecked = add_saves(moved, moved, budget_cycles) catch TooSmall { .. } { return none }
   if unchecked.code.size < size_to_beat { unchecked } else { none }
 }
 

@@ -6,6 +6,7 @@ import ./program { Invalid }
 import ./runs { run_steadily, run_with_outages }
 import ./samples {
   code_of, for_words, random_chains, random_program, random_tangle, random_updates,
+  with_random_saves,
 }
 import ./tracer
 
@@ -170,4 +171,93 @@ test "reordered, the ring takes one checkpoint on each pass, as small as one pla
   tally = run_steadily(reordered, 1, plenty).machine.tally
   expect saved == 3 and tally.checkpoints == 100 and tally.checkpointing == 900
   expect_to_end_like(original, reordered, Supply { min_charge: 1, max_charge: 200 }, 1)
+}
+
+fn expect_kept(source: Str, rewritten: Str) {
+  expect rewrite_keeping(Program(code_of(source)), 200).code == code_of(rewritten)
+}
+
+test "a branch reaches a kept checkpoint or skips it as before, even by way of an old poll" {
+  expect_kept(
+    "beq r0, 1, to / beq r0, 2, past / to: poll 1 / checkpoint r4 / past: poll 2 / mov r1, 1",
+    "beq r0, 1, to / beq r0, 2, past / to: checkpoint r4 / past: mov r1, 1",
+  )
+  expect_kept(
+    "load r1, [0] / beq r1, 0, put / checkpoint r1, r4 / put: store r1, [0]",
+    "load r1, [0] / beq r1, 0, put / checkpoint r1, r4 / put: checkpoint r1 / store r1, [0]",
+  )
+  expect_kept("halt / top: checkpoint r9 / jmp top", "halt / top: checkpoint r9 / jmp top")
+}
+
+test "a kept checkpoint also saves a register that's needed, but that it didn't name" {
+  expect_kept(
+    "mov r1, 7 / checkpoint r4 / store r1, [0]",
+    "mov r1, 7 / checkpoint r1, r4 / store r1, [0]",
+  )
+}
+
+// The least budget that the program is said to need with its checkpoints kept.
+fn least_to_keep(original: Program) -> Charge {
+  _ = rewrite_keeping(original, 1) catch TooSmall { needed, .. } { return Charge(needed) }
+  panic("one cycle is never enough")
+}
+
+// The checkpoints that a run takes, each with the useful work that came before it.
+fn checkpoints_taken(code: [Instruction]) -> List<(Int, u16)> {
+  var taken = List<(Int, u16)>(), work = 0
+  for step in tracer.steps(code) {
+    if code[step.at] is :checkpoint(saved) { taken.push((work, saved)) }
+    if not code[step.at].can_save() { work += 1 }
+  }
+
+  taken
+}
+
+test "kept checkpoints are taken when they were, and the result is the same" (
+  seed: u64,
+  slack: u8,
+) {
+  original = with_random_saves(each(random_program(seed), random_updates(seed)), seed)
+  budget = each(least_to_keep(original) + slack % 4, 200)
+  rewritten = rewrite_keeping(original, budget)
+  expect_to_end_like(original, rewritten, Supply { min_charge: budget, max_charge: budget + 20 }, 1)
+
+  mine = checkpoints_taken(original.code)
+  var found = 0
+  for (work, saved) in checkpoints_taken(rewritten.code) {
+    if mine.get(found) is some((when, named)) and when == work and named & ~saved == 0 {
+      found += 1
+    }
+  }
+
+  expect found == mine.size
+}
+
+test "tangled code passes the checks with its checkpoints kept too" (seed: u64) {
+  original = with_random_saves(random_tangle(seed), seed)
+  least = least_to_keep(original)
+  expect rewrite_keeping(original, least - 1) fails TooSmall { .. }
+  expect rewrite_keeping(original, each(least, 37, i32.max_value())) succeeds
+}
+
+test "keeping a rewritten program's checkpoints leaves no write that needs another" (seed: u64) {
+  original = with_random_saves(each(random_program(seed), random_tangle(seed)), seed)
+  rewritten = each(rewrite(original, 40), rewrite_keeping(original, 40))
+  expect flow.without_polls(rewrite_keeping(rewritten, 200).code)
+    == flow.without_polls(rewritten.code)
+}
+
+test "with no checkpoints to keep, the code is the usual code" (seed: u64, slack: u8) {
+  sample = with_random_saves(each(random_program(seed), random_tangle(seed)), seed)
+  original = Program(sample.code.map(one => if one is :checkpoint(_) { :poll(6, 3) } else { one }))
+  budget = least_to_keep(original) + slack
+  expect rewrite_keeping(original, budget).code == rewrite(original, budget).code
+  expect rewrite(original, least_to_keep(original) - 1) fails TooSmall { .. }
+}
+
+test "kept checkpoints take up room in the machine" {
+  padding = List.filled(65_532, Instruction.halt)
+  full = Program([Instruction.checkpoint(0)] + code_of("load r1, [0] / store r1, [0]") + padding)
+  expect rewrite(full, 200).code.size == 65_536
+  expect rewrite_keeping(full, 200) fails Invalid.too_long(65_537)
 }

@@ -168,6 +168,30 @@ fn Writer.any_instruction(edit self, last_label: Int) -> Text {
   }
 }
 
+// The same program with checkpoints and polls just anywhere, which name any registers at all. A
+// branch may reach one or skip it.
+pub fn with_random_saves(program: Program, seed: u64) -> Program {
+  var rng = random.new(seed), code = List<Instruction>(), starts = List<Int>()
+  for instruction in program.code {
+    starts.push(code.size)
+    while rng.chance(0.2) {
+      named = u16(rng.below(if rng.chance(0.2) { 65_536 } else { 16 }))
+      code.push(if rng.chance(0.75) { :checkpoint(named) } else { :poll(named, 9) })
+    }
+
+    code.push(instruction)
+  }
+
+  starts.push(code.size)
+  for edit instruction in code {
+    if edit instruction is :jump(target) | :branch(_, _, _, target) {
+      target = u32(starts[target] + rng.below(starts[target + 1] - starts[target]))
+    }
+  }
+
+  Program(code)
+}
+
 // Straight loops on a counter, in the shapes that can be swept and those that just can't. They
 // may not halt. r1 and r2 count, r3 and r4 are scratch, r5 and r6 gather results, and r7 is fixed.
 pub fn random_loops(seed: u64) -> Program {
