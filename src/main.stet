@@ -8,6 +8,7 @@ import ./budget { TooSmall }
 import ./history { fates_agree, halts_with }
 import ./image
 import ./isa { memory_words }
+import ./keep_check { keeps_checkpoints }
 import ./listing
 import ./machine { Machine }
 import ./ops { Code }
@@ -15,7 +16,7 @@ import ./outages { always_fits, ends_like }
 import ./power { Charge, Conditions, Outcome, SteadyRun, Supply }
 import ./program { Invalid, Program }
 import ./report
-import ./rewriter
+import ./rewriter { Mode }
 import ./trial
 
 // Runs ordinary machine code through constant power failures.
@@ -30,9 +31,10 @@ data AsmOptions {
 }
 
 data RewriteOptions {
-  out: cli.File,         // where to write the new image
-  budget: Charge = 200,  // the cycles that each region has to fit in
-  reorder: Bool,         // move instructions so that one checkpoint serves many writes
+  out: cli.File,           // where to write the new image
+  budget: Charge = 200,    // the cycles that each region has to fit in
+  reorder: Bool,           // move instructions so that one checkpoint serves many writes
+  keep_checkpoints: Bool,  // keep the image's own checkpoints, and add only what's still needed
 }
 
 data RunOptions {
@@ -40,12 +42,14 @@ data RunOptions {
   budget: Charge?,  // the cycles that a region has to fit in, if not the shortest charge
   seed: u64 = 1,  // chooses the readings and the outages
   reorder: Bool,  // move instructions so that one checkpoint serves many writes
+  keep_checkpoints: Bool,  // keep the image's own checkpoints, and add only what's still needed
   as_is: Bool,  // run the image without rewriting it
   show: WordCount = 0,  // print this many words of final memory
   max_cycles: Size?,  // give up on a run that takes longer
 }
   where not (as_is and budget is not none), "--budget has no effect with --as-is",
-    not (as_is and reorder), "--reorder can't be used with --as-is"
+    not (as_is and reorder), "--reorder can't be used with --as-is",
+    not (as_is and keep_checkpoints), "--keep-checkpoints can't be used with --as-is"
 
 type WordCount = Int where 0 <= it <= memory_words
 
@@ -89,16 +93,31 @@ fn assemble_file(file: cli.File, options: AsmOptions) {
   save_image(program, options.out.path(), file)
 }
 
+fn mode_of(reorder: Bool, keep_checkpoints: Bool) -> Mode {
+  claim fails == (reorder and keep_checkpoints)
+  claim if succeeds {
+    (result is :reordering, result is :keeping) == (reorder, keep_checkpoints)
+  }
+
+  if reorder and keep_checkpoints {
+    fail bad_input("--keep-checkpoints can't be used with --reorder")
+  }
+
+  if reorder { :reordering } else if keep_checkpoints { :keeping } else { :usual }
+}
+
 fn rewrite_file(file: cli.File, options: RewriteOptions) {
   claim before save_image(saved, _, _) {
     any read_image(_) returned original {
-      rewriter.is_safe(original.code, saved.code, options.budget, options.reorder)
+      mode = mode_of(options.reorder, options.keep_checkpoints)
+      rewriter.is_safe(original.code, saved.code, options.budget, mode)
     }
   }
 
   claim never uses files except [read_image, save_image, io.is_same_file]
 
-  rewritten = rewriter.rewrite_within(read_image(file), options.budget, options.reorder)
+  mode = mode_of(options.reorder, options.keep_checkpoints)
+  rewritten = rewriter.rewrite_within(read_image(file), options.budget, mode)
   save_image(rewritten.program, options.out.path(), file)
   summary = report.of_rewrite(rewritten)
   if is_stdout(options.out.path()) { io.print_error(summary.trim_end()) } else { print(summary) }
@@ -115,11 +134,14 @@ fn prepare(original: Program, options: RunOptions) -> Program {
     always_fits(result.code, options.charge.max_charge)
   }
 
+  claim if succeeds and options.keep_checkpoints { keeps_checkpoints(original.code, result.code) }
+
   if options.as_is { return original }
+  mode = mode_of(options.reorder, options.keep_checkpoints)
   rewritten = if options.budget is some(chosen) {
-    rewriter.rewrite_within(original, chosen, options.reorder)
+    rewriter.rewrite_within(original, chosen, mode)
   } else {
-    rewriter.rewrite_for(original, options.charge, options.reorder)
+    rewriter.rewrite_for(original, options.charge, mode)
   }
 
   print(report.of_rewrite(rewritten))

@@ -7,7 +7,8 @@ pub fn of_rewrite(rewritten: Rewritten) -> Text {
   checkpoints = code.count(instruction => instruction is :checkpoint(_))
   polls = code.count(instruction => instruction is :poll(_, _))
   row("original instructions", code.size - checkpoints - polls)
-    + row("checkpoints added", checkpoints)
+    + (if rewritten.kept is some(kept) { row("checkpoints kept", kept) } else { "" })
+    + row("checkpoints added", checkpoints - (rewritten.kept else 0))
     + row("polls added", polls)
     + (if rewritten.saved is some(saved) { row("saved by reordering", saved) } else { "" })
     + row("budget in cycles", rewritten.budget)

@@ -41,14 +41,20 @@ pub spec fn is_safe_reordering(original: [Instruction], code: [Instruction], bud
     }
 }
 
-pub spec fn is_safe(
-  original: [Instruction],
-  code: [Instruction],
-  budget: Int,
-  reorders: Bool,
-) -> Bool {
-  is_safe_rewrite(original, code, budget)
-    or (reorders and is_safe_reordering(original, code, budget))
+pub type Mode = usual | reordering | keeping
+
+pub spec fn is_safe(original: [Instruction], code: [Instruction], budget: Int, mode: Mode) -> Bool {
+  match mode {
+    :usual => is_safe_rewrite(original, code, budget)
+    :reordering =>
+      is_safe_rewrite(original, code, budget) or is_safe_reordering(original, code, budget)
+    :keeping => is_safe_rewrite(original, code, budget) and keeps_checkpoints(original, code)
+  }
+}
+
+// A budget that's never refused.
+spec fn enough_budget(original: [Instruction], mode: Mode) -> Int {
+  if mode is :keeping { budget.enough_for(original) } else { budget.always_enough }
 }
 
 // Checkpoints that the program already has are dropped, so it can be fitted to a new budget.
@@ -133,7 +139,10 @@ fn checked(
 // Like `rewrite`, but reorders the program if that takes fewer checkpoints and polls, and returns
 // how many fewer.
 pub fn rewrite_reordered(original: Program, budget_cycles: Charge) -> (Program, Size) {
-  claim if succeeds { is_safe(original.code, result.0.code, budget_cycles, true) }
+  claim if succeeds {
+    is_safe(original.code, result.0.code, budget_cycles, :reordering)
+  }
+
   claim if fails TooSmall(refusal) { budget_cycles < refusal.needed <= budget.always_enough }
 
   // It never loses: whatever `rewrite` accepts gets fewer saves, or else the very same code.
@@ -181,38 +190,47 @@ fn with_fewer_saves(moved: [Instruction], budget_cycles: Charge, size_to_beat: S
   if unchecked.code.size < size_to_beat { unchecked } else { none }
 }
 
-// `saved` is set if reordering was asked for.
-pub data Rewritten { program: Program, budget: Charge, saved: Size? = none }
+// `saved` is set if reordering was asked for, and `kept` if keeping the checkpoints was.
+pub data Rewritten { program: Program, budget: Charge, saved: Size? = none, kept: Size? = none }
 
-pub fn rewrite_within(original: Program, budget_cycles: Charge, reorders: Bool) -> Rewritten {
+pub fn rewrite_within(original: Program, budget_cycles: Charge, mode: Mode) -> Rewritten {
   claim if succeeds {
     result.budget == budget_cycles
-      and is_safe(original.code, result.program.code, budget_cycles, reorders)
+      and is_safe(original.code, result.program.code, budget_cycles, mode)
   }
 
-  claim if fails TooSmall(refusal) { budget_cycles < refusal.needed <= budget.always_enough }
-
-  if not reorders {
-    return Rewritten { program: rewrite(original, budget_cycles), budget: budget_cycles }
+  claim if fails TooSmall(refusal) {
+    budget_cycles < refusal.needed <= enough_budget(original.code, mode)
   }
 
-  (program, saved) = rewrite_reordered(original, budget_cycles)
-  Rewritten { program, budget: budget_cycles, saved }
+  match mode {
+    :usual => Rewritten { program: rewrite(original, budget_cycles), budget: budget_cycles }
+    :reordering => {
+      (program, saved) = rewrite_reordered(original, budget_cycles)
+      Rewritten { program, budget: budget_cycles, saved }
+    }
+    :keeping => {
+      kept = original.code.count(instruction => instruction is :checkpoint(_))
+      Rewritten { program: rewrite_keeping(original, budget_cycles), budget: budget_cycles, kept }
+    }
+  }
 }
 
 // Fits the program to the supply's shortest charge. If that charge is no use but a longer one would
 // be, it takes the smallest budget that works.
-pub fn rewrite_for(original: Program, supply: Supply, reorders: Bool = false) -> Rewritten {
+pub fn rewrite_for(original: Program, supply: Supply, mode: Mode = :usual) -> Rewritten {
   claim if succeeds {
-    is_safe(original.code, result.program.code, result.budget, reorders)
+    is_safe(original.code, result.program.code, result.budget, mode)
   }
 
   claim if succeeds { supply.min_charge <= result.budget <= supply.max_charge }
 
   // Charges are only called too short if even the longest is.
-  claim if fails TooSmall(refusal) { supply.max_charge < refusal.needed <= budget.always_enough }
+  claim if fails TooSmall(refusal) {
+    supply.max_charge < refusal.needed <= enough_budget(original.code, mode)
+  }
 
-  rewrite_within(original, supply.min_charge, reorders) catch TooSmall { needed, .. } {
-    rewrite_within(original, Charge(min(needed, Int(supply.max_charge))), reorders)
+  rewrite_within(original, supply.min_charge, mode) catch TooSmall { needed, .. } {
+    rewrite_within(original, Charge(min(needed, Int(supply.max_charge))), mode)
   }
 }
