@@ -31,12 +31,28 @@ pub fn splice(code: [Instruction], replacement: fn(Int) -> List<Instruction>) ->
   spliced
 }
 
+fn without(code: [Instruction], is_dropped: [Bool]) -> List<Instruction> {
+  splice(code, at => if is_dropped[at] { [] } else { [code[at]] })
+}
+
 pub fn without_checkpoints(code: [Instruction]) -> List<Instruction> {
-  splice(code, at => if code[at].can_save() { [] } else { [code[at]] })
+  claim every instruction in result { not instruction.can_save() }
+
+  without(code, code.map(instruction => instruction.can_save()))
+}
+
+pub spec fn has_checkpoints(code: [Instruction]) -> Bool {
+  any instruction in code { instruction is :checkpoint(_) }
 }
 
 pub fn without_polls(code: [Instruction]) -> List<Instruction> {
-  splice(code, at => if code[at] is :poll(_, _) { [] } else { [code[at]] })
+  claim every instruction in result {
+    if instruction.can_save() { code.has(instruction) }
+  }
+
+  claim if not has_checkpoints(code) and without_checkpoints(code) returns bare { result == bare }
+
+  without(code, code.map(instruction => instruction is :poll(_, _)))
 }
 
 // The last position of each loop, by its first. A loop runs from a label to the last branch back to

@@ -12,6 +12,10 @@ import ./isa { Instruction }
 // Takes code with no polls, and what each instruction of its bare code accesses. Any checkpoints
 // that it has stay as they are. The new ones don't name any registers yet.
 pub fn separate(code: [Instruction], access: [Access]) -> List<Instruction> {
+  claim every instruction in result {
+    if instruction is :checkpoint(named) { named == 0 or code.has(instruction) }
+  }
+
   padded = with_candidates(code)
   is_needed = needed_checkpoints(padded, accesses.among_saves(access, padded))
   flow.splice(padded, at => {
@@ -27,6 +31,10 @@ const undecided = Instruction.poll(0, 0)
 // Adds a candidate before every store, which is enough by itself. It also adds one on each way
 // into a loop, which can stand in for those inside when the reads that they guard are outside.
 fn with_candidates(code: [Instruction]) -> List<Instruction> {
+  claim every instruction in result {
+    if instruction is :checkpoint(_) { code.has(instruction) }
+  }
+
   depths = flow.loop_depths(code)
   loops = flow.loops(code)
   flow.splice(code, at => {

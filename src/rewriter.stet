@@ -78,6 +78,14 @@ pub fn rewrite_keeping(original: Program, budget_cycles: Charge) -> Program {
     budget_cycles < refusal.needed <= budget.enough_for(original.code)
   }
 
+  // With none to keep, it gives the very same code as `rewrite`, or the same refusal of the budget.
+  claim if not flow.has_checkpoints(original.code) {
+    (if rewrite(original, budget_cycles) returns usual { succeeds and result.code == usual.code })
+      and if rewrite(original, budget_cycles) fails TooSmall(usual) {
+        fails TooSmall(refusal) and refusal == usual
+      }
+  }
+
   bare = flow.without_checkpoints(original.code)
   unchecked = add_saves(flow.without_polls(original.code), bare, budget_cycles)
   rewritten = checked(original.code, bare, unchecked, budget_cycles)
