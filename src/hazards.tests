@@ -1,5 +1,6 @@
 import ./assembler { assemble }
-import ./samples { code_of, random_program }
+import ./hazard_check
+import ./samples { code_of, random_program, random_tangle, with_random_saves }
 import ./tracer
 
 fn separated(code: [Instruction]) -> List<Instruction> { separate(code, accesses.find(code)) }
@@ -82,5 +83,20 @@ test "no run overwrites a word that it has read since its last checkpoint" (seed
     if step.saved is not none { loaded = Set() }
     address = step.address else continue
     if code[step.at] is :load(_, _) { loaded.add(address) } else { expect not loaded.has(address) }
+  }
+}
+
+test "none that's added to a program's own could be left out" (seed: u64) {
+  sample = with_random_saves(each(random_program(seed), random_tangle(seed)), seed)
+
+  // The program's own name a register, which tells them from those that are added.
+  own = flow.without_polls(sample.code)
+    .map(one => if one.can_save() { :checkpoint(2) } else { one })
+  access = accesses.find(flow.without_checkpoints(own))
+  code = separate(own, access)
+  for added, instruction in code {
+    if instruction != :checkpoint(0) { continue }
+    fewer = flow.splice(code, at => if at == added { [] } else { [code[at]] })
+    expect not hazard_check.passes(fewer, accesses.among_saves(access, fewer))
   }
 }
