@@ -40,6 +40,24 @@ Code that loads, changes and stores one total after another needs a checkpoint f
 examples/ring.s from four checkpoints a pass to one, and its overhead from +87.5% to +37.5%. If it saves
 nothing, you get the same image as without it. NOTES.md says what may move.
 
+Rewriting drops any checkpoints and polls that a program already has. If you know a better place for a
+checkpoint, give `rewrite` or `run` the option `--keep-checkpoints`. Each of yours then stays where you
+put it, and saves the registers that you named, along with any others that are needed after it. The tool
+adds its own only where a write still needs one, and replaces the polls as usual. The report counts yours
+in the row `checkpoints kept`. The option can't be used with `--as-is` or `--reorder`.
+
+    top:    add r1, r1, 1
+            and r2, r1, 31
+            bne r2, 0, quiet
+            load r3, [0]        ; Word 0 is read on only one pass in 32,
+            store r3, [1]
+            checkpoint r1       ; so this is enough.
+    quiet:  store r1, [0]
+            blt r1, 100, top
+            halt
+
+With `--charge 5000`, keeping that checkpoint takes the overhead from +59.2% to +21.5%.
+
 ## The machine
 
 It has 16 registers and 65,536 words of memory, all of 32 bits and zero at first. `r0` is always
@@ -67,7 +85,8 @@ after any of them. A checkpoint fills the spare one of two slots, and its last w
 1. src/accesses.stet bounds each address by interval analysis. One that it can't bound may be any word.
 2. src/hazards.stet puts a checkpoint between each read and any write that may overwrite it, outside
    loops where it can. Loading several totals before storing any lets one checkpoint serve them all.
-3. src/budget.stet cuts loops and long stretches with polls, and saves only the live registers.
+3. src/budget.stet cuts loops and long stretches with polls, and saves only the live registers, and any
+   that a kept checkpoint names.
 4. src/rewriter.stet checks the result. Only a bug can fail a check, and the tool then panics (exit
    code 101) before it writes or runs anything.
 
@@ -127,6 +146,12 @@ Their result is checked, and the checks are proved. In code that passes them (`i
 `--reorder`, all of the above holds against the program as you wrote it, apart from the order. In place
 of that, each stretch leaves the same memory and the same needed registers (`is_safe_reordering`).
 
+**Checked whenever checkpoints are kept.** With `--keep-checkpoints`, all that's checked on every rewrite
+holds too, and so does this, by another proved check (`keeps_checkpoints`):
+- Each of your checkpoints is still there, in order and between the same instructions, and saves at least
+  the registers that you named.
+- Each branch lands on the same side of it as before, so it's reached or skipped as it was.
+
 **Proved of the emulator:**
 - Each charge leaves the memory, the checkpoint and the counts that the plain machine would, apart
   from saved registers that will never be read. That covers fused instructions, loops that run sixteen
@@ -146,11 +171,14 @@ of that, each stretch leaves the same memory and the same needed registers (`is_
 - `run` succeeds only if final memory is what the plain machine leaves on steady power. If it did the
   rewriting, it never finds the memory wrong, and never gets stuck unless `--budget` is above the
   longest charge. With `--as-is`, memory is only checked on each run.
-- A budget of 35 or more is never refused as too small. When `run` chooses the budget, it's refused
-  only if the longest charge is under the size that the refusal names.
+- A budget of 35 or more is never refused as too small, or of 37 if a kept checkpoint names `r0`. When
+  `run` chooses the budget, it's refused only if the longest charge is under the size that the refusal
+  names.
 - At any one budget, a program that's accepted without `--reorder` isn't refused with it, and gets either
   the same code or shorter code, by as many instructions as it's said to save. A budget that's refused
   without the option is refused with it, and the same size is named.
+- At any one budget, a program that has no checkpoints and is accepted without `--keep-checkpoints` gets
+  the same code with it. A budget that's refused for it is refused either way, and the same size is named.
 
 **Where the proofs stop.** Apart from the decoder's, they don't rule out a panic, and none shows that a
 run ends. The plain machine shares the emulator's arithmetic, comparisons, wrapping of addresses and
@@ -163,6 +191,8 @@ separate tracer the third, and the totals in test/loads.sh pin the last.
   includes one checkpoint for a stretch, and how few groups it makes (see NOTES.md).
 - That `run` chooses the same budget with `--reorder`, and that a program which only fits the machine
   when it's reordered is accepted.
+- That rewriting with `--keep-checkpoints` passes its check, adds a checkpoint only where a write still
+  needs one, drops the old polls, and adds to your checkpoints only the registers that are needed.
 - That a program is refused as too long only if it is. A rewriter that said so of every program would
   satisfy the claims.
 - That a run which can't progress does stop, and that one whose budget is above the longest charge
