@@ -85,9 +85,7 @@ fn find_spans(original: [Instruction], places: [Int]) -> List<Span> {
     if instruction is :checkpoint(_) { span.after = max(span.after, places[at]) }
   }
 
-  spec forward = spans
   for at, instruction in reverse original {
-    invariant every other in 0..original.size { spans[other].after == forward[other].after }
     invariant every kept in at..original.size {
       if original[kept] is :checkpoint(_) {
         span.last <= places[kept]
