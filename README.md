@@ -178,7 +178,8 @@ holds too, and so does this, by another proved check (`keeps_checkpoints`):
   the same code or shorter code, by as many instructions as it's said to save. A budget that's refused
   without the option is refused with it, and the same size is named.
 - At any one budget, a program that has no checkpoints and is accepted without `--keep-checkpoints` gets
-  the same code with it. A budget that's refused for it is refused either way, and the same size is named.
+  the same code with it. If its budget is refused without the option, it's refused with it, and the same
+  size is named.
 
 **Where the proofs stop.** Apart from the decoder's, they don't rule out a panic, and none shows that a
 run ends. The plain machine shares the emulator's arithmetic, comparisons, wrapping of addresses and
