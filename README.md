@@ -134,23 +134,24 @@ cuts (src/plain.stet and src/device.stet). They cover every program, the made-up
 seed, and outages at any points, in runs of up to 2^56 cycles.
 
 **Checked on every rewrite.** The searches that bound addresses and place checkpoints aren't proved.
-Their result is checked, and the checks are proved. In code that passes them (`is_safe_rewrite`):
+Their result is checked, and the checks are proved. The tool panics if one fails. In code that passes
+them (`is_safe_rewrite`):
 - Your instructions run in the same order, and each branch goes where it went before.
 - No write overwrites a word that was read since the last checkpoint.
 - Each checkpoint and poll saves every register that's needed after it.
 - Every region fits the budget, with the restore before it and the save after it.
-- Wherever the power fails, if it and the original both halt, they leave the same memory and have
-  done the same useful work.
+- Wherever the power fails, if the rewritten program and your original both halt, they leave the same
+  memory and have done the same useful work.
 
 **Checked on every reordering.** The search for an order isn't proved either, and its check is. With
-`--reorder`, all of the above holds against the program as you wrote it, apart from the order. In place
-of that, each stretch leaves the same memory and the same needed registers (`is_safe_reordering`).
+`--reorder`, your instructions may move within a stretch, but each stretch leaves the same memory and the
+same needed registers as yours does. The other rules above still hold (`is_safe_reordering`).
 
 **Checked whenever checkpoints are kept.** With `--keep-checkpoints`, all that's checked on every rewrite
 holds too, and so does this, by another proved check (`keeps_checkpoints`):
 - Each of your checkpoints is still there, in order and between the same instructions, and saves at least
   the registers that you named.
-- Each branch lands on the same side of it as before, so it's reached or skipped as it was.
+- A branch that reached one of your checkpoints still reaches it, and one that skipped it still skips it.
 
 **Proved of the emulator:**
 - Each charge leaves the memory, the checkpoint and the counts that the plain machine would, apart
@@ -162,29 +163,33 @@ holds too, and so does this, by another proved check (`keeps_checkpoints`):
 - A save that's cut short at any word leaves what a restore returns unchanged. A whole one brings back
   its position and each register that it names.
 - Each charge that's drawn is within `--charge`, unless `--max-cycles` cuts it short.
-- A reading is from 0 to 4,095, and is the same whether it comes singly, in a row or from the log.
+- A reading is from 0 to 4,095, and depends only on the seed and its number.
 
 **Proved of the commands:**
-- `rewrite` saves only the image of code that passed the checks. An image reads back as the same
-  program, one with the wrong header or size is refused, and none can crash the decoder. A program is
-  accepted only if its branches stay inside it and it ends with `halt` or `jmp`.
+- `rewrite` saves only the image of code that passed the checks.
+- An image reads back as the same program, one with the wrong header or size is refused, and none can
+  crash the decoder. A program is accepted only if its branches stay inside it and it ends with `halt`
+  or `jmp`.
 - `run` succeeds only if final memory is what the plain machine leaves on steady power. If it did the
   rewriting, it never finds the memory wrong, and never gets stuck unless `--budget` is above the
-  longest charge. With `--as-is`, memory is only checked on each run.
-- A budget of 35 or more is never refused as too small, or of 37 if a kept checkpoint names `r0`. When
-  `run` chooses the budget, it's refused only if the longest charge is under the size that the refusal
-  names.
-- At any one budget, a program that's accepted without `--reorder` isn't refused with it, and gets either
-  the same code or shorter code, by as many instructions as it's said to save. A budget that's refused
-  without the option is refused with it, and the same size is named.
-- At any one budget, a program that has no checkpoints and is accepted without `--keep-checkpoints` gets
-  the same code with it. If its budget is refused without the option, it's refused with it, and the same
-  size is named.
+  longest charge. With `--as-is`, memory is only checked for that one run, so a match doesn't show that
+  the image is safe under other outages.
 
-**Where the proofs stop.** Apart from the decoder's, they don't rule out a panic, and none shows that a
-run ends. The plain machine shares the emulator's arithmetic, comparisons, wrapping of addresses and
-formula for readings, so a slip there would be in both. Cases worked by hand test the first two, a
-separate tracer the third, and the totals in test/loads.sh pin the last.
+**Proved of the rewriter:**
+- A budget of 35 or more is never refused as too small. If a kept checkpoint names `r0`, make that 37.
+- When `run` chooses the budget, it's refused as too small only if the longest charge is under the size
+  that the refusal names. The program may still be refused as too long for the machine, even if a larger
+  `--budget` would make it fit.
+- At any one budget, a program that's accepted without `--reorder` is accepted with it. It gets the same
+  code, or code that's shorter by the number saved. Shorter code may still take more cycles.
+- At any one budget, a program that has no checkpoints and is accepted without `--keep-checkpoints` gets
+  the same code with it.
+- A budget that's refused without `--reorder` is refused with it, and the same size is named. That goes
+  for `--keep-checkpoints` too, if the program has no checkpoints.
+
+**Where the proofs stop.** They don't show that a run ends, or rule out a panic outside the decoder. The
+plain machine shares the emulator's arithmetic, comparisons, wrapping of addresses and formula for
+readings, so a slip there would be in both. Those four are only tested.
 
 **Only tested,** on random programs and on cases worked by hand:
 - That the rewriter's result always passes its checks, and that it has few checkpoints.
@@ -194,6 +199,8 @@ separate tracer the third, and the totals in test/loads.sh pin the last.
   when it's reordered is accepted.
 - That rewriting with `--keep-checkpoints` passes its check, adds a checkpoint only where a write still
   needs one, drops the old polls, and adds to your checkpoints only the registers that are needed.
+- That the size named when a budget is refused is the smallest that's accepted. The claims would allow
+  it to be 35 for every program.
 - That a program is refused as too long only if it is. A rewriter that said so of every program would
   satisfy the claims.
 - That a run which can't progress does stop, and that one whose budget is above the longest charge
@@ -201,4 +208,5 @@ separate tracer the third, and the totals in test/loads.sh pin the last.
 - That `--max-cycles` stops a rewritten program only if it takes more cycles.
 - That four cores give the same report as one. That includes adding up their outages and torn
   checkpoints, and telling restores from repeated work.
-- The assembler, the listing, the options, the printed report, the exit codes and the speed.
+- The assembler, the listing, the layout of an instruction's bytes, the options, the printed report, the
+  exit codes and the speed.
