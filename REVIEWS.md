@@ -68,3 +68,77 @@ These are at or near gaps that README.md or NOTES.md names, worst first. None gi
    - With `--as-is`: a loop that counts to 100,000 in a word of memory, with no checkpoint.
 6. **A kept checkpoint silently saves more than it names.** `checkpoint r1` ahead of `store r2, [0]`
    becomes `checkpoint r1, r2`. This is the open question in NOTES.md.
+
+## 2027-01-07, at 68849d1
+
+**Two bugs, both in `--reorder`.** Neither gives wrong memory.
+
+### What I tried
+- 37,424 random programs with stretches of up to about 2,000 instructions, few free registers, uncertain
+  addresses and tight budgets, run with `--reorder` or `--keep-checkpoints`. All finished and matched.
+- 44 shapes of unrolled code in one stretch (copies, transforms, matrices, histograms, delay lines), timed
+  with `--reorder` at up to 10,000 instructions, and half of them at up to 56,000.
+- 63,075 random programs that end with two separate updates, each compared with the same program with
+  just those reordered by hand. `--reorder` did worse on 12.
+- 5,593 programs rewritten in each mode, then listed, assembled and rewritten with `--keep-checkpoints`.
+  The image never changed.
+- The largest and smallest poll limits, charges from 1 to 2^31 - 1, loops that are tested at the top,
+  and `--out` to a hard link, a named pipe, a device and an appended standard output.
+
+### Bugs
+1. **`--reorder` takes 84 s on straight code that's rewritten in 1 s without it.** This copies a table
+   and then updates twenty totals. It has 64,061 instructions and no branch.
+
+       awk 'BEGIN {
+         for (i = 0; i < 32000; i++) print "load r1, [" 100 + i "]\nstore r1, [" 33000 + i "]"
+         for (i = 0; i < 20; i++) print "load r1, [" i "]\nadd r1, r1, 1\nstore r1, [" i "]"
+         print "halt" }' > copy.s
+       powercut asm copy.s -o copy.bin
+       powercut run copy.bin --reorder
+
+   - **Right:** seconds. README.md gives 3 s for one stretch of about this size, and only warns of code
+     with thousands of branches. Most of my other shapes took under 7 s at up to 56,000 instructions.
+   - **Seen:** 84 s on an idle machine, to get from 20 checkpoints to 2. `rewrite --reorder` took 112 s
+     beside two other jobs. Copying 16,000 words takes 27 s, and 8,000 take 7 s.
+
+2. **A stretch that can't gain is reordered, and costs another its gain.** This has 114 instructions, and
+   uses the default budget.
+
+       awk 'BEGIN {
+         print "load r3, [1]\nstore r3, [1]\nload r2, [0]\nblt r2, 5, totals"
+         print "load r2, [1]\nstore r3, [0]"
+         for (i = 0; i < 100; i++) print "add r9, r9, 1"
+         print "store r3, [1]\ntotals:"
+         for (i = 10; i < 12; i++) print "load r1, [" i "]\nadd r1, r1, 1\nstore r1, [" i "]"
+         print "halt" }' > totals.s
+       powercut asm totals.s -o totals.bin
+       powercut rewrite totals.bin --reorder -o safe.bin
+
+   - **Right:** 3 checkpoints, no polls and `saved by reordering 1`. The first two stretches each load word
+     1 and then store it, so each needs one checkpoint in any order. The totals can share one. NOTES.md says
+     "A stretch that can't gain is left as it's written, and doesn't cost the others their gain". Its
+     exceptions for rule 9 don't apply: with just the totals reordered by hand, plain `rewrite` gives 3
+     checkpoints and no polls.
+   - **Seen:** 4 checkpoints, two of them in the totals, and `saved by reordering 0`. With 96 `add`s in
+     place of 100, the answer is right. With a third total (`i < 13`) it saves 1 where it should save 2,
+     and `list` shows that the first stretch was reordered and that a poll was added after it.
+
+### For the owner to decide
+The last review's six points still stand, since the code hasn't changed.
+
+1. **A loop that's entered straight from another's exit can take a checkpoint on every pass.** This takes
+   1,032 checkpoints, for an overhead of +57.0%. If the first loop exits to a needless `mov r4, 0` just
+   ahead of `clear`, it takes 58, for +24.2%. README.md says that a checkpoint goes "outside loops where it
+   can". Should that cover this form?
+
+       sum:    bge r1, 1000, clear
+               load r2, [r1 + 1]
+               add r3, r3, r2
+               add r1, r1, 1
+               jmp sum
+       clear:  bge r4, 1000, done
+               store r0, [r4 + 1]
+               add r4, r4, 1
+               jmp clear
+       done:   store r3, [0]
+               halt
