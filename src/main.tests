@@ -563,3 +563,40 @@ test "a kept checkpoint's registers can call for a larger budget" with scenarios
     expect run.exit_code == 0 and budget_in(run) == "budget in cycles                   9"
   })
 }
+
+const clear = """
+  sum:    bge r1, 1000, clear
+          load r2, [r1 + 1]
+          add r3, r3, r2
+          add r1, r1, 1
+          jmp sum
+  clear:  bge r4, 1000, done
+          store r0, [r4 + 1]
+          add r4, r4, 1
+          jmp clear
+  done:   store r3, [0]
+          halt
+  """
+
+test "summing a table and then clearing it takes one checkpoint in all" with scenarios {
+  with_tool(() => {
+    save_as("clear.bin", clear)
+    stdout = """
+      original instructions             11
+      checkpoints added                  1
+      polls added                        2
+      budget in cycles              50,000
+      outages                            0
+      checkpoints taken                  1
+      checkpoints torn                   0
+      cycles                        11,012
+        useful work                  9,004
+        checkpoint overhead          2,006  +22.3%
+        restores                         2  +0.0%
+        repeated work                    0  +0.0%
+      final memory matches an uninterrupted run
+
+      """
+    expect run_command("run clear.bin --charge 50000") == CommandResult { stdout }
+  })
+}
