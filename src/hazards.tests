@@ -1,6 +1,7 @@
 import ./assembler { assemble }
 import ./hazard_check
-import ./samples { code_of, random_program, random_tangle, with_random_saves }
+import ./samples { code_of, random_nests, random_program, random_tangle, with_random_saves }
+import ./slow_loops { SlowLoop }
 import ./tracer
 
 fn separated(code: [Instruction]) -> List<Instruction> { separate(code, accesses.find(code)) }
@@ -98,5 +99,40 @@ test "none that's added to a program's own could be left out" (seed: u64) {
     if instruction != :checkpoint(0) { continue }
     fewer = flow.splice(code, at => if at == added { [] } else { [code[at]] })
     expect not hazard_check.passes(fewer, accesses.among_saves(access, fewer))
+  }
+}
+
+// Moves a checkpoint to just ahead of the loop's head, where only the loop's own branches skip it.
+fn moved_ahead(code: [Instruction], checkpoint: Int, around: SlowLoop) -> List<Instruction> {
+  lines = List.filled_by(code.size, at => {
+    var line = code[at]
+    if edit line is :jump(to) | :branch(_, _, _, to) {
+      is_past = to > around.head or (to == around.head and around.has[at])
+      to = u32(Int(to) + Int(is_past))
+    }
+
+    line
+  })
+
+  more = lines[..around.head] + [Instruction.checkpoint(0)] + lines[around.head..]
+  dropped = checkpoint + Int(checkpoint >= around.head)
+  flow.splice(more, at => if at == dropped { [] } else { [more[at]] })
+}
+
+test "no checkpoint is in a loop if one just ahead of a loop would do instead" (seed: u64) {
+  bare = random_nests(seed).code
+  access = accesses.find(bare)
+  code = separate(bare, access)
+  loops = slow_loops.find(code)
+  depths = List.filled_by(code.size, at => loops.count(one => one.has[at]))
+  for around in loops {
+    // If the loop runs on into its head, there's no place that it could skip.
+    above = around.head - 1
+    if code[above].falls_through() and around.has[above] { continue }
+    for at, instruction in code {
+      if not instruction.can_save() or depths[at] < depths[around.head] { continue }
+      moved = moved_ahead(code, at, around)
+      expect not hazard_check.passes(moved, accesses.among_saves(access, moved))
+    }
   }
 }

@@ -312,3 +312,53 @@ fn Writer.update(edit self, words: Int) {
     else => "load {x}, {word}\nadd {x}, {x}, {1 + @rng.below(9)}\nstore {x}, {word}"
   })
 }
+
+// Loops and choices, nested and back to back, that load and store a few words. Each loop has one
+// way in, but the pieces between jumps are often laid out in any order. It may not halt.
+pub fn random_nests(seed: u64) -> Program {
+  var writer = Writer { rng: random.new(seed) }
+  writer.line("sense r5, 0\nsense r6, 1")
+  for _ in 0..2 { writer.nest(0) }
+
+  var pieces = "{writer.text}halt\n".split_text(end_of_piece).map(piece => copy piece)
+  if writer.rng.chance(0.5) { writer.rng.shuffle(edit pieces[1..]) }
+  assemble(pieces.join("\n"))
+}
+
+const end_of_piece = "; end of piece"
+
+fn Writer.nest(edit self, depth: Int) {
+  // No analysis can tell which way this goes.
+  test = "bne r5, r6"
+  for _ in 0..1 + @rng.below(3) {
+    (top, end) = (@label(), @label())
+    if depth == max_depth_of_loops or @rng.chance(0.5) {
+      @straight_code()
+      continue
+    }
+
+    (opening, closing) = @pick([
+      ("{top}:", "{test}, {top}"),
+      ("{top}: {test}, {end}", "jmp {top}\n{end_of_piece}\n{end}:"),
+      ("jmp {end}\n{end_of_piece}\n{top}:", "{end}: {test}, {top}"),
+      ("{test}, {end}", "{end}:"),
+      ("{test}, {top}\njmp {end}\n{end_of_piece}\n{top}:", "jmp {end}\n{end_of_piece}\n{end}:"),
+    ])
+
+    @line(opening)
+    @nest(depth + 1)
+    @line(closing)
+  }
+}
+
+fn Writer.straight_code(edit self) {
+  for _ in 0..1 + @rng.below(4) {
+    (x, word) = ("r{1 + @rng.below(3)}", "[{@rng.below(6)}]")
+    @line(match @rng.below(20) {
+      0..=6 => "load {x}, {word}"
+      7..=13 => "store {x}, {word}"
+      14..=18 => "load {x}, {word}\nadd {x}, {x}, 1\nstore {x}, {word}"
+      else => "add r4, r4, 1\n".repeat(@pick([1, 110]))
+    })
+  }
+}
