@@ -1,0 +1,83 @@
+// Which loops each instruction is in. A loop is code that can lead back to its head, wherever it's
+// laid out, and its head is where a search from the program's start first enters it.
+import ./flow
+import ./isa { Instruction }
+
+// Each loop's number is lower than those of the loops around it. The highest stands for the whole
+// program, which is all that's around an instruction that's in no loop.
+pub type Loop = Int
+
+pub type Nest {
+  pub readonly innermost: List<Loop>,  // For each instruction.
+  outer: List<Loop>,                   // For each loop, the next one out.
+  depths: List<Int>,                   // For each loop.
+}
+
+// In postorder, a head comes after the rest of its loop. So the loop is all that leads to the head
+// without a later instruction, and any loops inside it are known by then.
+pub fn Nest.new(code: [Instruction]) -> Nest {
+  edges = flow.graph_of(code)
+  (arrivals, order) = (edges.reversed(), flow.postorder(edges))
+  var is_done = List.filled(code.size, false), owners = List<Loop?>.filled(code.size, none)
+  var outer = List<Loop>(), outermost = List<Loop>(), ways_in = List<List<u32>>()
+  for head in order {
+    is_done[head] = true
+    if not arrivals.successors(head).any(from => is_done[from]) { continue }
+
+    found = outer.size
+    owners[head] = found
+    outer.push(found)
+    outermost.push(found)
+    var due = copy arrivals.successors(head), entries = List<u32>()
+    while due.pop() is some(from) {
+      if not is_done[from] {
+        entries.push(from)
+      } else if owners[from] is some(owner) {
+        inner = follow(edit outermost, owner)
+        if inner == found { continue }
+        (outer[inner], outermost[inner]) = (found, found)
+        due.append(replace(edit ways_in[inner], []))
+      } else {
+        owners[from] = found
+        due.extend(arrivals.successors(from))
+      }
+    }
+
+    ways_in.push(entries)
+  }
+
+  whole = outer.size
+  var depths = List.filled(whole + 1, 0)
+  for one in reverse 0..whole {
+    if outer[one] == one { outer[one] = whole }
+    depths[one] = depths[outer[one]] + 1
+  }
+
+  Nest { innermost: owners.map(owner => owner else whole), outer, depths }
+}
+
+// Follows links until one leads to itself, and shortens the way for next time.
+fn follow(edit links: List<Loop>, start: Loop) -> Loop {
+  var one = start
+  while links[one] != one {
+    links[one] = links[links[one]]
+    one = links[one]
+  }
+
+  one
+}
+
+// How many loops the instruction is in.
+pub fn Nest.depth(self, at: Int) -> Int { @depths[@innermost[at]] }
+
+// Whether the inner loop is the outer one, or is inside it.
+pub fn Nest.encloses(self, outer: Loop, inner: Loop) -> Bool {
+  var one = inner
+  while one < outer { one = @outer[one] }
+  one == outer
+}
+
+// Whether going from one instruction to the other is a way into a loop.
+pub fn Nest.is_entry(self, from: Int, to: Int) -> Bool {
+  not @encloses(@innermost[to], @innermost[from])
+}
