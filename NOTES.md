@@ -28,6 +28,11 @@
 ## Other rules
 - A reading that's taken again after an outage has the same value: `sense` asks for it by its number.
 - A checkpoint may be anywhere between a read and the write that needs it, such as ahead of a loop.
+- A loop is the code that can lead back to its head, wherever it's laid out. Code that can only leave it
+  is outside it. Several branches back to one head make one loop.
+- If one checkpoint just ahead of a loop's first instruction would serve, it goes there, whether I enter
+  the loop by a branch or from the line above. The loop's own branches back skip it. It stays before my
+  branch only if it serves that branch's other side too, or if I enter the loop in its middle.
 - A charge's length is drawn evenly from `--charge`. After 16 in a row that complete no checkpoint,
   the next is the longest. Only if that fails too is the run stuck.
 - Only a completed checkpoint counts as progress. So with `--as-is`, code that keeps its place in memory

@@ -18,14 +18,27 @@ pub fn postorder(edges: Graph) -> List<u32> {
 // Replaces each instruction with any number of others, and repairs the branches. One that went to
 // an instruction now goes to the start of its replacement, or to what follows if that's empty.
 pub fn splice(code: [Instruction], replacement: fn(Int) -> List<Instruction>) -> List<Instruction> {
-  var spliced = List<Instruction>(), moved_to = List<Target>()
+  splice_skipping(code, replacement, (_, _) => false)
+}
+
+// The same, but a branch lands one instruction further on if `skips` says so of where it was and
+// where it went.
+pub fn splice_skipping(
+  code: [Instruction],
+  replacement: fn(Int) -> List<Instruction>,
+  skips: fn(Int, Int) -> Bool,
+) -> List<Instruction> {
+  var spliced = List<Instruction>(), moved_to = List<Target>(), came_from = List<Int>()
   for at in 0..code.size {
     moved_to.push(Target(spliced.size))
     spliced.append(replacement(at))
+    came_from.grow_to(spliced.size, at)
   }
 
-  for edit instruction in spliced {
-    if edit instruction is :jump(target) | :branch(_, _, _, target) { target = moved_to[target] }
+  for at, edit instruction in spliced {
+    if edit instruction is :jump(target) | :branch(_, _, _, target) {
+      target = moved_to[target] + Target(Int(skips(came_from[at], target)))
+    }
   }
 
   spliced
@@ -57,7 +70,7 @@ pub fn without_polls(code: [Instruction]) -> List<Instruction> {
 
 // The last position of each loop, by its first. A loop runs from a label to the last branch back to
 // it. That misjudges tangled code, so it's only used for choices that can't make a result wrong.
-pub fn loops(code: [Instruction]) -> Map<Int, Int> {
+fn loops(code: [Instruction]) -> Map<Int, Int> {
   var ends = Map<Int, Int>()
   for at, instruction in code {
     if instruction.target() is some(target) and target <= at { ends[target] = at }
@@ -66,7 +79,8 @@ pub fn loops(code: [Instruction]) -> Map<Int, Int> {
   ends
 }
 
-// How many loops each instruction is in.
+// How many loops each instruction is laid out in. src/nesting.stet says which it can really repeat
+// in.
 pub fn loop_depths(code: [Instruction]) -> List<i32> {
   var depths = List.filled(code.size + 1, i32(0))
   for first, last in loops(code) {

@@ -8,6 +8,7 @@ import ./accesses { Access }
 import ./flow
 import ./interval { Interval }
 import ./isa { Instruction }
+import ./nesting { Nest }
 
 // Takes code with no polls, and what each instruction of its bare code accesses. Any checkpoints
 // that it has stay as they are. The new ones don't name any registers yet.
@@ -28,55 +29,131 @@ pub fn separate(code: [Instruction], access: [Access]) -> List<Instruction> {
 // own.
 const undecided = Instruction.poll(0, 0)
 
-// Adds a candidate before every store, which is enough by itself. It also adds one on each way
-// into a loop, which can stand in for those inside when the reads that they guard are outside.
+// Adds a candidate before every store, which is enough by itself. It also adds one at each loop's
+// entrance, and before each branch that goes into a deeper loop. Those can stand in for the ones
+// inside, when the reads that they guard are outside.
 fn with_candidates(code: [Instruction]) -> List<Instruction> {
   claim every instruction in result {
     if instruction is :checkpoint(_) { code.has(instruction) }
   }
 
-  depths = flow.loop_depths(code)
-  loops = flow.loops(code)
-  flow.splice(code, at => {
-    var replacement = List<Instruction>()
-    jumps_into_loop = code[at].target() is some(target) and depths[target] > depths[at]
-    if code[at] is :store(_, _) or jumps_into_loop { replacement.push(undecided) }
-    replacement.push(code[at])
-    if code[at].falls_through() and loops.has(at + 1) { replacement.push(undecided) }
-    replacement
-  })
+  nest = Nest(code)
+  has_entrance = entrances(code, nest)
+  flow.splice_skipping(
+    code,
+    at => {
+      var replacement = List<Instruction>()
+      if has_entrance[at] { replacement.push(undecided) }
+      goes_deeper = code[at].target() is some(target) and nest.depth(target) > nest.depth(at)
+      if code[at] is :store(_, _) or goes_deeper { replacement.push(undecided) }
+      replacement.push(code[at])
+      replacement
+    },
+    (from, to) => has_entrance[to] and not nest.is_entry(from, to),
+  )
+}
+
+// An entrance is a place just ahead of an instruction where a loop is entered, which the loop
+// itself can skip. So there's none if the loop runs on into that instruction from the line above.
+fn entrances(code: [Instruction], nest: Nest) -> List<Bool> {
+  var has_entrance = List.filled(code.size, false)
+  for at, instruction in code {
+    if instruction.target() is some(to) and nest.is_entry(at, to) { has_entrance[to] = true }
+  }
+
+  for at in 1..code.size {
+    if code[at - 1].falls_through() { has_entrance[at] = nest.is_entry(at - 1, at) }
+  }
+
+  has_entrance
 }
 
 // Keeps each candidate that's all that stands between a read and a write that may overwrite it.
 fn needed_checkpoints(code: [Instruction], access: [Access]) -> List<Bool> {
-  (edges, depths) = (flow.graph_of(code), flow.loop_depths(code))
-  var is_boundary = code.map(instruction => instruction.can_save())
-  var behind = Search(edges.reversed()), ahead = Search(edges), reads = List<Interval>()
-  var candidates = List<Int>()
+  (nest, depths_by_layout) = (Nest(code), flow.loop_depths(code))
+  var sieve = Sieve(code, access), candidates = List<Int>()
   for at, instruction in code {
     if instruction == undecided { candidates.push(at) }
   }
 
-  candidates.sort_by(at => -depths[at])
-  for candidate in candidates {
-    // If the last candidate was taken away and leads to this one, all that was behind it is behind
-    // this one too. Carrying on from there saves searching a long region again for every store.
-    if not behind.edges.successors(candidate).any(previous => ahead.is_reached[previous]) {
-      behind.clear()
-      reads.clear()
+  // Going by layout as well lets one at a loop's entrance serve all of its ways out.
+  candidates.sort_by(at => (-nest.depth(at), -depths_by_layout[at]))
+  for level in candidates.chunks_by(at => nest.depth(at)) {
+    // One before a branch to an entrance may serve the branch's other side too. So if it could
+    // stand in for the entrance, both wait for the rest. The entrance goes last, and stays if
+    // either would do.
+    var before_branches = List<Int>(), awaited = List<Int>()
+    for at in level {
+      if is_entrance(code, nest, at) and sieve.is_guarded_branch_target(at) {
+        awaited.push(at)
+      } else if code[at + 1].target() is some(to) and is_entrance(code, nest, to) {
+        if not sieve.try_to_drop(at, standing_in_for: to) { before_branches.push(at) }
+      } else {
+        _ = sieve.try_to_drop(at)
+      }
     }
 
-    for at in behind.extend(candidate, is_boundary) {
-      if access[at] is :reads(addresses) { reads.push(addresses) }
-    }
-
-    ahead.clear()
-    writes = ahead.extend(candidate, is_boundary)
-      .filter_map(at => if access[at] is :writes(addresses) { addresses } else { none })
-    if may_overwrite(reads, writes) { ahead.clear() } else { is_boundary[candidate] = false }
+    for at in before_branches + awaited { _ = sieve.try_to_drop(at) }
   }
 
-  is_boundary
+  sieve.is_boundary
+}
+
+fn is_entrance(code: [Instruction], nest: Nest, at: Int) -> Bool {
+  code[at] == undecided and nest.is_entry(at, at + 1)
+}
+
+type Sieve {
+  code: [Instruction],
+  access: [Access],
+  is_boundary: List<Bool>,
+  behind: Search,
+  ahead: Search,
+  reads: List<Interval> = [],  // Those that `behind` has reached.
+}
+
+fn Sieve.new(code: [Instruction], access: [Access]) -> Sieve {
+  edges = flow.graph_of(code)
+  is_boundary = code.map(instruction => instruction.can_save())
+  Sieve { code, access, is_boundary, behind: Search(edges.reversed()), ahead: Search(edges) }
+}
+
+// Whether some branch to this position still has a candidate before it.
+fn Sieve.is_guarded_branch_target(self, at: Int) -> Bool {
+  @behind.edges.successors(at).any(from => {
+    from > 0
+      and @code[from].target() == at
+      and @code[from - 1] == undecided
+      and @is_boundary[from - 1]
+  })
+}
+
+// Takes the candidate away, unless a write after it, or after the one that it's standing in for,
+// may overwrite a read before it.
+fn Sieve.try_to_drop(edit self, candidate: Int, standing_in_for: Int? = none) -> Bool {
+  // If the last candidate was taken away and leads to this one, all that was behind it is behind
+  // this one too. Carrying on from there saves searching a long region again for every store.
+  if not @behind.edges.successors(candidate).any(previous => @ahead.is_reached[previous]) {
+    @behind.clear()
+    @reads.clear()
+  }
+
+  for at in @behind.extend(candidate, @is_boundary) {
+    if @access[at] is :reads(addresses) { @reads.push(addresses) }
+  }
+
+  var writes = List<Interval>()
+  if standing_in_for is some(other) { writes = @search_ahead(other) }
+  writes.append(@search_ahead(candidate))
+  if may_overwrite(@reads, writes) { @ahead.clear() } else { @is_boundary[candidate] = false }
+  not @is_boundary[candidate]
+}
+
+// Starts a new search, and returns the writes that it finds.
+fn Sieve.search_ahead(edit self, start: Int) -> List<Interval> {
+  @ahead.clear()
+  found = @ahead.extend(start, @is_boundary)
+  found.filter_map(at => if @access[at] is :writes(addresses) { addresses } else { none })
 }
 
 // The instructions that some edges have led to.

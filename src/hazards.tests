@@ -50,6 +50,28 @@ test "a loop that overwrites what an earlier one read needs one checkpoint, betw
   expect_placed("{scan} / checkpoint / jmp test / {clear}")
 }
 
+test "one ahead of a loop serves every way in, and the loop's own branches skip it" {
+  clear = "enter: checkpoint / top: store r0, [0] / beq r1, 1, top / beq r1, 2, top"
+  expect_placed("load r1, [0] / beq r1, 0, enter / mov r2, 1 / {clear}")
+  expect_placed("load r1, [0] / jmp enter / {clear}")
+  expect_placed("load r1, [0] / beq r1, 0, enter / beq r1, 9, enter / halt / {clear}")
+  expect_placed("jmp scan / {clear} / halt / scan: load r1, [0] / beq r1, 0, enter / jmp scan")
+  expect_placed("jmp scan / {clear} / halt / scan: load r1, [0] / beq r1, 0, enter / jmp enter")
+}
+
+test "one before a branch to a loop stays there if it serves the other side too" {
+  (choice, clear) = ("load r1, [0] / checkpoint / beq r1, 0, top", "top: store r0, [0] / jmp top")
+  expect_placed("{choice} / store r1, [0] / {clear}")
+  expect_placed("{choice} / other: store r1, [0] / jmp other / {clear}")
+}
+
+test "one ahead of a loop serves each way out of it" {
+  (first, second) = ("store r0, [0] / halt", "store r1, [0] / halt")
+  expect_placed(
+    "load r1, [0] / checkpoint / top: beq r1, 1, on / {first} / on: beq r1, 2, back / {second} / back: jmp top"
+  )
+}
+
 test "copying needs checkpoints only if the arrays overlap" {
   expect_placed("top: load r2, [r1] / store r2, [r1 + 8] / add r1, r1, 1 / blt r1, 8, top")
   expect_placed(
@@ -75,6 +97,9 @@ test "a write needs another only if a branch from a read skips the one that's th
   expect_added("load r1, [0] / beq r1, 0, put / checkpoint r1 / put: + / store r1, [0]")
   expect_added("load r1, [0] / beq r1, 0, put / put: checkpoint r1 / store r1, [0]")
   expect_added("sense r1, 0 / beq r1, 0, put / load r1, [0] / checkpoint r1 / put: store r1, [0]")
+  expect_added(
+    "load r1, [0] / beq r1, 0, go / checkpoint r1 / go: / + / top: store r1, [0] / jmp top"
+  )
 }
 
 test "no run overwrites a word that it has read since its last checkpoint" (seed: u64) {
