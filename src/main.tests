@@ -600,3 +600,27 @@ test "summing a table and then clearing it takes one checkpoint in all" with sce
     expect run_command("run clear.bin --charge 50000") == CommandResult { stdout }
   })
 }
+
+// The first two stretches each load word 1 and then store it, so they need a checkpoint each in any
+// order. But the second's store is a long way from the first.
+fn far_source(total_count: Int) -> Text {
+  "load r3, [1] / store r3, [1] / load r2, [0] / blt r2, 5, totals / load r2, [1] / store r3, [0]"
+    + " / {for_words(0, 100, "add r9, r9, 1")} / store r3, [1]"
+    + " / totals: {for_words(10, 10 + total_count)}"
+}
+
+test "a stretch that only seems to gain doesn't cost the totals theirs" with scenarios {
+  with_tool(() => {
+    (total_count, size, saved) = each((2, 114, 1), (3, 117, 2))
+    write_file("far.bin", image.encode(Program(code_of(far_source(total_count)))))
+    stdout = """
+      original instructions            {size}
+      checkpoints added                  3
+      polls added                        0
+      saved by reordering                {saved}
+      budget in cycles                 200
+
+      """
+    expect run_command("rewrite far.bin --reorder -o safe.bin") == CommandResult { stdout }
+  })
+}
