@@ -1,5 +1,5 @@
 import random
-import ./samples { code_of, for_words }
+import ./samples { code_of, for_words, random_far_hazards }
 
 fn reordered(source: Str, budget_cycles: Charge = 200) -> List<Instruction> {
   bare = code_of(source)
@@ -95,4 +95,43 @@ fn most_in_a_stretch(separated: [Instruction]) -> Int {
   counts = stretches.find(filled)
     .map(found => separated[found.first..found.end].count(one => one.can_save()))
   counts.max() else 0
+}
+
+data Whole { separated: List<Instruction>, checkpoints: Int, saves: Int }
+
+fn whole(code: [Instruction], budget_cycles: Charge) -> Whole {
+  separated = hazards.separate(code, accesses.find(code))
+  saves = budget.fit(separated, budget_cycles).size - code.size
+  Whole { checkpoints: separated.size - code.size, saves, separated }
+}
+
+// The instruction of the bare code that each checkpoint is ahead of.
+fn positions(separated: [Instruction]) -> List<Int> {
+  places = origins(separated)
+  var found = List<Int>()
+  for at, instruction in separated {
+    if instruction.can_save() { found.push(places[at]) }
+  }
+
+  found
+}
+
+// Each stretch that has been moved, with the code that has just that one put back.
+fn each_put_back(bare: [Instruction], moved: [Instruction]) -> List<(Stretch, List<Instruction>)> {
+  stretches.find(bare)
+    .map(one => (one, moved[..one.first] + bare[one.first..one.end] + moved[one.end..]))
+    .filter(((_, code)) => code != moved)
+}
+
+test "each stretch that's moved gains in the whole program, or had two checkpoints" (seed: u64) {
+  bare = random_far_hazards(seed).code
+  budget_cycles: Charge = each(60, 200)
+  moved = choose(bare, accesses.find(bare), budget_cycles).code
+  chosen = whole(moved, budget_cycles)
+  for (stretch, code) in each_put_back(bare, moved) {
+    other = whole(code, budget_cycles)
+    own = positions(other.separated).count(at => stretch.first <= at <= stretch.end)
+    expect chosen.saves <= other.saves
+    expect chosen.checkpoints < other.checkpoints or own > 1
+  }
 }

@@ -362,3 +362,23 @@ fn Writer.straight_code(edit self) {
     })
   }
 }
+
+// Stretches that share three words, with long calculations between their loads and stores, and
+// branches either way. It may not halt.
+pub fn random_far_hazards(seed: u64) -> Program {
+  var writer = Writer { rng: random.new(seed) }
+  writer.line("sense r5, 0\nsense r6, 1")
+  count = 2 + writer.rng.below(3)
+  for label in 0..count {
+    writer.line("L{label}:")
+    for _ in 0..2 + writer.rng.below(5) {
+      name = writer.pick(["load", "store"])
+      writer.line("{name} r{1 + writer.rng.below(3)}, [{writer.rng.below(3)}]")
+      if writer.rng.chance(0.2) { writer.line("add r4, r4, 1\n".repeat(110)) }
+    }
+
+    writer.line("bne r5, r6, L{writer.pick([count, writer.rng.below(count + 1)])}")
+  }
+
+  assemble("{writer.text}L{count}: halt")
+}
