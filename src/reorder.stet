@@ -9,6 +9,7 @@ import ./isa { Instruction, RegisterSet, Target, only_register }
 import ./liveness
 import ./origin { origins }
 import ./power { Charge }
+import ./program { max_instructions }
 import ./stretches { Stretch }
 
 // Each list has an item for each instruction, in the new order.
@@ -19,31 +20,91 @@ pub type Draft {
   live: List<RegisterSet>,
 }
 
-// Takes bare code, and what each of its instructions accesses.
+// What's to be reordered: bare code, what each of its instructions accesses, and the budget.
+data Job { bare: [Instruction], access: [Access], budget_cycles: Charge }
+
 pub fn choose(bare: [Instruction], access: [Access], budget_cycles: Charge) -> Draft {
-  live = liveness.live_registers(bare)
-  var draft = Draft { code: bare, order: List.filled(bare.size, 0), access, live }
-  var spares = List<(Stretch, Arrangement)>()
+  job = Job { bare, access, budget_cycles }
+  var order = List.filled(bare.size, 0)
   for stretch in stretches.find(bare) {
-    if draft.improve(stretch, access, budget_cycles) is some(spare) {
-      spares.push((stretch, spare))
+    for at in stretch.first..stretch.end { order[at] = at - stretch.first }
+  }
+
+  var draft = Draft { code: bare, order, access, live: liveness.live_registers(bare) }
+  var spares = List<(Site, Arrangement)>()
+  sites = job.sites()
+  for site in sites {
+    var spare = draft.improve(job, site.stretch, site.near)
+    if site.wide != site.near and draft.undo_unless_it_gains(job, site) {
+      spare = draft.improve(job, site.stretch, site.wide)
     }
+
+    if spare is some(found) { spares.push((site, found)) }
   }
 
   // Code that's far away, or was reordered later, may give a stretch a checkpoint that wasn't seen.
   while not spares.is_empty() {
-    crowded = draft.crowded_stretches()
+    crowded = crowded_stretches(hazards.separate(draft.code, draft.access))
     count = spares.size
-    spares.retain(((stretch, spare)) => {
-      is_crowded = crowded.has(stretch.first)
-      if is_crowded { draft.adopt(stretch, spare, access) }
+    spares.retain(((site, spare)) => {
+      is_crowded = crowded.has(site.stretch.first)
+      if is_crowded { draft.adopt_unless_it_loses(job, site, spare) }
       not is_crowded
     })
 
     if spares.size == count { break }
   }
 
-  draft
+  // A stretch's gain may have gone with a later change to another.
+  loop {
+    var has_changed = false
+    for site in sites {
+      if draft.undo_unless_it_gains(job, site) { has_changed = true }
+    }
+
+    if not has_changed { return draft }
+  }
+}
+
+// The part of the program that's rewritten to judge a stretch. Rewriting all of it for each
+// arrangement would take too long.
+data View { first: Int, end: Int }
+
+// A stretch that has loads and stores. Its arrangements are compared in the near view, and the best
+// has to gain in the wide one too.
+data Site { stretch: Stretch, near: View, wide: View }
+
+// The near view has this many instructions on each side.
+const margin = 100
+
+// The wide view takes in a number of other sites on each side, and all the code up to the next. The
+// number keeps the work for any program within a few rewrites of the largest.
+fn Job.sites(self) -> List<Site> {
+  found = stretches.find(@bare).filter(stretch => {
+    own = @access[stretch.first..stretch.end]
+    own.any(one => one is :reads(_)) and own.any(one => one is :writes(_))
+  })
+
+  reach = max_instructions / @bare.size
+  List.filled_by(found.size, index => {
+    stretch = found[index]
+    near = View {
+      first: max(stretch.first - margin, 0),
+      end: min(stretch.end + margin, @bare.size),
+    }
+
+    wide = View {
+      first: min(found.get(index - reach - 1)?.end else 0, near.first),
+      end: max(found.get(index + reach + 1)?.first else @bare.size, near.end),
+    }
+
+    Site { stretch, near, wide }
+  })
+}
+
+fn Job.as_written(self, stretch: Stretch) -> Arrangement {
+  Stretch { first, end } = stretch
+  Arrangement { code: @bare[first..end], order: List.filled_by(end - first, offset => offset) }
 }
 
 // The less the better, in this order.
@@ -51,26 +112,15 @@ data Cost { saves: Int, checkpoints: Int, saved_registers: Int }
 
 Cost is Ordered
 
-// Gives the stretch its cheapest arrangement, if that has fewer checkpoints. Unless it's then one
-// group, returns any arrangement that is and that has no more saves.
-fn Draft.improve(
-  edit self,
-  stretch: Stretch,
-  access: [Access],
-  budget_cycles: Charge,
-) -> Arrangement? {
-  Stretch { first, end } = stretch
-  var best = Arrangement { code: @code[first..end], order: List.filled_by(end - first, k => k) }
-  @adopt(stretch, best, access)
-  own = access[first..end]
-  if not own.any(one => one is :reads(_)) or not own.any(one => one is :writes(_)) { return none }
-
-  as_written = try @cost_near(stretch, budget_cycles)
-  var least = as_written, singles = List<(Cost, Arrangement)>()
-  ties = Dependences(best.code, own, @live[end])
-  grouping.try_policies(ties, budget_cycles, tried => {
-    @adopt(stretch, tried, access)
-    cost = @cost_near(stretch, budget_cycles) else return true
+// Gives a stretch that's as it was written its cheapest arrangement, if that has fewer checkpoints.
+// Unless it's then one group, returns any arrangement that is and that has no more saves.
+fn Draft.improve(edit self, job: Job, stretch: Stretch, view: View) -> Arrangement? {
+  as_written = try @cost_in(job, view)
+  var best = job.as_written(stretch), least = as_written, singles = List<(Cost, Arrangement)>()
+  ties = Dependences(best.code, job.access[stretch.first..stretch.end], @live[stretch.end])
+  grouping.try_policies(ties, job.budget_cycles, tried => {
+    @adopt(job, stretch, tried)
+    cost = @cost_in(job, view) else return true
     gains = cost.checkpoints < as_written.checkpoints
     if gains and cost < least { (best, least) = (tried, cost) }
     if is_one_group(tried.code) { singles.push((cost, tried)) }
@@ -79,7 +129,7 @@ fn Draft.improve(
     gains and cost.checkpoints <= least.saves + 1
   })
 
-  @adopt(stretch, best, access)
+  @adopt(job, stretch, best)
   (cost, spare) = try singles.min_by(single => single.0)
   if cost.saves <= least.saves and not is_one_group(best.code) { spare } else { none }
 }
@@ -90,24 +140,47 @@ fn is_one_group(code: [Instruction]) -> Bool {
   not code[first_store..].any(instruction => instruction is :load(_, _))
 }
 
-// `access` is in the order that the code was written in.
-fn Draft.adopt(edit self, stretch: Stretch, arrangement: Arrangement, access: [Access]) {
+fn Draft.adopt_unless_it_loses(edit self, job: Job, site: Site, arrangement: Arrangement) {
+  (previous, before) = (@arrangement_of(site.stretch), @cost_in(job, site.wide) else return)
+  @adopt(job, site.stretch, arrangement)
+  if @cost_in(job, site.wide) is some(after) and after.saves <= before.saves { return }
+  @adopt(job, site.stretch, previous)
+}
+
+// A stretch only stays reordered if that takes no more saves, and it either takes fewer checkpoints
+// or spares the stretch from having several. Returns whether it was put back as it was written.
+fn Draft.undo_unless_it_gains(edit self, job: Job, site: Site) -> Bool {
+  Site { stretch, wide, .. } = site
+  if @code[stretch.first..stretch.end] == job.bare[stretch.first..stretch.end] { return false }
+
+  (moved, cost) = (@arrangement_of(stretch), @cost_in(job, wide))
+  @adopt(job, stretch, job.as_written(stretch))
+  (some(chosen), some(as_written)) = (cost, @cost_in(job, wide)) else return true
+  gains = chosen.saves <= as_written.saves
+    and (chosen.checkpoints < as_written.checkpoints
+      or crowded_stretches(@separate_in(wide)).has(stretch.first - wide.first))
+  if gains { @adopt(job, stretch, moved) }
+  not gains
+}
+
+fn Draft.arrangement_of(self, stretch: Stretch) -> Arrangement {
+  Stretch { first, end } = stretch
+  Arrangement { code: @code[first..end], order: @order[first..end] }
+}
+
+fn Draft.adopt(edit self, job: Job, stretch: Stretch, arrangement: Arrangement) {
   for place, offset in reverse arrangement.order {
     at = stretch.first + place
     @code[at] = arrangement.code[place]
     @order[at] = offset
-    @access[at] = access[stretch.first + offset]
+    @access[at] = job.access[stretch.first + offset]
     @live[at] = liveness.live_before(@code[at], @live[at + 1])
   }
 }
 
-// Rewriting the whole program for each arrangement would take too long. So only the stretch is
-// rewritten, with this many instructions on each side.
-const margin = 100
-
-// Returns none if the budget is too small.
-fn Draft.cost_near(self, stretch: Stretch, budget_cycles: Charge) -> Cost? {
-  (first, end) = (max(stretch.first - margin, 0), min(stretch.end + margin, @code.size))
+// Places the checkpoints of just this code. Each way out of it leads to a halt that's added.
+fn Draft.separate_in(self, view: View) -> List<Instruction> {
+  View { first, end } = view
   var excerpt = @code[first..end] + [Instruction.halt]
   for edit instruction in excerpt {
     if edit instruction is :jump(target) | :branch(_, _, _, target) {
@@ -115,13 +188,22 @@ fn Draft.cost_near(self, stretch: Stretch, budget_cycles: Charge) -> Cost? {
     }
   }
 
-  separated = hazards.separate(excerpt, @access[first..end] + [Access.nothing])
+  hazards.separate(excerpt, @access[first..end] + [Access.nothing])
+}
+
+// Returns none if the budget is too small.
+fn Draft.cost_in(self, job: Job, view: View) -> Cost? {
+  View { first, end } = view
+  separated = @separate_in(view)
   live = origins(separated)[..separated.size]
     .map(at => if first + at < end { @live[first + at] & ~only_register(0) } else { 0 })
-  fitted = budget.fit_saving(separated, live, budget_cycles) catch TooSmall { .. } { return none }
+  fitted = budget.fit_saving(separated, live, job.budget_cycles) catch TooSmall { .. } {
+    return none
+  }
+
   Cost {
-    saves: fitted.size - excerpt.size,
-    checkpoints: separated.size - excerpt.size,
+    saves: fitted.count(instruction => instruction.can_save()),
+    checkpoints: separated.count(instruction => instruction.can_save()),
     saved_registers: fitted.sum(instruction => saved_count(instruction)),
   }
 }
@@ -130,9 +212,8 @@ fn saved_count(instruction: Instruction) -> Int {
   if instruction is :checkpoint(saved) | :poll(saved, _) { saved.count_ones() } else { 0 }
 }
 
-// The start of each stretch that has several checkpoints when the whole program is rewritten.
-fn Draft.crowded_stretches(self) -> Set<Int> {
-  separated = hazards.separate(@code, @access)
+// Where each stretch that has several checkpoints starts, in the bare code.
+fn crowded_stretches(separated: [Instruction]) -> Set<Int> {
   entries = Set.of(separated.filter_map(instruction => instruction.target()))
   places = origins(separated)
   var crowded = Set<Int>(), first = 0, count = 0

@@ -47,6 +47,17 @@ test "hazards with other stretches count, however far away those are" {
   expect saves_in("{for_words(0, 1)} / load r1, [1] / {clear}").0 == 1
 }
 
+test "a gain that's undone a long way off is no gain, even among many other stretches" {
+  (gap, others) = each((1, 1), (5000, 1), (150, 600))
+  stuck =
+    "load r3, [1] / store r3, [1] / load r2, [0] / blt r2, 5, on / load r2, [1] / store r3, [0]"
+      + " / {for_words(0, gap, "add r9, r9, 1")} / store r3, [1] / on:"
+  totals = for_words(0, others, "{for_words(10, 12)} / jmp L# / L#:")
+  source = "{stuck} / {totals}"
+  size = code_of(stuck).size - 1
+  expect reordered(source)[..size] == code_of(source)[..size]
+}
+
 test "a word that's set and then updated needs no checkpoint of its own" {
   expect saves_in("{for_words(0, 3)} / store r0, [5] / {for_words(3, 6)}") == (1, 0)
 }
