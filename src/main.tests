@@ -624,3 +624,50 @@ test "a stretch that only seems to gain doesn't cost the totals theirs" with sce
     expect run_command("rewrite far.bin --reorder -o safe.bin") == CommandResult { stdout }
   })
 }
+
+const slower = """
+  top:    load r1, [0]
+          add r1, r1, 1
+          store r1, [0]
+          load r2, [1]
+          load r3, [2]
+          load r4, [3]
+          load r5, [4]
+          add r6, r6, 1
+          blt r6, 1000, top
+          store r2, [4]
+          store r3, [1]
+          store r4, [2]
+          store r5, [3]
+          halt
+  """
+
+test "a loop isn't reordered to save a checkpoint that runs once" with scenarios {
+  with_tool(() => {
+    save_as("slower.bin", slower)
+    stdout = """
+      original instructions             14
+      checkpoints added                  2
+      polls added                        0
+      saved by reordering                0
+      budget in cycles              50,000
+      outages                            0
+      checkpoints taken              1,001
+      checkpoints torn                   0
+      cycles                        13,013
+        useful work                  9,005
+        checkpoint overhead          4,006  +44.5%
+        restores                         2  +0.0%
+        repeated work                    0  +0.0%
+      [0]                            1,000
+      final memory matches an uninterrupted run
+
+      """
+    expect run_command("run slower.bin --reorder --charge 50000 --show 1")
+      == CommandResult { stdout }
+
+    expect run_command("rewrite slower.bin -o usual.bin").exit_code == 0
+    expect run_command("rewrite slower.bin --reorder -o reordered.bin").exit_code == 0
+    expect read_file_bytes("reordered.bin") == read_file_bytes("usual.bin")
+  })
+}
