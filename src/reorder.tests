@@ -1,5 +1,6 @@
 import random
-import ./samples { code_of, for_words, random_far_hazards }
+import ./samples { code_of, for_words, random_far_hazards, random_nests }
+import ./slow_loops
 
 fn reordered(source: Str, budget_cycles: Charge = 200) -> List<Instruction> {
   bare = code_of(source)
@@ -144,5 +145,26 @@ test "each stretch that's moved gains in the whole program, or had two checkpoin
     own = positions(other.separated).count(at => stretch.first <= at <= stretch.end)
     expect chosen.saves <= other.saves
     expect chosen.checkpoints < other.checkpoints or own > 1
+  }
+}
+
+// The checkpoints in the innermost loop around a stretch, if it's in any.
+fn checkpoints_around(code: [Instruction], stretch: Stretch) -> Int? {
+  separated = hazards.separate(code, accesses.find(code))
+  at = origins(separated).find_last_where(place => place == stretch.first) else panic("it's gone")
+  around = try slow_loops.innermost(slow_loops.find(separated), at)
+  List
+    .filled_by(separated.size, k => around.has[k] and separated[k].can_save())
+    .count(is_in => is_in)
+}
+
+test "a stretch in a loop is only moved if that leaves the loop fewer checkpoints" (seed: u64) {
+  bare = random_nests(seed).code
+  moved = choose(bare, accesses.find(bare), 200).code
+  for (stretch, code) in each_put_back(bare, moved) {
+    count = checkpoints_around(moved, stretch) else continue
+    for other in [code, bare] {
+      expect checkpoints_around(other, stretch) is some(n) and count < n
+    }
   }
 }
