@@ -24,6 +24,7 @@
 10. With `--keep-checkpoints`, none of my checkpoints is dropped or moved. A branch to one still reaches
     it, and a branch to the instruction after it still skips it. Rules 1 to 7 hold too.
 11. If my program has no checkpoints, `--keep-checkpoints` gives byte for byte the image made without it.
+12. A saving outside a loop never gets a stretch inside it reordered.
 
 ## Other rules
 - A reading that's taken again after an outage has the same value: `sense` asks for it by its number.
@@ -67,6 +68,8 @@
 - A store never passes a load or store that may reach the same word. Two addresses made from one
   register, unchanged in between, are different words if their offsets differ after wrapping.
 - A value that's made and used up within a stretch may go in any register that isn't needed then.
+- A stretch in a loop is reordered only if that leaves fewer checkpoints in the innermost loop around it.
+  Those of the loops inside that one count, and polls don't. This outranks the next rule.
 - A stretch gets one checkpoint at most, unless one of its loads may read what it stored earlier, or
   registers or the budget are short. Then it gets as few groups as those allow. A stretch that can't
   gain is left as it's written, and doesn't cost the others their gain.

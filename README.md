@@ -40,6 +40,10 @@ Code that loads, changes and stores one total after another needs a checkpoint f
 examples/ring.s from four checkpoints a pass to one, and its overhead from +87.5% to +37.5%. If it saves
 nothing, you get the same image as without it. NOTES.md says what may move.
 
+The tool can't know how often a loop runs, so it keeps to one rule: a stretch in a loop is reordered only
+if that leaves fewer checkpoints in the innermost loop around it. That still counts checkpoints, and not
+cycles. A group's checkpoint saves more registers, so compare the overhead with and without the option.
+
 Rewriting drops any checkpoints and polls that a program already has. If you know a better place for a
 checkpoint, give `rewrite` or `run` the option `--keep-checkpoints`. Each of yours then stays where you
 put it, and saves the registers that you named, along with any others that are needed after it. The tool

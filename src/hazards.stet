@@ -8,7 +8,7 @@ import ./accesses { Access }
 import ./flow
 import ./interval { Interval }
 import ./isa { Instruction }
-import ./nesting { Nest }
+import ./nesting { Loop, Nest }
 
 // Takes code with no polls, and what each instruction of its bare code accesses. Any checkpoints
 // that it has stay as they are. The new ones don't name any registers yet.
@@ -17,12 +17,31 @@ pub fn separate(code: [Instruction], access: [Access]) -> List<Instruction> {
     if instruction is :checkpoint(named) { named == 0 or code.has(instruction) }
   }
 
-  padded = with_candidates(code)
-  is_needed = needed_checkpoints(padded, accesses.among_saves(access, padded))
-  flow.splice(padded, at => {
+  separate_within(code, access, Nest(code)).code
+}
+
+// `loops` has the innermost loop of each checkpoint that was added.
+pub data Separated { code: List<Instruction>, loops: List<Loop> }
+
+// The same for part of a program, whose loops can't be told from the part alone.
+pub fn separate_within(code: [Instruction], access: [Access], nest: Nest) -> Separated {
+  claim every instruction in result.code {
+    if instruction is :checkpoint(named) { named == 0 or code.has(instruction) }
+  }
+
+  (padded, padded_nest) = with_candidates(code, nest)
+  is_needed = needed_checkpoints(padded, accesses.among_saves(access, padded), padded_nest)
+  var loops = List<Loop>()
+  for at, instruction in padded {
+    if instruction == undecided and is_needed[at] { loops.push(padded_nest.innermost[at]) }
+  }
+
+  separated = flow.splice(padded, at => {
     if padded[at] != undecided { return [padded[at]] }
     if is_needed[at] { [:checkpoint(0)] } else { [] }
   })
+
+  Separated { code: separated, loops }
 }
 
 // Holds the place of a checkpoint that may be needed. As a poll, it can't be taken for the code's
@@ -32,45 +51,59 @@ const undecided = Instruction.poll(0, 0)
 // Adds a candidate before every store, which is enough by itself. It also adds one at each loop's
 // entrance, and before each branch that goes into a deeper loop. Those can stand in for the ones
 // inside, when the reads that they guard are outside.
-fn with_candidates(code: [Instruction]) -> List<Instruction> {
-  claim every instruction in result {
+fn with_candidates(code: [Instruction], nest: Nest) -> (List<Instruction>, Nest) {
+  claim every instruction in result.0 {
     if instruction is :checkpoint(_) { code.has(instruction) }
   }
 
-  nest = Nest(code)
-  has_entrance = entrances(code, nest)
-  flow.splice_skipping(
+  entrances = find_entrances(code, nest)
+  var innermost = List<Loop>()
+  padded = flow.splice_skipping(
     code,
     at => {
       var replacement = List<Instruction>()
-      if has_entrance[at] { replacement.push(undecided) }
+      if entrances[at] is some(around) {
+        replacement.push(undecided)
+        innermost.push(around)
+      }
+
       goes_deeper = code[at].target() is some(target) and nest.depth(target) > nest.depth(at)
-      if code[at] is :store(_, _) or goes_deeper { replacement.push(undecided) }
+      if code[at] is :store(_, _) or goes_deeper {
+        replacement.push(undecided)
+        innermost.push(nest.innermost[at])
+      }
+
       replacement.push(code[at])
+      innermost.push(nest.innermost[at])
       replacement
     },
-    (from, to) => has_entrance[to] and not nest.is_entry(from, to),
+    (from, to) => entrances[to] is not none and not nest.is_entry(from, to),
   )
+
+  (padded, nest.with_innermost(innermost))
 }
 
 // An entrance is a place just ahead of an instruction where a loop is entered, which the loop
 // itself can skip. So there's none if the loop runs on into that instruction from the line above.
-fn entrances(code: [Instruction], nest: Nest) -> List<Bool> {
-  var has_entrance = List.filled(code.size, false)
-  for at, instruction in code {
-    if instruction.target() is some(to) and nest.is_entry(at, to) { has_entrance[to] = true }
+// For each instruction that has one, this gives the innermost loop that the entrance is in.
+fn find_entrances(code: [Instruction], nest: Nest) -> List<Loop?> {
+  edges = flow.graph_of(code)
+  var entrances = List<Loop?>.filled(code.size, none)
+  for from in 0..code.size {
+    for to in edges.successors(from) {
+      runs_on_into_it = to > 0 and code[to - 1].falls_through() and not nest.is_entry(to - 1, to)
+      if runs_on_into_it or not nest.is_entry(from, to) { continue }
+      around = nest.around_both(from, to)
+      entrances[to] = min(entrances[to] else around, around)
+    }
   }
 
-  for at in 1..code.size {
-    if code[at - 1].falls_through() { has_entrance[at] = nest.is_entry(at - 1, at) }
-  }
-
-  has_entrance
+  entrances
 }
 
 // Keeps each candidate that's all that stands between a read and a write that may overwrite it.
-fn needed_checkpoints(code: [Instruction], access: [Access]) -> List<Bool> {
-  (nest, depths_by_layout) = (Nest(code), flow.loop_depths(code))
+fn needed_checkpoints(code: [Instruction], access: [Access], nest: Nest) -> List<Bool> {
+  depths_by_layout = flow.loop_depths(code)
   var sieve = Sieve(code, access), candidates = List<Int>()
   for at, instruction in code {
     if instruction == undecided { candidates.push(at) }

@@ -9,9 +9,11 @@ pub type Loop = Int
 
 pub type Nest {
   pub readonly innermost: List<Loop>,  // For each instruction.
-  outer: List<Loop>,                   // For each loop, the next one out.
-  depths: List<Int>,                   // For each loop.
+  loops: Frozen<Loops>,
 }
+
+// For each loop, the next one out and how many it's in.
+data Loops { outer: List<Loop>, depths: List<Int> }
 
 // In postorder, a head comes after the rest of its loop. So the loop is all that leads to the head
 // without a later instruction, and any loops inside it are known by then.
@@ -53,7 +55,10 @@ pub fn Nest.new(code: [Instruction]) -> Nest {
     depths[one] = depths[outer[one]] + 1
   }
 
-  Nest { innermost: owners.map(owner => owner else whole), outer, depths }
+  Nest {
+    innermost: owners.map(owner => owner else whole),
+    loops: Frozen.of(Loops { outer, depths }),
+  }
 }
 
 // Follows links until one leads to itself, and shortens the way for next time.
@@ -67,14 +72,42 @@ fn follow(edit links: List<Loop>, start: Loop) -> Loop {
   one
 }
 
+// The same loops, for other code whose instructions are in these ones.
+pub fn Nest.with_innermost(self, take innermost: List<Loop>) -> Nest {
+  Nest { innermost, loops: @loops }
+}
+
+// For part of the code, followed by one instruction that's in no loop.
+pub fn Nest.excerpt(self, first: Int, end: Int) -> Nest {
+  @with_innermost(@innermost[first..end] + [@loops.outer.size])
+}
+
 // How many loops the instruction is in.
-pub fn Nest.depth(self, at: Int) -> Int { @depths[@innermost[at]] }
+pub fn Nest.depth(self, at: Int) -> Int { @loops.depths[@innermost[at]] }
 
 // Whether the inner loop is the outer one, or is inside it.
 pub fn Nest.encloses(self, outer: Loop, inner: Loop) -> Bool {
   var one = inner
-  while one < outer { one = @outer[one] }
+  while one < outer { one = @loops.outer[one] }
   one == outer
+}
+
+// The innermost loop that both instructions are in.
+pub fn Nest.around_both(self, first: Int, second: Int) -> Loop {
+  var a = @innermost[first], b = @innermost[second]
+  while a != b {
+    if a < b { a = @loops.outer[a] } else { b = @loops.outer[b] }
+  }
+
+  a
+}
+
+// For each loop, how many of these it encloses.
+pub fn Nest.totals(self, loops: [Loop]) -> List<Int> {
+  var counts = List.filled(@loops.depths.size, 0)
+  for one in loops { counts[one] += 1 }
+  for one, around in @loops.outer { counts[around] += counts[one] }
+  counts
 }
 
 // Whether going from one instruction to the other is a way into a loop.

@@ -1,12 +1,13 @@
 // Chooses an order for each stretch, by counting the checkpoints and polls that it would lead to.
-// One that can't gain is left as it was written.
+// One that can't gain is left as it was written. In a loop, only a gain in that loop counts.
 import ./accesses { Access }
 import ./budget { TooSmall }
 import ./dependences { Dependences }
 import ./grouping { Arrangement }
-import ./hazards
+import ./hazards { Separated }
 import ./isa { Instruction, RegisterSet, Target, only_register }
 import ./liveness
+import ./nesting { Nest }
 import ./origin { origins }
 import ./power { Charge }
 import ./program { max_instructions }
@@ -20,11 +21,11 @@ pub type Draft {
   live: List<RegisterSet>,
 }
 
-// What's to be reordered: bare code, what each of its instructions accesses, and the budget.
-data Job { bare: [Instruction], access: [Access], budget_cycles: Charge }
+// What's to be reordered: bare code, what each of its instructions accesses, and its loops.
+data Job { bare: [Instruction], access: [Access], nest: Nest, budget_cycles: Charge }
 
 pub fn choose(bare: [Instruction], access: [Access], budget_cycles: Charge) -> Draft {
-  job = Job { bare, access, budget_cycles }
+  job = Job { bare, access, nest: Nest(bare), budget_cycles }
   var order = List.filled(bare.size, 0)
   for stretch in stretches.find(bare) {
     for at in stretch.first..stretch.end { order[at] = at - stretch.first }
@@ -44,7 +45,7 @@ pub fn choose(bare: [Instruction], access: [Access], budget_cycles: Charge) -> D
 
   // Code that's far away, or was reordered later, may give a stretch a checkpoint that wasn't seen.
   while not spares.is_empty() {
-    crowded = crowded_stretches(hazards.separate(draft.code, draft.access))
+    crowded = crowded_stretches(hazards.separate_within(draft.code, draft.access, job.nest).code)
     count = spares.size
     spares.retain(((site, spare)) => {
       is_crowded = crowded.has(site.stretch.first)
@@ -62,7 +63,7 @@ pub fn choose(bare: [Instruction], access: [Access], budget_cycles: Charge) -> D
       if draft.undo_unless_it_gains(job, site) { has_changed = true }
     }
 
-    if not has_changed { return draft }
+    if not has_changed and not draft.undo_in_loops_with_no_gain(job, sites) { return draft }
   }
 }
 
@@ -107,21 +108,22 @@ fn Job.as_written(self, stretch: Stretch) -> Arrangement {
   Arrangement { code: @bare[first..end], order: List.filled_by(end - first, offset => offset) }
 }
 
-// The less the better, in this order.
-data Cost { saves: Int, checkpoints: Int, saved_registers: Int }
+// The less the better, in this order. `in_loop` counts the checkpoints in the innermost loop around
+// the stretch, or all of them if it's in none.
+data Cost { saves: Int, checkpoints: Int, saved_registers: Int, in_loop: Int }
 
 Cost is Ordered
 
 // Gives a stretch that's as it was written its cheapest arrangement, if that has fewer checkpoints.
 // Unless it's then one group, returns any arrangement that is and that has no more saves.
 fn Draft.improve(edit self, job: Job, stretch: Stretch, view: View) -> Arrangement? {
-  as_written = try @cost_in(job, view)
+  as_written = try @cost_in(job, stretch, view)
   var best = job.as_written(stretch), least = as_written, singles = List<(Cost, Arrangement)>()
   ties = Dependences(best.code, job.access[stretch.first..stretch.end], @live[stretch.end])
   grouping.try_policies(ties, job.budget_cycles, tried => {
     @adopt(job, stretch, tried)
-    cost = @cost_in(job, view) else return true
-    gains = cost.checkpoints < as_written.checkpoints
+    cost = @cost_in(job, stretch, view) else return true
+    gains = cost.checkpoints < as_written.checkpoints and cost.in_loop < as_written.in_loop
     if gains and cost < least { (best, least) = (tried, cost) }
     if is_one_group(tried.code) { singles.push((cost, tried)) }
 
@@ -141,26 +143,54 @@ fn is_one_group(code: [Instruction]) -> Bool {
 }
 
 fn Draft.adopt_unless_it_loses(edit self, job: Job, site: Site, arrangement: Arrangement) {
-  (previous, before) = (@arrangement_of(site.stretch), @cost_in(job, site.wide) else return)
-  @adopt(job, site.stretch, arrangement)
-  if @cost_in(job, site.wide) is some(after) and after.saves <= before.saves { return }
-  @adopt(job, site.stretch, previous)
+  Site { stretch, wide, .. } = site
+  (previous, before) = (@arrangement_of(stretch), @cost_in(job, stretch, wide) else return)
+  @adopt(job, stretch, arrangement)
+  is_no_worse = @cost_in(job, stretch, wide) is some(after)
+    and after.saves <= before.saves
+    and after.in_loop <= before.in_loop
+  if not is_no_worse { @adopt(job, stretch, previous) }
 }
 
 // A stretch only stays reordered if that takes no more saves, and it either takes fewer checkpoints
-// or spares the stretch from having several. Returns whether it was put back as it was written.
+// or spares the stretch from having several. In a loop, it also has to leave the loop fewer.
+// Returns whether it was put back as it was written.
 fn Draft.undo_unless_it_gains(edit self, job: Job, site: Site) -> Bool {
   Site { stretch, wide, .. } = site
-  if @code[stretch.first..stretch.end] == job.bare[stretch.first..stretch.end] { return false }
+  if not @has_moved(job, stretch) { return false }
 
-  (moved, cost) = (@arrangement_of(stretch), @cost_in(job, wide))
+  (moved, cost) = (@arrangement_of(stretch), @cost_in(job, stretch, wide))
   @adopt(job, stretch, job.as_written(stretch))
-  (some(chosen), some(as_written)) = (cost, @cost_in(job, wide)) else return true
+  (some(chosen), some(as_written)) = (cost, @cost_in(job, stretch, wide)) else return true
   gains = chosen.saves <= as_written.saves
+    and (job.nest.depth(stretch.first) == 0 or chosen.in_loop < as_written.in_loop)
     and (chosen.checkpoints < as_written.checkpoints
-      or crowded_stretches(@separate_in(wide)).has(stretch.first - wide.first))
+      or crowded_stretches(@separate_in(job, wide).code).has(stretch.first - wide.first))
   if gains { @adopt(job, stretch, moved) }
   not gains
+}
+
+// A loop may be longer than any view, so this counts its checkpoints in the whole program. Returns
+// whether it put any stretch back.
+fn Draft.undo_in_loops_with_no_gain(edit self, job: Job, sites: [Site]) -> Bool {
+  moved = sites
+    .map(site => site.stretch)
+    .filter(stretch => job.nest.depth(stretch.first) > 0 and @has_moved(job, stretch))
+  if moved.is_empty() { return false }
+
+  before = job.nest.totals(hazards.separate_within(job.bare, job.access, job.nest).loops)
+  after = job.nest.totals(hazards.separate_within(@code, @access, job.nest).loops)
+  idle = moved.filter(stretch => {
+    around = job.nest.innermost[stretch.first]
+    after[around] >= before[around]
+  })
+
+  for stretch in idle { @adopt(job, stretch, job.as_written(stretch)) }
+  not idle.is_empty()
+}
+
+fn Draft.has_moved(self, job: Job, stretch: Stretch) -> Bool {
+  @code[stretch.first..stretch.end] != job.bare[stretch.first..stretch.end]
 }
 
 fn Draft.arrangement_of(self, stretch: Stretch) -> Arrangement {
@@ -179,7 +209,7 @@ fn Draft.adopt(edit self, job: Job, stretch: Stretch, arrangement: Arrangement) 
 }
 
 // Places the checkpoints of just this code. Each way out of it leads to a halt that's added.
-fn Draft.separate_in(self, view: View) -> List<Instruction> {
+fn Draft.separate_in(self, job: Job, view: View) -> Separated {
   View { first, end } = view
   var excerpt = @code[first..end] + [Instruction.halt]
   for edit instruction in excerpt {
@@ -188,23 +218,26 @@ fn Draft.separate_in(self, view: View) -> List<Instruction> {
     }
   }
 
-  hazards.separate(excerpt, @access[first..end] + [Access.nothing])
+  access = @access[first..end] + [Access.nothing]
+  hazards.separate_within(excerpt, access, job.nest.excerpt(first, end))
 }
 
 // Returns none if the budget is too small.
-fn Draft.cost_in(self, job: Job, view: View) -> Cost? {
+fn Draft.cost_in(self, job: Job, stretch: Stretch, view: View) -> Cost? {
   View { first, end } = view
-  separated = @separate_in(view)
+  Separated { code: separated, loops } = @separate_in(job, view)
   live = origins(separated)[..separated.size]
     .map(at => if first + at < end { @live[first + at] & ~only_register(0) } else { 0 })
   fitted = budget.fit_saving(separated, live, job.budget_cycles) catch TooSmall { .. } {
     return none
   }
 
+  around = job.nest.innermost[stretch.first]
   Cost {
     saves: fitted.count(instruction => instruction.can_save()),
-    checkpoints: separated.count(instruction => instruction.can_save()),
+    checkpoints: loops.size,
     saved_registers: fitted.sum(instruction => saved_count(instruction)),
+    in_loop: loops.count(one => job.nest.encloses(around, one)),
   }
 }
 

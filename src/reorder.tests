@@ -59,6 +59,43 @@ test "a gain that's undone a long way off is no gain, even among many other stre
   expect reordered(source)[..size] == code_of(source)[..size]
 }
 
+// Loading the other words early spares the stores a checkpoint, but enlarges the update's.
+const update_and_loads =
+  "load r1, [0] / add r1, r1, 1 / store r1, [0] / load r2, [1] / load r3, [2]"
+
+const later_stores = "store r2, [2] / store r3, [1]"
+
+test "a saving outside its innermost loop doesn't move a stretch, however long the loop is" {
+  others = for_words(0, each(1, 400), "{for_words(10, 12)} / beq r9, 1, L# / L#:")
+  inner = "inner: {others} / {update_and_loads} / bne r9, 0, inner"
+  source =
+    each("{inner} / {later_stores}", "outer: sense r9, 0 / {inner} / {later_stores} / jmp outer")
+  (bare, moved) = (code_of(source), reordered(source))
+  first = bare.find(code_of(update_and_loads)[0]) else panic("no update")
+  expect moved[first..] == bare[first..] and moved[..first] != bare[..first]
+}
+
+test "nor does a saving ahead of a loop whose branch back is out of sight" {
+  others = for_words(0, each(1, 400), "beq r9, 1, L# / L#: {for_words(10, 12)}")
+  source = "load r2, [5] / top: sense r9, 0 / store r0, [5] / {for_words(0, 1)} / {others} / bne r9, 0, top"
+  (bare, moved) = (code_of(source), reordered(source))
+  expect moved[..6] == bare[..6] and moved != bare
+}
+
+test "a saving further on in the same loop does" {
+  source = "top: {update_and_loads} / beq r9, 0, on / on: {later_stores} / bne r9, 0, top"
+  expect saves_in(source) == (1, 0)
+}
+
+test "a gain that's undone at the far end of a long loop doesn't move a stretch" {
+  others = for_words(0, 400, "load r4, [10] / store r4, [11] / beq r9, 1, L# / L#:")
+  in_loop = "top: load r3, [1] / store r3, [1] / load r2, [0] / beq r9, 0, on / on: load r2, [1]"
+    + " / store r3, [0] / {others} / store r3, [1] / bne r9, 0, top"
+  source = "{in_loop} / {for_words(20, 22)}"
+  size = code_of(in_loop).size - 1
+  expect reordered(source)[..size] == code_of(source)[..size] and saves_in(source).0 == 3
+}
+
 test "a word that's set and then updated needs no checkpoint of its own" {
   expect saves_in("{for_words(0, 3)} / store r0, [5] / {for_words(3, 6)}") == (1, 0)
 }
