@@ -4,6 +4,7 @@ import ./accesses { Access }
 import ./interval { Interval }
 import ./isa { Instruction, RegisterSet, address_of, has_register, register_count }
 import ./stretches { Value, maker_of }
+import ./words { Words }
 
 pub data Step {
   instruction: Instruction,
@@ -67,14 +68,14 @@ pub fn Dependences.new(code: [Instruction], access: [Access], needed: RegisterSe
 
 // Has an edge from each step and join to those that it waits for.
 fn all_waits(steps: [Step], take waits: List<List<Int>>) -> Graph {
-  var stores = List<Use>(), loads_and_stores = List<Use>()
+  var stores = Uses {}, loads_and_stores = Uses {}
   for offset, step in steps {
     (:reads(words) | :writes(words)) = step.access else continue
     use = Use { offset, address: Address(step, words), is_store: step.access is :writes(_) }
-    earlier = if use.is_store { loads_and_stores[..] } else { stores[..] }
+    earlier = if use.is_store { loads_and_stores } else { stores }
     waits[offset].append(conflicts(use.address, earlier, first_join: steps.size))
-    loads_and_stores.push(use)
-    if use.is_store { stores.push(use) }
+    loads_and_stores.add(use)
+    if use.is_store { stores.add(use) }
   }
 
   for offset in 0..steps.size {
@@ -85,6 +86,13 @@ fn all_waits(steps: [Step], take waits: List<List<Int>>) -> Graph {
 }
 
 data Use { offset: Int, address: Address, is_store: Bool }
+
+data Uses { all: List<Use> = [], words: Words = Words() }
+
+fn Uses.add(edit self, use: Use) {
+  @all.push(use)
+  @words.add(use.address.words)
+}
 
 data Address { words: Interval, base: Value, field: u16 }
 
@@ -105,9 +113,11 @@ fn Address.may_be(self, other: Address) -> Bool {
 // waits for everything further back.
 const max_conflicts = 64
 
-fn conflicts(address: Address, earlier: [Use], first_join: Int) -> List<Int> {
+fn conflicts(address: Address, earlier: Uses, first_join: Int) -> List<Int> {
+  if not earlier.words.overlap(address.words) { return [] }
+
   var found = List<Int>()
-  for use in reverse earlier {
+  for use in reverse earlier.all {
     if not use.address.may_be(address) { continue }
     if found.size == max_conflicts { return found + [first_join + use.offset] }
     found.push(use.offset)

@@ -4,7 +4,7 @@
 // soon as it can. So do loads and stores while there's room, but a store that would overwrite
 // something read in this region is put off to the next. Other steps wait until they're needed.
 import ./dependences { Dependences }
-import ./interval { any_word }
+import ./interval { any_address }
 import ./isa { Instruction, register_count }
 import ./lineup { Lineup }
 import ./storage { transfer_cycles }
@@ -171,7 +171,7 @@ fn tie_breaks(stretch: Dependences) -> List<Int> {
 fn Grouper.place_all(edit self) -> Bool {
   size = @stretch.steps.size
   @unlock(List.filled_by(size, offset => offset).filter(offset => @waits[offset] == 0))
-  if @policy.is_wary { @region_reads.add(any_word) }
+  if @policy.is_wary { @region_reads.add(any_address) }
   @free_registers()
   @keep_from(0)
   @fill_region()

@@ -9,6 +9,7 @@ import ./flow
 import ./interval { Interval }
 import ./isa { Instruction }
 import ./nesting { Loop, Nest }
+import ./words { Words }
 
 // Takes code with no polls, and what each instruction of its bare code accesses. Any checkpoints
 // that it has stay as they are. The new ones don't name any registers yet.
@@ -142,7 +143,7 @@ type Sieve {
   is_boundary: List<Bool>,
   behind: Search,
   ahead: Search,
-  reads: List<Interval> = [],  // Those that `behind` has reached.
+  reads: Reads = Reads {},  // Those that `behind` has reached.
 }
 
 fn Sieve.new(code: [Instruction], access: [Access]) -> Sieve {
@@ -168,24 +169,31 @@ fn Sieve.try_to_drop(edit self, candidate: Int, standing_in_for: Int? = none) ->
   // this one too. Carrying on from there saves searching a long region again for every store.
   if not @behind.edges.successors(candidate).any(previous => @ahead.is_reached[previous]) {
     @behind.clear()
-    @reads.clear()
-  }
-
-  for at in @behind.extend(candidate, @is_boundary) {
-    if @access[at] is :reads(addresses) { @reads.push(addresses) }
+    @reads = Reads {}
   }
 
   var writes = List<Interval>()
   if standing_in_for is some(other) { writes = @search_ahead(other) }
-  writes.append(@search_ahead(candidate))
-  if may_overwrite(@reads, writes) { @ahead.clear() } else { @is_boundary[candidate] = false }
+  writes = @search_ahead(candidate) + writes
+
+  // One hazard is enough, and it's usually with the nearest write.
+  (access, nearest) = (@access, writes.first())
+  found = @behind.extend(candidate, @is_boundary, at => {
+    access[at] is :reads(addresses) and nearest is some(written) and addresses.overlaps(written)
+  })
+
+  for at in found {
+    if access[at] is :reads(addresses) { @reads.recent.push(addresses) }
+  }
+
+  if @reads.overlap(writes) { @ahead.clear() } else { @is_boundary[candidate] = false }
   not @is_boundary[candidate]
 }
 
 // Starts a new search, and returns the writes that it finds.
 fn Sieve.search_ahead(edit self, start: Int) -> List<Interval> {
   @ahead.clear()
-  found = @ahead.extend(start, @is_boundary)
+  found = @ahead.extend(start, @is_boundary, _ => false)
   found.filter_map(at => if @access[at] is :writes(addresses) { addresses } else { none })
 }
 
@@ -197,9 +205,22 @@ fn Search.new(take edges: Graph) -> Search {
 }
 
 // Follows the edges from `start`, short of any other boundary, and returns what's newly reached.
-fn Search.extend(edit self, start: Int, is_boundary: [Bool]) -> List<u32> {
+// It stops early if it reaches a goal.
+fn Search.extend(
+  edit self,
+  start: Int,
+  is_boundary: [Bool],
+  is_goal: fn(Int) -> Bool,
+) -> List<u32> {
+  var is_over = false
+
   // allow(slow-guard): the list that's checked has one item.
-  found = @edges.mark_reached(edit @is_reached, [start], (_, next) => not is_boundary[next])
+  found = @edges.mark_reached(edit @is_reached, [start], (_, next) => {
+    if is_over or is_boundary[next] { return false }
+    is_over = is_goal(next)
+    true
+  })
+
   @reached.extend(found)
   found
 }
@@ -207,6 +228,22 @@ fn Search.extend(edit self, start: Int, is_boundary: [Bool]) -> List<u32> {
 fn Search.clear(edit self) {
   for at in @reached { @is_reached[at] = false }
   @reached.clear()
+}
+
+// A long region's reads are compared with one store after another, which is quick once they're in
+// a set. Most are only compared a few times, and then that isn't worth the filing.
+data Reads { recent: List<Interval> = [], comparisons: Int = 0, older: Words = Words() }
+
+const comparisons_before_filing = 16
+
+fn Reads.overlap(edit self, writes: [Interval]) -> Bool {
+  @comparisons += 1
+  if @comparisons % comparisons_before_filing == 0 {
+    for addresses in @recent { @older.add(addresses) }
+    @recent.clear()
+  }
+
+  writes.any(addresses => @older.overlap(addresses)) or may_overwrite(@recent, writes)
 }
 
 fn may_overwrite(reads: [Interval], writes: [Interval]) -> Bool {

@@ -5,7 +5,7 @@ import ./isa { Condition, Operation, address_of, memory_words }
 pub data Interval { low: i32, high: i32 } where low <= high
 
 pub const any_word = Interval { low: i32.min_value(), high: i32.max_value() }
-const any_address = Interval { low: 0, high: memory_words - 1 }
+pub const any_address = Interval { low: 0, high: memory_words - 1 }
 
 pub fn exactly(word: i32) -> Interval { Interval { low: word, high: word } }
 

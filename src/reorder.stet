@@ -119,6 +119,8 @@ Cost is Ordered
 fn Draft.improve(edit self, job: Job, stretch: Stretch, view: View) -> Arrangement? {
   as_written = try @cost_in(job, stretch, view)
   var best = job.as_written(stretch), least = as_written, singles = List<(Cost, Arrangement)>()
+  if as_written.in_loop == 0 and is_one_group(best.code) { return none }
+
   ties = Dependences(best.code, job.access[stretch.first..stretch.end], @live[stretch.end])
   grouping.try_policies(ties, job.budget_cycles, tried => {
     @adopt(job, stretch, tried)

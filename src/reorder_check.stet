@@ -162,14 +162,33 @@ fn has_same_accesses(was: Version, access: [Access]) -> Bool {
   proved require was.is_whole(), access.size == was.code.size
   claim if result { only_passes_others(was, access) }
 
-  for i, instruction in was.code {
-    if instruction is not :store(_, _) { continue }
-    for k, place in was.places {
-      if (k < i) != (place < was.places[i]) and not are_apart(was, access, i, k) { return false }
+  // If two have passed each other, one of them has gone at least half of the way.
+  for i in 0..was.code.size {
+    invariant every a in 0..i {
+      every b in 0..was.code.size {
+        if was.goes_halfway(a, b) {
+          passes_safely(was, access, a, b) and passes_safely(was, access, b, a)
+        }
+      }
+    }
+
+    far = 2 * was.places[i] - i
+    for k in max(min(i, far), 0)..min(max(i, far) + 1, was.code.size) {
+      if not may_pass(was, access, i, k) or not may_pass(was, access, k, i) { return false }
     }
   }
 
   true
+}
+
+fn may_pass(was: Version, access: [Access], i: Int, k: Int) -> Bool {
+  claim if result and was.is_whole() and access.size == was.code.size {
+    passes_safely(was, access, i, k)
+  }
+
+  (k < i) == (was.places[k] < was.places[i])
+    or was.code[i] is not :store(_, _)
+    or are_apart(was, access, i, k)
 }
 
 fn are_apart(was: Version, access: [Access], i: Int, k: Int) -> Bool {

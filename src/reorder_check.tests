@@ -59,6 +59,22 @@ test "a store only passes accesses to other words" {
   }
 }
 
+test "a store can't pass its word's load, however far each of them moves" {
+  (ahead, behind) = (each(0..5), each(0..5))
+  (first, second) = each(("store", "load"), ("load", "store"))
+  (x, y) = ("{first} r4, [0]", "{second} r5, [0]")
+  idle = List.filled(ahead + behind, "mov r1, 0")
+  moved = idle[..ahead] + [y, x] + idle[ahead..]
+  order = List.filled_by(ahead, k => 1 + k)
+    + [idle.size + 1, 0]
+    + List.filled_by(behind, k => 1 + ahead + k)
+  for (word, is_allowed) in [("[0]", false), ("[1]", true)] {
+    other = y.replace("[0]", word)
+    expect accepts(([x] + idle + [other]).join(" / "), moved.join(" / ").replace(y, other), order)
+      == is_allowed
+  }
+}
+
 test "offsets tell nothing if their register changed in between" {
   expect not accepts(
     "load r2, [9] / store r0, [r2 + 1] / add r2, r2, 1 / load r1, [r2]",

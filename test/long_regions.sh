@@ -1,6 +1,7 @@
 #!/bin/bash
-# Reordering a stretch that nearly fills the machine has to take about as long whatever its loads and
-# stores are. These have regions of thousands of accesses, and are compared with one that has none.
+# Reordering a stretch that nearly fills the machine has to take seconds, whatever its loads and
+# stores are. These have regions of thousands of accesses. They're compared with one that has none,
+# and needs a quarter of the work because fewer arrangements are tried.
 set -eu
 TIMEFORMAT=%3U
 
@@ -22,7 +23,7 @@ check() {
   taken=$(measure "$2; for (i = 0; i < 20; i++) update(i)")
   echo "$1: $taken ms"
   grep -q '^checkpoints added  *2$' out
-  [ "$taken" -lt $((5 * usual)) ] || { echo "that's over five times as long"; exit 1; }
+  [ "$taken" -lt $((12 * usual)) ] || { echo "that's over twelve times as long"; exit 1; }
 }
 
 check 'scattered words, among those that are written' '

@@ -82,6 +82,16 @@ spec fn only_passes_others(was: Version, access: [Access]) -> Bool {
   }
 }
 
+spec fn passes_safely(was: Version, access: [Access], i: Int, k: Int) -> Bool {
+  if fetch(was.code, i) is :store(_, _) and was.swaps(i, k) { cannot_meet(was, access, i, k) }
+}
+
+// Whether one instruction has moved at least half of the way to where the other was.
+spec fn Version.goes_halfway(self, from: Int, to: Int) -> Bool {
+  far = 2 * (@places.get(from) else from) - from
+  min(from, far) <= to <= max(from, far)
+}
+
 // One run through one version of a stretch.
 spec data Pass { code: List<Instruction>, seed: u64, start: Core }
 
