@@ -11,7 +11,7 @@ import ./liveness { saves_enough }
 import ./origin { has_same_instructions, only_adds_saves }
 import ./outages { always_fits, ends_like, reordered_code_survives, safe_code_survives }
 import ./power { Charge, Supply }
-import ./program { Program, max_instructions }
+import ./program { Invalid, Program, max_instructions }
 import ./reorder
 import ./reorder_check { is_reordering }
 
@@ -236,6 +236,11 @@ pub fn rewrite_for(original: Program, supply: Supply, mode: Mode = :usual) -> Re
   // Charges are only called too short if even the longest is.
   claim if fails TooSmall(refusal) {
     supply.max_charge < refusal.needed <= enough_budget(original.code, mode)
+  }
+
+  // A program is only called too long if it is with the longest charge, and that size is named.
+  claim if fails Invalid(refusal) {
+    rewrite_within(original, supply.max_charge, mode) fails Invalid(longest) and refusal == longest
   }
 
   rewrite_within(original, supply.min_charge, mode) catch TooSmall { needed, .. } {

@@ -2,7 +2,6 @@ import ./assembler { assemble }
 import ./machine { Machine }
 import ./ops { Code }
 import ./power { Supply }
-import ./program { Invalid }
 import ./runs { run_steadily, run_with_outages }
 import ./samples {
   code_of, for_words, random_chains, random_program, random_tangle, random_updates,
