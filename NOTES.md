@@ -24,7 +24,9 @@
 10. With `--keep-checkpoints`, none of my checkpoints is dropped or moved. A branch to one still reaches
     it, and a branch to the instruction after it still skips it. Rules 1 to 7 hold too.
 11. If my program has no checkpoints, `--keep-checkpoints` gives byte for byte the image made without it.
-12. A saving outside a loop never gets a stretch inside it reordered.
+12. `run` without `--budget` never refuses a program as too long if it fits with the longest charge as
+    its budget.
+13. A saving outside a loop never gets a stretch inside it reordered.
 
 ## Other rules
 - A reading that's taken again after an outage has the same value: `sense` asks for it by its number.
@@ -46,6 +48,9 @@
   would do. 35 always does, or 37 if a kept checkpoint names `r0`.
 - `run` takes the shortest charge as its budget. If that's too small, it takes the smallest budget
   that works, provided that the longest charge covers it, however many checkpoints and polls that needs.
+- If that budget leaves the program too long for the machine, `run` doubles it until the program fits,
+  never going above the longest charge. It refuses only if the program is too long there too, and names
+  that size. A `--budget` that I give is never changed.
 - Rewriting drops the polls that a program already has, and without `--keep-checkpoints` its checkpoints
   too. It's refused if the result wouldn't fit the machine.
 - `rewrite` prints its report to standard error if the image is going to standard output.
@@ -83,8 +88,10 @@
   checkpoints if one would take more polls than that saves, or if the whole program gains nothing, as
   when the second checkpoint only moves ahead of a loop.
 - Unless checkpoints and polls together come out fewer, the image is the one made without the option.
-- A budget is refused, or chosen by `run`, as without the option. A program that only fits the machine
-  when it's reordered is accepted. If it still doesn't fit, the refusal gives its reordered size.
+- A budget is refused, or chosen by `run`, as without the option. Only if the program is too long on
+  every budget that `run` would try without it does `run` double the budget for the reordered program.
+- A program that only fits the machine when it's reordered is accepted. If it still doesn't fit, the
+  refusal gives its reordered size.
 - The report's row `saved by reordering` is how many fewer checkpoints and polls there are, and may be 0.
   It counts those in the code, and not cycles: a group's checkpoint saves more registers.
 

@@ -224,8 +224,8 @@ pub fn rewrite_within(original: Program, budget_cycles: Charge, mode: Mode) -> R
   }
 }
 
-// Fits the program to the supply's shortest charge. If that charge is no use but a longer one would
-// be, it takes the smallest budget that works.
+// Chooses a budget within the supply's charges. Reordering has no say in it, unless the program
+// fits on none without.
 pub fn rewrite_for(original: Program, supply: Supply, mode: Mode = :usual) -> Rewritten {
   claim if succeeds {
     is_safe(original.code, result.program.code, result.budget, mode)
@@ -243,7 +243,51 @@ pub fn rewrite_for(original: Program, supply: Supply, mode: Mode = :usual) -> Re
     rewrite_within(original, supply.max_charge, mode) fails Invalid(longest) and refusal == longest
   }
 
-  rewrite_within(original, supply.min_charge, mode) catch TooSmall { needed, .. } {
-    rewrite_within(original, Charge(min(needed, Int(supply.max_charge))), mode)
+  first = first_that_fits(original, supply, mode)
+  size_in_order = first.program.code.size + (first.saved else 0)
+  if mode is not :reordering or size_in_order <= max_instructions { return first }
+
+  // It wouldn't have fitted in order so far, but it may on a larger budget.
+  usual = first_that_fits(
+    original,
+    Supply { ..supply, min_charge: first.budget },
+    :usual,
+  ) catch Invalid(_) {
+    return first
   }
+
+  first_that_fits(original, Supply { ..supply, min_charge: usual.budget }, mode)
+}
+
+// Starts with the shortest charge, or else the smallest budget that works, and doubles it while the
+// result is too long for the machine. The last that's tried is the longest charge.
+fn first_that_fits(original: Program, supply: Supply, mode: Mode) -> Rewritten {
+  claim if succeeds {
+    is_safe(original.code, result.program.code, result.budget, mode)
+      and supply.min_charge <= result.budget <= supply.max_charge
+  }
+
+  claim if fails TooSmall(refusal) {
+    supply.max_charge < refusal.needed <= enough_budget(original.code, mode)
+  }
+
+  claim if fails Invalid(refusal) {
+    rewrite_within(original, supply.max_charge, mode) fails Invalid(longest) and refusal == longest
+  }
+
+  var budget_cycles = Int(supply.min_charge)
+  while budget_cycles < supply.max_charge {
+    invariant budget_cycles >= supply.min_charge
+
+    return rewrite_within(original, Charge(budget_cycles), mode) catch e {
+      budget_cycles = match e {
+        TooSmall(refusal) => refusal.needed
+        Invalid(_) => 2 * budget_cycles
+      }
+
+      continue
+    }
+  }
+
+  rewrite_within(original, supply.max_charge, mode)
 }
