@@ -74,7 +74,8 @@
   register, unchanged in between, are different words if their offsets differ after wrapping.
 - A value that's made and used up within a stretch may go in any register that isn't needed then.
 - A stretch in a loop is reordered only if that leaves fewer checkpoints in the innermost loop around it.
-  Those of the loops inside that one count, and polls don't. This outranks the next rule.
+  That's fewer than with the stretch as I wrote it, and fewer than without the option. Those of the loops
+  inside that one count, and polls don't. This outranks the next rule.
 - A stretch gets one checkpoint at most, unless one of its loads may read what it stored earlier, or
   registers or the budget are short. Then it gets as few groups as those allow. A stretch that can't
   gain is left as it's written, and doesn't cost the others their gain.
@@ -85,7 +86,7 @@
   the fewest. Where values are shared and registers are short it can miss: with three free, about one
   short random stretch in 250 does.
 - Where one checkpoint for a stretch clashes with rule 9, the rule wins. So a stretch keeps two
-  checkpoints if one would take more polls than that saves, or if the whole program gains nothing, as
+  checkpoints if one would take more polls or other checkpoints than that saves, or if the whole program gains nothing, as
   when the second checkpoint only moves ahead of a loop.
 - Unless checkpoints and polls together come out fewer, the image is the one made without the option.
 - A budget is refused, or chosen by `run`, as without the option. Only if the program is too long on

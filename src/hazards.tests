@@ -114,7 +114,8 @@ test "no run overwrites a word that it has read since its last checkpoint" (seed
 }
 
 test "none that's added to a program's own could be left out" (seed: u64) {
-  sample = with_random_saves(each(random_program(seed), random_tangle(seed)), seed)
+  sample =
+    with_random_saves(each(random_program(seed), random_tangle(seed), random_nests(seed)), seed)
 
   // The program's own name a register, which tells them from those that are added.
   own = flow.without_polls(sample.code)

@@ -32,38 +32,28 @@ pub fn choose(bare: [Instruction], access: [Access], budget_cycles: Charge) -> D
   }
 
   var draft = Draft { code: bare, order, access, live: liveness.live_registers(bare) }
-  var spares = List<(Site, Arrangement)>()
+  var could_be_one_group = List<Site>()
   sites = job.sites()
   for site in sites {
-    var spare = draft.improve(job, site.stretch, site.near)
+    var single = draft.improve(job, site.stretch, site.near)
     if site.wide != site.near and draft.undo_unless_it_gains(job, site) {
-      spare = draft.improve(job, site.stretch, site.wide)
+      single = draft.improve(job, site.stretch, site.wide)
     }
 
-    if spare is some(found) { spares.push((site, found)) }
+    if single is not none { could_be_one_group.push(site) }
   }
 
-  // Code that's far away, or was reordered later, may give a stretch a checkpoint that wasn't seen.
-  while not spares.is_empty() {
-    crowded = crowded_stretches(hazards.separate_within(draft.code, draft.access, job.nest).code)
-    count = spares.size
-    spares.retain(((site, spare)) => {
-      is_crowded = crowded.has(site.stretch.first)
-      if is_crowded { draft.adopt_unless_it_loses(job, site, spare) }
-      not is_crowded
-    })
-
-    if spares.size == count { break }
-  }
-
-  // A stretch's gain may have gone with a later change to another.
+  // A change to one stretch may crowd another, or take its gain. Undoing that change may give the
+  // gain back, so each has a second chance.
+  var had_second_chance = Set<Int>()
   loop {
-    var has_changed = false
-    for site in sites {
-      if draft.undo_unless_it_gains(job, site) { has_changed = true }
+    draft.relieve_crowded(job, edit could_be_one_group)
+    undone = sites.filter(site => draft.undo_unless_it_gains(job, site))
+    if undone.is_empty() and not draft.undo_in_loops_with_no_gain(job, sites) { return draft }
+    for site in undone {
+      if not had_second_chance.add(site.stretch.first) { continue }
+      if draft.improve(job, site.stretch, site.wide) is not none { could_be_one_group.push(site) }
     }
-
-    if not has_changed and not draft.undo_in_loops_with_no_gain(job, sites) { return draft }
   }
 }
 
@@ -115,7 +105,7 @@ data Cost { saves: Int, checkpoints: Int, saved_registers: Int, in_loop: Int }
 Cost is Ordered
 
 // Gives a stretch that's as it was written its cheapest arrangement, if that has fewer checkpoints.
-// Unless it's then one group, returns any arrangement that is and that has no more saves.
+// Unless it's then one group, returns the cheapest arrangement that is.
 fn Draft.improve(edit self, job: Job, stretch: Stretch, view: View) -> Arrangement? {
   as_written = try @cost_in(job, stretch, view)
   var best = job.as_written(stretch), least = as_written, singles = List<(Cost, Arrangement)>()
@@ -134,8 +124,8 @@ fn Draft.improve(edit self, job: Job, stretch: Stretch, view: View) -> Arrangeme
   })
 
   @adopt(job, stretch, best)
-  (cost, spare) = try singles.min_by(single => single.0)
-  if cost.saves <= least.saves and not is_one_group(best.code) { spare } else { none }
+  if is_one_group(best.code) { return none }
+  (try singles.min_by(single => single.0)).1
 }
 
 // If no load follows a store, one checkpoint is enough whatever the rest of the program does.
@@ -144,14 +134,33 @@ fn is_one_group(code: [Instruction]) -> Bool {
   not code[first_store..].any(instruction => instruction is :load(_, _))
 }
 
-fn Draft.adopt_unless_it_loses(edit self, job: Job, site: Site, arrangement: Arrangement) {
+// Code that's far away, or was reordered later, may give a stretch a checkpoint that wasn't seen.
+// So each of these sites, which could be one group but aren't, is tried again if it has several.
+fn Draft.relieve_crowded(edit self, job: Job, edit sites: List<Site>) {
+  while not sites.is_empty() {
+    crowded = crowded_stretches(hazards.separate_within(@code, @access, job.nest).code)
+    count = sites.size
+    sites.retain(site => {
+      is_crowded = crowded.has(site.stretch.first)
+      if is_crowded { @try_again(job, site) }
+      not is_crowded
+    })
+
+    if sites.size == count { break }
+  }
+}
+
+// This time the stretch becomes one group, unless that costs more.
+fn Draft.try_again(edit self, job: Job, site: Site) {
   Site { stretch, wide, .. } = site
-  (previous, before) = (@arrangement_of(stretch), @cost_in(job, stretch, wide) else return)
-  @adopt(job, stretch, arrangement)
+  @adopt(job, stretch, job.as_written(stretch))
+  single = @improve(job, stretch, wide) else return
+  (best, before) = (@arrangement_of(stretch), @cost_in(job, stretch, wide) else return)
+  @adopt(job, stretch, single)
   is_no_worse = @cost_in(job, stretch, wide) is some(after)
     and after.saves <= before.saves
     and after.in_loop <= before.in_loop
-  if not is_no_worse { @adopt(job, stretch, previous) }
+  if not is_no_worse { @adopt(job, stretch, best) }
 }
 
 // A stretch only stays reordered if that takes no more saves, and it either takes fewer checkpoints

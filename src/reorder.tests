@@ -133,17 +133,53 @@ fn without_reloads(seed: u64) -> Text {
   lines.join(" / ")
 }
 
-test "a stretch that never loads what it stored gets one checkpoint at most" (seed: u64) {
-  code = reordered(without_reloads(seed), 1_000_000)
-  separated = hazards.separate(code, accesses.find(code))
-  expect most_in_a_stretch(separated) <= 1
+// In a loop it may keep several, if no single group would leave fewer both there and in all.
+fn expect_one_checkpoint_each(seed: u64) {
+  (bare, code) = (code_of(without_reloads(seed)), reordered(without_reloads(seed), 1_000_000))
+  (access, live, chosen) =
+    (accesses.find(code), liveness.live_registers(code), whole(code, 1_000_000))
+  (crowded, nest) = (crowded_in(chosen.separated), Nest(code))
+  expect crowded.all(stretch => nest.depth(stretch.first) > 0)
+  for stretch in crowded {
+    Stretch { first, end } = stretch
+    to_beat = min(in_loop_around(code, first), in_loop_around(bare, first))
+    ties = Dependences(code[first..end], access[first..end], live[end])
+    grouping.try_policies(ties, 1_000_000, tried => {
+      other = code[..first] + tried.code + code[end..]
+      if is_one_group(tried.code) and whole(other, 1_000_000).saves < chosen.saves {
+        expect in_loop_around(other, first) >= to_beat
+      }
+
+      false
+    })
+  }
 }
 
-fn most_in_a_stretch(separated: [Instruction]) -> Int {
+test "a stretch that never loads what it stored gets one checkpoint at most" (seed: u64) {
+  expect_one_checkpoint_each(seed)
+}
+
+test "but not if one group would cost more, or leave its loop as many as it began with" {
+  expect_one_checkpoint_each(each(6_225_999_827_776_674_401, 10_242_047_680_971_963_916))
+}
+
+test "a stretch gets its gain back if the one that took it is put back" {
+  expect_one_checkpoint_each(541_320_873_397_807_995)
+}
+
+// The stretches of the bare code that have several checkpoints.
+fn crowded_in(separated: [Instruction]) -> List<Stretch> {
   filled = separated.map(one => if one.can_save() { code_of("mov r1, 0")[0] } else { one })
-  counts = stretches.find(filled)
-    .map(found => separated[found.first..found.end].count(one => one.can_save()))
-  counts.max() else 0
+  places = origins(separated)
+  stretches.find(filled)
+    .filter(found => separated[found.first..found.end].count(one => one.can_save()) > 1)
+    .map(found => Stretch { first: places[found.first], end: places[found.end] })
+}
+
+// Unlike `checkpoints_around`, this copes with loops that have several ways in.
+fn in_loop_around(code: [Instruction], at: Int) -> Int {
+  nest = Nest(code)
+  nest.totals(hazards.separate_within(code, accesses.find(code), nest).loops)[nest.innermost[at]]
 }
 
 data Whole { separated: List<Instruction>, checkpoints: Int, saves: Int }

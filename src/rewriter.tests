@@ -4,7 +4,7 @@ import ./ops { Code }
 import ./power { Supply }
 import ./runs { run_steadily, run_with_outages }
 import ./samples {
-  code_of, for_words, random_chains, random_program, random_tangle, random_updates,
+  code_of, for_words, random_chains, random_nests, random_program, random_tangle, random_updates,
   with_random_saves,
 }
 import ./tracer
@@ -233,7 +233,7 @@ test "kept checkpoints are taken when they were, and the result is the same" (
 }
 
 test "tangled code passes the checks with its checkpoints kept too" (seed: u64) {
-  original = with_random_saves(random_tangle(seed), seed)
+  original = with_random_saves(each(random_tangle(seed), random_nests(seed)), seed)
   least = least_to_keep(original)
   expect rewrite_keeping(original, least - 1) fails TooSmall { .. }
   expect rewrite_keeping(original, each(least, 37, i32.max_value())) succeeds
