@@ -81,7 +81,7 @@
   gain is left as it's written, and doesn't cost the others their gain.
 - A stretch's gain is confirmed in the whole program, if that's small. In a large one it's confirmed in
   the code around it, as far as the next few stretches that have both loads and stores: 65,536 divided
-  by the program's size, on each side. A loss that's further off than that can be missed.
+  by the program's size, on each side, and no further than 250 branches. A loss beyond that can be missed.
 - "As few groups" means the best of a few quick ways, and not of every order. Separate updates do get
   the fewest. Where values are shared and registers are short it can miss: with three free, about one
   short random stretch in 250 does.

@@ -68,6 +68,10 @@ data Site { stretch: Stretch, near: View, wide: View }
 // The near view has this many instructions on each side.
 const margin = 100
 
+// Code can take a time that grows with the square of its branches, so the wide view has at most
+// this many on each side.
+const max_branches = 250
+
 // The wide view takes in a number of other sites on each side, and all the code up to the next. The
 // number keeps the work for any program within a few rewrites of the largest.
 fn Job.sites(self) -> List<Site> {
@@ -77,6 +81,7 @@ fn Job.sites(self) -> List<Site> {
   })
 
   reach = max_instructions / @bare.size
+  branches = List.filled_by(@bare.size, at => at).filter(at => @bare[at].target() is not none)
   List.filled_by(found.size, index => {
     stretch = found[index]
     near = View {
@@ -84,11 +89,14 @@ fn Job.sites(self) -> List<Site> {
       end: min(stretch.end + margin, @bare.size),
     }
 
-    wide = View {
-      first: min(found.get(index - reach - 1)?.end else 0, near.first),
-      end: max(found.get(index + reach + 1)?.first else @bare.size, near.end),
-    }
-
+    next_branch = branches.partition_point(at => at < stretch.first)
+    first =
+      max(found.get(index - reach - 1)?.end else 0, branches.get(next_branch - max_branches) else 0)
+    end = min(
+      found.get(index + reach + 1)?.first else @bare.size,
+      branches.get(next_branch + max_branches) else @bare.size,
+    )
+    wide = View { first: min(first, near.first), end: max(end, near.end) }
     Site { stretch, near, wide }
   })
 }

@@ -35,3 +35,15 @@ check 'words that are written, and only then read' '
 check 'addresses that are only known within bounds' '
   print "sense r2, 0\nand r2, r2, 3"
   for (i = 0; i < 32000; i++) copy("r2 + " 100 + i, "r2 + " 33000 + i)'
+
+# Thousands of branches are slow to rewrite, so the stretches beside them mustn't each do it again.
+stretches='for (j = 0; j < 3; j++) { update(50000 + k++); update(50000 + k++); print "jmp M" k "\nM" k ":" }'
+taken=$(measure "$stretches"'
+  for (i = 0; i < 10000; i++) {
+    print "sense r2, 1\nblt r2, 9, A" i "\nload r1, [" i "]\nA" i ":"
+    print "sense r2, 2\nblt r2, 9, B" i "\nstore r1, [" 20000 + i "]\nB" i ":"
+  }
+'"$stretches")
+echo "stretches beside thousands of branches: $taken ms"
+grep -q '^saved by reordering  *6$' out
+[ "$taken" -lt $((12 * usual)) ] || { echo "that's over twelve times as long"; exit 1; }
