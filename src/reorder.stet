@@ -68,8 +68,8 @@ data Site { stretch: Stretch, near: View, wide: View }
 // The near view has this many instructions on each side.
 const margin = 100
 
-// Code can take a time that grows with the square of its branches, so the wide view has at most
-// this many on each side.
+// Code can take a time that grows with the square of its branches and loops, so the wide view has
+// at most this many on each side.
 const max_branches = 250
 
 // The wide view takes in a number of other sites on each side, and all the code up to the next. The
@@ -81,7 +81,9 @@ fn Job.sites(self) -> List<Site> {
   })
 
   reach = max_instructions / @bare.size
-  branches = List.filled_by(@bare.size, at => at).filter(at => @bare[at].target() is not none)
+  branches = List
+    .filled_by(@bare.size, at => at)
+    .filter(at => @bare[at].target() is not none or (at > 0 and @nest.is_entry(at - 1, at)))
   List.filled_by(found.size, index => {
     stretch = found[index]
     near = View {
