@@ -1,9 +1,7 @@
 # Notes
 
 ## Open questions about the spec
-- **What if a kept checkpoint leaves out a register that's needed after it?** Saving only those named
-  would break rule 1. So it saves the needed ones as well, without a warning, and `list` shows them.
-  The other choice would be to refuse the program.
+None.
 
 ## Rules that must always hold
 1. Wherever the power fails, my program ends with the memory that the original leaves when it runs
@@ -13,7 +11,7 @@
 4. Every region, with the restore before it and the checkpoint after it, fits the charge that I
    asked for.
 5. If charges are too short for progress, the tool says so and stops. It never says so of a
-   rewritten program that could finish.
+   rewritten program that could finish, unless its budget is refused as below.
 6. Rewriting changes nothing but checkpoints: my instructions run in the same order, and each branch
    goes where it went before. With `--reorder` alone, in place of the same order, each stretch leaves
    the same memory and the same needed registers as mine does.
@@ -81,13 +79,16 @@
   gain is left as it's written, and doesn't cost the others their gain.
 - A stretch's gain is confirmed in the whole program, if that's small. In a large one it's confirmed in
   the code around it, as far as the next few stretches that have both loads and stores: 65,536 divided
-  by the program's size, on each side, and no further than 250 branches. A loss beyond that can be missed.
+  by the program's size, on each side, and no further than 250 branches and loops. A loss beyond that can
+  be missed.
+- Reordering never adds a `mov`. So a stretch may also keep two checkpoints when a register that's needed
+  after it can't be loaded until its old value is stored.
 - "As few groups" means the best of a few quick ways, and not of every order. Separate updates do get
   the fewest. Where values are shared and registers are short it can miss: with three free, about one
   short random stretch in 250 does.
 - Where one checkpoint for a stretch clashes with rule 9, the rule wins. So a stretch keeps two
-  checkpoints if one would take more polls or other checkpoints than that saves, or if the whole program gains nothing, as
-  when the second checkpoint only moves ahead of a loop.
+  checkpoints if one would take more polls or other checkpoints than that saves, or if the whole program
+  gains nothing, as when the second checkpoint only moves ahead of a loop.
 - Unless checkpoints and polls together come out fewer, the image is the one made without the option.
 - A budget is refused, or chosen by `run`, as without the option. Only if the program is too long on
   every budget that `run` would try without it does `run` double the budget for the reordered program.
@@ -101,6 +102,7 @@
 - Every `checkpoint` in the image is mine, even one that can't be reached or that an earlier rewrite added.
 - Mine save the registers that I named, needed or not. Each takes its cycle, even `r0`, and counts against
   the budget. So a budget may be refused, or `run` may choose a larger one, only because of the option.
+- Mine also save any needed register that I left out, without a warning, and `list` shows it.
 - Mine end a region as the tool's own do. It adds a checkpoint only where a write still needs one, which
   may be right after mine if a branch skips that, and adds polls as usual.
 - The report's row `checkpoints kept` follows `original instructions`, and may be 0. `checkpoints added`

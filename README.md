@@ -32,8 +32,11 @@ That takes about 30 ms on four cores. The percentages are of useful work.
     tmp/powercut list tmp/safe.bin
     tmp/powercut run tmp/safe.bin --as-is --seed 7
 
-A smaller budget means more checkpoints and less repeated work. The exit code is 1 if final memory
-is wrong, 2 for bad input, 3 if charges are too short for progress, and 4 if `--max-cycles` ran out.
+A smaller budget means more checkpoints and less repeated work. Unless you give one, `run` starts from
+the shortest charge, and doubles that while the result is too long for the machine, up to the longest.
+
+The exit code is 1 if final memory is wrong, 2 for bad input, 3 if charges are too short for progress,
+and 4 if `--max-cycles` ran out.
 
 Code that loads, changes and stores one total after another needs a checkpoint for each. With
 `--reorder`, `rewrite` and `run` gather the loads ahead of the stores, in spare registers. That takes
@@ -88,14 +91,16 @@ after any of them. A checkpoint fills the spare one of two slots, and its last w
 
 1. src/accesses.stet bounds each address by interval analysis. One that it can't bound may be any word.
 2. src/hazards.stet puts a checkpoint between each read and any write that may overwrite it, outside
-   loops where it can. Loading several totals before storing any lets one checkpoint serve them all.
+   loops where it can. One just ahead of a loop serves every way in, and the loop's own branches skip it.
+   Loading several totals before storing any lets one checkpoint serve them all.
 3. src/budget.stet cuts loops and long stretches with polls, and saves only the live registers, and any
    that a kept checkpoint names.
 4. src/rewriter.stet checks the result. Only a bug can fail a check, and the tool then panics (exit
    code 101) before it writes or runs anything.
 
 The time that this takes can grow with the square of a program's size, if it has thousands of branches
-and few hazards. The slowest that's known takes 1 s for 12,000 instructions, and 20 s for 62,000.
+and few hazards. The slowest that's known is a state machine of 20,000 states (60,016 instructions). It
+takes 30 to 45 s, or about 75 s with `--reorder`. `run` rewrites once for each budget that it tries.
 
 ## How it reorders
 
@@ -105,11 +110,12 @@ This comes before step 2 above. A *stretch* is straight code that can only be en
 2. src/grouping.stet proposes orders, with groups of different sizes, and src/lineup.stet finds their
    registers.
 3. src/reorder.stet takes the one that gives the fewest checkpoints and polls, in the stretch and the
-   code around it.
+   code around it. It puts back any stretch that turns out not to gain, in a wider view or in its loop.
 4. src/reorder_check.stet checks the result against your program, and the tool panics if that fails.
 
-One stretch of 20,000 updates takes 3 s, or 9 s on a budget of 20. Code with thousands of branches that's
-slow to rewrite takes about twice as long.
+One stretch of 20,000 updates takes 1 s, or up to 11 s on a budget under 30. Copying 32,000 words ahead of
+twenty updates takes 4 s, and the slowest stretch that's known takes 7 s on the default budget. Code with
+thousands of branches that's slow to rewrite takes two to six times as long.
 
 ## How it emulates
 
@@ -182,8 +188,8 @@ holds too, and so does this, by another proved check (`keeps_checkpoints`):
 **Proved of the rewriter:**
 - A budget of 35 or more is never refused as too small. If a kept checkpoint names `r0`, make that 37.
 - When `run` chooses the budget, it's refused as too small only if the longest charge is under the size
-  that the refusal names. The program may still be refused as too long for the machine, even if a larger
-  `--budget` would make it fit.
+  that the refusal names. A program is refused as too long for the machine only if it would be with the
+  longest charge as its budget, and the same size is named.
 - At any one budget, a program that's accepted without `--reorder` is accepted with it. It gets the same
   code, or code that's shorter by the number saved. Shorter code may still take more cycles.
 - At any one budget, a program that has no checkpoints and is accepted without `--keep-checkpoints` gets
@@ -196,17 +202,20 @@ plain machine shares the emulator's arithmetic, comparisons, wrapping of address
 readings, so a slip there would be in both. Those four are only tested.
 
 **Only tested,** on random programs and on cases worked by hand:
-- That the rewriter's result always passes its checks, and that it has few checkpoints.
+- That the rewriter's result always passes its checks, and that it has few checkpoints. That includes
+  having none in a loop if one just ahead of it would do.
 - That reordering passes its check, uses each of your instructions once, and saves anything at all. That
   includes one checkpoint for a stretch, and how few groups it makes (see NOTES.md).
-- That `run` chooses the same budget with `--reorder`, and that a program which only fits the machine
-  when it's reordered is accepted.
+- That a stretch is only reordered if it gains, and in a loop only if that leaves the loop fewer
+  checkpoints.
+- That `run` takes the first doubled budget that fits, and the same one with `--reorder`, and that a program
+  which only fits the machine when it's reordered is accepted.
 - That rewriting with `--keep-checkpoints` passes its check, adds a checkpoint only where a write still
   needs one, drops the old polls, and adds to your checkpoints only the registers that are needed.
 - That the size named when a budget is refused is the smallest that's accepted. The claims would allow
   it to be 35 for every program.
-- That a program is refused as too long only if it is. A rewriter that said so of every program would
-  satisfy the claims.
+- That at any one budget, a program is refused as too long only if it is. A rewriter that said so of
+  every program would satisfy the claims.
 - That a run which can't progress does stop, and that one whose budget is above the longest charge
   stops only if it has to. With `--as-is`, a run that would finish may be stopped (see NOTES.md).
 - That `--max-cycles` stops a rewritten program only if it takes more cycles.
