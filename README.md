@@ -32,8 +32,8 @@ That takes about 30 ms on four cores. The percentages are of useful work.
     tmp/powercut list tmp/safe.bin
     tmp/powercut run tmp/safe.bin --as-is --seed 7
 
-A smaller budget means more checkpoints and less repeated work. Unless you give one, `run` starts from
-the shortest charge, and doubles that while the result is too long for the machine, up to the longest.
+A smaller budget means more checkpoints and less repeated work. Unless you give one, `run` chooses it
+from the charges, by rule 8 in NOTES.md.
 
 The exit code is 1 if final memory is wrong, 2 for bad input, 3 if charges are too short for progress,
 and 4 if `--max-cycles` ran out.
@@ -43,9 +43,8 @@ Code that loads, changes and stores one total after another needs a checkpoint f
 examples/ring.s from four checkpoints a pass to one, and its overhead from +87.5% to +37.5%. If it saves
 nothing, you get the same image as without it. NOTES.md says what may move.
 
-The tool can't know how often a loop runs, so it keeps to one rule: a stretch in a loop is reordered only
-if that leaves fewer checkpoints in the innermost loop around it. That still counts checkpoints, and not
-cycles. A group's checkpoint saves more registers, so compare the overhead with and without the option.
+The tool counts the checkpoints in the code, and not cycles. A group's checkpoint saves more registers, so
+compare the overhead with and without the option.
 
 Rewriting drops any checkpoints and polls that a program already has. If you know a better place for a
 checkpoint, give `rewrite` or `run` the option `--keep-checkpoints`. Each of yours then stays where you
@@ -99,7 +98,8 @@ after any of them. A checkpoint fills the spare one of two slots, and its last w
    code 101) before it writes or runs anything.
 
 The time that this takes can grow with the square of a program's size, if it has thousands of branches
-and few hazards. The slowest that's known is a state machine of 20,000 states (60,016 instructions). It
+and few hazards. The slowest that's known is a state machine of 20,000 states (60,016 instructions), where
+state i is `bne r1, i, next`, `mov r1, i + 1` and `jmp top`, and `r1` to `r15` are stored at the end. It
 takes 30 to 45 s, or about 75 s with `--reorder`. `run` rewrites once for each budget that it tries.
 
 ## How it reorders
