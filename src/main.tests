@@ -671,3 +671,158 @@ test "a loop isn't reordered to save a checkpoint that runs once" with scenarios
     expect read_file_bytes("reordered.bin") == read_file_bytes("usual.bin")
   })
 }
+
+const edges = """
+  size = 0x10 - 9
+          mov r1, -size
+          div r2, r1, 2           ; Rounds toward zero.
+          store r2, [0]
+          rem r2, r1, 2
+          store r2, [1]
+          div r2, r1, r0          ; By zero.
+          store r2, [2]
+          rem r2, r1, 0
+          store r2, [3]
+          shr r2, r1, 60          ; Only the count's low five bits.
+          store r2, [r1 + 65547]  ; Wraps to word 4.
+          bltu r1, 1, end         ; Unsigned, so not taken.
+          mov r2, 0x7fffffff
+          add r2, r2, 1
+          store r2, [5]
+  end:    halt
+  """
+
+test "a listing gives each constant as a signed number, and names a label by its position"
+    with scenarios {
+  with_tool(() => {
+    save_as("edges.bin", edges)
+    stdout = """
+              mov r1, -7
+              div r2, r1, 2
+              store r2, [0]
+              rem r2, r1, 2
+              store r2, [1]
+              div r2, r1, 0
+              store r2, [2]
+              rem r2, r1, 0
+              store r2, [3]
+              shr r2, r1, 60
+              store r2, [r1 + 65547]
+              bltu r1, 1, L15
+              mov r2, 2147483647
+              add r2, r2, 1
+              store r2, [5]
+      L15:    halt
+
+      """
+    expect run_command("list edges.bin") == CommandResult { stdout }
+  })
+}
+
+test "division, shifts, addresses and sums behave as documented at their edges" with scenarios {
+  with_tool(() => {
+    save_as("edges.bin", edges)
+    stdout = """
+      original instructions             16
+      checkpoints added                  0
+      polls added                        0
+      budget in cycles               1,000
+      outages                            0
+      checkpoints taken                  0
+      checkpoints torn                   0
+      cycles                            18
+        useful work                     16
+        checkpoint overhead              0  +0.0%
+        restores                         2  +12.5%
+        repeated work                    0  +0.0%
+      [0]                               -3
+      [1]                               -1
+      [2]                               -1
+      [3]                               -7
+      [4]                               15
+      [5]                   -2,147,483,648
+      final memory matches an uninterrupted run
+
+      """
+    expect run_command("run edges.bin --charge 1000 --show 6") == CommandResult { stdout }
+  })
+}
+
+const early = """
+  top:    checkpoint r2           ; Ahead of the load, where it does no good.
+          load r1, [0]
+          add r1, r1, 1
+          store r1, [0]
+          add r2, r2, 1
+          blt r2, 10, top
+          halt
+  """
+
+test "a run that ends with the wrong memory still gets its report" with scenarios {
+  with_tool(() => {
+    save_as("early.bin", early)
+    stdout = """
+      outages                            9
+      checkpoints taken                 10
+      checkpoints torn                   0
+      cycles                           135
+        useful work                     51
+        checkpoint overhead             30  +58.8%
+        restores                        29  +56.9%
+        repeated work                   25  +49.0%
+      [0]                               18
+
+      """
+    wrong = refusal(1, "final memory is wrong: [0] is 18, but an uninterrupted run leaves 10")
+    expect run_command("run early.bin --as-is --charge 14 --show 1")
+      == CommandResult { ..wrong, stdout }
+  })
+}
+
+test "a run whose budget is refused prints no report" with scenarios {
+  with_tool(() => {
+    save_as("early.bin", early)
+    expect run_command("run early.bin --charge 1..8")
+      == refusal(3, "a budget of 8 cycles is too short for progress: this program needs 9")
+  })
+}
+
+test "a run that's stopped at its limit reports the cycles up to there" with scenarios {
+  with_tool(() => {
+    save_as("early.bin", early)
+    stdout = """
+      original instructions              6
+      checkpoints added                  1
+      polls added                        0
+      budget in cycles                  14
+      outages                            4
+      checkpoints taken                  3
+      checkpoints torn                   1
+      cycles                            50
+        useful work                     12
+        checkpoint overhead             12  +100.0%
+        restores                        14  +116.7%
+        repeated work                   12  +100.0%
+
+      """
+    expect run_command("run early.bin --charge 14 --max-cycles 50")
+      == CommandResult { ..refusal(4, "the program hadn't halted after 50 cycles"), stdout }
+  })
+}
+
+test "asm saves the image of its source, and prints nothing" with scenarios {
+  with_tool(() => {
+    source = each(counter, edges, early)
+    write_file("any.s", source)
+    expect run_command("asm any.s -o any.bin") == CommandResult {}
+    expect read_file_bytes("any.bin") == image.encode(assembler.assemble(source))
+  })
+}
+
+test "asm refuses a computed jump" with scenarios {
+  with_tool(() => {
+    write_file("jump.s", "mov r1, 2\njmp r1\nhalt\n")
+    expect run_command("asm jump.s -o jump.bin")
+      == refusal(2, "jump.s: line 2: expected a label (the machine has no computed jumps)")
+  })
+}
