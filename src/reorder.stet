@@ -3,6 +3,7 @@
 import ./accesses { Access }
 import ./budget { TooSmall }
 import ./dependences { Dependences }
+import ./gain { Cost }
 import ./grouping { Arrangement }
 import ./hazards { Separated }
 import ./isa { Instruction, RegisterSet, Target, only_register }
@@ -10,7 +11,7 @@ import ./liveness
 import ./nesting { Nest }
 import ./origin { origins }
 import ./power { Charge }
-import ./program { max_instructions }
+import ./sites { Site, View }
 import ./stretches { Stretch }
 
 // Each list has an item for each instruction, in the new order.
@@ -33,8 +34,8 @@ pub fn choose(bare: [Instruction], access: [Access], budget_cycles: Charge) -> D
 
   var draft = Draft { code: bare, order, access, live: liveness.live_registers(bare) }
   var could_be_one_group = List<Site>()
-  sites = job.sites()
-  for site in sites {
+  all_sites = sites.find(bare, access, job.nest)
+  for site in all_sites {
     var single = draft.improve(job, site.stretch, site.near)
     if site.wide != site.near and draft.undo_unless_it_gains(job, site) {
       single = draft.improve(job, site.stretch, site.wide)
@@ -48,8 +49,8 @@ pub fn choose(bare: [Instruction], access: [Access], budget_cycles: Charge) -> D
   var had_second_chance = Set<Int>()
   loop {
     draft.relieve_crowded(job, edit could_be_one_group)
-    undone = sites.filter(site => draft.undo_unless_it_gains(job, site))
-    if undone.is_empty() and not draft.undo_in_loops_with_no_gain(job, sites) { return draft }
+    undone = all_sites.filter(site => draft.undo_unless_it_gains(job, site))
+    if undone.is_empty() and not draft.undo_in_loops_with_no_gain(job, all_sites) { return draft }
     for site in undone {
       if not had_second_chance.add(site.stretch.first) { continue }
       if draft.improve(job, site.stretch, site.wide) is not none { could_be_one_group.push(site) }
@@ -57,62 +58,10 @@ pub fn choose(bare: [Instruction], access: [Access], budget_cycles: Charge) -> D
   }
 }
 
-// The part of the program that's rewritten to judge a stretch. Rewriting all of it for each
-// arrangement would take too long.
-data View { first: Int, end: Int }
-
-// A stretch that has loads and stores. Its arrangements are compared in the near view, and the best
-// has to gain in the wide one too.
-data Site { stretch: Stretch, near: View, wide: View }
-
-// The near view has this many instructions on each side.
-const margin = 100
-
-// Code can take a time that grows with the square of its branches and loops, so the wide view has
-// at most this many on each side.
-const max_branches = 250
-
-// The wide view takes in a number of other sites on each side, and all the code up to the next. The
-// number keeps the work for any program within a few rewrites of the largest.
-fn Job.sites(self) -> List<Site> {
-  found = stretches.find(@bare).filter(stretch => {
-    own = @access[stretch.first..stretch.end]
-    own.any(one => one is :reads(_)) and own.any(one => one is :writes(_))
-  })
-
-  reach = max_instructions / @bare.size
-  branches = List
-    .filled_by(@bare.size, at => at)
-    .filter(at => @bare[at].target() is not none or (at > 0 and @nest.is_entry(at - 1, at)))
-  List.filled_by(found.size, index => {
-    stretch = found[index]
-    near = View {
-      first: max(stretch.first - margin, 0),
-      end: min(stretch.end + margin, @bare.size),
-    }
-
-    next_branch = branches.partition_point(at => at < stretch.first)
-    first =
-      max(found.get(index - reach - 1)?.end else 0, branches.get(next_branch - max_branches) else 0)
-    end = min(
-      found.get(index + reach + 1)?.first else @bare.size,
-      branches.get(next_branch + max_branches) else @bare.size,
-    )
-    wide = View { first: min(first, near.first), end: max(end, near.end) }
-    Site { stretch, near, wide }
-  })
-}
-
 fn Job.as_written(self, stretch: Stretch) -> Arrangement {
   Stretch { first, end } = stretch
   Arrangement { code: @bare[first..end], order: List.filled_by(end - first, offset => offset) }
 }
-
-// The less the better, in this order. `in_loop` counts the checkpoints in the innermost loop around
-// the stretch, or all of them if it's in none.
-data Cost { saves: Int, checkpoints: Int, saved_registers: Int, in_loop: Int }
-
-Cost is Ordered
 
 // Gives a stretch that's as it was written its cheapest arrangement, if that has fewer checkpoints.
 // Unless it's then one group, returns the cheapest arrangement that is.
@@ -125,12 +74,11 @@ fn Draft.improve(edit self, job: Job, stretch: Stretch, view: View) -> Arrangeme
   grouping.try_policies(ties, job.budget_cycles, tried => {
     @adopt(job, stretch, tried)
     cost = @cost_in(job, stretch, view) else return true
-    gains = cost.checkpoints < as_written.checkpoints and cost.in_loop < as_written.in_loop
-    if gains and cost < least { (best, least) = (tried, cost) }
+    if gain.is_gain(cost, as_written) and cost < least { (best, least) = (tried, cost) }
     if is_one_group(tried.code) { singles.push((cost, tried)) }
 
     // Smaller groups may need fewer polls, but seldom fewer checkpoints.
-    gains and cost.checkpoints <= least.saves + 1
+    gain.has_fewer_checkpoints(cost, as_written) and cost.checkpoints <= least.saves + 1
   })
 
   @adopt(job, stretch, best)
@@ -167,14 +115,10 @@ fn Draft.try_again(edit self, job: Job, site: Site) {
   single = @improve(job, stretch, wide) else return
   (best, before) = (@arrangement_of(stretch), @cost_in(job, stretch, wide) else return)
   @adopt(job, stretch, single)
-  is_no_worse = @cost_in(job, stretch, wide) is some(after)
-    and after.saves <= before.saves
-    and after.in_loop <= before.in_loop
+  is_no_worse = @cost_in(job, stretch, wide) is some(after) and gain.may_replace_best(after, before)
   if not is_no_worse { @adopt(job, stretch, best) }
 }
 
-// A stretch only stays reordered if that takes no more saves, and it either takes fewer checkpoints
-// or spares the stretch from having several. In a loop, it also has to leave the loop fewer.
 // Returns whether it was put back as it was written.
 fn Draft.undo_unless_it_gains(edit self, job: Job, site: Site) -> Bool {
   Site { stretch, wide, .. } = site
@@ -183,10 +127,9 @@ fn Draft.undo_unless_it_gains(edit self, job: Job, site: Site) -> Bool {
   (moved, cost) = (@arrangement_of(stretch), @cost_in(job, stretch, wide))
   @adopt(job, stretch, job.as_written(stretch))
   (some(chosen), some(as_written)) = (cost, @cost_in(job, stretch, wide)) else return true
-  gains = chosen.saves <= as_written.saves
-    and (job.nest.depth(stretch.first) == 0 or chosen.in_loop < as_written.in_loop)
-    and (chosen.checkpoints < as_written.checkpoints
-      or crowded_stretches(@separate_in(job, wide).code).has(stretch.first - wide.first))
+  gains = gain.is_gain(chosen, as_written)
+    or (gain.is_enough_if_crowded(chosen, as_written, job.nest.depth(stretch.first) > 0)
+      and crowded_stretches(@separate_in(job, wide).code).has(stretch.first - wide.first))
   if gains { @adopt(job, stretch, moved) }
   not gains
 }
@@ -203,7 +146,7 @@ fn Draft.undo_in_loops_with_no_gain(edit self, job: Job, sites: [Site]) -> Bool 
   after = job.nest.totals(hazards.separate_within(@code, @access, job.nest).loops)
   idle = moved.filter(stretch => {
     around = job.nest.innermost[stretch.first]
-    after[around] >= before[around]
+    not gain.helps_loop(after[around], before[around])
   })
 
   for stretch in idle { @adopt(job, stretch, job.as_written(stretch)) }
