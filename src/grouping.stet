@@ -10,7 +10,7 @@ import ./lineup { Lineup }
 import ./storage { transfer_cycles }
 import ./words { Words }
 
-// `order` has the offset that each instruction came from.
+// `order` has the offset in its stretch that each instruction came from.
 pub data Arrangement { code: List<Instruction>, order: List<Int> }
 
 type Approach =

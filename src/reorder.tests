@@ -1,4 +1,10 @@
 import random
+import ./budget
+import ./dependences { Dependences }
+import ./hazards
+import ./liveness
+import ./nesting { Nest }
+import ./origin { origins }
 import ./samples { code_of, for_words, random_far_hazards, random_nests }
 import ./slow_loops
 

@@ -174,17 +174,17 @@ pub fn rewrite_reordered(original: Program, budget_cycles: Charge) -> (Program, 
     usual.code == in_order.code and in_order.code.size <= max_instructions
   }
 
-  draft = reorder.choose(bare, in_order.access, budget_cycles)
-  reordered = with_fewer_saves(draft.code, budget_cycles, in_order.code.size)
+  moved = reorder.choose(bare, in_order.access, budget_cycles)
+  reordered = with_fewer_saves(moved.code, budget_cycles, in_order.code.size)
     else return (checked(original.code, bare, in_order, budget_cycles), 0)
 
   if not has_same_instructions(original.code, bare)
-      or not reorder_check.passes(bare, in_order.access, draft.code, draft.order) {
+      or not reorder_check.passes(bare, in_order.access, moved.code, moved.order) {
     panic("reordering changed what the program does")
   }
 
-  rewritten = checked(draft.code, draft.code, reordered, budget_cycles)
-  proof reordered_code_survives(original.code, bare, draft.code, rewritten.code)
+  rewritten = checked(moved.code, moved.code, reordered, budget_cycles)
+  proof reordered_code_survives(original.code, bare, moved.code, rewritten.code)
   saved = in_order.code.size - rewritten.code.size
   (rewritten, saved)
 }
