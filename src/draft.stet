@@ -1,5 +1,4 @@
-// A program that's being reordered. Only `adopt` changes it, so an arrangement can be costed
-// without being tried out in it.
+// A program that's being reordered. An arrangement can be costed without changing it.
 import ./accesses { Access }
 import ./costing { Analyzed }
 import ./dependences { Dependences }
@@ -41,6 +40,8 @@ pub fn Draft.has_moved(self, stretch: Stretch) -> Bool {
   @current.code[stretch.first..stretch.end] != @written.code[stretch.first..stretch.end]
 }
 
+pub fn Draft.is_in_loop(self, stretch: Stretch) -> Bool { @written.nest.depth(stretch.first) > 0 }
+
 pub fn Draft.dependences_of(self, stretch: Stretch) -> Dependences {
   Stretch { first, end } = stretch
   Dependences(@written.code[first..end], @written.access[first..end], @current.live[end])
@@ -50,6 +51,8 @@ pub fn Draft.adopt(edit self, stretch: Stretch, arrangement: Arrangement) {
   lay_out(edit @current, stretch.first, arrangement, @written.access[stretch.first..stretch.end])
   for place, offset in arrangement.order { @order[stretch.first + place] = offset }
 }
+
+pub fn Draft.put_back(edit self, stretch: Stretch) { @adopt(stretch, @as_written(stretch)) }
 
 // What the view would take with the stretch arranged like this, or none if the budget is too small.
 pub fn Draft.cost_with(self, stretch: Stretch, arrangement: Arrangement, view: View) -> Cost? {

@@ -1,5 +1,8 @@
 // Chooses an order for each stretch, by counting the checkpoints and polls that it would lead to.
-// One that can't gain is left as it was written. In a loop, only a gain in that loop counts.
+// One that can't gain is left as it was written. src/gain.stet says what a gain is.
+//
+// Phase 1 arranges one stretch at a time. But a change to one may crowd another or take its gain,
+// so the other phases look at them all again, until there's nothing more to put back.
 import ./accesses { Access }
 import ./draft { Draft }
 import ./gain { Cost }
@@ -11,41 +14,118 @@ import ./stretches { Stretch }
 
 // Returns the whole program in its new order.
 pub fn choose(bare: [Instruction], access: [Access], budget_cycles: Charge) -> Arrangement {
-  var draft = Draft(bare, access, budget_cycles)
-  var could_be_one_group = List<Site>()
-  all_sites = sites.find(bare, access, draft.written.nest)
-  for site in all_sites {
-    var single = improve(edit draft, site.stretch, site.near)
-    if site.wide != site.near and undo_unless_it_gains(edit draft, site) {
-      single = improve(edit draft, site.stretch, site.wide)
-    }
+  var chooser = Chooser(bare, access, budget_cycles)
+  chooser.arrange_each()
 
-    if single is not none { could_be_one_group.push(site) }
-  }
-
-  // A change to one stretch may crowd another, or take its gain. Undoing that change may give the
-  // gain back, so each has a second chance.
-  var had_second_chance = Set<Int>()
+  // This ends, because it only goes round again after putting back a stretch that had moved. None
+  // moves more than four times: in phase 1, on its second chance, and in phase 2 after each of
+  // those.
   loop {
-    relieve_crowded(edit draft, edit could_be_one_group)
-    undone = all_sites.filter(site => undo_unless_it_gains(edit draft, site))
-    if undone.is_empty() and not undo_in_loops_with_no_gain(edit draft, all_sites) {
-      return Arrangement { code: draft.current.code, order: draft.order }
-    }
-
-    for site in undone {
-      if not had_second_chance.add(site.stretch.first) { continue }
-      if improve(edit draft, site.stretch, site.wide) is not none { could_be_one_group.push(site) }
+    chooser.relieve_crowded()
+    losers = chooser.put_back_losers()
+    if not losers.is_empty() {
+      chooser.give_second_chance(losers)
+    } else if not chooser.put_back_unless_loop_gains() {
+      return Arrangement { code: chooser.draft.current.code, order: chooser.draft.order }
     }
   }
 }
 
-// Gives a stretch its cheapest arrangement, if that gains. Unless it's then one group, returns the
-// cheapest arrangement that is.
-fn improve(edit draft: Draft, stretch: Stretch, view: View) -> Arrangement? {
+type Chooser {
+  draft: Draft,
+  sites: List<Site>,
+  could_be_one_group: List<Site> = [],  // These were given several, so phase 2 watches them.
+  had_second_chance: Set<Int> = Set(),  // Where each of those stretches starts.
+}
+
+fn Chooser.new(bare: [Instruction], access: [Access], budget_cycles: Charge) -> Chooser {
+  draft = Draft(bare, access, budget_cycles)
+  Chooser { sites: sites.find(bare, access, draft.written.nest), draft }
+}
+
+// Phase 1. Each stretch takes the arrangement that's best in its near view, which is quick to cost.
+// If that doesn't hold up in the wide view, it takes the one that's best there.
+fn Chooser.arrange_each(edit self) {
+  for site in copy @sites {
+    var found = shortlist(@draft, site.stretch, site.near)
+    if site.wide != site.near and not holds_up(@draft, site, found.best) {
+      found = shortlist(@draft, site.stretch, site.wide)
+    }
+
+    @adopt_best(site, found)
+  }
+}
+
+fn Chooser.adopt_best(edit self, site: Site, found: Shortlist) {
+  @draft.adopt(site.stretch, found.best)
+  if found.one_group is not none { @could_be_one_group.push(site) }
+}
+
+// Phase 2. Code that's far away, or was reordered later, may give a stretch a checkpoint that
+// wasn't seen. If it then has several and could be one group, it's arranged again and is no longer
+// watched.
+fn Chooser.relieve_crowded(edit self) {
+  while not @could_be_one_group.is_empty() {
+    starts = @draft.current.crowded_stretches()
+    crowded = @could_be_one_group.filter(site => starts.has(site.stretch.first))
+    if crowded.is_empty() { return }
+
+    @could_be_one_group.retain(site => not starts.has(site.stretch.first))
+    for site in crowded { @draft.adopt(site.stretch, best_when_crowded(@draft, site)) }
+  }
+}
+
+// Phase 3. Puts back each stretch whose arrangement no longer holds up, and returns those.
+fn Chooser.put_back_losers(edit self) -> List<Site> {
+  var losers = List<Site>()
+  for site in @sites {
+    if holds_up(@draft, site, @draft.as_it_stands(site.stretch)) { continue }
+    @draft.put_back(site.stretch)
+    losers.push(site)
+  }
+
+  losers
+}
+
+// A loser may get its gain back, now that the stretch which took it has been put back too.
+fn Chooser.give_second_chance(edit self, losers: [Site]) {
+  for site in losers {
+    is_first_loss = @had_second_chance.add(site.stretch.first)
+    if is_first_loss {
+      @adopt_best(site, shortlist(@draft, site.stretch, site.wide))
+    }
+  }
+}
+
+// Phase 4. A loop may be longer than any view, so this counts its checkpoints in the whole program.
+// Returns whether it put any stretch back.
+fn Chooser.put_back_unless_loop_gains(edit self) -> Bool {
+  moved = @sites
+    .map(site => site.stretch)
+    .filter(stretch => @draft.is_in_loop(stretch) and @draft.has_moved(stretch))
+  if moved.is_empty() { return false }
+
+  (current, as_written) =
+    (@draft.current.checkpoints_by_loop(), @draft.written.checkpoints_by_loop())
+  idle = moved.filter(stretch => {
+    around = @draft.written.nest.innermost[stretch.first]
+    not gain.helps_loop(current[around], as_written[around])
+  })
+
+  for stretch in idle { @draft.put_back(stretch) }
+  not idle.is_empty()
+}
+
+// What the phases choose from, for one stretch.
+data Shortlist {
+  best: Arrangement,  // The cheapest that gains, or else the stretch as it was written.
+  one_group: Arrangement? = none,  // If the best has several groups, the cheapest that has one.
+}
+
+fn shortlist(draft: Draft, stretch: Stretch, view: View) -> Shortlist {
   var best = draft.as_written(stretch), singles = List<(Cost, Arrangement)>()
-  as_written = try draft.cost_with(stretch, best, view)
-  if as_written.in_loop == 0 and is_one_group(best.code) { return none }
+  as_written = draft.cost_with(stretch, best, view) else return Shortlist { best }
+  if as_written.in_loop == 0 and is_one_group(best.code) { return Shortlist { best } }
 
   var least = as_written
   grouping.try_policies(draft.dependences_of(stretch), draft.budget_cycles, tried => {
@@ -57,9 +137,8 @@ fn improve(edit draft: Draft, stretch: Stretch, view: View) -> Arrangement? {
     gain.has_fewer_checkpoints(cost, as_written) and cost.checkpoints <= least.saves + 1
   })
 
-  draft.adopt(stretch, best)
-  if is_one_group(best.code) { return none }
-  (try singles.min_by(single => single.0)).1
+  if is_one_group(best.code) { return Shortlist { best } }
+  Shortlist { best, one_group: singles.min_by(single => single.0).map(single => single.1) }
 }
 
 // If no load follows a store, one checkpoint is enough whatever the rest of the program does.
@@ -68,63 +147,25 @@ fn is_one_group(code: [Instruction]) -> Bool {
   not code[first_store..].any(instruction => instruction is :load(_, _))
 }
 
-// Code that's far away, or was reordered later, may give a stretch a checkpoint that wasn't seen.
-// So each of these sites, which could be one group but aren't, is tried again if it has several.
-fn relieve_crowded(edit draft: Draft, edit sites: List<Site>) {
-  while not sites.is_empty() {
-    crowded = draft.current.crowded_stretches()
-    count = sites.size
-    sites.retain(site => {
-      is_crowded = crowded.has(site.stretch.first)
-      if is_crowded { try_again(edit draft, site) }
-      not is_crowded
-    })
-
-    if sites.size == count { break }
-  }
-}
-
-// This time the stretch becomes one group, unless that costs more.
-fn try_again(edit draft: Draft, site: Site) {
+// Whether the stretch may have this arrangement, going by its wide view.
+fn holds_up(draft: Draft, site: Site, arrangement: Arrangement) -> Bool {
   Site { stretch, wide, .. } = site
-  draft.adopt(stretch, draft.as_written(stretch))
-  single = improve(edit draft, stretch, wide) else return
-  best = draft.cost_with(stretch, draft.as_it_stands(stretch), wide) else return
-  one_group = draft.cost_with(stretch, single, wide) else return
-  if gain.may_replace_best(one_group, best) { draft.adopt(stretch, single) }
-}
+  unmoved = draft.as_written(stretch)
+  if arrangement.code == unmoved.code { return true }
 
-// Returns whether it was put back as it was written.
-fn undo_unless_it_gains(edit draft: Draft, site: Site) -> Bool {
-  if not draft.has_moved(site.stretch) or gains(draft, site) { return false }
-  draft.adopt(site.stretch, draft.as_written(site.stretch))
-  true
-}
-
-fn gains(draft: Draft, site: Site) -> Bool {
-  Site { stretch, wide, .. } = site
-  moved = draft.cost_with(stretch, draft.as_it_stands(stretch), wide) else return false
-  as_written = draft.cost_with(stretch, draft.as_written(stretch), wide) else return false
-  is_in_loop = draft.written.nest.depth(stretch.first) > 0
+  moved = draft.cost_with(stretch, arrangement, wide) else return false
+  as_written = draft.cost_with(stretch, unmoved, wide) else return false
   gain.is_gain(moved, as_written)
-    or (gain.is_enough_if_crowded(moved, as_written, is_in_loop)
+    or (gain.is_enough_if_crowded(moved, as_written, draft.is_in_loop(stretch))
       and draft.is_crowded_as_written(stretch, wide))
 }
 
-// A loop may be longer than any view, so this counts its checkpoints in the whole program. Returns
-// whether it put any stretch back.
-fn undo_in_loops_with_no_gain(edit draft: Draft, sites: [Site]) -> Bool {
-  moved = sites
-    .map(site => site.stretch)
-    .filter(stretch => draft.written.nest.depth(stretch.first) > 0 and draft.has_moved(stretch))
-  if moved.is_empty() { return false }
-
-  (before, after) = (draft.written.checkpoints_by_loop(), draft.current.checkpoints_by_loop())
-  idle = moved.filter(stretch => {
-    around = draft.written.nest.innermost[stretch.first]
-    not gain.helps_loop(after[around], before[around])
-  })
-
-  for stretch in idle { draft.adopt(stretch, draft.as_written(stretch)) }
-  not idle.is_empty()
+// One group, unless that costs more than the best arrangement.
+fn best_when_crowded(draft: Draft, site: Site) -> Arrangement {
+  Site { stretch, wide, .. } = site
+  Shortlist { best, one_group } = shortlist(draft, stretch, wide)
+  single = one_group else return best
+  best_cost = draft.cost_with(stretch, best, wide) else return best
+  single_cost = draft.cost_with(stretch, single, wide) else return best
+  if gain.may_replace_best(single_cost, best_cost) { single } else { best }
 }
