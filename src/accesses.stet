@@ -2,11 +2,11 @@
 // until they stop growing. Nothing is assumed about a word that comes from memory.
 //
 // The search isn't proved. Its answer is checked, and the check is.
-import ./flow
 import ./gauge
 import ./interval { Interval, any_word, exactly }
 import ./isa { Condition, Instruction, Operand, Register, RegisterSet, address_of, register_count }
 import ./liveness
+import ./nesting
 import ./origin { only_adds_saves, origin, origins, own_steps, runs_match }
 import ./plain { Core, after, boot, execute, fetch, value_of }
 import ./storage { Registers }
@@ -235,7 +235,9 @@ proof fn every_run_is_admitted(
 }
 
 fn analyze(code: [Instruction], take live: List<RegisterSet>) -> States {
-  depths = flow.loop_depths(code)
+  // This search takes the code in the order it's written, and gives up at a branch that goes back.
+  // So it goes by layout too, when it guesses which of the forward branches end a loop.
+  depths_by_layout = nesting.depths_by_layout(code)
   var states = States(live)
   _ = states.merge(0, at_boot, Role { goes_back: false })
 
@@ -246,7 +248,7 @@ fn analyze(code: [Instruction], take live: List<RegisterSet>) -> States {
     is_due[at] = false
     before = states.bounds_at(at)
     before.step(code[at], at, (next, arriving) => {
-      has_changed = states.merge(next, arriving, role_of(code[next], next, depths))
+      has_changed = states.merge(next, arriving, role_of(code[next], next, depths_by_layout))
       if has_changed and not replace(edit is_due[next], true) { due.push(next, (a, b) => a < b) }
     })
   }
@@ -300,10 +302,14 @@ fn Bounds.assuming(self, condition: Condition, source: Register, operand: Operan
 // An instruction's part in a loop. `compared` is set if it may decide whether the loop goes on.
 data Role { goes_back: Bool, compared: (Register, Operand)? = none }
 
-fn role_of(instruction: Instruction, at: Int, depths: [i32]) -> Role {
+fn role_of(instruction: Instruction, at: Int, depths_by_layout: [i32]) -> Role {
   match instruction {
-    :branch(_, source, operand, target) if target <= at or depths[target] < depths[at] => Role {
-      goes_back: target <= at,
+    :branch(_, source, operand, target) if target <= at => Role {
+      goes_back: true,
+      compared: (source, operand),
+    }
+    :branch(_, source, operand, target) if depths_by_layout[target] < depths_by_layout[at] => Role {
+      goes_back: false,
       compared: (source, operand),
     }
     :jump(target) => Role { goes_back: target <= at }

@@ -36,6 +36,12 @@ test written {
   "beq r1, 0, end / store r0, [0]"                       => none
 }
 
+test "a loop's test only suggests a bound if it branches past where the loop is written" {
+  body = "body: store r0, [r1 + 100] / add r1, r1, 1 / jmp top"
+  expect written("top: beq r1, 64, end / jmp body / out: halt / {body}") == (100, 163)
+  expect written("top: beq r1, 64, out / jmp body / out: halt / {body}") == (0, 65_535)
+}
+
 test "every address that a run uses was foreseen" (seed: u64) {
   code = random_program(seed).code
   accesses = find(code)

@@ -67,28 +67,3 @@ pub fn without_polls(code: [Instruction]) -> List<Instruction> {
 
   without(code, code.map(instruction => instruction is :poll(_, _)))
 }
-
-// The last position of each loop, by its first. A loop runs from a label to the last branch back to
-// it. That misjudges tangled code, so it's only used for choices that can't make a result wrong.
-fn loops(code: [Instruction]) -> Map<Int, Int> {
-  var ends = Map<Int, Int>()
-  for at, instruction in code {
-    if instruction.target() is some(target) and target <= at { ends[target] = at }
-  }
-
-  ends
-}
-
-// How many loops each instruction is laid out in. src/nesting.stet says which it can really repeat
-// in.
-pub fn loop_depths(code: [Instruction]) -> List<i32> {
-  var depths = List.filled(code.size + 1, i32(0))
-  for first, last in loops(code) {
-    depths[first] += 1
-    depths[last + 1] -= 1
-  }
-
-  for at in 1..code.size { depths[at] += depths[at - 1] }
-  depths.truncate(code.size)
-  depths
-}

@@ -104,7 +104,7 @@ fn find_entrances(code: [Instruction], nest: Nest) -> List<Loop?> {
 
 // Keeps each candidate that's all that stands between a read and a write that may overwrite it.
 fn needed_checkpoints(code: [Instruction], access: [Access], nest: Nest) -> List<Bool> {
-  depths_by_layout = flow.loop_depths(code)
+  depths_by_layout = nesting.depths_by_layout(code)
   var sieve = Sieve(code, access), candidates = List<Int>()
   for at, instruction in code {
     if instruction == undecided { candidates.push(at) }

@@ -1,19 +1,6 @@
 import ./assembler { assemble }
 import ./flow { graph_of }
-import ./samples { random_program }
-
-fn nested_loops() -> List<Instruction> {
-  assemble("""
-           mov r1, 0
-    outer: mov r2, 0
-    inner: add r2, r2, 1
-           blt r2, r3, inner
-           add r1, r1, 1
-           blt r1, 9, outer
-           store r4, [r5]
-           halt
-    """).code
-}
+import ./samples { nested_loops, random_program }
 
 expect live_registers(nested_loops())
   == [0b111000, 0b111010, 0b111110, 0b111110, 0b111010, 0b111010, 0b110000, 0]

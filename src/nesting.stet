@@ -1,5 +1,12 @@
-// Which loops each instruction is in. A loop is code that can lead back to its head, wherever it's
-// laid out, and its head is where a search from the program's start first enters it.
+// Which loops each instruction is in, told in two ways.
+//
+// A `Nest` goes by control flow, and is what "a loop" means in the rewriter's rules. A loop is code
+// that can lead back to its head, wherever it's laid out, and its head is where a search from the
+// program's start first enters it.
+//
+// `depths_by_layout` goes by where the code is written. It only guides two choices that can't make
+// a result wrong: a tie in src/hazards.stet, and a guess in src/accesses.stet. Each would give
+// other images if it used a Nest.
 import ./flow
 import ./isa { Instruction }
 
@@ -113,4 +120,24 @@ pub fn Nest.totals(self, loops: [Loop]) -> List<Int> {
 // Whether going from one instruction to the other is a way into a loop.
 pub fn Nest.is_entry(self, from: Int, to: Int) -> Bool {
   not @encloses(@innermost[to], @innermost[from])
+}
+
+// How many loops each instruction is written inside, where one runs from a label to the last branch
+// back to it. Unlike `Nest.depth`, that takes in any code between them that can only leave the
+// loop.
+pub fn depths_by_layout(code: [Instruction]) -> List<i32> {
+  var last_branch_to = Map<Int, Int>()
+  for at, instruction in code {
+    if instruction.target() is some(target) and target <= at { last_branch_to[target] = at }
+  }
+
+  var depths = List.filled(code.size + 1, i32(0))
+  for first, last in last_branch_to {
+    depths[first] += 1
+    depths[last + 1] -= 1
+  }
+
+  for at in 1..code.size { depths[at] += depths[at - 1] }
+  depths.truncate(code.size)
+  depths
 }

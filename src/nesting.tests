@@ -1,4 +1,4 @@
-import ./samples { code_of, random_nests, random_tangle }
+import ./samples { code_of, nested_loops, random_nests, random_tangle }
 import ./slow_loops
 
 fn depths_of(source: Str) -> List<Int> {
@@ -37,4 +37,9 @@ test "in tangled code, an instruction is in a loop just if it can lead to itself
   for at in 0..code.size {
     expect (nest.depth(at) > 0) == edges.reached(edges.successors(at).map(to => Int(to)))[at]
   }
+}
+
+test "by layout, a loop is all that's written between its label and its last branch back" {
+  expect depths_by_layout(nested_loops()) == [0, 1, 2, 2, 1, 1, 0, 0]
+  expect depths_by_layout(code_of("top: beq r1, 0, on / halt / on: jmp top")) == [1, 1, 1, 0]
 }

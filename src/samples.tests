@@ -1,4 +1,4 @@
-// Random programs for tests. They use few addresses, so that accesses often collide.
+// Programs for tests. The random ones use few addresses, so that accesses often collide.
 import random { Rng }
 import ./assembler { assemble }
 import ./isa { Condition, Instruction, Operation }
@@ -33,6 +33,19 @@ pub fn for_words(
   pattern: Str = "load r1, [#] / add r1, r1, 1 / store r1, [#]",
 ) -> Text {
   List.filled_by(end - first, n => pattern.replace("#", "{first + n}")).join(" / ")
+}
+
+pub fn nested_loops() -> List<Instruction> {
+  assemble("""
+           mov r1, 0
+    outer: mov r2, 0
+    inner: add r2, r2, 1
+           blt r2, r3, inner
+           add r1, r1, 1
+           blt r1, 9, outer
+           store r4, [r5]
+           halt
+    """).code
 }
 
 // It always halts.
