@@ -3,13 +3,13 @@
 //
 // It starts with more checkpoints than it needs, and takes away each that it can do without, so the
 // code is safe after every step. Those in the deepest loops are tried first, since they cost most.
-import graph { Graph }
 import ./accesses { Access }
 import ./flow
 import ./interval { Interval }
 import ./isa { Instruction }
 import ./nesting { Loop, Nest }
-import ./words { Words }
+import ./reads { Reads }
+import ./search { Search }
 
 // Takes code with no polls, and what each instruction of its bare code accesses. Any checkpoints
 // that it has stay as they are. The new ones don't name any registers yet.
@@ -143,7 +143,7 @@ type Sieve {
   is_boundary: List<Bool>,
   behind: Search,
   ahead: Search,
-  reads: Reads = Reads {},  // Those that `behind` has reached.
+  reads: Reads = Reads(),  // Those that `behind` has reached.
 }
 
 fn Sieve.new(code: [Instruction], access: [Access]) -> Sieve {
@@ -169,7 +169,7 @@ fn Sieve.try_to_drop(edit self, candidate: Int, standing_in_for: Int? = none) ->
   // this one too. Carrying on from there saves searching a long region again for every store.
   if not @behind.edges.successors(candidate).any(previous => @ahead.is_reached[previous]) {
     @behind.clear()
-    @reads = Reads {}
+    @reads = Reads()
   }
 
   var writes = List<Interval>()
@@ -183,7 +183,7 @@ fn Sieve.try_to_drop(edit self, candidate: Int, standing_in_for: Int? = none) ->
   })
 
   for at in found {
-    if access[at] is :reads(addresses) { @reads.recent.push(addresses) }
+    if access[at] is :reads(addresses) { @reads.add(addresses) }
   }
 
   if @reads.overlap(writes) { @ahead.clear() } else { @is_boundary[candidate] = false }
@@ -195,90 +195,4 @@ fn Sieve.search_ahead(edit self, start: Int) -> List<Interval> {
   @ahead.clear()
   found = @ahead.extend(start, @is_boundary, _ => false)
   found.filter_map(at => if @access[at] is :writes(addresses) { addresses } else { none })
-}
-
-// The instructions that some edges have led to.
-type Search { edges: Graph, is_reached: List<Bool>, reached: List<u32> = [] }
-
-fn Search.new(take edges: Graph) -> Search {
-  Search { is_reached: List.filled(edges.node_count, false), edges }
-}
-
-// Follows the edges from `start`, short of any other boundary, and returns what's newly reached.
-// It stops early if it reaches a goal.
-fn Search.extend(
-  edit self,
-  start: Int,
-  is_boundary: [Bool],
-  is_goal: fn(Int) -> Bool,
-) -> List<u32> {
-  var is_over = false
-
-  // allow(slow-guard): the list that's checked has one item.
-  found = @edges.mark_reached(edit @is_reached, [start], (_, next) => {
-    if is_over or is_boundary[next] { return false }
-    is_over = is_goal(next)
-    true
-  })
-
-  @reached.extend(found)
-  found
-}
-
-fn Search.clear(edit self) {
-  for at in @reached { @is_reached[at] = false }
-  @reached.clear()
-}
-
-// A long region's reads are compared with one store after another, which is quick once they're in
-// a set. Most are only compared a few times, and then that isn't worth the filing.
-data Reads { recent: List<Interval> = [], comparisons: Int = 0, older: Words = Words() }
-
-const comparisons_before_filing = 16
-
-fn Reads.overlap(edit self, writes: [Interval]) -> Bool {
-  @comparisons += 1
-  if @comparisons % comparisons_before_filing == 0 {
-    for addresses in @recent { @older.add(addresses) }
-    @recent.clear()
-  }
-
-  writes.any(addresses => @older.overlap(addresses)) or may_overwrite(@recent, writes)
-}
-
-fn may_overwrite(reads: [Interval], writes: [Interval]) -> Bool {
-  claim result == any x in reads {
-    any y in writes { x.overlaps(y) }
-  }
-
-  // Sorting all of a long region's reads is slow, and few are anywhere near these writes.
-  var extent = writes.first() else return false
-  for at, addresses in writes {
-    invariant every y in writes[..at] { extent.low <= y.low and y.high <= extent.high }
-
-    extent = extent.union(addresses)
-  }
-
-  any_overlap(reads.filter(addresses => addresses.overlaps(extent)), writes)
-}
-
-fn any_overlap(reads: [Interval], writes: [Interval]) -> Bool {
-  claim result == any x in reads {
-    any y in writes { x.overlaps(y) }
-  }
-
-  (xs, ys) = (reads.sorted_by(x => x.low), writes.sorted_by(y => y.low))
-  var i = 0, j = 0
-  while i < xs.size and j < ys.size {
-    invariant every a in 0..xs.size {
-      every b in 0..ys.size {
-        if a < i or b < j { not xs[a].overlaps(ys[b]) }
-      }
-    }
-
-    if xs[i].overlaps(ys[j]) { return true }
-    if xs[i].high < ys[j].low { i += 1 } else { j += 1 }
-  }
-
-  false
 }

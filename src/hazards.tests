@@ -1,4 +1,3 @@
-import random
 import ./assembler { assemble }
 import ./hazard_check
 import ./samples { code_of, random_nests, random_program, random_tangle, with_random_saves }
@@ -161,20 +160,5 @@ test "no checkpoint is in a loop if one just ahead of a loop would do instead" (
       moved = moved_ahead(code, at, around)
       expect not hazard_check.passes(moved, accesses.among_saves(access, moved))
     }
-  }
-}
-
-fn random_words(edit rng: random.Rng) -> Interval {
-  low = i32(rng.below(500))
-  Interval { low, high: low + i32(rng.below(3)) }
-}
-
-test "a long region's reads all count, however many stores come in between" (seed: u64) {
-  var rng = random.new(seed), reads = Reads {}, all = List<Interval>()
-  for _ in 0..100 {
-    (read, written) = (random_words(edit rng), random_words(edit rng))
-    reads.recent.push(read)
-    all.push(read)
-    expect reads.overlap([written]) == all.any(one => one.overlaps(written))
   }
 }
