@@ -5,11 +5,9 @@
 // code is safe after every step. Those in the deepest loops are tried first, since they cost most.
 import ./accesses { Access }
 import ./flow
-import ./interval { Interval }
 import ./isa { Instruction }
 import ./nesting { Loop, Nest }
-import ./reads { Reads }
-import ./search { Search }
+import ./sieve { Sieve }
 
 // Takes code with no polls, and what each instruction of its bare code accesses. Any checkpoints
 // that it has stay as they are. The new ones don't name any registers yet.
@@ -104,95 +102,68 @@ fn find_entrances(code: [Instruction], nest: Nest) -> List<Loop?> {
 
 // Keeps each candidate that's all that stands between a read and a write that may overwrite it.
 fn needed_checkpoints(code: [Instruction], access: [Access], nest: Nest) -> List<Bool> {
+  var sieve = Sieve(code, access)
+  candidates = deepest_first(code, nest)
+  for level in candidates.chunks_by(at => nest.depth(at)) {
+    rivals = decide_all_but_rivals(edit sieve, level, code, nest)
+
+    // Whichever is tried last stays if either would do, and that's to be the entrance.
+    for at in rivals.before_branches + rivals.entrances { sieve.try_to_drop(at) }
+  }
+
+  sieve.is_boundary
+}
+
+// Of those that are equally deep, the ones written inside a loop come first, though they can only
+// leave it. So they're dropped while its entrance still stands, which can serve all of its ways
+// out.
+fn deepest_first(code: [Instruction], nest: Nest) -> List<Int> {
   depths_by_layout = nesting.depths_by_layout(code)
-  var sieve = Sieve(code, access), candidates = List<Int>()
+  var candidates = List<Int>()
   for at, instruction in code {
     if instruction == undecided { candidates.push(at) }
   }
 
-  // Going by layout as well lets one at a loop's entrance serve all of its ways out.
   candidates.sort_by(at => (-nest.depth(at), -depths_by_layout[at]))
-  for level in candidates.chunks_by(at => nest.depth(at)) {
-    // One before a branch to an entrance may serve the branch's other side too. So if it could
-    // stand in for the entrance, both wait for the rest. The entrance goes last, and stays if
-    // either would do.
-    var before_branches = List<Int>(), awaited = List<Int>()
-    for at in level {
-      if is_entrance(code, nest, at) and sieve.is_guarded_branch_target(at) {
-        awaited.push(at)
-      } else if code[at + 1].target() is some(to) and is_entrance(code, nest, to) {
-        if not sieve.try_to_drop(at, standing_in_for: to) { before_branches.push(at) }
-      } else {
-        _ = sieve.try_to_drop(at)
-      }
-    }
+  candidates
+}
 
-    for at in before_branches + awaited { _ = sieve.try_to_drop(at) }
+// A loop's entrance and a candidate before a branch to it are rivals, if either would do for the
+// loop. The one before the branch may serve the branch's other side too, which can't be known until
+// the rest of their level has been decided.
+data Rivals { before_branches: List<Int> = [], entrances: List<Int> = [] }
+
+fn decide_all_but_rivals(
+  edit sieve: Sieve,
+  level: [Int],
+  code: [Instruction],
+  nest: Nest,
+) -> Rivals {
+  var rivals = Rivals {}
+  for at in level {
+    if is_entrance(code, nest, at) and has_candidate_before_a_branch_to(at, sieve, code) {
+      rivals.entrances.push(at)
+    } else if code[at + 1].target() is some(to) and is_entrance(code, nest, to) {
+      sieve.drop_unless_it_could_replace(at, to)
+      if sieve.is_boundary[at] { rivals.before_branches.push(at) }
+    } else {
+      sieve.try_to_drop(at)
+    }
   }
 
-  sieve.is_boundary
+  rivals
 }
 
 fn is_entrance(code: [Instruction], nest: Nest, at: Int) -> Bool {
   code[at] == undecided and nest.is_entry(at, at + 1)
 }
 
-type Sieve {
-  code: [Instruction],
-  access: [Access],
-  is_boundary: List<Bool>,
-  behind: Search,
-  ahead: Search,
-  reads: Reads = Reads(),  // Those that `behind` has reached.
-}
-
-fn Sieve.new(code: [Instruction], access: [Access]) -> Sieve {
-  edges = flow.graph_of(code)
-  is_boundary = code.map(instruction => instruction.can_save())
-  Sieve { code, access, is_boundary, behind: Search(edges.reversed()), ahead: Search(edges) }
-}
-
-// Whether some branch to this position still has a candidate before it.
-fn Sieve.is_guarded_branch_target(self, at: Int) -> Bool {
-  @behind.edges.successors(at).any(from => {
+// One that has been dropped doesn't count.
+fn has_candidate_before_a_branch_to(target: Int, sieve: Sieve, code: [Instruction]) -> Bool {
+  sieve.ways_into(target).any(from => {
     from > 0
-      and @code[from].target() == at
-      and @code[from - 1] == undecided
-      and @is_boundary[from - 1]
+      and code[from].target() == target
+      and code[from - 1] == undecided
+      and sieve.is_boundary[from - 1]
   })
-}
-
-// Takes the candidate away, unless a write after it, or after the one that it's standing in for,
-// may overwrite a read before it.
-fn Sieve.try_to_drop(edit self, candidate: Int, standing_in_for: Int? = none) -> Bool {
-  // If the last candidate was taken away and leads to this one, all that was behind it is behind
-  // this one too. Carrying on from there saves searching a long region again for every store.
-  if not @behind.edges.successors(candidate).any(previous => @ahead.is_reached[previous]) {
-    @behind.clear()
-    @reads = Reads()
-  }
-
-  var writes = List<Interval>()
-  if standing_in_for is some(other) { writes = @search_ahead(other) }
-  writes = @search_ahead(candidate) + writes
-
-  // One hazard is enough, and it's usually with the nearest write.
-  (access, nearest) = (@access, writes.first())
-  found = @behind.extend(candidate, @is_boundary, at => {
-    access[at] is :reads(addresses) and nearest is some(written) and addresses.overlaps(written)
-  })
-
-  for at in found {
-    if access[at] is :reads(addresses) { @reads.add(addresses) }
-  }
-
-  if @reads.overlap(writes) { @ahead.clear() } else { @is_boundary[candidate] = false }
-  not @is_boundary[candidate]
-}
-
-// Starts a new search, and returns the writes that it finds.
-fn Sieve.search_ahead(edit self, start: Int) -> List<Interval> {
-  @ahead.clear()
-  found = @ahead.extend(start, @is_boundary, _ => false)
-  found.filter_map(at => if @access[at] is :writes(addresses) { addresses } else { none })
 }
