@@ -144,11 +144,13 @@ fn checked(
   rewritten
 }
 
-// Like `rewrite`, but reorders the program if that takes fewer checkpoints and polls, and returns
-// how many fewer.
-pub fn rewrite_reordered(original: Program, budget_cycles: Charge) -> (Program, Size) {
+// `saved` is how many fewer checkpoints and polls it has than it would in its own order.
+pub data Reordered { program: Program, saved: Size }
+
+// Like `rewrite`, but reorders the program if that takes fewer checkpoints and polls.
+pub fn rewrite_reordered(original: Program, budget_cycles: Charge) -> Reordered {
   claim if succeeds {
-    is_safe(original.code, result.0.code, budget_cycles, :reordering)
+    is_safe(original.code, result.program.code, budget_cycles, :reordering)
   }
 
   claim if fails TooSmall(refusal) { budget_cycles < refusal.needed <= budget.always_enough }
@@ -156,8 +158,8 @@ pub fn rewrite_reordered(original: Program, budget_cycles: Charge) -> (Program, 
   // It never loses: whatever `rewrite` accepts gets fewer saves, or else the very same code.
   claim if rewrite(original, budget_cycles) returns usual {
     succeeds
-      and result.0.code.size + result.1 == usual.code.size
-      and (result.1 > 0 or result.0.code == usual.code)
+      and result.program.code.size + result.saved == usual.code.size
+      and (result.saved > 0 or result.program.code == usual.code)
   }
 
   claim if rewrite(original, budget_cycles) fails TooSmall(usual) {
@@ -176,7 +178,10 @@ pub fn rewrite_reordered(original: Program, budget_cycles: Charge) -> (Program, 
 
   moved = reorder.choose(bare, in_order.access, budget_cycles)
   reordered = with_fewer_saves(moved.code, budget_cycles, in_order.code.size)
-    else return (checked(original.code, bare, in_order, budget_cycles), 0)
+    else return Reordered {
+      program: checked(original.code, bare, in_order, budget_cycles),
+      saved: 0,
+    }
 
   if not has_same_instructions(original.code, bare)
       or not reorder_check.passes(bare, in_order.access, moved.code, moved.order) {
@@ -185,8 +190,7 @@ pub fn rewrite_reordered(original: Program, budget_cycles: Charge) -> (Program, 
 
   rewritten = checked(moved.code, moved.code, reordered, budget_cycles)
   proof reordered_code_survives(original.code, bare, moved.code, rewritten.code)
-  saved = in_order.code.size - rewritten.code.size
-  (rewritten, saved)
+  Reordered { saved: in_order.code.size - rewritten.code.size, program: rewritten }
 }
 
 fn with_fewer_saves(moved: [Instruction], budget_cycles: Charge, size_to_beat: Size) -> Unchecked? {
@@ -211,10 +215,14 @@ pub fn rewrite_within(original: Program, budget_cycles: Charge, mode: Mode) -> R
     budget_cycles < refusal.needed <= enough_budget(original.code, mode)
   }
 
+  // Reordering accepts whatever the usual mode does.
+  claim if succeeds and mode is :usual { rewrite(original, budget_cycles) returns _ }
+  claim if mode is :reordering and rewrite(original, budget_cycles) returns _ { succeeds }
+
   match mode {
     :usual => Rewritten { program: rewrite(original, budget_cycles), budget: budget_cycles }
     :reordering => {
-      (program, saved) = rewrite_reordered(original, budget_cycles)
+      Reordered { program, saved } = rewrite_reordered(original, budget_cycles)
       Rewritten { program, budget: budget_cycles, saved }
     }
     :keeping => {
@@ -225,7 +233,8 @@ pub fn rewrite_within(original: Program, budget_cycles: Charge, mode: Mode) -> R
 }
 
 // Chooses a budget within the supply's charges. Reordering has no say in it, unless the program
-// fits on none without.
+// fits on none without. It's still tried first, since it also gives the program's size in its own
+// order, which nearly always settles the matter with no second rewrite.
 pub fn rewrite_for(original: Program, supply: Supply, mode: Mode = :usual) -> Rewritten {
   claim if succeeds {
     is_safe(original.code, result.program.code, result.budget, mode)
@@ -244,19 +253,30 @@ pub fn rewrite_for(original: Program, supply: Supply, mode: Mode = :usual) -> Re
   }
 
   first = first_that_fits(original, supply, mode)
-  size_in_order = first.program.code.size + (first.saved else 0)
-  if mode is not :reordering or size_in_order <= max_instructions { return first }
+  if mode is not :reordering or first.would_fit_in_own_order() { return first }
 
-  // It wouldn't have fitted in order so far, but it may on a larger budget.
-  usual = first_that_fits(
-    original,
-    Supply { ..supply, min_charge: first.budget },
-    :usual,
-  ) catch Invalid(_) {
-    return first
+  larger = Supply { ..supply, min_charge: first.budget }
+  if budget_in_own_order(original, larger) is some(usual) {
+    rewrite_within(original, usual, mode)
+  } else {
+    first
+  }
+}
+
+fn Rewritten.would_fit_in_own_order(self) -> Bool {
+  @program.code.size + (@saved else 0) <= max_instructions
+}
+
+// The budget that's chosen without reordering, or none if the program is too long on them all.
+fn budget_in_own_order(original: Program, supply: Supply) -> Charge? {
+  claim if succeeds and result is some(chosen) {
+    supply.min_charge <= chosen <= supply.max_charge and rewrite(original, chosen) returns _
   }
 
-  first_that_fits(original, Supply { ..supply, min_charge: usual.budget }, mode)
+  claim if fails TooSmall(refusal) { supply.max_charge < refusal.needed <= budget.always_enough }
+
+  usual = first_that_fits(original, supply, :usual) catch Invalid(_) { return none }
+  usual.budget
 }
 
 // Starts with the shortest charge, or else the smallest budget that works, and doubles it while the
@@ -266,6 +286,8 @@ fn first_that_fits(original: Program, supply: Supply, mode: Mode) -> Rewritten {
     is_safe(original.code, result.program.code, result.budget, mode)
       and supply.min_charge <= result.budget <= supply.max_charge
   }
+
+  claim if succeeds and mode is :usual { rewrite(original, result.budget) returns _ }
 
   claim if fails TooSmall(refusal) {
     supply.max_charge < refusal.needed <= enough_budget(original.code, mode)

@@ -132,7 +132,8 @@ test "the monitor needs one checkpoint for its eight stores, and survives short 
 }
 
 fn expect_no_loss(original: Program, budget: Charge) -> Program {
-  ((reordered, saved), in_order) = (rewrite_reordered(original, budget), rewrite(original, budget))
+  Reordered { program: reordered, saved } = rewrite_reordered(original, budget)
+  in_order = rewrite(original, budget)
   expect reordered.code.count(instruction => instruction.can_save()) + saved
     == in_order.code.count(instruction => instruction.can_save())
   expect saved > 0 or reordered.code == in_order.code
@@ -158,7 +159,7 @@ test "a program that only fits the machine when it's reordered is accepted" {
   updates = code_of(for_words(0, 3))
   nearly_full = Program(updates + List.filled(65_535 - updates.size, Instruction.halt))
   expect rewrite(nearly_full, 200) fails Invalid.too_long(65_538)
-  expect rewrite_reordered(nearly_full, 200).1 == 2
+  expect rewrite_reordered(nearly_full, 200).saved == 2
   expect rewrite_reordered(Program(nearly_full.code + [:halt]), 200) fails Invalid.too_long(65_537)
 }
 
@@ -166,7 +167,7 @@ const ring: [u8] = embed "../examples/ring.s"
 
 test "reordered, the ring takes one checkpoint on each pass, as small as one placed by hand" {
   original = assemble(ring.utf8_lossy().replace("readings = 20000000", "readings = 100"))
-  (reordered, saved) = rewrite_reordered(original, 200)
+  Reordered { program: reordered, saved } = rewrite_reordered(original, 200)
   tally = run_steadily(reordered, 1, plenty).machine.tally
   expect saved == 3 and tally.checkpoints == 100 and tally.checkpointing == 900
   expect_to_end_like(original, reordered, Supply { min_charge: 1, max_charge: 200 }, 1)
