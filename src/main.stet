@@ -13,7 +13,7 @@ import ./listing
 import ./machine { Machine }
 import ./ops { Code }
 import ./outages { always_fits, ends_like }
-import ./power { Charge, Conditions, Outcome, SteadyRun, Supply }
+import ./power { Charge, Conditions, OutageRun, Outcome, SteadyRun, Supply }
 import ./program { Invalid, Program }
 import ./report
 import ./rewriter { Mode }
@@ -123,6 +123,18 @@ fn rewrite_file(file: cli.File, options: RewriteOptions) {
   if is_stdout(options.out.path()) { io.print_error(summary.trim_end()) } else { print(summary) }
 }
 
+fn RunOptions.conditions(self) -> Conditions {
+  Conditions { supply: @charge, seed: @seed, max_cycles: @max_cycles else no_cycle_limit }
+}
+
+// If a rewritten program halts then so does its original, whose own checkpoints may cost more.
+fn RunOptions.max_steady_cycles(self) -> Size {
+  if @as_is { @max_cycles else no_cycle_limit } else { no_cycle_limit }
+}
+
+// Only code that wasn't rewritten can be set back for ever, and --max-cycles stops that anyway.
+fn RunOptions.stops_if_astray(self) -> Bool { @as_is and @max_cycles is none }
+
 spec fn RunOptions.cover_every_region(self) -> Bool {
   not @as_is and if @budget is some(budget) { budget <= @charge.max_charge }
 }
@@ -170,31 +182,14 @@ fn run_program(program: Program, options: RunOptions) {
   }
 
   (prepared, original) = (Code(prepare(program, options)), Code(program))
-  max_cycles = options.max_cycles else no_cycle_limit
-  conditions = Conditions { supply: options.charge, seed: options.seed, max_cycles }
-
-  // If a rewritten program halts then so does its original, whose own checkpoints may cost more.
-  max_steady_cycles = if options.as_is { max_cycles } else { no_cycle_limit }
-  var steady = SteadyRun(options.seed, max_steady_cycles)
-  pace = trial.Pace.for_cores(cores.count())
-  stops_if_astray = options.as_is and options.max_cycles is none
+  var steady = SteadyRun(options.seed, options.max_steady_cycles())
+  conditions = options.conditions()
+  (pace, stops_if_astray) = (trial.Pace.for_cores(cores.count()), options.stops_if_astray())
   run = trial.run_together(prepared, conditions, edit steady, original, pace, stops_if_astray)
+  if stops_if_astray { check_not_astray(run, edit steady, original) }
+  report_run(run, options.show)
 
-  // Catching up first makes the verdict the same wherever the cores' last round ended.
-  steady.run_until(original, run.machine.tally.useful)
-  if stops_if_astray and trial.is_astray(run, steady) {
-    fail Failure {
-      exit_code: no_progress_code,
-      message: "outages keep setting the program back: an uninterrupted run halts after "
-        + "{steady.machine.tally.cycles()} cycles (--max-cycles lets this one go on)",
-    }
-  }
-
-  print(report.of_run(run.machine.tally))
-  check_finished("the program", run.outcome, run.machine)
-  print(report.of_memory(run.machine.memory()[..options.show]))
-
-  steady.run_until(original, max_steady_cycles)
+  steady.run_until(original, options.max_steady_cycles())
   check_finished("an uninterrupted run", steady.outcome, steady.machine)
   proof if not options.as_is {
     fates_agree(
@@ -206,11 +201,37 @@ fn run_program(program: Program, options: RunOptions) {
     )
   }
 
-  if run.machine.first_difference(steady.machine) is some(address) {
+  give_verdict(run.machine, steady.machine)
+}
+
+fn check_not_astray(run: OutageRun, edit steady: SteadyRun, original: Code) {
+  spec seed = (old steady).machine.seed()
+  claim if (old steady).is_faithful(original, seed) { steady.is_faithful(original, seed) }
+
+  // Catching up first makes the verdict the same wherever the cores' last round ended.
+  steady.run_until(original, run.machine.tally.useful)
+  if trial.is_astray(run, steady) {
+    fail Failure {
+      exit_code: no_progress_code,
+      message: "outages keep setting the program back: an uninterrupted run halts after "
+        + "{steady.machine.tally.cycles()} cycles (--max-cycles lets this one go on)",
+    }
+  }
+}
+
+// A run that didn't finish gets its counts printed, but not its memory.
+fn report_run(run: OutageRun, shown: WordCount) {
+  print(report.of_run(run.machine.tally))
+  check_finished("the program", run.outcome, run.machine)
+  print(report.of_memory(run.machine.memory()[..shown]))
+}
+
+fn give_verdict(machine: Machine, steady: Machine) {
+  if machine.first_difference(steady) is some(address) {
     fail Failure {
       exit_code: wrong_memory_code,
-      message: "final memory is wrong: [{address}] is {run.machine.memory()[address]}, "
-        + "but an uninterrupted run leaves {steady.machine.memory()[address]}",
+      message: "final memory is wrong: [{address}] is {machine.memory()[address]}, "
+        + "but an uninterrupted run leaves {steady.memory()[address]}",
     }
   }
 
