@@ -1,4 +1,4 @@
-// Cuts loops and long stretches, so that a restore, a region and its checkpoint fit one charge.
+// Cuts loops and long regions, so that a restore, a region and its checkpoint fit one charge.
 //
 // The cuts are polls, which cost one cycle until the charge might not last to the next cut. So a
 // short loop takes a checkpoint about once per budget, and not on every pass.

@@ -21,7 +21,7 @@ fn region_cycles(code: [Instruction]) -> List<Int> {
 
 fn additions(count: Size) -> Text { "add r1, r1, 1\n".repeat(count) }
 
-test "a stretch is cut only if it doesn't fit" {
+test "a region is cut only if it doesn't fit" {
   code = assemble("{additions(96)}halt").code
   expect fit(code, 100) == code
   expect region_cycles(fit(code, 60)) == [45, 60]
@@ -38,7 +38,7 @@ test "a loop that always passes a checkpoint gets no poll" {
   expect fit(code, 100) == code
 }
 
-test "a long stretch after a loop doesn't make the loop save more often" {
+test "long code after a loop doesn't make the loop save more often" {
   code = assemble("top: add r1, r1, 1\nblt r1, 300, top\n{additions(90)}halt").code
   expect region_cycles(fit(code, 100)).size == 11
 }

@@ -30,7 +30,7 @@ pub spec fn Fate.plus(self, earlier: Counts) -> Fate {
   }
 }
 
-// This lets a stretch of a run be counted from zero.
+// This lets part of a run be counted from zero.
 pub proof fn counts_can_be_added_later(
   code: [Instruction],
   seed: u64,

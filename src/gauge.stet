@@ -100,7 +100,7 @@ const log_size = 1024
 const misses_per_move = 32
 const misses_per_row = 4  // A whole row takes about as long as this many single readings.
 
-// Most programs take their readings in order, so a stretch of them is worked out at once.
+// Most programs take their readings in order, so a block of them is worked out at once.
 pub type Gauge {
   pub readonly seed: u64,
   first: u32,

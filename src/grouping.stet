@@ -35,13 +35,13 @@ fn Policy.spare_steps(self) -> Int { @budget_cycles - @room - 2 * (@room + trans
 
 // No policy is best for every stretch and every budget, so this passes on what each one gives. It
 // starts with large groups, and `judge` returns whether smaller ones are worth trying.
-pub fn try_policies(stretch: Dependences, budget_cycles: Int, judge: fn(Arrangement) -> Bool) {
+pub fn try_policies(dependences: Dependences, budget_cycles: Int, judge: fn(Arrangement) -> Bool) {
   var verdicts = Map<List<Int>, Bool>()
   for approach in Approach.all {
     for is_wary in [false, true] {
       var room = register_count - 1
       while room >= 0 {
-        var grouper = Grouper(stretch, Policy { approach, is_wary, room, budget_cycles })
+        var grouper = Grouper(dependences, Policy { approach, is_wary, room, budget_cycles })
         if grouper.place_all() {
           found = Arrangement { code: grouper.lineup.code(), order: copy grouper.lineup.order }
           goes_on = verdicts.get_or_insert_by(copy found.order, () => judge(found))
@@ -70,7 +70,7 @@ fn Offer.is_before(self, other: Offer) -> Bool {
 }
 
 type Grouper {
-  stretch: read Dependences,
+  dependences: read Dependences,
   policy: Policy,
   lineup: Lineup,
   is_anchor: List<Bool>,
@@ -86,33 +86,33 @@ type Grouper {
   next_anchor: Int = 0,  // So is every anchor before this.
 }
 
-fn Grouper.new(stretch: Dependences, policy: Policy) -> Grouper {
-  size = stretch.steps.size
-  var waits = List.filled(stretch.unlocks.node_count, 0)
+fn Grouper.new(dependences: Dependences, policy: Policy) -> Grouper {
+  size = dependences.steps.size
+  var waits = List.filled(dependences.unlocks.node_count, 0)
   for node in 0..waits.size {
-    for next in stretch.unlocks.successors(node) { waits[next] += 1 }
+    for next in dependences.unlocks.successors(node) { waits[next] += 1 }
   }
 
   Grouper {
-    stretch,
+    dependences,
     policy,
-    lineup: Lineup(stretch),
-    is_anchor: anchors(stretch, policy),
+    lineup: Lineup(dependences),
+    is_anchor: anchors(dependences, policy),
     ranks: if policy.approach is :longest_first {
-      longest_first(stretch)
+      longest_first(dependences)
     } else {
       List.filled(size, 0)
     },
     waits,
     was_refused: List.filled(size, false),
-    is_overdue: List.filled(stretch.readers.node_count, false),
+    is_overdue: List.filled(dependences.readers.node_count, false),
   }
 }
 
 // An anchor is a step whose region matters: a store, or a load whose word may be overwritten later.
-fn anchors(stretch: Dependences, policy: Policy) -> List<Bool> {
-  var is_anchor = List.filled(stretch.unlocks.node_count, false), written = Words()
-  for offset, step in reverse stretch.steps {
+fn anchors(dependences: Dependences, policy: Policy) -> List<Bool> {
+  var is_anchor = List.filled(dependences.unlocks.node_count, false), written = Words()
+  for offset, step in reverse dependences.steps {
     match step.access {
       :reads(words) => is_anchor[offset] = policy.is_wary or written.overlap(words)
       :writes(words) => {
@@ -128,48 +128,50 @@ fn anchors(stretch: Dependences, policy: Policy) -> List<Bool> {
 
 // A step's rank is lower for each load and overwriting store on the longest chain that waits for
 // it.
-fn longest_first(stretch: Dependences) -> List<Int> {
-  steps = stretch.steps
+fn longest_first(dependences: Dependences) -> List<Int> {
+  steps = dependences.steps
   var is_overwrite = List.filled(steps.size, false), read = Words()
   for offset, step in steps {
     is_overwrite[offset] = step.access is :writes(words) and read.overlap(words)
     if step.access is :reads(words) { read.add(words) }
   }
 
-  var ranks = List.filled(stretch.unlocks.node_count, 0)
+  var ranks = List.filled(dependences.unlocks.node_count, 0)
   for offset in reverse 0..steps.size {
-    for node in [stretch.join_after(offset), offset] {
-      for next in stretch.unlocks.successors(node) { ranks[node] = min(ranks[node], ranks[next]) }
+    for node in [dependences.join_after(offset), offset] {
+      for next in dependences.unlocks.successors(node) {
+        ranks[node] = min(ranks[node], ranks[next])
+      }
     }
 
     if is_overwrite[offset] { ranks[offset] -= 1 }
   }
 
-  ties = tie_breaks(stretch)
-  List.filled_by(steps.size, offset => 3 * ranks[offset] + ties[offset])
+  tie_break = tie_breaks(dependences)
+  List.filled_by(steps.size, offset => 3 * ranks[offset] + tie_break[offset])
 }
 
 // Gives 1 to work that leads to a final step, which fills a register for good. Otherwise it
 // gives -1 to work that reads a shared value, whose register is free once all such work is done.
-fn tie_breaks(stretch: Dependences) -> List<Int> {
-  var ties = List.filled(stretch.steps.size, 0)
-  for offset, step in reverse stretch.steps {
+fn tie_breaks(dependences: Dependences) -> List<Int> {
+  var tie_break = List.filled(dependences.steps.size, 0)
+  for offset, step in reverse dependences.steps {
     is_sharing = step.inputs.any(
-      value => stretch.readers.successors(value).size > 1 and not stretch.outlasts(value)
+      value => dependences.readers.successors(value).size > 1 and not dependences.outlasts(value)
     )
-    if step.is_final { ties[offset] = 1 }
-    if is_sharing and ties[offset] == 0 { ties[offset] = -1 }
-    for need in stretch.needs.successors(offset) {
-      if ties[need] == 0 { ties[need] = ties[offset] }
+    if step.is_final { tie_break[offset] = 1 }
+    if is_sharing and tie_break[offset] == 0 { tie_break[offset] = -1 }
+    for need in dependences.needs.successors(offset) {
+      if tie_break[need] == 0 { tie_break[need] = tie_break[offset] }
     }
   }
 
-  ties
+  tie_break
 }
 
 // Returns false if the registers fill up with values that can't be finished with.
 fn Grouper.place_all(edit self) -> Bool {
-  size = @stretch.steps.size
+  size = @dependences.steps.size
   @unlock(List.filled_by(size, offset => offset).filter(offset => @waits[offset] == 0))
   if @policy.is_wary { @region_reads.add(any_address) }
   @free_registers()
@@ -211,7 +213,7 @@ fn Grouper.fill_region(edit self) {
 
 // Gets as far as the first hazard, and then further while the region has time.
 fn Grouper.go_on_as_written(edit self) {
-  (size, full_size) = (@stretch.steps.size, @lineup.order.size + @policy.spare_steps())
+  (size, full_size) = (@dependences.steps.size, @lineup.order.size + @policy.spare_steps())
   while @next_step < size and @lineup.is_placed[@next_step] { @next_step += 1 }
 
   var skipped = 0
@@ -228,7 +230,7 @@ fn Grouper.go_on_as_written(edit self) {
 }
 
 fn Grouper.is_hazard(self, offset: Int) -> Bool {
-  @stretch.steps[offset].access is :writes(words) and @region_reads.overlap(words)
+  @dependences.steps[offset].access is :writes(words) and @region_reads.overlap(words)
 }
 
 type Refusal = hazard | too_much_at_once | no_room
@@ -237,7 +239,7 @@ type Refusal = hazard | too_much_at_once | no_room
 fn Grouper.consider(edit self, offer: Offer) -> Refusal? {
   if @is_hazard(offer.offset) { return :hazard }
   (placed, was_live) = (@lineup.order.size, @lineup.live_count())
-  max_steps = if offer.turn is :anchor { @stretch.steps.size } else { max_early_steps }
+  max_steps = if offer.turn is :anchor { @dependences.steps.size } else { max_early_steps }
   if not @try_to_place(offer.offset, max_steps) {
     @lineup.truncate(placed)
     return :too_much_at_once
@@ -263,7 +265,7 @@ fn Grouper.keep_from(edit self, first: Int) {
   var unlocked = List<Int>()
   for place in first..@lineup.order.size {
     offset = @lineup.order[place]
-    if @stretch.steps[offset].access is :reads(words) { @region_reads.add(words) }
+    if @dependences.steps[offset].access is :reads(words) { @region_reads.add(words) }
     if @is_anchor[offset] { @stop_waiting_for(offset, edit unlocked) }
   }
 
@@ -297,7 +299,7 @@ fn Grouper.with_needs(self, offset: Int, max_steps: Int) -> List<Int>? {
     if found.last() == step { continue }
     if found.size == max_steps { return none }
     found.push(step)
-    for need in @stretch.needs.successors(step) {
+    for need in @dependences.needs.successors(step) {
       if not @lineup.is_placed[need] { due.push(need, (a, b) => a > b) }
     }
   }
@@ -306,32 +308,32 @@ fn Grouper.with_needs(self, offset: Int, max_steps: Int) -> List<Int>? {
 }
 
 fn Grouper.can_follow(self, offset: Int) -> Bool {
-  is_allowed = match @stretch.steps[offset].access {
+  is_allowed = match @dependences.steps[offset].access {
     :nothing => not @was_refused[offset]
     :reads(_) => false
     :writes(_) => @waits[offset] == 0 and not @is_hazard(offset)
   }
 
-  is_allowed and @stretch.needs.successors(offset).all(need => @lineup.is_placed[need])
+  is_allowed and @dependences.needs.successors(offset).all(need => @lineup.is_placed[need])
 }
 
 // Offers these steps, and all that were only waiting for them because of an anchor behind them.
 fn Grouper.unlock(edit self, take nodes: List<Int>) {
   while nodes.pop() is some(node) {
-    if node < @stretch.steps.size { @offer(node) }
+    if node < @dependences.steps.size { @offer(node) }
     if not @is_anchor[node] { @stop_waiting_for(node, edit nodes) }
   }
 }
 
 fn Grouper.stop_waiting_for(edit self, node: Int, edit unlocked: List<Int>) {
-  for next in @stretch.unlocks.successors(node) {
+  for next in @dependences.unlocks.successors(node) {
     @waits[next] -= 1
     if @waits[next] == 0 { unlocked.push(next) }
   }
 }
 
 fn Grouper.offer(edit self, offset: Int) {
-  access = @stretch.steps[offset].access
+  access = @dependences.steps[offset].access
   if @policy.approach is :in_place and not (access is :reads(_) and @is_anchor[offset]) { return }
   turn: Turn = if access is :writes(_) { :free_store } else { :free_step }
   @offers.push(Offer { turn, rank: 0, offset }, (a, b) => a.is_before(b))
@@ -343,14 +345,14 @@ fn Grouper.offer_again(edit self, offset: Int, rank: Int) {
 
 // Offers the readers of each value that would be used up by now, in the code as it was written.
 fn Grouper.offer_overdue(edit self) {
-  size = @stretch.steps.size
+  size = @dependences.steps.size
   while @next_anchor < size and (@lineup.is_placed[@next_anchor] or not @is_anchor[@next_anchor]) {
     @next_anchor += 1
   }
 
-  stretch = @stretch
+  dependences = @dependences
   for value in @lineup.held() {
-    readers = stretch.readers.successors(value)
+    readers = dependences.readers.successors(value)
     if readers[readers.size - 1] >= @next_anchor { continue }
     if replace(edit @is_overdue[value], true) { continue }
     for reader in readers { @offer_again(reader, Int.min_value()) }

@@ -8,19 +8,19 @@ import ./samples { code_of, for_words, random_chains, random_updates }
 import ./stretches
 
 // r1 and the next few registers are free, and the rest are needed afterwards.
-fn stretch_of(source: Str, free: Int, also_needed: RegisterSet = 0) -> Dependences {
+fn dependences_of(source: Str, free: Int, also_needed: RegisterSet = 0) -> Dependences {
   code = code_of(source)
   size = code.size - 1
   Dependences(code[..size], accesses.find(code)[..size], u16.wrap(0xfffe << free) | also_needed)
 }
 
 // Counts the checkpoints that these steps need by themselves, and lists the loads since the last.
-fn groups_in(stretch: Dependences, order: [Int]) -> (Int, List<Int>) {
+fn groups_in(dependences: Dependences, order: [Int]) -> (Int, List<Int>) {
   var groups = 0, loads = List<Int>()
   for offset in order {
-    if stretch.steps[offset].access is :reads(_) { loads.push(offset) }
-    :writes(words) = stretch.steps[offset].access else continue
-    if loads.any(load => stretch.steps[load].access is :reads(read) and read.overlaps(words)) {
+    if dependences.steps[offset].access is :reads(_) { loads.push(offset) }
+    :writes(words) = dependences.steps[offset].access else continue
+    if loads.any(load => dependences.steps[load].access is :reads(read) and read.overlaps(words)) {
       groups += 1
       loads.clear()
     }
@@ -29,9 +29,9 @@ fn groups_in(stretch: Dependences, order: [Int]) -> (Int, List<Int>) {
   (groups, loads)
 }
 
-fn arrangements(stretch: Dependences) -> List<Arrangement> {
+fn arrangements(dependences: Dependences) -> List<Arrangement> {
   var found = List<Arrangement>()
-  try_policies(stretch, 200, arrangement => {
+  try_policies(dependences, 200, arrangement => {
     found.push(arrangement)
     true
   })
@@ -39,15 +39,16 @@ fn arrangements(stretch: Dependences) -> List<Arrangement> {
   found
 }
 
-fn fewest_found(stretch: Dependences) -> Int? {
-  arrangements(stretch).map(found => groups_in(stretch, found.order).0).min()
+fn fewest_found(dependences: Dependences) -> Int? {
+  arrangements(dependences).map(found => groups_in(dependences, found.order).0).min()
 }
 
-fn fewest_groups(source: Str, free: Int = 15) -> Int? { fewest_found(stretch_of(source, free)) }
+fn fewest_groups(source: Str, free: Int = 15) -> Int? { fewest_found(dependences_of(source, free)) }
 
 test "each group fills the free registers, even if the scratch one is needed afterwards" {
   (count, free) = (each(1, 14, 15, 16, 30, 31, 100), each(1, 2, 3, 15))
-  expect fewest_found(stretch_of(for_words(0, count), free, each(0, 0b10))) == count.ceil_div(free)
+  expect fewest_found(dependences_of(for_words(0, count), free, each(0, 0b10)))
+    == count.ceil_div(free)
 }
 
 test "an update takes up one register, whatever else it works with" {
@@ -83,7 +84,7 @@ test "so does one that's used up by the end of a long calculation" {
 
 test "a total that's needed afterwards goes in the last group" {
   kept = "load r2, [99] / add r2, r2, 1 / store r2, [99]"
-  expect fewest_found(stretch_of("{kept} / {for_words(0, 29)}", 15, 0b100)) == 2
+  expect fewest_found(dependences_of("{kept} / {for_words(0, 29)}", 15, 0b100)) == 2
 }
 
 test "totals that share a value go first, so that its register can hold another" {
@@ -122,24 +123,25 @@ test "every arrangement passes the check" (seed: u64) {
 // Tries every way to finish the lineup of a short stretch, for one that has under `limit` groups.
 fn can_beat(
   limit: Int,
-  stretch: Dependences,
+  dependences: Dependences,
   edit lineup: Lineup,
   edit tried: Set<(List<Bool>, Int, List<Int>)>,
 ) -> Bool {
-  (groups, loads) = groups_in(stretch, lineup.order)
+  (groups, loads) = groups_in(dependences, lineup.order)
   if groups >= limit or not tried.add((lineup.is_placed, groups, loads.sorted())) { return false }
-  left = List.filled_by(stretch.steps.size, k => k).filter(k => not lineup.is_placed[k])
+  left = List.filled_by(dependences.steps.size, k => k).filter(k => not lineup.is_placed[k])
   for k in left {
-    if left.any(other => stretch.unlocks.successors(other).has(u32(k))) { continue }
+    if left.any(other => dependences.unlocks.successors(other).has(u32(k))) { continue }
     if not lineup.place(k) { continue }
-    if can_beat(limit, stretch, edit lineup, edit tried) { return true }
+    if can_beat(limit, dependences, edit lineup, edit tried) { return true }
     lineup.truncate(lineup.order.size - 1)
   }
 
   left.is_empty()
 }
 
-fn short_stretch(seed: u64, free: Int) -> Dependences {
+// Those of a short random stretch.
+fn random_dependences(seed: u64, free: Int) -> Dependences {
   var rng = random.new(seed), lines = List<Text>()
   for _ in 0..3 + rng.below(5) {
     (x, y, z, word) = (1 + rng.below(3), 1 + rng.below(3), 1 + rng.below(3), rng.below(9))
@@ -153,18 +155,18 @@ fn short_stretch(seed: u64, free: Int) -> Dependences {
     })
   }
 
-  stretch_of(lines.join(" / "), free, u16(rng.below(8) * 2))
+  dependences_of(lines.join(" / "), free, u16(rng.below(8) * 2))
 }
 
 // With three free registers, other seeds give about one stretch in 250 where it does.
 test "trying every order finds no fewer groups in these short stretches" {
   free = each(3, 6)
   for seed in 0..500 {
-    stretch = short_stretch(u64(seed), free)
-    var lineup = Lineup(stretch), tried = Set<(List<Bool>, Int, List<Int>)>()
+    dependences = random_dependences(u64(seed), free)
+    var lineup = Lineup(dependences), tried = Set<(List<Bool>, Int, List<Int>)>()
     expect not can_beat(
-      fewest_found(stretch) else Int.max_value(),
-      stretch,
+      fewest_found(dependences) else Int.max_value(),
+      dependences,
       edit lineup,
       edit tried,
     )

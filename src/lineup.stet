@@ -5,7 +5,7 @@ import ./isa { has_register, only_register, register_count }
 import ./stretches { Value, result_of }
 
 pub type Lineup {
-  stretch: read Dependences,
+  dependences: read Dependences,
   pub readonly order: List<Int> = [],
   pub readonly is_placed: List<Bool>,
   homes: List<Home>,      // One for each value.
@@ -17,15 +17,15 @@ pub type Lineup {
 // When only one reader is left, the sum of their offsets says which.
 data Home { register: Register = 0, readers_left: Int, reader_sum: Int }
 
-pub fn Lineup.new(stretch: Dependences) -> Lineup {
-  homes = List.filled_by(stretch.readers.node_count, value => {
-    readers = stretch.readers.successors(value)
+pub fn Lineup.new(dependences: Dependences) -> Lineup {
+  homes = List.filled_by(dependences.readers.node_count, value => {
+    readers = dependences.readers.successors(value)
     Home { readers_left: readers.size, reader_sum: readers.sum(reader => Int(reader)) }
   })
 
-  var lineup = Lineup { stretch, is_placed: List.filled(stretch.steps.size, false), homes }
+  var lineup = Lineup { dependences, is_placed: List.filled(dependences.steps.size, false), homes }
   for r in 0..register_count { lineup.put(r, Register(r)) }
-  for step in stretch.steps {
+  for step in dependences.steps {
     if step.is_final and step.instruction.destination() is some(to) {
       lineup.promised |= only_register(to)
     }
@@ -39,7 +39,7 @@ pub fn Lineup.live_count(self) -> Int { @busy.count_ones() - 1 }
 
 // Adds a step, once those that it needs are placed. Returns false if its result has no register.
 pub fn Lineup.place(edit self, offset: Int) -> Bool {
-  step = @stretch.steps[offset]
+  step = @dependences.steps[offset]
   @count_reader(offset, -1)
   if step.instruction.destination() is some(own) {
     register = @register_for(offset, own) else {
@@ -76,8 +76,8 @@ pub fn Lineup.held(self) -> List<Value> {
 
 // Whether one of the step's inputs is in a register that the stretch will free.
 pub fn Lineup.holds_input_of(self, offset: Int) -> Bool {
-  @stretch.steps[offset].inputs.any(
-    value => @contents[@homes[value].register] == value and not @stretch.outlasts(value)
+  @dependences.steps[offset].inputs.any(
+    value => @contents[@homes[value].register] == value and not @dependences.outlasts(value)
   )
 }
 
@@ -94,7 +94,7 @@ pub fn Lineup.find_last_reader(self, is_wanted: fn(Int) -> Bool) -> Int? {
 
 pub fn Lineup.code(self) -> List<Instruction> {
   @order.map(offset => {
-    step = @stretch.steps[offset]
+    step = @dependences.steps[offset]
     (to, x) = (@homes[result_of(offset)].register, @homes[step.inputs[0]].register)
     y = Operand { ..step.instruction.inputs().1, register: @homes[step.inputs[1]].register }
     match step.instruction {
@@ -115,7 +115,7 @@ fn Lineup.put(edit self, value: Value, register: Register) {
 }
 
 fn Lineup.count_reader(edit self, offset: Int, change: Int) {
-  [x, y] = @stretch.steps[offset].inputs
+  [x, y] = @dependences.steps[offset].inputs
   for value in [x, y] {
     @homes[value].readers_left += change
     @homes[value].reader_sum += change * offset
@@ -125,12 +125,12 @@ fn Lineup.count_reader(edit self, offset: Int, change: Int) {
 }
 
 fn Lineup.read_by(self, offset: Int) -> RegisterSet {
-  [x, y] = @stretch.steps[offset].inputs
+  [x, y] = @dependences.steps[offset].inputs
   only_register(@homes[x].register) | only_register(@homes[y].register)
 }
 
 fn Lineup.written_by(self, offset: Int) -> RegisterSet {
-  if @stretch.steps[offset].instruction.destination() is none { return 0 }
+  if @dependences.steps[offset].instruction.destination() is none { return 0 }
   only_register(@homes[result_of(offset)].register)
 }
 
@@ -139,7 +139,7 @@ fn Lineup.register_for(edit self, offset: Int, own: Destination) -> Register? {
   free = ~@busy
   if has_register(free, own) { return own }
   if free == 0 { return none }
-  if not @stretch.steps[offset].is_final {
+  if not @dependences.steps[offset].is_final {
     best = if free & ~@promised == 0 { free } else { free & ~@promised }
     return Register(best.trailing_zeros())
   }

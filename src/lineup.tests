@@ -4,8 +4,8 @@ import ./accesses
 // Places the steps in this order, after trying each in vain once. Returns none if one doesn't fit.
 fn lined_up(source: Str, order: [Int], needed: RegisterSet) -> List<Instruction>? {
   code = code_of(source)
-  stretch = Dependences(code[..order.size], accesses.find(code)[..order.size], needed)
-  var lineup = Lineup(stretch)
+  dependences = Dependences(code[..order.size], accesses.find(code)[..order.size], needed)
+  var lineup = Lineup(dependences)
   for size, offset in order {
     _ = lineup.place(offset)
     lineup.truncate(size)

@@ -3,12 +3,12 @@
 import ./batch { counted }
 import ./isa { Memory, Operand, Register, address_of, lane_count }
 import ./liveness { writes_register }
-import ./loops { Loop }
+import ./loop_shape { LoopShape }
 import ./plain { Core, execute, fetch, value_of }
 import ./storage { Registers }
 
 // The passes that start from these registers and this memory, as if the loop never ended.
-pub spec data Passes { shape: Loop, seed: u64, registers: Registers, memory: Memory }
+pub spec data Passes { shape: LoopShape, seed: u64, registers: Registers, memory: Memory }
 
 pub spec fn Passes.is_regular(self) -> Bool { @shape.is_regular() and @registers[0] == 0 }
 
@@ -16,7 +16,7 @@ pub spec fn Passes.is_regular(self) -> Bool { @shape.is_regular() and @registers
 pub spec fn Passes.core(self, k: Int, j: Int) -> Core {
   decreases (max(k, 0), max(j, 0))
 
-  Loop { body, first, .. } = @shape
+  LoopShape { body, first, .. } = @shape
   if j <= 0 and k <= 0 {
     return Core { at: first, registers: @registers, memory: @memory }
   }

@@ -5,7 +5,7 @@
 // sums and peaks. A peak is kept by a branch over a `mov`, which is the only other branch allowed.
 import ./isa { Condition, Instruction, Operand, Operation, Register, RegisterSet }
 import ./isa { has_register, register_count }
-import ./loops { Loop, Usages }
+import ./loop_shape { LoopShape, Usages }
 import ./plain { fetch, value_of }
 import ./stages { Stage, a_write_can_be_passed, an_allowed_step_keeps_up, first_stage }
 import ./stages { is_peak, is_sum, no_steps_reach_the_first_stage, reach }
@@ -69,13 +69,13 @@ pub data Plan {
   size: Size,  // The most instructions in a pass, not counting the poll.
   poll_limit: i32?,
   store_offset: Size,  // The instructions before the store. It's 0 if there's no store.
-  shape: ProofOnly<Loop>,
+  shape: ProofOnly<LoopShape>,
   stage: ProofOnly<Stage>,  // How far all the steps get.
 }
 
 // Whether this is a right plan for the loop that starts at its shape's first instruction.
 pub spec fn Plan.is_for(self, code: [Instruction], live: [RegisterSet]) -> Bool {
-  Loop { body, first, .. } = @shape
+  LoopShape { body, first, .. } = @shape
   last = first + body.size
   0 <= first
     and last < code.size
@@ -122,7 +122,7 @@ pub spec fn Test.is_for(
   condition: Condition,
   source: Register,
   operand: Operand,
-  shape: Loop,
+  shape: LoopShape,
 ) -> Bool {
   tested = counter_in(source, operand, shape)
   shape.body.size <= Int.max_value()
@@ -137,7 +137,7 @@ pub spec fn Test.is_for(
     }
 }
 
-pub spec fn counter_in(source: Register, operand: Operand, shape: Loop) -> Operand {
+pub spec fn counter_in(source: Register, operand: Operand, shape: LoopShape) -> Operand {
   if shape.usages.role(source) is :counter(_) { Operand { register: source } } else { operand }
 }
 
@@ -160,8 +160,8 @@ pub fn for_loop(code: [Instruction], live: [RegisterSet], last: Int) -> (Int, Pl
   first = Int(head) + Int(poll_limit is not none)
   body = code[first..last]
 
-  usages = try loops.usages_in(body, first)
-  spec shape = Loop { body, first, usages }
+  usages = try loop_shape.usages_in(body, first)
+  spec shape = LoopShape { body, first, usages }
   var planner = Planner(usages, proof_only(shape))
   while planner.at < body.size {
     invariant planner.shape == shape and planner.is_tidy()
@@ -216,7 +216,7 @@ type Planner {
   // Whether each register's row has its value at this point of the pass.
   has_row: [Bool; register_count],
 
-  shape: ProofOnly<Loop>,
+  shape: ProofOnly<LoopShape>,
   is_final: ProofOnly<[Bool; register_count]> = proof_only([false; register_count]),
 }
   claim @usages == @shape.usages and @at <= @shape.body.size and @has_row[0]
@@ -242,7 +242,7 @@ spec fn Planner.has_to_finish(self, r: Register, live: RegisterSet) -> Bool {
   role is :counter(_) or (role is :other and @has_row[r] and has_register(live, r))
 }
 
-fn Planner.new(usages: Usages, shape: ProofOnly<Loop>) -> Planner {
+fn Planner.new(usages: Usages, shape: ProofOnly<LoopShape>) -> Planner {
   proved require shape.is_regular() and shape.usages == usages
   claim result.shape == shape and result.is_tidy()
 
@@ -411,7 +411,7 @@ fn test_of(
   operand: Operand,
   usages: Usages,
   at: Int,
-  shape: ProofOnly<Loop>,
+  shape: ProofOnly<LoopShape>,
 ) -> Test? {
   proved require shape.usages == usages and shape.body.size == at
   claim if result is some(test) { test.is_for(condition, source, operand, shape) }

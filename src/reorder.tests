@@ -149,8 +149,8 @@ fn expect_one_checkpoint_each(seed: u64) {
   for stretch in crowded {
     Stretch { first, end } = stretch
     to_beat = min(in_loop_around(code, first), in_loop_around(bare, first))
-    ties = Dependences(code[first..end], access[first..end], live[end])
-    grouping.try_policies(ties, 1_000_000, tried => {
+    dependences = Dependences(code[first..end], access[first..end], live[end])
+    grouping.try_policies(dependences, 1_000_000, tried => {
       other = code[..first] + tried.code + code[end..]
       if is_one_group(tried.code) and whole(other, 1_000_000).saves < chosen.saves {
         expect in_loop_around(other, first) >= to_beat

@@ -14,7 +14,7 @@ import ./tracer
 const plenty = 1 << 40
 
 // Enough for any program: 17 cycles to restore every register, one to run, and 17 to save.
-const least_budget = 35
+const always_enough = 35
 
 fn expect_same_results(original: Program, supply: Supply, seed: u64) {
   expect_to_end_like(original, rewrite_for(original, supply).program, supply, seed)
@@ -36,14 +36,14 @@ fn expect_to_end_like(original: Program, rewritten: Program, supply: Supply, see
 }
 
 test "outages change neither final memory nor useful work" (seed: u64, slack: u8, spread: u8) {
-  min_charge = Charge(least_budget + slack / 4)
+  min_charge = Charge(always_enough + slack / 4)
   supply = Supply { min_charge, max_charge: min_charge + spread / 4 }
   expect_same_results(random_program(seed), supply, seed)
 }
 
 test "nor do they on the smallest budget, or if most charges are under it" (seed: u64, slack: u8) {
   original = each(random_program(seed), random_chains(seed))
-  smallest = rewrite_for(original, Supply { min_charge: 1, max_charge: least_budget }).budget
+  smallest = rewrite_for(original, Supply { min_charge: 1, max_charge: always_enough }).budget
   max_charge = smallest + slack % 8
   expect_same_results(original, Supply { min_charge: each(1, max_charge), max_charge }, seed)
 }
@@ -57,8 +57,8 @@ test "nor for a sample that needs eight million charges" {
 // The proofs say nothing of a rewrite that panics, so this is what shows that the checks pass.
 test "tangled code passes the checks on any budget, and ends the same if it halts" (seed: u64) {
   original = random_tangle(seed)
-  smallest = rewrite_for(original, Supply { min_charge: 1, max_charge: least_budget }).budget
-  budget = each(smallest, least_budget, i32.max_value())
+  smallest = rewrite_for(original, Supply { min_charge: 1, max_charge: always_enough }).budget
+  budget = each(smallest, always_enough, i32.max_value())
   supply = Supply { min_charge: budget, max_charge: budget }
   if run_steadily(original, seed, 1000).outcome == :finished {
     expect_same_results(original, supply, seed)
@@ -69,7 +69,7 @@ test "tangled code passes the checks on any budget, and ends the same if it halt
 
 test "rewriting adds nothing but checkpoints, and can be done again" (seed: u64) {
   original = random_program(seed)
-  rewritten = rewrite(original, least_budget)
+  rewritten = rewrite(original, always_enough)
   expect flow.without_checkpoints(rewritten.code) == original.code
   expect rewrite(rewritten, 200).code == rewrite(original, 200).code
 }
@@ -96,7 +96,7 @@ fn memory_after(program: Program, charges: [Size]) -> List<i32> {
 }
 
 test "the power may fail at any cycle, and again at any cycle after that" {
-  rewritten = rewrite(assemble(sums), least_budget)
+  rewritten = rewrite(assemble(sums), always_enough)
   for first in 0..36 {
     for second in 0..36 {
       expect memory_after(rewritten, [first, second, plenty]) == [6, 3]
@@ -142,7 +142,7 @@ fn expect_no_loss(original: Program, budget: Charge) -> Program {
 
 test "reordering never loses, and changes neither memory nor useful work" (seed: u64, slack: u8) {
   original = each(random_updates(seed), random_chains(seed), random_program(seed))
-  smallest = rewrite_for(original, Supply { min_charge: 1, max_charge: least_budget }).budget
+  smallest = rewrite_for(original, Supply { min_charge: 1, max_charge: always_enough }).budget
   expect rewrite_reordered(original, smallest - 1) fails TooSmall { .. }
 
   budget = each(smallest + slack % 16, 200)
@@ -151,7 +151,7 @@ test "reordering never loses, and changes neither memory nor useful work" (seed:
 }
 
 test "tangled code passes the checks when it's reordered too" (seed: u64) {
-  expect expect_no_loss(random_tangle(seed), each(least_budget, i32.max_value())) succeeds
+  expect expect_no_loss(random_tangle(seed), each(always_enough, i32.max_value())) succeeds
 }
 
 test "a program that only fits the machine when it's reordered is accepted" {

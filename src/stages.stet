@@ -4,7 +4,7 @@ part proofs/stages
 
 import ./batch { Batch, Lanes, counted, peak_of, peaks_taken, stored, summed }
 import ./isa { Instruction, Operand, Register, Row, lane_count, register_count }
-import ./loops { Loop }
+import ./loop_shape { LoopShape }
 import ./passes { Passes, goes_straight, load_ignores_other_lanes, only_write_carries }
 import ./passes { operand_counts, pass_stores, r0_stays_zero, register_counts }
 import ./plain { fetch, value_of }
@@ -56,7 +56,7 @@ pub spec fn Stage.after(self, step: Step) -> Stage {
   }
 }
 
-pub spec fn Stage.allows(self, step: Step, shape: Loop) -> Bool {
+pub spec fn Stage.allows(self, step: Step, shape: LoopShape) -> Bool {
   here = fetch(shape.body, @at)
   match step {
     :spread(start, stride) => start.register != 0
@@ -93,7 +93,7 @@ spec fn Stage.counts_from(
   start: Operand,
   stride: i32,
   operand: Operand,
-  shape: Loop,
+  shape: LoopShape,
 ) -> Bool {
   0 <= @at <= Int.max_value()
     and shape.stride_of(operand.register) == stride
@@ -101,7 +101,7 @@ spec fn Stage.counts_from(
     and start == shape.usages.from_start(operand, @at)
 }
 
-spec fn Stage.can_gather(self, r: Register, shape: Loop) -> Bool {
+spec fn Stage.can_gather(self, r: Register, shape: LoopShape) -> Bool {
   shape.usages.registers[r].writes == 1 and not @is_final[r]
 }
 
@@ -144,12 +144,12 @@ pub spec fn mirrors(batch: Batch, p: Passes, lanes: Lanes, stage: Stage) -> Bool
     }
 }
 
-pub spec fn passes_from(start: Batch, shape: Loop) -> Passes {
+pub spec fn passes_from(start: Batch, shape: LoopShape) -> Passes {
   Passes { shape, seed: start.seed, registers: start.registers, memory: start.memory }
 }
 
 // Whether these steps take any batch to this stage.
-pub spec fn reach(steps: [Step], stage: Stage, shape: Loop) -> Bool {
+pub spec fn reach(steps: [Step], stage: Stage, shape: LoopShape) -> Bool {
   opaque
 
   shape.is_regular() and shape.always_reaches(stage.at) and every start: Batch {
@@ -161,7 +161,7 @@ pub spec fn reach(steps: [Step], stage: Stage, shape: Loop) -> Bool {
   }
 }
 
-pub proof fn no_steps_reach_the_first_stage(shape: Loop) {
+pub proof fn no_steps_reach_the_first_stage(shape: LoopShape) {
   require shape.is_regular()
   claim reach([], first_stage(), shape)
 
@@ -176,7 +176,7 @@ pub proof fn no_steps_reach_the_first_stage(shape: Loop) {
   }
 }
 
-pub proof fn an_allowed_step_keeps_up(steps: [Step], step: Step, stage: Stage, shape: Loop) {
+pub proof fn an_allowed_step_keeps_up(steps: [Step], step: Step, stage: Stage, shape: LoopShape) {
   require reach(steps, stage, shape), stage.allows(step, shape)
   claim reach(steps + [step], stage.after(step), shape)
 
@@ -197,7 +197,7 @@ pub proof fn an_allowed_step_keeps_up(steps: [Step], step: Step, stage: Stage, s
 }
 
 // A counter's own instruction needs no step, but its row is then out of date.
-pub proof fn a_write_can_be_passed(steps: [Step], to: Register, stage: Stage, shape: Loop) {
+pub proof fn a_write_can_be_passed(steps: [Step], to: Register, stage: Stage, shape: LoopShape) {
   spec next = stage.with_row(to, false).past(1)
 
   require reach(steps, stage, shape),

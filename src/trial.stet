@@ -1,15 +1,16 @@
 // Runs a program through outages, and its original on steady power, on up to four cores.
 //
-// The work goes in rounds. In each, one core carries the run with outages on for a stretch, and a
-// helper does the stretch after that, from a scout's guess at where it starts. The helper's work is
-// kept only if the run arrives at exactly that state, so a wrong guess can't change any answer.
+// The work goes in rounds. In each, one core carries the run with outages on for a leg of so many
+// cycles, and a helper does the leg after that, from a scout's guess at where it starts. The
+// helper's work is kept only if the run arrives at exactly that state, so a wrong guess can't
+// change any answer.
 import parallel
 import ./machine { Tally }
 import ./ops { Code }
 import ./power { Conditions, OutageRun, Scout, Snapshot, SteadyRun }
 
 pub data Pace {
-  stretch_cycles: Size = 1 << 22,  // About 2 ms, which is far more than it costs to start a round.
+  leg_cycles: Size = 1 << 22,  // About 2 ms, which is far more than it costs to start a round.
   uses_scout: Bool,
 }
 
@@ -46,7 +47,7 @@ pub fn run_together(
 
   // A short run is over before any thread is started.
   var run = OutageRun(conditions)
-  run.run_until(prepared, pace.stretch_cycles)
+  run.run_until(prepared, pace.leg_cycles)
   if run.outcome is not none { return run }
 
   var scout = Scout(conditions), helper = OutageRun(conditions)
@@ -57,14 +58,14 @@ pub fn run_together(
     invariant helper.machine.seed() == conditions.seed and scout.is_under(conditions)
     invariant if guess is some(start) { start.is_under(conditions) }
 
-    middle = guess?.supplied() else run.supplied() + pace.stretch_cycles
-    end = if guess is none { middle } else { middle + pace.stretch_cycles }
+    middle = guess?.supplied() else run.supplied() + pace.leg_cycles
+    end = if guess is none { middle } else { middle + pace.leg_cycles }
     progress = run.machine.tally.useful
     _ = parallel.both_complete(
       () => parallel.both_complete(
         () => run.run_until(prepared, middle),
         () => if is_scouting {
-          is_scouting = scout.look_ahead(prepared, end + pace.stretch_cycles)
+          is_scouting = scout.look_ahead(prepared, end + pace.leg_cycles)
         },
       ),
       () => parallel.both_complete(

@@ -7,11 +7,11 @@ import ./runs { run_steadily, run_with_outages }
 import ./samples { random_chains, random_loops, random_program }
 
 // Compares runs that are shared among cores with those that are each done in one go.
-fn expect_same_runs(program: Program, conditions: Conditions, stretch_cycles: Size) {
+fn expect_same_runs(program: Program, conditions: Conditions, leg_cycles: Size) {
   Conditions { supply, seed, max_cycles } = conditions
   code = Code(program)
   var steady = SteadyRun(seed, max_cycles)
-  run = run_together(code, conditions, edit steady, code, Pace { stretch_cycles, uses_scout: true })
+  run = run_together(code, conditions, edit steady, code, Pace { leg_cycles, uses_scout: true })
   alone = run_with_outages(program, supply, seed, max_cycles)
   expect run.outcome == alone.outcome and run.machine.tally == alone.machine.tally
   expect run.machine.memory() == alone.machine.memory()

@@ -1,7 +1,7 @@
 // Lemmas for the claims in stages.stet, with one for each kind of step.
 part of stages
 
-proof fn starts_mirrored(start: Batch, shape: Loop, lanes: Lanes) {
+proof fn starts_mirrored(start: Batch, shape: LoopShape, lanes: Lanes) {
   spec p = passes_from(start, shape)
 
   require start.is_clean(), start.skipped == 0

@@ -14,9 +14,9 @@ pub data Usage { role: Role = :fixed, writes: Int = 0, first_write: Int = 0 }
 pub data Usages { registers: [Usage; register_count] }
 
 // The body leaves out any poll before it and the branch that ends it. It starts at `first`.
-pub spec data Loop { body: List<Instruction>, first: Int, usages: Usages }
+pub spec data LoopShape { body: List<Instruction>, first: Int, usages: Usages }
 
-pub spec fn Loop.is_regular(self) -> Bool {
+pub spec fn LoopShape.is_regular(self) -> Bool {
   @body.size <= Int.max_value()
     and (every at in 0..@body.size { is_straight(@body, @first, at) })
     and (every r: Register { @usages.registers[r].describes(r, @body, 0) })
@@ -24,12 +24,12 @@ pub spec fn Loop.is_regular(self) -> Bool {
 }
 
 // Whether every pass runs this instruction.
-pub spec fn Loop.always_reaches(self, j: Int) -> Bool {
+pub spec fn LoopShape.always_reaches(self, j: Int) -> Bool {
   0 <= j <= @body.size and fetch(@body, j - 1) is not :branch(_, _, _, _)
 }
 
 // What a register goes up by in each pass, if that's always the same.
-pub spec fn Loop.stride_of(self, r: Register) -> i32? {
+pub spec fn LoopShape.stride_of(self, r: Register) -> i32? {
   match @usages.role(r) {
     :fixed => 0
     :counter(stride) => stride
@@ -37,7 +37,7 @@ pub spec fn Loop.stride_of(self, r: Register) -> i32? {
   }
 }
 
-pub spec fn Loop.has_store(self, from: Int, to: Int) -> Bool {
+pub spec fn LoopShape.has_store(self, from: Int, to: Int) -> Bool {
   any j in from..to { fetch(@body, j) is :store(_, _) }
 }
 
@@ -77,7 +77,7 @@ spec fn Usage.describes(self, r: Register, body: [Instruction], from: Int) -> Bo
 
 // Returns none unless the body is regular. Going backward finds an inner loop at once.
 pub fn usages_in(body: [Instruction], first: Int) -> Usages? {
-  claim if result is some(usages) { Loop { body, first, usages }.is_regular() }
+  claim if result is some(usages) { LoopShape { body, first, usages }.is_regular() }
 
   var usages = Usages { registers: [Usage {}; register_count] }
   for at, instruction in reverse body {
