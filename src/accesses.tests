@@ -1,10 +1,10 @@
 import ./assembler { assemble }
-import ./samples { random_program }
+import ./samples { code_of, random_program }
 import ./tracer
 
-// The addresses that a program's one store can write. A slash separates its lines.
+// The addresses that a program's one store can write.
 fn written(source: Str) -> (i32, i32)? {
-  for access in find(assemble("{source.replace("/", "\n")}\nend: halt").code) {
+  for access in find(code_of(source)) {
     if access is :writes(addresses) { return (addresses.low, addresses.high) }
   }
 

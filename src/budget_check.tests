@@ -1,8 +1,8 @@
-import ./assembler { assemble }
+import ./samples { program_of }
 
-// The smallest budget that passes, if one under 100 does. A slash separates the lines.
+// The smallest budget that passes, if one under 100 does.
 fn least_budget(source: Str) -> Int? {
-  program = assemble(source.replace("/", "\n"))
+  program = program_of(source)
   List.filled_by(100, budget => passes(program, budget)).find(true)
 }
 

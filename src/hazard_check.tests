@@ -1,12 +1,10 @@
 import random
-import ./assembler { assemble }
 import ./flow
 import ./hazards
-import ./samples { random_program }
+import ./samples { code_of, random_program }
 
-// A slash separates the lines.
 fn is_passed(source: Str) -> Bool {
-  code = assemble("{source.replace("/", "\n")}\nend: halt").code
+  code = code_of(source)
   passes(code, accesses.find(code))
 }
 

@@ -1,4 +1,3 @@
-import ./assembler { assemble }
 import ./hazard_check
 import ./samples { code_of, random_nests, random_program, random_tangle, with_random_saves }
 import ./slow_loops { SlowLoop }
@@ -6,10 +5,9 @@ import ./tracer
 
 fn separated(code: [Instruction]) -> List<Instruction> { separate(code, accesses.find(code)) }
 
-// Takes the checkpoints out of a program, and expects to get them back. A slash separates its
-// lines.
+// Takes the checkpoints out of a program, and expects to get them back.
 fn expect_placed(source: Str) {
-  expected = assemble("{source.replace("/", "\n")}\nend: halt").code
+  expected = code_of(source)
   expect separated(flow.without_checkpoints(expected)) == expected
 }
 

@@ -1,13 +1,9 @@
-import ./assembler { assemble }
+import ./samples { program_of }
 
 const bare = "top: add r1, r1, 1 / next: blt r1, 9, top / jmp next"
 
-// A slash separates the lines.
 fn matches_bare(source: Str) -> Bool {
-  has_same_instructions(
-    assemble(source.replace("/", "\n")).code,
-    assemble(bare.replace("/", "\n")).code,
-  )
+  has_same_instructions(program_of(source).code, program_of(bare).code)
 }
 
 test "a branch may land on the saves before its target, or after them" {

@@ -1,23 +1,72 @@
 import random
 import ./budget
 import ./dependences { Dependences }
-import ./hazards
+import ./hazards { Separated }
 import ./liveness
-import ./nesting { Nest }
+import ./nesting { Loop, Nest }
 import ./origin { origins }
 import ./samples { code_of, for_words, random_far_hazards, random_nests }
 import ./slow_loops
 
-fn reordered(source: Str, budget_cycles: Charge = 200) -> List<Instruction> {
-  bare = code_of(source)
+fn moved_code(bare: [Instruction], budget_cycles: Charge = 200) -> List<Instruction> {
   choose(bare, accesses.find(bare), budget_cycles).code
 }
 
-// Returns the checkpoints and the polls.
+fn reordered(source: Str, budget_cycles: Charge = 200) -> List<Instruction> {
+  moved_code(code_of(source), budget_cycles)
+}
+
+// What the rewriter would add to all of some bare code. It's counted without src/costing.stet, so
+// that a slip there shows. `loops` has the innermost loop of each checkpoint.
+data Placed { separated: List<Instruction>, loops: List<Loop>, checkpoints: Int, saves: Int }
+
+fn place(code: [Instruction], budget_cycles: Charge = 200) -> Placed {
+  Separated { code: separated, loops } =
+    hazards.separate_within(code, accesses.find(code), Nest(code))
+  saves = budget.fit(separated, budget_cycles).size - code.size
+  Placed { checkpoints: separated.size - code.size, saves, separated, loops }
+}
+
+// The instruction of the bare code that each checkpoint is ahead of.
+fn Placed.positions(self) -> List<Int> {
+  places = origins(@separated)
+  var found = List<Int>()
+  for at, instruction in @separated {
+    if instruction.can_save() { found.push(places[at]) }
+  }
+
+  found
+}
+
+// The stretches of the bare code that have several checkpoints.
+fn Placed.crowded(self) -> List<Stretch> {
+  filled = @separated.map(one => if one.can_save() { code_of("mov r1, 0")[0] } else { one })
+  places = origins(@separated)
+  stretches.find(filled)
+    .filter(found => @separated[found.first..found.end].count(one => one.can_save()) > 1)
+    .map(found => Stretch { first: places[found.first], end: places[found.end] })
+}
+
+// The checkpoints in the innermost loop around a stretch, if it's in any, by the slow model of
+// loops.
+fn Placed.in_textbook_loop(self, stretch: Stretch) -> Int? {
+  at = origins(@separated).find_last_where(origin => origin == stretch.first)
+    else panic("it's gone")
+  around = try slow_loops.innermost(slow_loops.find(@separated), at)
+  List
+    .filled_by(@separated.size, k => around.has[k] and @separated[k].can_save())
+    .count(is_in => is_in)
+}
+
+// The same by the rewriter's own loops, which may have several ways in.
+fn Placed.in_loop(self, nest: Nest, stretch: Stretch) -> Int {
+  nest.totals(@loops)[nest.innermost[stretch.first]]
+}
+
+// The checkpoints and the polls, once it's reordered.
 fn saves_in(source: Str, budget_cycles: Charge = 200) -> (Int, Int) {
-  code = reordered(source, budget_cycles)
-  separated = hazards.separate(code, accesses.find(code))
-  (separated.size - code.size, budget.fit(separated, budget_cycles).size - separated.size)
+  placed = place(reordered(source, budget_cycles), budget_cycles)
+  (placed.checkpoints, placed.saves - placed.checkpoints)
 }
 
 test "loads are gathered ahead of stores" {
@@ -139,21 +188,24 @@ fn without_reloads(seed: u64) -> Text {
   lines.join(" / ")
 }
 
+const ample_budget = 1_000_000
+
 // In a loop it may keep several, if no single group would leave fewer both there and in all.
 fn expect_one_checkpoint_each(seed: u64) {
-  (bare, code) = (code_of(without_reloads(seed)), reordered(without_reloads(seed), 1_000_000))
-  (access, live, chosen) =
-    (accesses.find(code), liveness.live_registers(code), whole(code, 1_000_000))
-  (crowded, nest) = (crowded_in(chosen.separated), Nest(code))
+  bare = code_of(without_reloads(seed))
+  code = moved_code(bare, ample_budget)
+  (access, live, nest) = (accesses.find(code), liveness.live_registers(code), Nest(code))
+  (chosen, as_written) = (place(code, ample_budget), place(bare, ample_budget))
+  crowded = chosen.crowded()
   expect crowded.all(stretch => nest.depth(stretch.first) > 0)
   for stretch in crowded {
     Stretch { first, end } = stretch
-    to_beat = min(in_loop_around(code, first), in_loop_around(bare, first))
+    to_beat = min(chosen.in_loop(nest, stretch), as_written.in_loop(nest, stretch))
     dependences = Dependences(code[first..end], access[first..end], live[end])
-    grouping.try_policies(dependences, 1_000_000, tried => {
-      other = code[..first] + tried.code + code[end..]
-      if is_one_group(tried.code) and whole(other, 1_000_000).saves < chosen.saves {
-        expect in_loop_around(other, first) >= to_beat
+    grouping.try_policies(dependences, ample_budget, tried => {
+      other = place(code[..first] + tried.code + code[end..], ample_budget)
+      if is_one_group(tried.code) and other.saves < chosen.saves {
+        expect other.in_loop(nest, stretch) >= to_beat
       }
 
       false
@@ -173,40 +225,6 @@ test "a stretch gets its gain back if the one that took it is put back" {
   expect_one_checkpoint_each(541_320_873_397_807_995)
 }
 
-// The stretches of the bare code that have several checkpoints.
-fn crowded_in(separated: [Instruction]) -> List<Stretch> {
-  filled = separated.map(one => if one.can_save() { code_of("mov r1, 0")[0] } else { one })
-  places = origins(separated)
-  stretches.find(filled)
-    .filter(found => separated[found.first..found.end].count(one => one.can_save()) > 1)
-    .map(found => Stretch { first: places[found.first], end: places[found.end] })
-}
-
-// Unlike `checkpoints_around`, this copes with loops that have several ways in.
-fn in_loop_around(code: [Instruction], at: Int) -> Int {
-  nest = Nest(code)
-  nest.totals(hazards.separate_within(code, accesses.find(code), nest).loops)[nest.innermost[at]]
-}
-
-data Whole { separated: List<Instruction>, checkpoints: Int, saves: Int }
-
-fn whole(code: [Instruction], budget_cycles: Charge) -> Whole {
-  separated = hazards.separate(code, accesses.find(code))
-  saves = budget.fit(separated, budget_cycles).size - code.size
-  Whole { checkpoints: separated.size - code.size, saves, separated }
-}
-
-// The instruction of the bare code that each checkpoint is ahead of.
-fn positions(separated: [Instruction]) -> List<Int> {
-  places = origins(separated)
-  var found = List<Int>()
-  for at, instruction in separated {
-    if instruction.can_save() { found.push(places[at]) }
-  }
-
-  found
-}
-
 // Each stretch that has been moved, with the code that has just that one put back.
 fn each_put_back(bare: [Instruction], moved: [Instruction]) -> List<(Stretch, List<Instruction>)> {
   stretches.find(bare)
@@ -217,33 +235,23 @@ fn each_put_back(bare: [Instruction], moved: [Instruction]) -> List<(Stretch, Li
 test "each stretch that's moved gains in the whole program, or had two checkpoints" (seed: u64) {
   bare = random_far_hazards(seed).code
   budget_cycles: Charge = each(60, 200)
-  moved = choose(bare, accesses.find(bare), budget_cycles).code
-  chosen = whole(moved, budget_cycles)
+  moved = moved_code(bare, budget_cycles)
+  chosen = place(moved, budget_cycles)
   for (stretch, code) in each_put_back(bare, moved) {
-    other = whole(code, budget_cycles)
-    own = positions(other.separated).count(at => stretch.first <= at <= stretch.end)
+    other = place(code, budget_cycles)
+    own = other.positions().count(at => stretch.first <= at <= stretch.end)
     expect chosen.saves <= other.saves
     expect chosen.checkpoints < other.checkpoints or own > 1
   }
 }
 
-// The checkpoints in the innermost loop around a stretch, if it's in any.
-fn checkpoints_around(code: [Instruction], stretch: Stretch) -> Int? {
-  separated = hazards.separate(code, accesses.find(code))
-  at = origins(separated).find_last_where(place => place == stretch.first) else panic("it's gone")
-  around = try slow_loops.innermost(slow_loops.find(separated), at)
-  List
-    .filled_by(separated.size, k => around.has[k] and separated[k].can_save())
-    .count(is_in => is_in)
-}
-
 test "a stretch in a loop is only moved if that leaves the loop fewer checkpoints" (seed: u64) {
   bare = random_nests(seed).code
-  moved = choose(bare, accesses.find(bare), 200).code
+  moved = moved_code(bare)
   for (stretch, code) in each_put_back(bare, moved) {
-    count = checkpoints_around(moved, stretch) else continue
+    count = place(moved).in_textbook_loop(stretch) else continue
     for other in [code, bare] {
-      expect checkpoints_around(other, stretch) is some(n) and count < n
+      expect place(other).in_textbook_loop(stretch) is some(n) and count < n
     }
   }
 }

@@ -21,10 +21,11 @@ type Writer {
   is_sealed: Bool = false,       // Inside a loop that might not end if it were entered midway.
 }
 
-// A slash separates the lines. A halt is added, with the label `end`.
-pub fn code_of(source: Str) -> List<Instruction> {
-  assemble("{source.replace("/", "\n")}\nend: halt").code
-}
+// A slash separates the lines.
+pub fn program_of(source: Str) -> Program { assemble(source.replace("/", "\n")) }
+
+// The same, but a halt is added, with the label `end`.
+pub fn code_of(source: Str) -> List<Instruction> { program_of("{source} / end: halt").code }
 
 // Lines for `code_of`: the pattern once for each number, which takes the place of its #.
 pub fn for_words(
