@@ -67,7 +67,7 @@ test "a group leaves a register free if its stores will need one" {
   expect fewest_groups(for_words(0, 28, pattern)) == 2
 }
 
-test "a value that can be used up before the checkpoint takes up none" {
+test "a value that can be used up before the checkpoint takes up no register" {
   pattern = each(
     "load r1, [#] / add r2, r2, r1 / store r0, [#]",
     "load r1, [#] / sense r3, # / mul r1, r1, r3 / add r2, r2, r1 / sense r1, # / store r1, [#]",
@@ -76,7 +76,7 @@ test "a value that can be used up before the checkpoint takes up none" {
   expect fewest_groups("{for_words(0, 100, pattern)} / store r2, [300]", 3) == 1
 }
 
-test "so does one that's used up by the end of a long calculation" {
+test "a value that's used up by the end of a long calculation takes up no register" {
   start = "sense r2, 0 / {for_words(0, 40, "xor r2, r2, #")}"
   sums = for_words(0, 100, "load r1, [#] / add r2, r2, r1 / store r0, [#]")
   expect fewest_groups("{start} / {sums} / store r2, [300]") == 1
@@ -103,7 +103,7 @@ test "other updates share the groups of a word that's updated again and again" {
   expect fewest_groups(each("{again} / {others}", "{others} / {again}"), 3) == 100
 }
 
-test "every arrangement passes the check" (seed: u64) {
+test "every arrangement passes the check of a reordering" (seed: u64) {
   bare = flow.without_checkpoints(each(random_updates(seed), random_chains(seed)).code)
   (access, live, all) = (accesses.find(bare), liveness.live_registers(bare), stretches.find(bare))
   var order = List.filled(bare.size, 0)

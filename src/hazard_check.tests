@@ -35,7 +35,7 @@ fn plain_has_hazard(code: [Instruction], access: [Access]) -> Bool {
   false
 }
 
-test "with some checkpoints gone, it finds what a search from each read does" (seed: u64) {
+test "the check finds the hazards that a search from each read does" (seed: u64) {
   var rng = random.new(seed)
   bare = random_program(seed).code
   access = accesses.find(bare)

@@ -48,7 +48,7 @@ test "a loop that overwrites what an earlier one read needs one checkpoint, betw
   expect_placed("{scan} / checkpoint / jmp test / {clear}")
 }
 
-test "one ahead of a loop serves every way in, and the loop's own branches skip it" {
+test "a checkpoint ahead of a loop serves every way in, and the loop's own branches skip it" {
   clear = "enter: checkpoint / top: store r0, [0] / beq r1, 1, top / beq r1, 2, top"
   expect_placed("load r1, [0] / beq r1, 0, enter / mov r2, 1 / {clear}")
   expect_placed("load r1, [0] / jmp enter / {clear}")
@@ -57,13 +57,13 @@ test "one ahead of a loop serves every way in, and the loop's own branches skip 
   expect_placed("jmp scan / {clear} / halt / scan: load r1, [0] / beq r1, 0, enter / jmp enter")
 }
 
-test "one before a branch to a loop stays there if it serves the other side too" {
+test "a checkpoint before a branch to a loop stays there if it serves the other side too" {
   (choice, clear) = ("load r1, [0] / checkpoint / beq r1, 0, top", "top: store r0, [0] / jmp top")
   expect_placed("{choice} / store r1, [0] / {clear}")
   expect_placed("{choice} / other: store r1, [0] / jmp other / {clear}")
 }
 
-test "one ahead of a loop serves each way out of it" {
+test "a checkpoint ahead of a loop serves each way out of it" {
   (first, second) = ("store r0, [0] / halt", "store r1, [0] / halt")
   expect_placed(
     "load r1, [0] / checkpoint / top: beq r1, 1, on / {first} / on: beq r1, 2, back / {second} / back: jmp top"
@@ -91,7 +91,7 @@ test "a checkpoint that's already there stays, needed or not, and ends its regio
   expect_added("load r1, [0] / top: checkpoint / store r1, [0] / bne r1, 0, top")
 }
 
-test "a write needs another only if a branch from a read skips the one that's there" {
+test "a write needs a new checkpoint only if a branch from a read skips the one that's there" {
   expect_added("load r1, [0] / beq r1, 0, put / checkpoint r1 / put: + / store r1, [0]")
   expect_added("load r1, [0] / beq r1, 0, put / put: checkpoint r1 / store r1, [0]")
   expect_added("sense r1, 0 / beq r1, 0, put / load r1, [0] / checkpoint r1 / put: store r1, [0]")
@@ -110,7 +110,7 @@ test "no run overwrites a word that it has read since its last checkpoint" (seed
   }
 }
 
-test "none that's added to a program's own could be left out" (seed: u64) {
+test "no checkpoint that's added to a program's own could be left out" (seed: u64) {
   sample =
     with_random_saves(each(random_program(seed), random_tangle(seed), random_nests(seed)), seed)
 

@@ -30,7 +30,7 @@ test "a checkpoint that's dropped, moved or short of a register is found" {
   )
 }
 
-test "so is a branch that lands on the other side of one" {
+test "a branch that lands on the other side of a kept checkpoint is found" {
   expect not keeps_placed(
     each(
       "reach: checkpoint r1 / checkpoint r2 / skip: mov r1, 1",

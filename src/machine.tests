@@ -129,7 +129,7 @@ test "the machine agrees with the plain version, charge by charge" (seed: u64) {
   expect_agreement(Program(code), List.filled_by(30, _ => rng.below(60)))
 }
 
-test "so it does on loops whose passes are run side by side" (seed: u64) {
+test "the machine agrees with the plain version on loops that are swept" (seed: u64) {
   var rng = random.new(seed)
   longest = each(120, 1200)
   expect_agreement(
@@ -138,7 +138,7 @@ test "so it does on loops whose passes are run side by side" (seed: u64) {
   )
 }
 
-test "so it does on ops that are fused" (seed: u64) {
+test "the machine agrees with the plain version on ops that are fused" (seed: u64) {
   var rng = random.new(seed)
   expect_agreement(random_chains(seed), List.filled_by(40, _ => rng.below(70)))
 }

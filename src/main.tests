@@ -541,7 +541,8 @@ test "--keep-checkpoints is bad input with --as-is or --reorder" with scenarios 
   })
 }
 
-test "with none to keep, the report says 0 and the image is the usual one" with scenarios {
+test "with no checkpoints to keep, the report says 0 and the image is the usual one"
+    with scenarios {
   with_tool(() => {
     usual = run_command("rewrite count.bin -o usual.bin").stdout
     row = "checkpoints kept                   0\n"

@@ -29,7 +29,7 @@ test "passes that are independent get a plan" {
   ) is not none
 }
 
-test "a pass that needs an earlier one's work gets none" {
+test "a pass that needs an earlier one's work gets no plan" {
   expect plan_of(
     each(
       "load r2, [r1]\nstore r2, [r1 + 15]",

@@ -130,14 +130,14 @@ test "a saving outside its innermost loop doesn't move a stretch, however long t
   expect moved[first..] == bare[first..] and moved[..first] != bare[..first]
 }
 
-test "nor does a saving ahead of a loop whose branch back is out of sight" {
+test "a saving ahead of a loop doesn't move a stretch, even if the branch back is out of sight" {
   others = for_words(0, each(1, 400), "beq r9, 1, L# / L#: {for_words(10, 12)}")
   source = "load r2, [5] / top: sense r9, 0 / store r0, [5] / {for_words(0, 1)} / {others} / bne r9, 0, top"
   (bare, moved) = (code_of(source), reordered(source))
   expect moved[..6] == bare[..6] and moved != bare
 }
 
-test "a saving further on in the same loop does" {
+test "a saving further on in the same loop moves a stretch" {
   source = "top: {update_and_loads} / beq r9, 0, on / on: {later_stores} / bne r9, 0, top"
   expect saves_in(source) == (1, 0)
 }
@@ -217,7 +217,7 @@ test "a stretch that never loads what it stored gets one checkpoint at most" (se
   expect_one_checkpoint_each(seed)
 }
 
-test "but not if one group would cost more, or leave its loop as many as it began with" {
+test "a stretch keeps several checkpoints if one group would cost more, or not help its loop" {
   expect_one_checkpoint_each(each(6_225_999_827_776_674_401, 10_242_047_680_971_963_916))
 }
 

@@ -41,14 +41,17 @@ test "outages change neither final memory nor useful work" (seed: u64, slack: u8
   expect_same_results(random_program(seed), supply, seed)
 }
 
-test "nor do they on the smallest budget, or if most charges are under it" (seed: u64, slack: u8) {
+test "outages change no result on the smallest budget, or if most charges are under it" (
+  seed: u64,
+  slack: u8,
+) {
   original = each(random_program(seed), random_chains(seed))
   smallest = rewrite_for(original, Supply { min_charge: 1, max_charge: always_enough }).budget
   max_charge = smallest + slack % 8
   expect_same_results(original, Supply { min_charge: each(1, max_charge), max_charge }, seed)
 }
 
-test "nor for a sample that needs eight million charges" {
+test "outages change no result of a sample that needs eight million charges" {
   set_time_limit(120s)
   seed: u64 = 2_700_795_660_095_867_002
   expect_same_results(random_program(seed), Supply { min_charge: 1, max_charge: 33 }, seed)
@@ -104,7 +107,7 @@ test "the power may fail at any cycle, and again at any cycle after that" {
   }
 }
 
-test "without the rewrite, an outage spoils the same sums" {
+test "an outage spoils sums that weren't rewritten" {
   expect memory_after(assemble(sums), [10, plenty]) == [7, 4]
 }
 
@@ -150,7 +153,7 @@ test "reordering never loses, and changes neither memory nor useful work" (seed:
   expect_to_end_like(original, expect_no_loss(original, budget), supply, seed)
 }
 
-test "tangled code passes the checks when it's reordered too" (seed: u64) {
+test "tangled code passes the checks when it's reordered" (seed: u64) {
   expect expect_no_loss(random_tangle(seed), each(always_enough, i32.max_value())) succeeds
 }
 
@@ -233,7 +236,7 @@ test "kept checkpoints are taken when they were, and the result is the same" (
   expect found == mine.size
 }
 
-test "tangled code passes the checks with its checkpoints kept too" (seed: u64) {
+test "tangled code passes the checks with its checkpoints kept" (seed: u64) {
   original = with_random_saves(each(random_tangle(seed), random_nests(seed)), seed)
   least = least_to_keep(original)
   expect rewrite_keeping(original, least - 1) fails TooSmall { .. }
