@@ -1,63 +1,48 @@
 #!/bin/sh
 # Runs programs that are too long for the machine on the first budget that `run` chooses.
 set -eu
+. "$(dirname "$0")/helpers.sh"
+time_limit=120
 
-# Takes the options for `run`.
-run_large() {
-  "$PROGRAM" asm large.s -o large.bin
-  code=0
-  timeout 120 "$PROGRAM" run large.bin "$@" > out 2>&1 || code=$?
-  echo "exit code $code" >> out
-  cat out
-}
-
-# Takes the number of updates as well.
-run_updates() {
-  awk "BEGIN {
-    for (i = 0; i < $1; i++) print \"load r1, [\" i \"]\nadd r1, r1, 1\nstore r1, [\" i \"]\"
-    print \"halt\" }" > large.s
+# Takes the budget that's to be chosen, and the options for `run`.
+expect_budget() {
+  budget=$1
   shift
-  run_large "$@"
+  expect_run "$@"
+  expect_row 'budget in cycles' "$budget"
 }
 
-expect_lines() {
-  for line; do grep -q "^$line\$" out || { echo "expected: $line"; exit 1; }; done
+# Takes the size that's to be named, and the options for `run`.
+expect_too_long() {
+  size=$1
+  shift
+  expect_exit 2 run "$@"
+  expect_line " $size instructions don't fit the machine"
 }
 
-run_updates 14000 --charge 1..400
-expect_lines 'exit code 0' 'budget in cycles  *14' 'checkpoints added  *14,000' 'polls added  *0'
+build 'updates(14000)'
+expect_budget 14 --charge 1..400
+expect_row 'checkpoints added' 14,000
+expect_row 'polls added' 0
 
 # It doubles in the same way with checkpoints kept, and stops at the longest charge.
-run_updates 14000 --charge 1..400 --keep-checkpoints
-expect_lines 'exit code 0' 'budget in cycles  *14'
-run_updates 14000 --charge 1..13
-expect_lines 'exit code 0' 'budget in cycles  *13'
-
-# Reordering takes the same budget, and only doubles for itself if there's none.
-run_updates 14000 --charge 1..400 --reorder
-expect_lines 'exit code 0' 'budget in cycles  *14'
-run_updates 20000 --charge 1..400 --reorder
-expect_lines 'exit code 0' 'budget in cycles  *28'
+expect_budget 14 --charge 1..400 --keep-checkpoints
+expect_budget 13 --charge 1..13
 
 # A budget that's given isn't changed.
-run_updates 14000 --charge 1..400 --budget 7
-expect_lines 'exit code 2' ".* 70000 instructions don't fit the machine.*"
+expect_too_long 70000 --charge 1..400 --budget 7
+
+# Reordering takes the same budget, and only doubles for itself if there's none.
+expect_budget 14 --charge 1..400 --reorder
+build 'updates(20000)'
+expect_budget 28 --charge 1..400 --reorder
 
 # The size that's named is the one with the longest charge.
-run_updates 20000 --charge 1..2147483647
-expect_lines 'exit code 2' ".* 80001 instructions don't fit the machine.*"
-awk 'BEGIN {
-  for (i = 0; i < 20; i++) print "load r1, [" i "]\nadd r1, r1, 1\nstore r1, [" i "]"
-  for (i = 60; i < 65535; i++) print "halt" }' > large.s
-run_large --charge 1..400 --reorder
-expect_lines 'exit code 2' ".* 65537 instructions don't fit the machine.*"
+expect_too_long 80001 --charge 1..2147483647
+build 'updates(20); for (i = 60; i < 65534; i++) print "halt"'
+expect_too_long 65537 --charge 1..400 --reorder
 
 # These fit on a budget of 200 if they're reordered, but need 400 if they aren't.
-awk 'BEGIN {
-  for (i = 0; i < 200; i++) print "load r1, [" i "]\nstore r1, [" i "]"
-  for (i = 0; i < 64700; i++) print "add r2, r2, 1"
-  print "halt" }' > large.s
-run_large --reorder --budget 200
-expect_lines 'exit code 0'
-run_large --reorder
-expect_lines 'exit code 0' 'budget in cycles  *400'
+build 'for (i = 0; i < 200; i++) copy(i, i); for (i = 0; i < 64700; i++) print "add r2, r2, 1"'
+expect_run --reorder --budget 200
+expect_budget 400 --reorder

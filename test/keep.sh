@@ -1,30 +1,31 @@
 #!/bin/sh
 # Keeps the checkpoints of programs that nearly fill the machine, and of one that runs for long.
 set -eu
+. "$(dirname "$0")/helpers.sh"
+time_limit=60
 
-# Takes the checkpoints to expect, kept and added, and awk statements that print the program.
-check() {
-  awk "BEGIN { $3; print \"halt\" }" > large.s
-  "$PROGRAM" asm large.s -o large.bin
-  timeout 60 "$PROGRAM" run large.bin --keep-checkpoints > out
-  cat out
-  grep -q "^checkpoints kept  *$1\$" out
-  grep -q "^checkpoints added  *$2\$" out
-  grep -q 'final memory matches' out
+# Takes the checkpoints to expect, kept and added.
+expect_kept() {
+  expect_run --keep-checkpoints
+  expect_row 'checkpoints kept' "$1"
+  expect_row 'checkpoints added' "$2"
 }
 
 # Nothing but checkpoints.
-check 65,535 0 'for (i = 0; i < 65535; i++) print "checkpoint r" i % 16'
+build 'for (i = 0; i < 65535; i++) print "checkpoint r" i % 16'
+expect_kept 65,535 0
 
 # One for each write, but every other one has a branch that skips it.
-check 12,000 6,000 '
+build '
   for (i = 0; i < 12000; i++) {
     print "load r1, [" i % 7 "]\nadd r1, r1, 1"
     if (i % 2) print "blt r1, 500, L" i
     print "checkpoint r1, r9\nL" i ": store r1, [" i % 7 "]"
   }'
+expect_kept 12,000 6,000
 
 # Fifty million instructions, with a word that's read on one pass in 32.
-check 1 0 '
+build '
   print "top: add r1, r1, 1\nand r2, r1, 31\nbne r2, 0, quiet\nload r3, [0]\nstore r3, [1]"
   print "checkpoint r1\nquiet: store r1, [0]\nblt r1, 10000000, top"'
+expect_kept 1 0

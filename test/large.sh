@@ -1,31 +1,31 @@
 #!/bin/sh
-# Rewrites and runs programs that nearly fill the machine, with long regions, many hazards or many loops.
+# Rewrites and runs programs that nearly fill the machine, with long regions, many hazards or many
+# loops. Any options are passed on to `run`, as slow/large.sh does with --reorder.
 set -eu
-options=$*  # slow/large.sh passes --reorder.
+. "$(dirname "$0")/helpers.sh"
 
-# Takes a name, and awk statements that print the program.
-check() {
-  echo "$1"
-  awk "BEGIN { $2; print \"halt\" }" > large.s
-  "$PROGRAM" asm large.s -o large.bin
-  "$PROGRAM" run large.bin $options > out
-  grep -q 'final memory matches' out
-}
+echo 'a hazard at every store'
+build 'for (i = 0; i < 16000; i++) update(i % 7)'
+expect_run "$@"
 
-check 'a hazard at every store' '
-  for (i = 0; i < 16000; i++) print "load r1, [" i % 7 "]\nadd r1, r1, 1\nstore r1, [" i % 7 "]"'
+echo 'one region with no hazard'
+build 'for (i = 0; i < 32000; i++) copy(i * 7919 % 32000, 32000 + i)'
+expect_run "$@"
 
-check 'one region with no hazard' '
-  for (i = 0; i < 32000; i++) print "load r1, [" i * 7919 % 32000 "]\nstore r1, [" 32000 + i "]"'
-
-check 'words that are written, and only then read' '
+echo 'words that are written, and only then read'
+build '
   for (i = 0; i < 32000; i++) print "store r1, [" i * 7919 % 32000 "]\nload r1, [" i * 7919 % 32000 "]"'
+expect_run "$@"
 
-check 'many loops' '
+echo 'many loops'
+build '
   for (i = 0; i < 9000; i++)
     print "mov r1, 0\nL" i ": load r2, [r1 + " 4 * i "]\nstore r1, [r1 + " 4 * i + 4 "]\n" \
       "add r1, r1, 1\nblt r1, 4, L" i'
+expect_run "$@"
 
-check 'deeply nested loops' '
+echo 'deeply nested loops'
+build '
   for (i = 0; i < 10000; i++) print "L" i ": load r2, [" i "]\nadd r1, r1, 1"
   for (i = 9999; i >= 0; i--) print "store r1, [" i "]\nblt r1, 100000, L" i'
+expect_run "$@"
