@@ -66,7 +66,6 @@ They hold with `--reorder` and `--keep-checkpoints` too, judged against the prog
   `--as-is`.
 
 ## Other rules of `--reorder`
-- It's bad input with `--as-is`.
 - Stretches are found once old checkpoints and polls are dropped. Any branch's target starts one, even if
   that branch is never taken. Instructions only move within their stretch, and none is added or removed.
 - A store never passes a load or store that may reach the same word. Two addresses made from one
@@ -75,7 +74,7 @@ They hold with `--reorder` and `--keep-checkpoints` too, judged against the prog
 - A stretch gets one checkpoint at most, unless one of its loads may read what it stored earlier, or
   registers or the budget are short. Then it gets as few groups as those allow. Rules 9 and 10 outrank
   this, so it also keeps two if one would take more polls or other checkpoints than that saves, or if the
-  second would only move ahead of a loop and nothing else gains.
+  whole program gains nothing, as when the second checkpoint only moves ahead of a loop.
 - Reordering never adds a `mov`. So a stretch may also keep two checkpoints when a register that's needed
   after it can't be loaded until its old value is stored.
 - "As few groups" means the best of a few quick ways, and not of every order. Separate updates do get
@@ -98,4 +97,5 @@ They hold with `--reorder` and `--keep-checkpoints` too, judged against the prog
 - There's no warning when a needed register is added to one of mine, but `list` shows it.
 - The tool's own checkpoint may be right after mine, if a branch skips that.
 - The report's row `checkpoints kept` follows `original instructions`, and may be 0. `checkpoints added`
-  counts only the tool's own, and `original instructions` leaves out all checkpoints and polls.
+  counts only the tool's own, and `original instructions` leaves out all checkpoints and polls. In a run,
+  the counts of those taken and torn include mine.
